@@ -1,0 +1,64 @@
+// The ways that people take through the courtyard, which the decorations have to stay clear of.
+// Lengths are in centimeters.
+import ./space { Point }
+import ./yard { Spot }
+
+pub const narrowest_route = 50
+pub const widest_route = 800
+pub const least_headroom = 150
+pub const most_headroom = 700
+
+pub type Width = Int where narrowest_route <= it <= widest_route
+pub type Headroom = Int where least_headroom <= it <= most_headroom
+
+pub table Traveler | label: Str       | usual_width: Width | usual_headroom: Headroom {
+  horse            | "Groom's horse"  | 200                | 350
+  canopy           | "Bride's canopy" | 220                | 270
+  guests           | "Guests"         | 160                | 220
+}
+
+// A route covers all the ground within half its width of the line through its stops.
+pub data Route { traveler: Traveler, width: Width, headroom: Headroom, stops: List<Spot> }
+  where stops.size >= 2
+
+pub fn Route.new(traveler: Traveler, from: Spot, to: Spot) -> Route {
+  Route {
+    traveler,
+    width: traveler.usual_width,
+    headroom: traveler.usual_headroom,
+    stops: [from, to],
+  }
+}
+
+// The straight part between two stops.
+pub data Leg { from: Point, to: Point }
+
+pub fn Leg.length(self) -> F64 { @from.distance_to(@to) }
+
+// The distance is along the ground, however high the point is.
+pub fn Leg.distance_from(self, point: Point) -> F64 {
+  point.on_ground().distance_to(point.nearest_between(@from, @to))
+}
+
+pub fn Route.legs(self) -> List<Leg> {
+  List.filled_by(@stops.size - 1, at => Leg {
+    from: @stops[at].point(),
+    to: @stops[at + 1].point(),
+  })
+}
+
+pub fn Route.length(self) -> F64 { @legs().sum(leg => leg.length()) }
+
+// Whether something that reaches `margin` from this point is over any part of the route.
+pub fn Route.is_under(self, point: Point, margin: F64) -> Bool {
+  @legs().any(leg => leg.distance_from(point) <= F64(@width) / 2.0 + margin)
+}
+
+test "a route covers half its width on each side, and round its ends" {
+  route = Route(:horse, Spot { x: 500, y: 200 }, Spot { x: 500, y: 900 })
+  expect route.length() == 700.0
+  expect route.is_under(Point { x: 600.0, y: 400.0, z: 300.0 }, 0.0)
+  expect not route.is_under(Point { x: 601.0, y: 400.0 }, 0.0)
+  expect route.is_under(Point { x: 560.0, y: 980.0 }, 0.0)
+  expect not route.is_under(Point { x: 590.0, y: 990.0 }, 0.0)
+}
