@@ -1,0 +1,53 @@
+// Finds where two strands touch. Lengths are in centimeters.
+import ./catenary { Curve }
+import ./space { Point }
+
+// Strands that share an anchor are bound to meet at it, so this much of each is let off there.
+pub const tie_length = 100.0
+
+// Strands that miss each other by less than this may count as touching.
+pub const tolerance = 1.0
+
+// A part of a strand, by its distances from the first end.
+data Piece { start: F64, end: F64 }
+
+fn Piece.middle(self) -> F64 { (@start + @end) / 2.0 }
+
+fn Piece.half_length(self) -> F64 { (@end - @start) / 2.0 }
+
+fn Piece.halves(self) -> [Piece; 2] {
+  [Piece { ..self, end: @middle() }, Piece { ..self, start: @middle() }]
+}
+
+// A place where the strands' threads come within `reach` of each other, if there's one.
+pub fn touch_point(one: Curve, other: Curve, reach: F64) -> Point? {
+  search(one, free_part(one, other), other, free_part(other, one), reach)
+}
+
+// All but the ties that it shares. A short strand keeps at least its middle half.
+fn free_part(curve: Curve, other: Curve) -> Piece {
+  tie = min(tie_length, curve.length / 4.0)
+  Piece {
+    start: if has_end(other, curve.from) { tie } else { 0.0 },
+    end: curve.length - if has_end(other, curve.to) { tie } else { 0.0 },
+  }
+}
+
+fn has_end(curve: Curve, end: Point) -> Bool { curve.from == end or curve.to == end }
+
+// No part of a piece is further from its middle than half its length. That rules out pieces whose
+// middles are far apart, and the rest are halved until they're short enough to tell.
+fn search(one: Curve, piece: Piece, other: Curve, other_piece: Piece, reach: F64) -> Point? {
+  (here, there) = (one.point_along(piece.middle()), other.point_along(other_piece.middle()))
+  gap = here.distance_to(there) - reach
+  doubt = piece.half_length() + other_piece.half_length()
+  if gap > doubt { return none }
+  if gap <= 0.0 or doubt <= tolerance { return here.toward(there, 0.5) }
+
+  if piece.half_length() < other_piece.half_length() {
+    return search(other, other_piece, one, piece, reach)
+  }
+
+  [first, second] = piece.halves()
+  search(one, first, other, other_piece, reach) else search(one, second, other, other_piece, reach)
+}
