@@ -1,0 +1,47 @@
+// A day's strands as they hang, each with its curve and its length. Lengths are in centimeters.
+import ./catenary { Curve }
+import ./materials { thickness }
+import ./plan { Day, Id, Plan, Strand }
+import ./space { Point }
+import ./touching
+
+pub data Hung { key id: Id, strand: Strand, curve: Curve, length: Size }
+
+pub fn hang(plan: Plan, id: Id, strand: Strand) -> Hung {
+  Hung { id, strand, curve: plan.curve(strand), length: plan.length(strand) }
+}
+
+pub fn hang_all(plan: Plan, day: Day) -> List<Hung> {
+  claim every _, strand in plan.strands {
+    if strand.day == day { is_among(plan, strand, result) }
+  }
+
+  var strands = List<Hung>()
+  for id, strand in plan.strands {
+    invariant every done, it in plan.strands {
+      if not _rest.has(done) and it.day == day { is_among(plan, it, strands) }
+    }
+
+    if strand.day == day { strands.push(hang(plan, id, strand)) }
+  }
+
+  strands
+}
+
+spec fn is_among(plan: Plan, strand: Strand, strands: [Hung]) -> Bool {
+  any hung in strands {
+    hung.strand == strand and identical(hung.curve, plan.curve(strand))
+  }
+}
+
+// Heights are rounded down, but not for a rounding error in one that's meant to be exact.
+pub fn height_of(point: Point) -> Int { (point.z + 1e-6).floor().to_int_clamped(-10_000, 10_000) }
+
+pub fn Hung.thickness(self) -> F64 { F64(thickness(@strand.material)) }
+
+// The height of its underside, where that's lowest.
+pub fn Hung.lowest_height(self) -> Int { height_of(@curve.lowest()) - thickness(@strand.material) }
+
+pub fn Hung.touch_point(self, other: Hung) -> Point? {
+  touching.touch_point(@curve, other.curve, @thickness() + other.thickness())
+}

@@ -1,0 +1,99 @@
+// Lists what's wrong with one day's design, and finds a sag that would mend it.
+import ./hanging { Hung, hang, hang_all }
+import ./headroom { Clearance, clearances_of, clears }
+import ./materials { Material }
+import ./plan { Day, Id, Plan, Sag, Strand, least_sag, most_sag }
+import ./space { Point }
+
+const pole_radius = 5.0
+
+pub type Problem =
+  | too_low(Clearance)
+  | on_ground(strand: Id, at: Point)
+  | touching(one: Id, other: Id, at: Point)
+  | pole_in_route(pole: Id, route: Id)
+
+pub data Survey { strands: List<Hung>, clearances: List<Clearance>, problems: List<Problem> }
+
+pub fn survey(plan: Plan, day: Day) -> Survey {
+  // A day isn't called clear while any of its strands hangs into any of its routes.
+  claim if result.problems.is_empty() {
+    every _, strand in plan.strands {
+      every _, procession in plan.processions {
+        if strand.day == day and procession.day == day {
+          clears(plan.curve(strand), strand, procession.route)
+        }
+      }
+    }
+  }
+
+  strands = hang_all(plan, day)
+  clearances = strands.flat_map(hung => clearances_of(plan, hung))
+  var problems = clearances.filter(it => not it.is_enough()).map(it => Problem.too_low(it))
+  problems.append(poles_in_routes(plan, day))
+  problems.append(strands.filter_map(hung => grounding(hung)))
+  problems.append(touches(strands))
+  Survey { strands, clearances, problems }
+}
+
+fn grounding(hung: Hung) -> Problem? {
+  if hung.lowest_height() > 0 { none } else { :on_ground(hung.id, hung.curve.lowest().on_ground()) }
+}
+
+fn touches(strands: [Hung]) -> List<Problem> {
+  var found = List<Problem>()
+  for at, one in strands {
+    for other in strands[at + 1..] {
+      if one.touch_point(other) is some(point) { found.push(:touching(one.id, other.id, point)) }
+    }
+  }
+
+  found
+}
+
+fn poles_in_routes(plan: Plan, day: Day) -> List<Problem> {
+  var found = List<Problem>()
+  for id, anchor in plan.anchors {
+    if anchor.kind != :pole or not plan.is_in_use(id, day) { continue }
+    for route, procession in plan.processions {
+      if procession.day == day and procession.route.is_under(anchor.tip(), pole_radius) {
+        found.push(:pole_in_route(id, route))
+      }
+    }
+  }
+
+  found
+}
+
+// The strands that a change of sag might get out of this trouble.
+pub fn Problem.strands(self) -> List<Id> {
+  match self {
+    :too_low(clearance) => [clearance.strand]
+    :on_ground(strand, _) => [strand]
+    :touching(one, other, _) => [other, one]
+    :pole_in_route(_, _) => []
+  }
+}
+
+pub fn Survey.hung(self, id: Id) -> Hung? { @strands.first_where(hung => hung.id == id) }
+
+pub fn Survey.is_in_trouble(self, id: Id) -> Bool { @problems.any(it => it.strands().has(id)) }
+
+pub fn Survey.length_of(self, material: Material) -> Int {
+  @strands.filter(hung => hung.strand.material == material).sum(hung => hung.length)
+}
+
+// The sag nearest to a strand's own, in steps of 5 cm, at which nothing is wrong with it.
+pub fn mending_sag(plan: Plan, id: Id) -> Sag? {
+  strand = try plan.strands.get(id)
+  others = hang_all(plan, strand.day).filter(other => other.id != id)
+  var sags = List<Sag>()
+  for sag in least_sag..=most_sag by 5 { sags.push(sag) }
+
+  sags.sorted_by(sag => (sag - strand.sag).abs()).first_where(sag => {
+    hung = hang(plan, id, Strand { ..strand, sag })
+    grounding(hung) is none
+      and clearances_of(plan, hung).all(it => it.is_enough())
+      and others.all(other => hung.touch_point(other) is none and other.touch_point(hung) is none)
+  })
+}

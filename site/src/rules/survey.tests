@@ -1,0 +1,79 @@
+import ./fixtures { add_pole, empty_plan, fairy_lights, horse_route, marigold, spot }
+import ./fixtures
+import ./route { Route }
+
+// Poles 1 and 2 are 4.55 m high, and the horse passes halfway between them on the first day.
+fn gateway() -> Plan {
+  var plan = empty_plan()
+  for x in [500, 1500] { _ = add_pole(edit plan, x, 700, 455) }
+  _ = plan.add_route(0, horse_route(1000))
+  plan
+}
+
+fn problems_with_sag(sag: Sag, day: Day = 0) -> List<Problem> {
+  var plan = gateway()
+  fixtures.hang(edit plan, 1, 2, sag, day: day)
+  survey(plan, day).problems
+}
+
+test "exactly the headroom is enough, and a centimeter less isn't" {
+  expect problems_with_sag(100) == []
+  expect problems_with_sag(101) is [:too_low(Clearance { height: 349, needed: 350, .. })]
+}
+
+test "a route counts only on its own day" { expect problems_with_sag(200, day: 1) == [] }
+
+test "a strand that reaches the ground is reported, even with no route" {
+  expect problems_with_sag(449, day: 1) == []
+  expect problems_with_sag(450, day: 1) is [:on_ground(1, _)]
+}
+
+test "each route is checked against its own headroom" {
+  var plan = gateway()
+  guests = plan.add_route(0, Route(:guests, spot(1000, 0), spot(1000, 1400)))
+  fixtures.hang(edit plan, 1, 2, 150)
+  found = survey(plan, 0)
+  expect found.clearances.map(it => (it.route, it.height, it.is_enough()))
+    == [(1, 300, false), (guests, 300, true)]
+}
+
+test "only strands of the same day can touch" {
+  var plan = gateway()
+  fixtures.hang(edit plan, 1, 2, 50)
+  fixtures.hang(edit plan, 2, 1, 50, day: 1)
+  expect survey(plan, 0).problems == []
+  fixtures.hang(edit plan, 2, 1, 55, material: fairy_lights)
+  expect survey(plan, 0).problems is [:touching(1, 3, _)]
+}
+
+test "a pole is in a route's way only on a day when it holds something" {
+  var plan = gateway()
+  pole = add_pole(edit plan, 1100, 200, 600)
+  expect survey(plan, 0).problems == []
+  fixtures.hang(edit plan, pole, 2, 20)
+  expect survey(plan, 0).problems == [:pole_in_route(pole, 1)]
+}
+
+test "lengths are totaled by material" {
+  var plan = gateway()
+  for sag in [50, 100] { fixtures.hang(edit plan, 1, 2, sag) }
+  fixtures.hang(edit plan, 1, 2, 10, material: fairy_lights)
+  expect survey(plan, 0).length_of(marigold) == 1007 + 1027
+  expect survey(plan, 0).length_of(fairy_lights) == 1001
+}
+
+test "mending finds the nearest sag that clears the route and the other strands" {
+  var plan = gateway()
+  low = fixtures.hang(edit plan, 1, 2, 180)
+  expect mending_sag(plan, low) == 100
+  fixtures.hang(edit plan, 1, 2, 100)
+  plan.set_sag(low, mending_sag(plan, low) else panic("there's room above"))
+  expect survey(plan, 0).problems == []
+}
+
+test "no sag mends a strand whose anchors are too low" {
+  var plan = gateway()
+  ends = [500, 1500].map(x => add_pole(edit plan, x, 200, 340))
+  low = fixtures.hang(edit plan, ends[0], ends[1], 50)
+  expect mending_sag(plan, low) is none
+}
