@@ -1,0 +1,124 @@
+// Works out how many stock lengths of each flower to order for each day.
+//
+// A strand is tied together from whole stock lengths, which can be taken apart and used again on a
+// later day while they're fresh.
+import ./materials { Flower, FreshDays, whole_lengths }
+import ./plan { Day, Plan, Strand, day_count }
+
+// Where one day's stock lengths come from. `reused` has a count for each earlier day's delivery.
+pub data Sourcing { ordered: Size, reused: List<Size> }
+
+// The day of delivery is the first of the fresh days.
+fn is_fresh(delivered: Int, used: Int, fresh_days: FreshDays) -> Bool {
+  used - delivered < fresh_days
+}
+
+// Orders as late as possible, and reuses the oldest flowers first.
+fn source(needed: Size, earlier: [Sourcing], fresh_days: FreshDays) -> Sourcing {
+  claim is_sound(result, needed, earlier, fresh_days)
+
+  var missing = needed, reused = List<Size>()
+  for delivered, delivery in earlier {
+    is_usable = is_fresh(delivered, earlier.size, fresh_days)
+    count = if is_usable { min(missing, delivery.ordered) } else { 0 }
+    reused.push(count)
+    missing -= count
+  }
+
+  Sourcing { ordered: missing, reused }
+}
+
+spec fn is_sound(today: Sourcing, needed: Int, earlier: [Sourcing], fresh_days: FreshDays) -> Bool {
+  // The day gets exactly what it needs.
+  today.ordered + today.reused.sum() == needed
+    and today.reused.size == earlier.size
+    and every delivered, count in today.reused {
+      // No more is reused than was delivered, and none of it is stale.
+      days_in_use = earlier.size - delivered + 1
+      count <= earlier[delivered].ordered
+        and (count == 0 or days_in_use <= fresh_days)
+        // Nothing is ordered while fresh flowers lie unused.
+        and (today.ordered == 0 or days_in_use > fresh_days or count == earlier[delivered].ordered)
+    }
+}
+
+fn schedule(needs: [Size], fresh_days: FreshDays) -> List<Sourcing> {
+  claim result.size == needs.size
+  claim every day, today in result { is_sound(today, needs[day], result[..day], fresh_days) }
+
+  var days = List<Sourcing>()
+  for needed in needs { days.push(source(needed, days, fresh_days)) }
+
+  days
+}
+
+fn garlands(plan: Plan, flower: Flower, day: Int) -> List<Strand> {
+  plan.strands.values().filter(it => it.day == day and it.material == :garland(flower))
+}
+
+// The length of all of a day's strands of one flower, in centimeters.
+pub fn hung_length(plan: Plan, flower: Flower, day: Int) -> Int {
+  garlands(plan, flower, day).sum(strand => plan.length(strand))
+}
+
+// Each strand is rounded up by itself, so that no stock length has to be cut and shared.
+pub fn lengths_needed(plan: Plan, flower: Flower, day: Int) -> Size {
+  claim result * plan.supplies.terms(flower).stock_length >= hung_length(plan, flower, day)
+
+  stock_length = plan.supplies.terms(flower).stock_length
+  strands = garlands(plan, flower, day)
+  var count: Size = 0
+  for at, strand in strands {
+    invariant count * stock_length >= strands[..at].sum(it => plan.length(it))
+
+    count += whole_lengths(plan.length(strand), stock_length)
+  }
+
+  count
+}
+
+// One flower's sourcing for each day of the wedding.
+pub fn sourcing(plan: Plan, flower: Flower) -> List<Sourcing> {
+  spec terms = plan.supplies.terms(flower)
+  claim result.size == day_count
+  claim every day, today in result {
+    is_sound(today, lengths_needed(plan, flower, day), result[..day], terms.fresh_days)
+  }
+
+  // The decorator never runs out with a strand half hung.
+  claim every day, today in result {
+    (today.ordered + today.reused.sum()) * terms.stock_length >= hung_length(plan, flower, day)
+  }
+
+  needs = List.filled_by(day_count, day => lengths_needed(plan, flower, day))
+  schedule(needs, plan.supplies.terms(flower).fresh_days)
+}
+
+// What the florist and the crew need to know about one flower on one day.
+pub data OrderLine {
+  day: Day,
+  flower: Flower,
+  hung_length: Int,
+  needed: Size,
+  sourcing: Sourcing,
+  cost: Int,
+}
+
+// There's a line for each flower that's hung on each day, in order of day.
+pub fn order_lines(plan: Plan) -> List<OrderLine> {
+  var lines = List<OrderLine>()
+  for flower in Flower.all {
+    for day, today in sourcing(plan, flower) {
+      lines.push(OrderLine {
+        day,
+        flower,
+        hung_length: hung_length(plan, flower, day),
+        needed: lengths_needed(plan, flower, day),
+        sourcing: today,
+        cost: today.ordered * plan.supplies.terms(flower).price,
+      })
+    }
+  }
+
+  lines.filter(line => line.needed > 0).sorted_by(line => line.day)
+}

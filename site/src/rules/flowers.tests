@@ -1,0 +1,56 @@
+import ./fixtures { add_pole, empty_plan, fairy_lights, hang }
+
+fn orders(needs: [Size], fresh_days: FreshDays) -> List<Size> {
+  schedule(needs, fresh_days).map(day => day.ordered)
+}
+
+test "flowers that are fresh for one day are never reused" {
+  expect orders([10, 10, 4], 1) == [10, 10, 4]
+}
+
+test "flowers that are fresh for two days last through the day after their delivery" {
+  expect orders([10, 10, 10, 10, 10], 2) == [10, 0, 10, 0, 10]
+}
+
+test "flowers age while they're in store, and reusing them doesn't make them younger" {
+  expect orders([10, 0, 10], 2) == [10, 0, 10]
+  expect orders([10, 14, 14], 2) == [10, 4, 10]
+}
+
+test "the oldest flowers are reused first" {
+  expect schedule([5, 8, 6], 3)[2] == Sourcing { ordered: 0, reused: [5, 1] }
+}
+
+type Few = Int where 0 <= it <= 9
+
+test "the orders are those of a crew that dates every garland" (needs: [Few; 5], life: FreshDays) {
+  var days_left = List<Int>(), bought = List<Size>()
+  for needed in needs {
+    bought.push(max(0, needed - days_left.size))
+    while days_left.size < needed { days_left.push(life) }
+    days_left = days_left.map(days => days - 1).filter(days => days > 0)
+  }
+
+  expect orders(needs.map(needed => Size(needed)), life) == bought
+}
+
+test "each strand is rounded up by itself, and each flower is ordered apart" {
+  var plan = empty_plan()
+  for x in [0, 1000] { _ = add_pole(edit plan, x, 0, 600) }
+
+  // Each of these is 10.58 m long, which takes 8 lengths of 1.5 m. Two together would take 15.
+  for day in [0, 0, 1, 2] { hang(edit plan, 1, 2, 150, day: day) }
+  hang(edit plan, 1, 2, 100, day: 1, material: :garland(:rose))
+  hang(edit plan, 1, 2, 100, day: 1, material: fairy_lights)
+
+  lines = order_lines(plan)
+  expect lines.map(
+    it => (it.day, it.flower, it.hung_length, it.needed, it.sourcing.ordered, it.cost)
+  )
+    == [
+      (0, :orange_marigold, 2116, 16, 16, 960),
+      (1, :orange_marigold, 1058, 8, 0, 0),
+      (1, :rose, 1027, 11, 11, 1980),
+      (2, :orange_marigold, 1058, 8, 8, 480),
+    ]
+}
