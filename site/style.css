@@ -60,11 +60,18 @@
 .masthead {
   display: flex;
   align-items: center;
-  gap: 1.5rem;
+  flex-wrap: wrap;
+  gap: 0.25rem 1.5rem;
   padding: 0.5rem 1rem;
   border-bottom: 1px solid var(--border);
   background: var(--card);
 }
 
 .masthead h1 { margin: 0; font-size: 1.3rem; color: var(--primary-text); white-space: nowrap; }
-.design { display: grid; min-height: 0; margin: 0; padding: 0; }
+.masthead .actions { display: flex; gap: 0.25rem; margin-inline-start: auto; }
+.masthead .alert { flex-basis: 100%; margin: 0; }
+
+.design { display: grid; grid-template: minmax(0, 1fr) / minmax(0, 1fr) 22rem; margin: 0; padding: 0; }
+.sidebar { overflow-y: auto; border-inline-start: 1px solid var(--border); background: var(--card); }
+.sidebar > section { padding: 0.9rem 1rem; border-bottom: 1px solid var(--border); outline: none; }
+.sidebar h2 { margin: 0 0 0.5rem; font-size: 1.1rem; }

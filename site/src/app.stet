@@ -1,14 +1,55 @@
 // A planner for the garlands and lights of a five-day wedding in one courtyard.
+import icons { Icon }
 import widgets/tabs
+import widgets/toasts
+import widgets/tooltips
 import ./panels/days { DayTabs }
+import ./panels/summary { Checks, Lengths }
 import ./scene/stage { Stage }
+import ./state/studio
 
 view Page() {
   <div class="app">
-    <header class="masthead"><h1>"Marigold Swags"</h1></header>
+    <Masthead/>
     <main>
       <DayTabs/>
-      <tabs.Panel id="days" class="design"><Stage/></tabs.Panel>
+      <tabs.Panel id="days" class="design">
+        <Stage/>
+        <aside class="sidebar"><Checks/><Lengths/></aside>
+      </tabs.Panel>
     </main>
+    <toasts.ToastList/>
+    <tooltips.Tooltips/>
   </div>
+}
+
+view Masthead() {
+  <header class="masthead">
+    <h1>"Marigold Swags"</h1>
+    <div class="actions">
+      <button
+        class="ghost icon"
+        aria-label="Undo"
+        data-tip="Undo"
+        disabled={not studio.can_undo}
+        on.click={studio.step_back()}
+      >
+        <Icon name={icons.undo_2}/>
+      </button>
+      <button
+        class="ghost icon"
+        aria-label="Redo"
+        data-tip="Redo"
+        disabled={not studio.can_redo}
+        on.click={studio.step_forward()}
+      >
+        <Icon name={icons.redo_2}/>
+      </button>
+    </div>
+    if studio.is_unreadable {
+      <p class="alert warning" role="alert">
+        "The plan that this browser saved couldn't be read, so this is the example."
+      </p>
+    }
+  </header>
 }

@@ -1,4 +1,9 @@
+import json
 import test_tabs { css, open_tab }
+import ./rules/fixtures { add_pole, hang }
+import ./rules/plan { Id }
+import ./rules/yard { Anchor }
+import ./sample { gateway, open_with, saved }
 
 with test_tabs
 
@@ -14,4 +19,83 @@ test "each day is drawn with its own routes and its own light" {
   expect tab.count(css(".carpet.for-horse")) == 1 and tab.count(css(".stage.after-dark")) == 0
   tab.click(css(".days strong", text: "Sangeet"))
   expect tab.count(css(".carpet.for-horse")) == 0 and tab.count(css(".stage.after-dark")) == 1
+}
+
+test "a low strand is listed and flagged with its figures" {
+  tab = open_with(gateway())
+  expect tab.texts(css(".problem strong")) == ["Too low for the groom's horse"]
+  expect tab.texts(css(".problem span"))
+    == ["Orange marigold P1–P2 leaves 3.45 m, and the route needs 3.50 m."]
+  expect tab.texts(css(".flag")) == ["0.05 m too low"]
+}
+
+test "touches, strands on the ground and poles in the way are listed too" {
+  var plan = gateway()
+  plan.set_sag(1, 52)
+  pole = add_pole(edit plan, 1000, 1100, 400)
+  hang(edit plan, 3, 1, 550)
+  hang(edit plan, pole, 3, 10)
+  tab = open_with(plan)
+  expect tab.texts(css(".flag")) == ["In the way", "On the ground", "Touching"]
+  expect tab.texts(css(".problem span"))[..2] == [
+    "P4 stands in the route of the groom's horse.",
+    "Orange marigold P3–P1 sags all the way down.",
+  ]
+}
+
+test "the lengths are totaled by material, for the day that's showing" {
+  var plan = gateway()
+  hang(edit plan, 2, 1, 100)
+  hang(edit plan, 2, 1, 100, day: 1)
+  tab = open_with(plan)
+  expect tab.texts(css(".lengths summary"))
+    == ["Orange marigold × 2 20.85 m", "Fairy lights × 1 10.07 m"]
+  expect tab.texts(css(".lengths .total")) == ["In all 30.92 m"]
+  tab.click(css(".days strong", text: "Mehndi"))
+  expect tab.texts(css(".lengths .total")) == ["In all 10.27 m"]
+  expect tab.is_visible("Nothing touches. This day has no route, so no headroom was checked.")
+}
+
+test "Fix lifts a strand just clear, and that can be undone, redone and reloaded" {
+  tab = open_with(gateway())
+  tab.click(css(".problem .small"))
+  all_clear: List<Text> = [
+    "Nothing touches. Headroom is checked at 2 crossings, with at least 0.00 m to spare.",
+  ]
+  expect tab.texts(css(".all-clear")) == all_clear and saved(tab).strands.get(1)?.sag == 145
+  tab.click("Undo")
+  expect saved(tab) == gateway() and tab.is_disabled("Undo")
+  tab.click("Redo")
+  tab.reload()
+  expect tab.texts(css(".all-clear")) == all_clear
+}
+
+test "Fix says so when no sag would do" {
+  var plan = gateway()
+  plan.remove_strand(2)
+  for id in [Id(1), 2] {
+    plan.set_anchor(id, Anchor { ..plan.anchor(id), height: 340 })
+  }
+
+  tab = open_with(plan)
+  tab.click(css(".problem .small"))
+  expect tab.is_visible("No sag clears everything. Try raising or moving an anchor.")
+  expect saved(tab) == plan
+}
+
+test "Undo doesn't erase what another tab has saved" {
+  tab = open_with(gateway())
+  tab.click(css(".problem .small"))
+  other = open_tab("/")
+  other.store(:local, "wedding", json.encode(gateway()))
+  expect tab.is_disabled("Undo") and tab.count(css(".problem")) == 1
+}
+
+test "a damaged save is reported" {
+  tab = open_tab("/")
+  tab.store(:local, "wedding", "\{oops")
+  tab.reload()
+  expect tab.is_visible(
+    "The plan that this browser saved couldn't be read, so this is the example."
+  )
 }

@@ -1,10 +1,14 @@
 // How the page writes its figures, and what it calls things.
-import ./rules/plan { Day, Plan, Strand }
+import ./rules/plan { Day, Id, Plan, Strand }
+import ./rules/survey { Problem }
 
 // Two decimal places of a meter are whole centimeters.
 pub type Meters = Decimal(2)
 
 pub fn meters(centimeters: Int) -> Text { "{Meters.units(centimeters)} m" }
+
+expect meters(1205) == "12.05 m"
+expect meters(-7) == "-0.07 m"
 
 pub fn day_name(plan: Plan, day: Day) -> Text {
   name = plan.ceremonies[day].name.trim()
@@ -19,5 +23,29 @@ pub fn strand_name(plan: Plan, strand: Strand) -> Text {
   "{strand.material.label()} {ends_name(plan, strand)}"
 }
 
-expect meters(1205) == "12.05 m"
-expect meters(-7) == "-0.07 m"
+pub fn route_name(plan: Plan, id: Id) -> Str {
+  plan.processions.get(id)?.route.traveler.label else "Route"
+}
+
+// A problem in a few words, and then in a sentence with its figures.
+pub fn describe(plan: Plan, problem: Problem) -> (Text, Text) {
+  match problem {
+    :too_low(low) => (
+      "Too low for the {route_name(plan, low.route).lower_ascii()}",
+      "{name_of(plan, low.strand)} leaves {meters(low.height)}, and the route needs {meters(low.needed)}.",
+    )
+    :on_ground(strand, _) => ("On the ground", "{name_of(plan, strand)} sags all the way down.")
+    :touching(one, other, at) => (
+      "Strands touch",
+      "{name_of(plan, one)} meets {name_of(plan, other)}, about {(at.z / 100.0).to_fixed(1)} m up.",
+    )
+    :pole_in_route(pole, route) => (
+      "Pole in the way",
+      "{plan.anchor_name(pole)} stands in the route of the {route_name(plan, route).lower_ascii()}.",
+    )
+  }
+}
+
+fn name_of(plan: Plan, id: Id) -> Text {
+  strand_name(plan, plan.strands.get(id) else panic("the problem is from another plan"))
+}

@@ -1,13 +1,66 @@
-// The plan that's being worked on, and the day of it that's showing.
+// The plan that's being worked on, the day of it that's showing, and what's selected there.
+import storage
+import extra/undo
 import ../rules/example { example_plan }
-import ../rules/plan { Day, day_count }
+import ../rules/plan { Day, Id, Plan, day_count }
 import ../rules/survey { survey }
 
-pub var plan = example_plan()
-pub var day: Day = 3
+pub type Item = anchor(Id) | strand(Id) | route(Id)
+
+live store = storage.slot("wedding", example_plan(), on.outside_change: forget_history())
+
+var history = undo.History<Plan>.new(max_steps: 200)
+var chosen: Item? = none
+
+pub live plan = @store.value
+pub live is_unreadable = @store.is_unreadable
+pub live can_undo = @history.can_undo()
+pub live can_redo = @history.can_redo()
+
+pub live surveys = List.filled_by(day_count, each => survey(@store.value, each))
+
+// The page opens on the first day that needs attention.
+pub var day = Day(@surveys.find_where(it => not it.problems.is_empty()) else 0)
 
 pub live ceremony = @plan.ceremonies[@day]
 pub live today = survey(@plan, @day)
-pub live surveys = List.filled_by(day_count, each => survey(@plan, each))
 
-pub fn show_day(chosen: Day) { @day = chosen }
+// Undo or another tab can take away what was chosen.
+pub live selection: Item? = match @chosen {
+  some(:anchor(id)) if @plan.anchors.has(id) => @chosen
+  some(:strand(id)) if @plan.strands.get(id)?.day == @day => @chosen
+  some(:route(id)) if @plan.processions.get(id)?.day == @day => @chosen
+  else => none
+}
+
+pub fn select(item: Item?) { @chosen = item }
+
+pub fn show_day(shown: Day) {
+  @day = shown
+  @chosen = none
+}
+
+// Makes a change as one step for Undo, and saves it.
+pub fn change<R: Owned>(make_change: fn(edit Plan) -> R) -> R {
+  var next = copy @store.value
+  outcome = make_change(edit next)
+  if next != @store.value {
+    @history.record(@store.value)
+    @store.set(next)
+  }
+
+  outcome
+}
+
+pub fn step_back() {
+  var next = copy @store.value
+  if @history.undo(edit next) { @store.set(next) }
+}
+
+pub fn step_forward() {
+  var next = copy @store.value
+  if @history.redo(edit next) { @store.set(next) }
+}
+
+// Undo would otherwise erase what another tab has saved.
+fn forget_history() { @history.clear() }

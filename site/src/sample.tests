@@ -1,0 +1,29 @@
+// A small plan for page tests, whose figures are easy to work out by hand.
+import json
+import test_tabs { BrowserTab, open_tab }
+import ./rules/fixtures { add_pole, empty_plan, fairy_lights, hang, horse_route }
+import ./rules/plan { Plan }
+
+// P1 and P2 are 10 m apart and 5 m high, and on the first day the horse passes halfway between
+// them. That day's marigolds sag 1.5 m and are 10.58 m long, and its lights sag 0.5 m and are 10.07
+// m long. P3 holds nothing.
+pub fn gateway() -> Plan {
+  var plan = empty_plan()
+  for x in [500, 1500] { _ = add_pole(edit plan, x, 700, 500) }
+  _ = add_pole(edit plan, 500, 1100, 500)
+  hang(edit plan, 1, 2, 150)
+  hang(edit plan, 1, 2, 50, material: fairy_lights)
+  _ = plan.add_route(0, horse_route(1000))
+  plan
+}
+
+pub fn open_with(plan: Plan) -> BrowserTab {
+  tab = open_tab("/")
+  tab.store(:local, "wedding", json.encode(plan))
+  tab.reload()
+  tab
+}
+
+pub fn saved(tab: BrowserTab) -> Plan {
+  json.try_decode<Plan>(tab.stored(:local, "wedding") else "") else panic("no plan is saved")
+}

@@ -1,0 +1,43 @@
+// Marks each of a day's problems at the place where it is.
+import ../rules/headroom { Clearance }
+import ../rules/plan { Plan }
+import ../rules/survey { Problem }
+import ../words { meters }
+import ./camera { Camera, Dot }
+
+pub view Warnings(camera: Camera, plan: Plan, problems: [Problem]) {
+  <g class="warnings" aria-hidden="true">
+    for index, problem in problems key index {
+      match problem {
+        :too_low(clearance) => <Gauge camera={camera} clearance={clearance}/>
+        :on_ground(_, at) => <Flag at={camera.dot(at)} text="On the ground"/>
+        :touching(_, _, at) => <Flag at={camera.dot(at)} text="Touching"/>
+        :pole_in_route(pole, _) => <Flag
+          at={camera.dot(plan.anchor(pole).spot.point())}
+          text="In the way"
+        />
+      }
+    }
+  </g>
+}
+
+// A measuring rod, from the ground up to the headroom that the route needs.
+view Gauge(camera: Camera, clearance: Clearance) {
+  live lowest = clearance.crossing.lowest
+
+  <path class="rod" d={camera.path([@lowest.on_ground(), @lowest])}/>
+  <path class="missing" d={camera.path([@lowest, @lowest.at_height(F64(clearance.needed))])}/>
+  <Flag at={camera.dot(@lowest)} text="{meters(clearance.needed - clearance.height)} too low"/>
+}
+
+view Flag(at: Dot, text: Str) {
+  live width = F64(text.char_count()) * 6.6 + 16.0
+
+  <g class="flag" transform={at.translation()}>
+    <g class="marker">
+      <circle r="13"/>
+      <rect x="17" y="4" width={@width} height="21" rx="10.5"/>
+      <text x={17.0 + @width / 2.0} y="18.5">{text}</text>
+    </g>
+  </g>
+}
