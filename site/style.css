@@ -74,4 +74,4 @@
 .design { display: grid; grid-template: minmax(0, 1fr) / minmax(0, 1fr) 22rem; margin: 0; padding: 0; }
 .sidebar { overflow-y: auto; border-inline-start: 1px solid var(--border); background: var(--card); }
 .sidebar > section { padding: 0.9rem 1rem; border-bottom: 1px solid var(--border); outline: none; }
-.sidebar h2 { margin: 0 0 0.5rem; font-size: 1.1rem; }
+.sidebar h2 { margin: 0 0 0.5rem; font: 600 1.15rem/1.3 var(--font-heading); }

@@ -6,10 +6,11 @@ import widgets/tooltips
 import ./panels/days { DayTabs }
 import ./panels/summary { Checks, Lengths }
 import ./scene/stage { Stage }
+import ./state/hand
 import ./state/studio
 
 view Page() {
-  <div class="app">
+  <div class="app" on.keydown.escape={hand.abandon()}>
     <Masthead/>
     <main>
       <DayTabs/>

@@ -1,8 +1,11 @@
 // A small plan for page tests, whose figures are easy to work out by hand.
 import json
-import test_tabs { BrowserTab, open_tab }
+import test_tabs { BrowserTab, css, open_tab }
+import extra/gestures { Placement }
 import ./rules/fixtures { add_pole, empty_plan, fairy_lights, hang, horse_route }
 import ./rules/plan { Plan }
+import ./rules/space { Point }
+import ./scene/camera { Angle, Camera, from_the_roof }
 
 // P1 and P2 are 10 m apart and 5 m high, and on the first day the horse passes halfway between
 // them. That day's marigolds sag 1.5 m and are 10.58 m long, and its lights sag 0.5 m and are 10.07
@@ -26,4 +29,10 @@ pub fn open_with(plan: Plan) -> BrowserTab {
 
 pub fn saved(tab: BrowserTab) -> Plan {
   json.try_decode<Plan>(tab.stored(:local, "wedding") else "") else panic("no plan is saved")
+}
+
+// Moves the pointer to where a point of the courtyard is drawn, before any turning or zooming.
+pub fn point_to(tab: BrowserTab, point: Point, angle: Angle = from_the_roof) {
+  dot = Camera(empty_plan().yard, angle, Placement {}).dot(point)
+  tab.point_at(css("#courtyard"), dot.x, dot.y)
 }

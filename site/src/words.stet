@@ -5,10 +5,11 @@ import ./rules/survey { Problem }
 // Two decimal places of a meter are whole centimeters.
 pub type Meters = Decimal(2)
 
-pub fn meters(centimeters: Int) -> Text { "{Meters.units(centimeters)} m" }
+// The space is one that a line never breaks at.
+pub fn meters(centimeters: Int) -> Text { "{Meters.units(centimeters)}\u{a0}m" }
 
-expect meters(1205) == "12.05 m"
-expect meters(-7) == "-0.07 m"
+expect meters(1205) == "12.05\u{a0}m"
+expect meters(-7) == "-0.07\u{a0}m"
 
 pub fn day_name(plan: Plan, day: Day) -> Text {
   name = plan.ceremonies[day].name.trim()
@@ -23,9 +24,7 @@ pub fn strand_name(plan: Plan, strand: Strand) -> Text {
   "{strand.material.label()} {ends_name(plan, strand)}"
 }
 
-pub fn route_name(plan: Plan, id: Id) -> Str {
-  plan.processions.get(id)?.route.traveler.label else "Route"
-}
+pub fn route_name(plan: Plan, id: Id) -> Str { plan.route(id)?.traveler.label else "Route" }
 
 // A problem in a few words, and then in a sentence with its figures.
 pub fn describe(plan: Plan, problem: Problem) -> (Text, Text) {

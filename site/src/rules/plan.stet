@@ -142,6 +142,12 @@ pub fn Plan.add_route(edit self, day: Day, route: Route) -> Id {
   id
 }
 
+pub fn Plan.route(self, id: Id) -> Route? { @processions.get(id)?.route }
+
+pub fn Plan.set_route(edit self, id: Id, route: Route) {
+  if edit @processions.get(id) is some(procession) { procession.route = route }
+}
+
 pub fn Plan.clear_day(edit self, day: Day) {
   @strands.retain((_, strand) => strand.day != day)
   @processions.retain((_, procession) => procession.day != day)

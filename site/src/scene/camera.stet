@@ -131,3 +131,15 @@ pub fn Camera.far_walls(self, yard: Yard) -> List<Wall> {
     }
   })
 }
+
+// The far walls that aren't too nearly edge on to point at.
+pub fn Camera.facing_walls(self, yard: Yard) -> List<Wall> {
+  @far_walls(yard).filter(wall => wall.side.inward.dot(@nearer) > 0.2)
+}
+
+pub fn Wall.has(self, point: Point) -> Bool {
+  offset = point.minus(@surface.corner)
+  offset.dot(@side.inward).abs() < 0.5
+    and 0.0 <= offset.dot(@surface.across) <= @length
+    and 0.0 <= offset.z <= F64(wall_height)
+}

@@ -9,13 +9,14 @@ import ./strands { Beads }
 
 const pieces_in_a_strand = 28
 
-pub view Decor(camera: Camera, plan: Plan, day: Day, strands: [Hung]) {
+// The children are drawn just behind the strands.
+pub view Decor(camera: Camera, plan: Plan, day: Day, strands: [Hung], children: view()) {
   <Haveli camera={camera} yard={plan.yard}>
     for id, procession in plan.processions key id {
       if procession.day == day { <Carpet route={procession.route}/> }
     }
   </Haveli>
-  <g aria-hidden="true">
+  <g class="decor" aria-hidden="true">
     for hung in strands {
       <path
         class="shadow"
@@ -25,6 +26,7 @@ pub view Decor(camera: Camera, plan: Plan, day: Day, strands: [Hung]) {
     for id, anchor in plan.anchors key id {
       <Support camera={camera} anchor={anchor} is_in_use={plan.is_in_use(id, day)}/>
     }
+    children()
     for hung in strands.sorted_by(it => camera.nearness(it.curve.point_across(0.5))) {
       <Beads path={strand_path(camera, hung)} material={hung.strand.material} scale={camera.scale}/>
     }

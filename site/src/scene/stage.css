@@ -1,2 +1,14 @@
 .stage { position: relative; min-height: 0; overflow: hidden; background: var(--sky); }
-#courtyard { position: absolute; inset: 0; width: 100%; height: 100%; }
+
+#courtyard {
+  position: absolute;
+  inset: 0;
+  width: 100%;
+  height: 100%;
+  cursor: grab;
+  touch-action: none;
+  user-select: none;
+}
+
+.view-buttons { position: absolute; inset: 0.75rem 0.75rem auto auto; display: flex; align-items: center; gap: 0.35rem; }
+.view-buttons > button { background: var(--card); }

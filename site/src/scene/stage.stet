@@ -1,17 +1,79 @@
-// The picture of the courtyard.
-import extra/gestures { Placement }
+// The picture of the courtyard, and the buttons that change the view of it.
+import icons { Icon }
+import extra/zoomable/buttons
+import ../state/hand
 import ../state/studio
-import ./camera { Camera, from_the_roof, height, width }
+import ../state/viewpoint
+import ./camera { height, width }
 import ./decor { Decor }
+import ./handles { Halo, Handles }
 import ./warnings { Warnings }
 
 pub view Stage() {
-  live camera = Camera(studio.plan.yard, from_the_roof, Placement {})
+  live camera = viewpoint.camera
 
   <div class="stage scene" class.after-dark={studio.ceremony.is_after_dark}>
-    <svg id="courtyard" viewBox="0 0 {width} {height}" role="group" aria-label="Courtyard">
-      <Decor camera={@camera} plan={studio.plan} day={studio.day} strands={studio.today.strands}/>
+    <svg
+      id="courtyard"
+      viewBox="0 0 {width} {height}"
+      role="group"
+      aria-label="Courtyard"
+      on.pointerdown={hand.begin(event)}
+      on.pointermove={hand.move(event)}
+      on.pointerup={hand.end(event)}
+      on.pointercancel={hand.cancel(event)}
+      on.wheel={hand.wheel(event)}
+    >
+      <Decor camera={@camera} plan={studio.plan} day={studio.day} strands={studio.today.strands}>
+        <Halo camera={@camera}/>
+      </Decor>
       <Warnings camera={@camera} plan={studio.plan} problems={studio.today.problems}/>
+      <Handles camera={@camera}/>
     </svg>
+    <ViewButtons/>
+    <buttons.Buttons
+      can_zoom_in={viewpoint.zoom < viewpoint.most_zoom}
+      can_zoom_out={viewpoint.zoom > 1.0}
+      on.zoom={viewpoint.zoom_by(value)}
+    />
+  </div>
+}
+
+view ViewButtons() {
+  <div class="view-buttons">
+    if not viewpoint.is_from_above {
+      <button
+        class="icon small"
+        aria-label="Turn left"
+        data-tip="Turn left"
+        on.click={viewpoint.orbit(-20.0, 0.0)}
+      >
+        <Icon name={icons.rotate_cw}/>
+      </button>
+      <button
+        class="icon small"
+        aria-label="Turn right"
+        data-tip="Turn right"
+        on.click={viewpoint.orbit(20.0, 0.0)}
+      >
+        <Icon name={icons.rotate_ccw}/>
+      </button>
+    }
+    <div class="segmented" role="group" aria-label="View">
+      <button
+        class="small"
+        aria-pressed={not viewpoint.is_from_above}
+        on.click={viewpoint.look_from_above(false)}
+      >
+        "3D"
+      </button>
+      <button
+        class="small"
+        aria-pressed={viewpoint.is_from_above}
+        on.click={viewpoint.look_from_above(true)}
+      >
+        "From above"
+      </button>
+    </div>
   </div>
 }

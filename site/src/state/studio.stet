@@ -12,7 +12,10 @@ live store = storage.slot("wedding", example_plan(), on.outside_change: forget_h
 var history = undo.History<Plan>.new(max_steps: 200)
 var chosen: Item? = none
 
-pub live plan = @store.value
+// The plan as a drag has it for now. It's saved only when the drag ends.
+var draft: Plan? = none
+
+pub live plan = @draft else @store.value
 pub live is_unreadable = @store.is_unreadable
 pub live can_undo = @history.can_undo()
 pub live can_redo = @history.can_redo()
@@ -44,12 +47,28 @@ pub fn show_day(shown: Day) {
 pub fn change<R: Owned>(make_change: fn(edit Plan) -> R) -> R {
   var next = copy @store.value
   outcome = make_change(edit next)
+  save(next)
+  outcome
+}
+
+// Shows a change to the saved plan, in place of any that was being shown.
+pub fn try_out(make_change: fn(edit Plan)) {
+  var next = @store.value
+  make_change(edit next)
+  @draft = next
+}
+
+pub fn keep_draft() { save(@draft else return) }
+
+pub fn drop_draft() { @draft = none }
+
+fn save(next: Plan) {
   if next != @store.value {
     @history.record(@store.value)
     @store.set(next)
   }
 
-  outcome
+  drop_draft()
 }
 
 pub fn step_back() {
@@ -62,5 +81,8 @@ pub fn step_forward() {
   if @history.redo(edit next) { @store.set(next) }
 }
 
-// Undo would otherwise erase what another tab has saved.
-fn forget_history() { @history.clear() }
+// Undo, or the end of a drag, would otherwise erase what another tab has saved.
+fn forget_history() {
+  @history.clear()
+  drop_draft()
+}

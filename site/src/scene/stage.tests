@@ -1,0 +1,77 @@
+import test_tabs { BrowserTab, css }
+import extra/gestures { Placement }
+import ../rules/fixtures { spot }
+import ../rules/space { Point }
+import ../sample { gateway, open_with, point_to, saved }
+import ./camera { Camera, from_above, from_the_roof }
+
+with test_tabs
+
+const marigolds_middle = Point { x: 1000.0, y: 700.0, z: 350.0 }
+
+fn pull_marigolds_to(tab: BrowserTab, z: F64) {
+  point_to(tab, marigolds_middle)
+  tab.pointer_down()
+  point_to(tab, marigolds_middle.at_height(z + 30.0))
+  point_to(tab, marigolds_middle.at_height(z))
+}
+
+test "a strand is drawn from anchor to anchor through its sag" {
+  tab = open_with(gateway())
+  camera = Camera(gateway().yard, from_the_roof, Placement {})
+  drawn = tab.attribute(css(".decor .beads[stroke='#ff8208']"), "d") else ""
+  dots = drawn[1..].split('L').list()
+  expect "M{dots[0]}L{dots[14]}L{dots[28]}"
+    == camera.path([gateway().anchor(1).tip(), marigolds_middle, gateway().anchor(2).tip()])
+}
+
+test "the checks and lengths follow a drag, which is saved as one step when it ends" {
+  tab = open_with(gateway())
+  pull_marigolds_to(tab, 400.0)
+  expect tab.texts(css(".lever")) == ["1.00 m sag"] and tab.count(css(".problem")) == 0
+  expect tab.texts(css(".lengths .total")) == ["In all 20.34 m"] and saved(tab) == gateway()
+  tab.pointer_up()
+  expect saved(tab).strands.get(1)?.sag == 100
+  tab.click("Undo")
+  expect saved(tab) == gateway() and tab.is_disabled("Undo")
+}
+
+test "Escape puts back what's being dragged, and the rest of the drag does nothing" {
+  tab = open_with(gateway())
+  pull_marigolds_to(tab, 400.0)
+  tab.press("escape")
+  point_to(tab, marigolds_middle.at_height(200.0))
+  tab.pointer_up()
+  expect tab.texts(css(".lever")) == ["1.50 m sag"] and saved(tab) == gateway()
+}
+
+test "a touch that the browser cancels changes nothing" {
+  tab = open_with(gateway())
+  tab.finger_down("Pole P3", 10.0, 10.0)
+  tab.finger_move(css("#courtyard"), 400.0, 300.0)
+  expect tab.attribute("Pole P3", "aria-pressed") == "true"
+  tab.cancel_touch()
+  expect saved(tab) == gateway() and tab.is_disabled("Undo")
+}
+
+test "from above, a pole goes where it's dragged" {
+  tab = open_with(gateway())
+  tab.click("From above")
+  point_to(tab, gateway().anchor(2).tip(), angle: from_above)
+  tab.pointer_down()
+  point_to(tab, Point { x: 1050.0, y: 300.0 }, angle: from_above)
+  tab.pointer_up()
+  expect saved(tab).anchor(2).spot == spot(1050, 300)
+  expect tab.is_visible("P2 stands in the route of the groom's horse.")
+}
+
+test "dragging the ground turns the courtyard, and leaves the plan alone" {
+  tab = open_with(gateway())
+  expect tab.count(css(".wall-west")) == 1 and tab.count(css(".wall-east")) == 0
+  point_to(tab, Point { x: 200.0, y: 1300.0 })
+  tab.pointer_down()
+  point_to(tab, Point { x: 900.0, y: 1300.0 })
+  tab.pointer_up()
+  expect tab.count(css(".wall-west")) == 0 and tab.count(css(".wall-east")) == 1
+  expect tab.is_disabled("Undo")
+}
