@@ -72,6 +72,7 @@
 .masthead .alert { flex-basis: 100%; margin: 0; }
 
 .design { display: grid; grid-template: minmax(0, 1fr) / minmax(0, 1fr) 22rem; margin: 0; padding: 0; }
+.workbench { display: grid; grid-template: auto minmax(0, 1fr) auto / minmax(0, 1fr); }
 .sidebar { overflow-y: auto; border-inline-start: 1px solid var(--border); background: var(--card); }
 .sidebar > section { padding: 0.9rem 1rem; border-bottom: 1px solid var(--border); outline: none; }
 .sidebar h2 { margin: 0 0 0.5rem; font: 600 1.15rem/1.3 var(--font-heading); }

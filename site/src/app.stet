@@ -5,6 +5,7 @@ import widgets/toasts
 import widgets/tooltips
 import ./panels/days { DayTabs }
 import ./panels/summary { Checks, Lengths }
+import ./panels/toolbar { Hint, Toolbar }
 import ./scene/stage { Stage }
 import ./state/hand
 import ./state/studio
@@ -15,7 +16,7 @@ view Page() {
     <main>
       <DayTabs/>
       <tabs.Panel id="days" class="design">
-        <Stage/>
+        <div class="workbench"><Toolbar/><Stage/><Hint/></div>
         <aside class="sidebar"><Checks/><Lengths/></aside>
       </tabs.Panel>
     </main>

@@ -30,6 +30,14 @@ pub fn Route.new(traveler: Traveler, from: Spot, to: Spot) -> Route {
   }
 }
 
+// A route that has only been begun has its first stop twice, and the next one takes the spare
+// place.
+pub fn Route.extended_to(self, stop: Spot) -> Route {
+  if @stops.last() == stop { return self }
+  is_just_begun = @stops.size == 2 and @stops[0] == @stops[1]
+  Route { ..self, stops: if is_just_begun { [@stops[0], stop] } else { @stops + [stop] } }
+}
+
 // The straight part between two stops.
 pub data Leg { from: Point, to: Point }
 

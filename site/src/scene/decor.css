@@ -7,6 +7,7 @@
 .motif { stroke: #f3cf78; stroke-width: 18; stroke-dasharray: 0 70; }
 
 .shadow { stroke: var(--cast-shadow); stroke-width: 3; stroke-linecap: round; }
+.spare { opacity: 0.2; }
 .pot { fill: #b8862d; stroke: #7a5415; }
 .pole { stroke: #7d3b22; stroke-linecap: round; }
 .ribbon { stroke: #eebd52; }

@@ -48,26 +48,29 @@ view Carpet(route: Route) {
   </g>
 }
 
-// A hook gets a dotted line down to the ground, since its wall may be cut away.
+// A pole that holds nothing today is faint. A hook gets a dotted line down to the ground, since its
+// wall may be cut away.
 view Support(camera: Camera, anchor: Anchor, is_in_use: Bool) {
   live foot = camera.dot(anchor.spot.point())
   live path = camera.path([anchor.spot.point(), anchor.tip()])
 
-  if anchor.kind == :pole and is_in_use {
-    <ellipse
-      class="pot"
-      cx={@foot.x}
-      cy={@foot.y}
-      rx={24.0 * camera.scale}
-      ry={14.0 * camera.scale}
-    />
-    <path class="pole" d={@path} stroke-width={13.0 * camera.scale}/>
-    <path
-      class="ribbon"
-      d={@path}
-      stroke-width={13.0 * camera.scale}
-      stroke-dasharray="{7.0 * camera.scale} {38.0 * camera.scale}"
-    />
+  if anchor.kind == :pole {
+    <g class.spare={not is_in_use}>
+      <ellipse
+        class="pot"
+        cx={@foot.x}
+        cy={@foot.y}
+        rx={24.0 * camera.scale}
+        ry={14.0 * camera.scale}
+      />
+      <path class="pole" d={@path} stroke-width={13.0 * camera.scale}/>
+      <path
+        class="ribbon"
+        d={@path}
+        stroke-width={13.0 * camera.scale}
+        stroke-dasharray="{7.0 * camera.scale} {38.0 * camera.scale}"
+      />
+    </g>
   } else {
     <path class="plumb-line" d={@path}/>
   }

@@ -3,7 +3,7 @@
 import ../rules/plan { Id, Plan, least_sag, most_sag }
 import ../rules/route { Route }
 import ../rules/space { Point }
-import ../rules/yard { Anchor, Spot, Yard, lowest_anchor, wall_height }
+import ../rules/yard { Anchor, Height, Spot, Yard, lowest_anchor, wall_height }
 import ./camera { Camera, Dot, Surface, level }
 
 // Dragging moves things by this many centimeters at a time.
@@ -91,3 +91,5 @@ fn shifted_spot(yard: Yard, spot: Spot, shift: Point) -> Spot {
 pub fn spot_near(yard: Yard, point: Point) -> Spot {
   yard.nearest_spot(notched(point.x), notched(point.y))
 }
+
+pub fn height_near(z: F64) -> Height { notched(z).clamp(lowest_anchor, wall_height) }

@@ -5,6 +5,7 @@ import ../rules/route { Route }
 import ../rules/yard { Anchor }
 import ../state/hand
 import ../state/studio
+import ../state/tools
 import ../words { meters }
 import ./camera { Camera, Dot }
 import ./decor { strand_path }
@@ -65,7 +66,7 @@ view StrandHandle(camera: Camera, hung: Hung) {
 view AnchorHandle(camera: Camera, id: Id, anchor: Anchor) {
   live is_selected = studio.selection == :anchor(id)
 
-  if anchor.kind == :pole and studio.plan.is_in_use(id, studio.day) {
+  if anchor.kind == :pole {
     <path
       class="shaft"
       d={camera.path([anchor.spot.point(), anchor.tip()])}
@@ -81,8 +82,8 @@ view AnchorHandle(camera: Camera, id: Id, anchor: Anchor) {
     aria-label="{anchor.kind.label} {studio.plan.anchor_name(id)}"
     aria-pressed={@is_selected}
     on.pointerdown={hand.offer(:anchor(id))}
-    on.keydown.enter={studio.select(:anchor(id))}
-    on.keydown.space.prevent={studio.select(:anchor(id))}
+    on.keydown.enter={tools.choose_anchor(id)}
+    on.keydown.space.prevent={tools.choose_anchor(id)}
   >
     <g class="marker">
       <circle class="reach" r="14"/>
@@ -100,7 +101,7 @@ view AnchorHandle(camera: Camera, id: Id, anchor: Anchor) {
 }
 
 view HeightHandle(camera: Camera, id: Id, anchor: Anchor) {
-  if camera.shows_heights() {
+  if camera.shows_heights() and tools.tool != :string {
     <Lever
       at={camera.dot(anchor.tip())}
       lift={27.0}

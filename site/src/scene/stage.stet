@@ -3,10 +3,12 @@ import icons { Icon }
 import extra/zoomable/buttons
 import ../state/hand
 import ../state/studio
+import ../state/tools
 import ../state/viewpoint
 import ./camera { height, width }
 import ./decor { Decor }
 import ./handles { Halo, Handles }
+import ./preview { Preview }
 import ./warnings { Warnings }
 
 pub view Stage() {
@@ -15,6 +17,7 @@ pub view Stage() {
   <div class="stage scene" class.after-dark={studio.ceremony.is_after_dark}>
     <svg
       id="courtyard"
+      class.placing={tools.tool is :pole | :hook | :route}
       viewBox="0 0 {width} {height}"
       role="group"
       aria-label="Courtyard"
@@ -22,12 +25,14 @@ pub view Stage() {
       on.pointermove={hand.move(event)}
       on.pointerup={hand.end(event)}
       on.pointercancel={hand.cancel(event)}
+      on.pointerleave={hand.leave()}
       on.wheel={hand.wheel(event)}
     >
       <Decor camera={@camera} plan={studio.plan} day={studio.day} strands={studio.today.strands}>
         <Halo camera={@camera}/>
       </Decor>
       <Warnings camera={@camera} plan={studio.plan} problems={studio.today.problems}/>
+      if hand.pointer is some(pointer) { <Preview camera={@camera} pointer={pointer}/> }
       <Handles camera={@camera}/>
     </svg>
     <ViewButtons/>

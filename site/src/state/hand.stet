@@ -1,8 +1,11 @@
 // What the pointer is doing on the picture: tapping, dragging something, or moving the view.
 import extra/gestures { Motion }
+import ../rules/plan { Id }
 import ../scene/camera { Dot, height, width }
 import ../scene/dragging { Drag, Grip }
+import ../scene/placing { anchor_near }
 import ./studio { Item }
+import ./tools
 import ./viewpoint
 
 const degrees_a_unit = 0.25
@@ -12,6 +15,8 @@ data Press { grip: Grip?, from: Dot }
 var pointers = gestures.Pointers.new()
 var offered: Grip? = none
 var press: Press? = none
+
+pub var pointer: Dot? = none
 
 pub live is_pressing = @press is not none
 
@@ -31,11 +36,15 @@ pub fn begin(event: PointerEvent) {
 }
 
 pub fn move(event: PointerEvent) {
+  dot = dot_at(event, event.x, event.y)
+  @pointer = dot
   motion = in_picture(event, @pointers.move(event) else return)
   if motion.pointer_count > 1 { return viewpoint.pan_and_zoom(motion) }
   held = @press else return
-  drag = Drag { camera: viewpoint.camera, from: held.from, to: dot_at(event, event.x, event.y) }
-  if held.grip is some(grip) and drag.can_move(grip) {
+  drag = Drag { camera: viewpoint.camera, from: held.from, to: dot }
+  if strung_from(held) is some(id) {
+    studio.select(:anchor(id))
+  } else if held.grip is some(grip) and drag.can_move(grip) {
     studio.select(item_of(grip))
     studio.try_out(plan => drag.apply(edit plan, grip))
   } else if viewpoint.is_from_above or viewpoint.zoom > 1.0 {
@@ -48,8 +57,23 @@ pub fn move(event: PointerEvent) {
 pub fn end(event: PointerEvent) {
   is_tap = @pointers.lift(event)
   held = @press.take() else return
-  if is_tap { studio.select(held.grip.map(item_of)) } else { studio.keep_draft() }
+  dot = dot_at(event, event.x, event.y)
+  if is_tap {
+    tools.click(held.grip.map(item_of), dot)
+  } else if strung_from(held) is not none {
+    if anchor_near(viewpoint.camera, studio.plan, dot) is some(id) { tools.choose_anchor(id) }
+    studio.select(none)
+  } else {
+    studio.keep_draft()
+  }
 }
+
+// With the String tool, a drag from an anchor pulls out a strand, and doesn't move the anchor.
+fn strung_from(held: Press) -> Id? {
+  if tools.tool == :string and held.grip is some(:anchor(id)) { id } else { none }
+}
+
+pub fn leave() { @pointer = none }
 
 pub fn cancel(event: PointerEvent) {
   @pointers.cancel(event)

@@ -1,0 +1,25 @@
+// Fields for a number that has limits. One that's outside them is refused, and the field goes back.
+import widgets/toasts
+import ../words { Meters, meters }
+
+// The numbers are in centimeters, and the field shows meters.
+pub view MetersField(label: Str, length: Int, least: Int, most: Int, on.change: Int, ...input) {
+  fn enter(typed: Meters) {
+    if least <= typed.units <= most { return on.change(typed.units) }
+    toasts.show("{label} has to be from {meters(least)} to {meters(most)}.", kind: :warning)
+  }
+
+  <label class="field">
+    <span>{label}</span>
+    <span class="input">
+      <input
+        inputmode="decimal"
+        aria-label={label}
+        value={Meters.units(length)}
+        on.change={enter(value)}
+        ...
+      />
+      <span class="muted">"m"</span>
+    </span>
+  </label>
+}
