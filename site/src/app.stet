@@ -3,7 +3,9 @@ import icons { Icon }
 import widgets/tabs
 import widgets/toasts
 import widgets/tooltips
+import ./panels/ceremony { Routes }
 import ./panels/days { DayTabs }
+import ./panels/inspector { Inspector }
 import ./panels/summary { Checks, Lengths }
 import ./panels/toolbar { Hint, Toolbar }
 import ./scene/stage { Stage }
@@ -17,7 +19,7 @@ view Page() {
       <DayTabs/>
       <tabs.Panel id="days" class="design">
         <div class="workbench"><Toolbar/><Stage/><Hint/></div>
-        <aside class="sidebar"><Checks/><Lengths/></aside>
+        <aside class="sidebar"><Inspector/><Checks/><Lengths/><Routes/></aside>
       </tabs.Panel>
     </main>
     <toasts.ToastList/>

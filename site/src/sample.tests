@@ -36,3 +36,8 @@ pub fn point_to(tab: BrowserTab, point: Point, angle: Angle = from_the_roof) {
   dot = Camera(empty_plan().yard, angle, Placement {}).dot(point)
   tab.point_at(css("#courtyard"), dot.x, dot.y)
 }
+
+pub fn enter(tab: BrowserTab, field: Str, text: Str) {
+  tab.type(field, text)
+  tab.press_in(field, "enter")
+}

@@ -10,7 +10,7 @@ p { margin: 0; }
   background: color-mix(in srgb, var(--bad) 9%, transparent);
 }
 
-.problem .plain { display: grid; flex: 1; gap: 0.1rem; text-align: start; }
+.problem .plain { display: grid; flex: 1; justify-content: start; gap: 0.1rem; text-align: start; }
 .problem strong { color: var(--bad); }
 .all-clear { display: flex; gap: 0.5rem; }
 .all-clear :global(svg) { flex: none; margin-top: 0.15rem; color: var(--good); }

@@ -22,7 +22,7 @@ pub view Checks() {
 }
 
 fn all_clear() -> Text {
-  if not studio.plan.processions.any((_, it) => it.day == studio.day) {
+  if studio.plan.routes_on(studio.day).is_empty() {
     return "Nothing touches. This day has no route, so no headroom was checked."
   }
 

@@ -15,8 +15,9 @@
 .settings :global(.field) { display: flex; align-items: center; gap: 0.5rem; white-space: nowrap; }
 .settings :global(.input) { width: 5.5rem; }
 
-.materials { gap: 2px; }
-.materials button { display: grid; place-items: center; min-width: 0; padding: 0.4rem 0; border: 2px solid transparent; border-radius: var(--radius); }
+.materials { min-width: 0; }
+.materials :global(.swatch) { max-width: 100%; }
+.materials button { flex: 0 1 2.5rem; min-width: 0; padding: 0.4rem 0; border: 2px solid transparent; border-radius: var(--radius); }
 .materials button:hover { background: var(--accent); }
 .materials [aria-pressed="true"] { border-color: var(--primary); background: var(--accent); }
 

@@ -144,6 +144,12 @@ pub fn Plan.add_route(edit self, day: Day, route: Route) -> Id {
 
 pub fn Plan.route(self, id: Id) -> Route? { @processions.get(id)?.route }
 
+pub fn Plan.routes_on(self, day: Day) -> List<Id> {
+  @processions.keys().filter(id => @processions.get(id)?.day == day)
+}
+
+pub fn Plan.remove_route(edit self, id: Id) { @processions.retain((other, _) => other != id) }
+
 pub fn Plan.set_route(edit self, id: Id, route: Route) {
   if edit @processions.get(id) is some(procession) { procession.route = route }
 }

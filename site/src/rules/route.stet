@@ -38,6 +38,22 @@ pub fn Route.extended_to(self, stop: Spot) -> Route {
   Route { ..self, stops: if is_just_begun { [@stops[0], stop] } else { @stops + [stop] } }
 }
 
+pub fn Route.with_stop(self, index: Size, stop: Spot) -> Route {
+  var stops = @stops
+  stops[index] = stop
+  Route { ..self, stops }
+}
+
+pub fn Route.without_stop(self, index: Size) -> Route {
+  if @stops.size == 2 { return self }
+  Route { ..self, stops: @stops[..index] + @stops[index + 1..] }
+}
+
+// The width and the headroom become the new traveler's usual ones.
+pub fn Route.taken_by(self, traveler: Traveler) -> Route {
+  Route { ..self, traveler, width: traveler.usual_width, headroom: traveler.usual_headroom }
+}
+
 // The straight part between two stops.
 pub data Leg { from: Point, to: Point }
 

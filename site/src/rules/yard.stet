@@ -12,6 +12,13 @@ pub type Height = Int where lowest_anchor <= it <= wall_height
 
 pub data Yard { width: Side, depth: Side }
 
+pub table Compass | label: Str | runs_east: Bool | inward: Point {
+  north           | "North"    | true            | Point { x: 0.0, y: 1.0 }
+  east            | "East"     | false           | Point { x: -1.0, y: 0.0 }
+  south           | "South"    | true            | Point { x: 0.0, y: -1.0 }
+  west            | "West"     | false           | Point { x: 1.0, y: 0.0 }
+}
+
 // A place on the ground, measured from the west wall and from the north wall.
 pub data Spot { x: Offset, y: Offset }
 
@@ -54,10 +61,30 @@ pub fn Yard.settle(self, anchor: Anchor) -> Anchor {
 }
 
 fn Yard.on_nearest_wall(self, spot: Spot) -> Spot {
+  wall = @wall_at(spot)
+  @spot_on(wall, if wall.runs_east { spot.x } else { spot.y })
+}
+
+// The wall that's nearest to a spot.
+pub fn Yard.wall_at(self, spot: Spot) -> Compass {
   if min(spot.x, @width - spot.x) < min(spot.y, @depth - spot.y) {
-    Spot { ..spot, x: if spot.x * 2 < @width { 0 } else { @width } }
+    if spot.x * 2 < @width { :west } else { :east }
   } else {
-    Spot { ..spot, y: if spot.y * 2 < @depth { 0 } else { @depth } }
+    if spot.y * 2 < @depth { :north } else { :south }
+  }
+}
+
+pub fn Yard.wall_length(self, wall: Compass) -> Side {
+  if wall.runs_east { @width } else { @depth }
+}
+
+// `along` is measured from the wall's west or north end.
+pub fn Yard.spot_on(self, wall: Compass, along: Int) -> Spot {
+  match wall {
+    :north => @nearest_spot(along, 0)
+    :east => @nearest_spot(@width, along)
+    :south => @nearest_spot(along, @depth)
+    :west => @nearest_spot(0, along)
   }
 }
 

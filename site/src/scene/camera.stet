@@ -2,7 +2,7 @@
 // and a drag on the picture is a straight move in the courtyard.
 import extra/gestures { Placement }
 import ../rules/space { Point }
-import ../rules/yard { Yard, wall_height }
+import ../rules/yard { Compass, Yard, longest_side, wall_height }
 
 // The size of the picture, in the units of its viewBox.
 pub const width = 1000.0
@@ -101,33 +101,21 @@ pub fn Camera.point_on(self, surface: Surface, dot: Dot) -> Point {
     .plus(surface.along.times((across.x * y - across.y * x) / area))
 }
 
-pub table Compass | inward: Point {
-  north           | Point { x: 0.0, y: 1.0 }
-  east            | Point { x: -1.0, y: 0.0 }
-  south           | Point { x: 0.0, y: -1.0 }
-  west            | Point { x: 1.0, y: 0.0 }
-}
-
 // The inside of a wall, which runs from left to right and from the ground up.
 pub data Wall { key side: Compass, surface: Surface, length: F64 }
 
 // The nearer walls are cut away, so that they don't hide the courtyard.
 pub fn Camera.far_walls(self, yard: Yard) -> List<Wall> {
   Compass.all.filter(side => side.inward.dot(@nearer) > 0.02).map(side => {
-    (length, reach) = if side is :north | :south {
-      (yard.width, yard.depth)
-    } else {
-      (yard.depth, yard.width)
-    }
-
+    length = F64(yard.wall_length(side))
+    middle = yard.spot_on(side, 0).point().toward(yard.spot_on(side, longest_side).point(), 0.5)
     across = Point { x: side.inward.y, y: -side.inward.x }
-    corner = yard.middle()
-      .minus(side.inward.times(F64(reach) / 2.0))
-      .minus(across.times(F64(length) / 2.0))
+    corner = middle.minus(across.times(length / 2.0))
+
     Wall {
       side,
       surface: Surface { corner, across, along: Point { x: 0.0, y: 0.0, z: 1.0 } },
-      length: F64(length),
+      length,
     }
   })
 }

@@ -68,7 +68,7 @@ view Facade(wall: Wall) {
   for bay in 0..=@half * 2 {
     <g transform="translate({(F64(bay) + 0.5) * @step} 0) scale({@step / bay_width} 1)">
       if wall.side == :north and bay == @half { <Gate/> } else { <Bay/> }
-      if wall.side is :north | :south and (bay == 0 or bay == @half * 2) { <Chhatri/> }
+      if wall.side.runs_east and (bay == 0 or bay == @half * 2) { <Chhatri/> }
     </g>
   }
   <rect class="ledge" y={top - 44.0} width={wall.length} height="20"/>

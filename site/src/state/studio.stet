@@ -1,6 +1,7 @@
 // The plan that's being worked on, the day of it that's showing, and what's selected there.
 import storage
 import extra/undo
+import widgets/toasts
 import ../rules/example { example_plan }
 import ../rules/plan { Day, Id, Plan, day_count }
 import ../rules/survey { survey }
@@ -71,12 +72,36 @@ fn save(next: Plan) {
   drop_draft()
 }
 
+pub fn remove_selection() {
+  item = @selection else return
+  match item {
+    :anchor(id) => remove_anchor(id)
+    :strand(id) => change(edited => edited.remove_strand(id))
+    :route(id) => change(edited => edited.remove_route(id))
+  }
+
+  @chosen = none
+}
+
+// Strands of other days go with it unseen, so that's said.
+fn remove_anchor(id: Id) {
+  (name, held) = (@plan.anchor_name(id), @plan.strands.count((_, strand) => strand.is_tied_to(id)))
+  change(edited => edited.remove_anchor(id))
+  if held > 0 {
+    toasts.show(
+      "{name} is gone, with the {held.with_noun("strand", "strands")} that it held over the five days."
+    )
+  }
+}
+
 pub fn step_back() {
+  drop_draft()
   var next = copy @store.value
   if @history.undo(edit next) { @store.set(next) }
 }
 
 pub fn step_forward() {
+  drop_draft()
   var next = copy @store.value
   if @history.redo(edit next) { @store.set(next) }
 }

@@ -1,0 +1,95 @@
+import test_tabs { BrowserTab, css }
+import ../rules/fixtures { hang, spot }
+import ../sample { enter, gateway, open_with, saved }
+
+with test_tabs
+
+fn select_marigolds(tab: BrowserTab) { tab.click(css(".problem .plain")) }
+
+test "a strand's figures are worked out again for a sag that's typed" {
+  tab = open_with(gateway())
+  select_marigolds(tab)
+  expect tab.texts(css(".figures dd"))
+    == ["10.58 m", "8 × 1.50 m", "3.45 m", "3.45 m, needs 3.50 m"]
+  expect tab.count(css(".profile .headroom.short")) == 1
+  enter(tab, "Sag", "1")
+  expect tab.texts(css(".figures dd"))
+    == ["10.27 m", "7 × 1.50 m", "3.95 m", "3.95 m, needs 3.50 m"]
+  expect tab.count(css(".profile .headroom.short")) == 0
+}
+
+test "the side view is to scale" {
+  tab = open_with(gateway())
+  select_marigolds(tab)
+
+  // The 5 m poles are 112 units high, so the route's 2.1 m by 3.5 m is 47.04 by 78.4.
+  for (name, size) in [("width", 47.04), ("height", 78.4), ("x", 136.48)] {
+    drawn = (tab.attribute(css(".headroom"), name) else "").to_float() else 0.0
+    expect drawn.is_near(size, 0.01)
+  }
+}
+
+test "a slide of the sag is saved as one step" {
+  tab = open_with(gateway())
+  select_marigolds(tab)
+  tab.point_at("Sag in centimeters", 60.0, 8.0)
+  tab.pointer_down()
+  for x in [100.0, 140.0] { tab.point_at("Sag in centimeters", x, 8.0) }
+  tab.pointer_up()
+  expect (saved(tab).strands.get(1)?.sag else 0) > 300
+  tab.click("Undo")
+  expect saved(tab) == gateway() and tab.value("Sag") == "1.50"
+}
+
+test "an entry that's out of range, empty or not a number changes nothing" {
+  tab = open_with(gateway())
+  tab.press_in("Pole P1", "enter")
+  enter(tab, "Height", "80")
+  expect tab.texts(css(".toast")) == ["Height has to be from 0.50 m to 8.00 m. ×"]
+    and tab.value("Height") == "5.00"
+  for typed in ["", "tall", "-3"] { enter(tab, "Height", typed) }
+  enter(tab, "From west", "20.01")
+  expect saved(tab) == gateway()
+}
+
+test "a height that's typed goes to its own pole, though another is clicked next" {
+  tab = open_with(gateway())
+  tab.click("Pole P1")
+  tab.type("Height", "6")
+  tab.click("Pole P2")
+  expect saved(tab).anchors.values().map(it => it.height) == [600, 500, 500]
+}
+
+test "a hook can be moved along its wall, and to another" {
+  var plan = gateway()
+  hook = plan.add_anchor(Anchor { kind: :hook, spot: spot(300, 0), height: 500 })
+  tab = open_with(plan)
+  tab.press_in("Hook H4", "enter")
+  enter(tab, "From west", "9.25")
+  tab.type("Wall", "East")
+  expect saved(tab).anchor(hook).spot == spot(2000, 925) and tab.value("From north") == "9.25"
+}
+
+test "removing an anchor says how many strands came down with it" {
+  var plan = gateway()
+  hang(edit plan, 1, 3, 50, day: 4)
+  tab = open_with(plan)
+  tab.press_in("Pole P1", "enter")
+  tab.click("Remove")
+  expect tab.is_visible("P1 is gone, with the 3 strands that it held over the five days.")
+  expect saved(tab).strands.is_empty() and tab.count(css(".inspector")) == 0
+}
+
+test "a route's headroom, width and stops are what's checked" {
+  tab = open_with(gateway())
+  tab.click(css(".routes .plain"))
+  enter(tab, "Headroom", "4")
+  expect tab.texts(css(".flag")) == ["0.55 m too low"]
+  enter(tab, "Width", "8")
+  tab.click("2 stops")
+  expect tab.is_disabled("Remove stop 1")
+  enter(tab, css("[aria-label='Stop 2'] [aria-label='From north']"), "2.9")
+  expect tab.count(css(".flag")) == 0
+  enter(tab, css("[aria-label='Stop 2'] [aria-label='From north']"), "3")
+  expect tab.texts(css(".flag")) == ["0.55 m too low"]
+}
