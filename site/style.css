@@ -55,7 +55,9 @@
 }
 
 .app { display: grid; grid-template: auto minmax(0, 1fr) / minmax(0, 1fr); height: 100dvh; }
-.app > main { display: grid; grid-template: auto minmax(0, 1fr) / minmax(0, 1fr); }
+.app > main { overflow-y: auto; }
+.screen { margin: 0; padding: 0; }
+.screen:has(> .design) { display: grid; grid-template: auto minmax(0, 1fr) / minmax(0, 1fr); height: 100%; }
 
 .masthead {
   display: flex;
@@ -68,6 +70,9 @@
 }
 
 .masthead h1 { margin: 0; font-size: 1.3rem; color: var(--primary-text); white-space: nowrap; }
+.screens { align-self: stretch; margin: -0.5rem 0; border: 0; box-shadow: none; }
+.screens [role="tab"] { height: auto; font-size: 0.95rem; }
+[role="tab"][aria-selected="true"] { border-color: var(--primary); }
 .masthead .actions { display: flex; gap: 0.25rem; margin-inline-start: auto; }
 .masthead .alert { flex-basis: 100%; margin: 0; }
 
@@ -76,3 +81,14 @@
 .sidebar { overflow-y: auto; border-inline-start: 1px solid var(--border); background: var(--card); }
 .sidebar > section { padding: 0.9rem 1rem; border-bottom: 1px solid var(--border); outline: none; }
 .sidebar h2 { margin: 0 0 0.5rem; font: 600 1.15rem/1.3 var(--font-heading); }
+
+/* A sheet is a screen that's read from top to bottom, and can be printed. */
+.sheet { display: grid; grid-template-columns: minmax(0, 1fr); gap: 1.75rem; max-width: 78rem; margin: 0 auto; padding: 1.75rem 1.5rem 4rem; }
+.sheet > header { display: flex; flex-wrap: wrap; align-items: center; gap: 0.5rem; }
+.sheet hgroup { flex: 1 1 20rem; }
+.sheet h2 { margin: 0; font: 600 1.9rem/1.2 var(--font-heading); }
+.sheet h3 { margin: 0; font: 600 1.25rem/1.25 var(--font-heading); }
+.sheet h3 small { display: block; font: 0.75rem var(--font-sans); color: var(--muted-foreground); }
+.sheet > section > p { margin: 0.2rem 0 0.75rem; }
+.day-cards { display: grid; grid-template-columns: repeat(auto-fit, minmax(12.5rem, 1fr)); gap: 0.75rem; }
+.day-cards > .card { margin: 0; padding: 0.85rem; }

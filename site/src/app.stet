@@ -9,17 +9,26 @@ import ./panels/inspector { Inspector }
 import ./panels/summary { Checks, Lengths }
 import ./panels/toolbar { Hint, Toolbar }
 import ./scene/stage { Stage }
+import ./sheets/order { FlowerOrder }
 import ./state/hand
 import ./state/studio
+
+table Screen | label: Str {
+  design     | "Design"
+  flowers    | "Flowers"
+}
+
+var screen = Screen.design
 
 view Page() {
   <div class="app" on.keydown.escape={hand.abandon()}>
     <Masthead/>
     <main>
-      <DayTabs/>
-      <tabs.Panel id="days" class="design">
-        <div class="workbench"><Toolbar/><Stage/><Hint/></div>
-        <aside class="sidebar"><Inspector/><Checks/><Lengths/><Routes/></aside>
+      <tabs.Panel id="screens" class="screen">
+        match @screen {
+          :design => <Design/>
+          :flowers => <FlowerOrder/>
+        }
       </tabs.Panel>
     </main>
     <toasts.ToastList/>
@@ -27,9 +36,27 @@ view Page() {
   </div>
 }
 
+view Design() {
+  <DayTabs/>
+  <tabs.Panel id="days" class="design">
+    <div class="workbench"><Toolbar/><Stage/><Hint/></div>
+    <aside class="sidebar"><Inspector/><Checks/><Lengths/><Routes/></aside>
+  </tabs.Panel>
+}
+
 view Masthead() {
   <header class="masthead">
     <h1>"Marigold Swags"</h1>
+    <tabs.Tabs
+      id="screens"
+      class="screens"
+      aria-label="Screens"
+      items={Screen.all}
+      selected={@screen}
+      on.select={@screen = value}
+    >
+      view label(screen) { {screen.label} }
+    </tabs.Tabs>
     <div class="actions">
       <button
         class="ghost icon"

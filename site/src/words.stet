@@ -11,10 +11,28 @@ pub fn meters(centimeters: Int) -> Text { "{Meters.units(centimeters)}\u{a0}m" }
 expect meters(1205) == "12.05\u{a0}m"
 expect meters(-7) == "-0.07\u{a0}m"
 
+// The digits are grouped as they are in India: in twos, apart from the last three.
+pub fn rupees(amount: Int) -> Text {
+  if amount < 1000 { return "₹{amount}" }
+  var groups = ",{(amount % 1000).zero_pad(3)}", rest = amount / 1000
+  while rest >= 100 {
+    groups = ",{(rest % 100).zero_pad(2)}{groups}"
+    rest /= 100
+  }
+
+  "₹{rest}{groups}"
+}
+
+expect rupees(999) == "₹999"
+expect rupees(12_005) == "₹12,005"
+expect rupees(10_203_040) == "₹1,02,03,040"
+
 pub fn day_name(plan: Plan, day: Day) -> Text {
   name = plan.ceremonies[day].name.trim()
-  if name.is_empty() { "Day {day + 1}" } else { name }
+  if name.is_empty() { "Unnamed" } else { name }
 }
+
+pub fn day_title(plan: Plan, day: Day) -> Text { "Day {day + 1}, {day_name(plan, day)}" }
 
 pub fn ends_name(plan: Plan, strand: Strand) -> Text {
   "{plan.anchor_name(strand.from)}–{plan.anchor_name(strand.to)}"

@@ -10,7 +10,7 @@ import ../rules/yard { Anchor, Compass, Spot, lowest_anchor, wall_height }
 import ../scene/profile { Profile }
 import ../state/studio
 import ../words { meters, route_name, strand_name }
-import ./fields { MetersField }
+import ./inputs { MetersField }
 import ./toolbar { MaterialPicker }
 
 // The keys keep an entry that's half typed from landing on the next thing that's selected.

@@ -7,7 +7,7 @@ import ../scene/strands { Swatch }
 import ../state/studio
 import ../state/tools { Tool }
 import ../state/viewpoint
-import ./fields { MetersField }
+import ./inputs { MetersField }
 
 pub view Toolbar() {
   <div class="toolbar">

@@ -1,0 +1,81 @@
+import test_tabs { BrowserTab, css }
+import ../rules/fixtures { empty_plan, hang }
+import ../sample { enter, gateway, open_with }
+
+with test_tabs
+
+// The marigolds take 8, 8 + 7 and 8 + 8 lengths of 1.5 m on the first three days. The roses take 11
+// lengths of 1 m on the second.
+fn open_order() -> BrowserTab {
+  var plan = gateway()
+  for day in [1, 2, 2] { hang(edit plan, 1, 2, 150, day: day) }
+  hang(edit plan, 1, 2, 100, day: 1)
+  hang(edit plan, 1, 2, 100, day: 1, material: :garland(:rose))
+  tab = open_with(plan)
+  tab.click("Flowers")
+  tab
+}
+
+fn marigold_field(label: Str) -> Text {
+  css("[aria-label='Orange marigold'] [aria-label='{label}']")
+}
+
+test "each day's delivery is what it needs, less what's still fresh" {
+  tab = open_order()
+  expect tab.texts(css(".delivery")) == [
+    "Day 1 Haldi Orange marigold 8 × 1.50 m fresh through day 2 ₹480",
+    "Day 2 Mehndi Orange marigold 7 × 1.50 m fresh through day 3 Rose 11 × 1.00 m this day only ₹2,400",
+    "Day 3 Sangeet Orange marigold 9 × 1.50 m fresh through day 4 ₹540",
+    "Day 4 Baraat Nothing to deliver",
+    "Day 5 Reception Nothing to deliver",
+  ]
+  expect tab.texts(css(".totals"))
+    == ["35 stock lengths for ₹3,420. Reusing fresh flowers saves 15 more."]
+  expect tab.texts(css("tbody tr")) == [
+    "Day 1, Haldi Orange marigold 10.58 m 8 none 8 ₹480",
+    "Day 2, Mehndi Orange marigold 20.85 m 15 8 from day 1 7 ₹420",
+    "Day 2, Mehndi Rose 10.27 m 11 none 11 ₹1,980",
+    "Day 3, Sangeet Orange marigold 21.16 m 16 7 from day 2 9 ₹540",
+  ]
+}
+
+test "the order follows the freshness, the stock length and the price that are entered" {
+  tab = open_order()
+  enter(tab, marigold_field("Fresh for"), "1")
+  expect tab.texts(css(".delivery b"))
+    == ["8 × 1.50 m", "15 × 1.50 m", "11 × 1.00 m", "16 × 1.50 m"]
+  enter(tab, marigold_field("Fresh for"), "3")
+  expect tab.texts(css(".delivery b")) == ["8 × 1.50 m", "7 × 1.50 m", "11 × 1.00 m", "1 × 1.50 m"]
+  enter(tab, marigold_field("Stock length"), "5")
+  enter(tab, marigold_field("Price of each"), "20000")
+  expect tab.texts(css(".delivery b")) == ["3 × 5.00 m", "3 × 5.00 m", "11 × 1.00 m"]
+  expect tab.texts(css(".totals"))
+    == ["17 stock lengths for ₹1,21,980. Reusing fresh flowers saves 9 more."]
+}
+
+test "no freshness and no stock length are refused" {
+  tab = open_order()
+  for label in ["Fresh for", "Stock length"] { enter(tab, marigold_field(label), "0") }
+  expect tab.count(css(".toast")) == 2 and tab.is_disabled("Undo")
+  expect tab.value(marigold_field("Fresh for")) == "2"
+}
+
+test "the florist's copy has only what's to be delivered" {
+  tab = open_order()
+  tab.click("Copy for the florist")
+  expect (tab.copied() else "").replace("\u{a0}", " ").lines() == [
+    "Day 1, Haldi",
+    "- Orange marigold: 8 × 1.50 m",
+    "Day 2, Mehndi",
+    "- Orange marigold: 7 × 1.50 m",
+    "- Rose: 11 × 1.00 m",
+    "Day 3, Sangeet",
+    "- Orange marigold: 9 × 1.50 m",
+  ]
+}
+
+test "with no garlands there's nothing to order" {
+  tab = open_with(empty_plan())
+  tab.click("Flowers")
+  expect tab.is_visible("No garlands are hung yet.") and tab.is_disabled("Copy for the florist")
+}
