@@ -10,12 +10,14 @@ import ./panels/summary { Checks, Lengths }
 import ./panels/toolbar { Hint, Toolbar }
 import ./scene/stage { Stage }
 import ./sheets/order { FlowerOrder }
+import ./sheets/rota { LightRota }
 import ./state/hand
 import ./state/studio
 
 table Screen | label: Str {
   design     | "Design"
   flowers    | "Flowers"
+  lights     | "Lights"
 }
 
 var screen = Screen.design
@@ -28,6 +30,7 @@ view Page() {
         match @screen {
           :design => <Design/>
           :flowers => <FlowerOrder/>
+          :lights => <LightRota/>
         }
       </tabs.Panel>
     </main>

@@ -7,4 +7,3 @@
 
 .terms { display: grid; gap: 0.4rem; }
 .terms strong { display: flex; align-items: center; gap: 0.5rem; }
-.terms :global(.field) { grid-template-columns: minmax(0, 1fr) 5.6rem; align-items: center; }

@@ -12,6 +12,7 @@ import ../rules/plan { Day, Plan, day_count }
 import ../scene/strands { Swatch }
 import ../state/studio
 import ../words { day_name, day_title, meters, rupees }
+import ./paging { one_page }
 
 pub view FlowerOrder() {
   live lines = order_lines(studio.plan)
@@ -145,6 +146,7 @@ fn row_for(plan: Plan, line: OrderLine) -> Row {
 }
 
 view Workings(lines: List<OrderLine>) {
+  var query = one_page
   live rows = lines.map(line => row_for(studio.plan, line))
   live columns = [
     data_table.column("day", "Day"),
@@ -155,7 +157,13 @@ view Workings(lines: List<OrderLine>) {
     data_table.column("ordered", "To order"),
     data_table.column("cost", "Cost"),
   ]
-  live table = data_table.table(@rows, row => "{row.day} {row.flower}", @columns)
+  live table = data_table.table(
+    @rows,
+    row => "{row.day} {row.flower}",
+    @columns,
+    @query,
+    on.query: @query = value,
+  )
 
   <data_table.Table table={@table} label="Flowers by day" empty="No garlands are hung yet.">
     view cell(row, field) {

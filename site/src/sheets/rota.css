@@ -1,0 +1,23 @@
+.changeover { display: grid; align-content: start; gap: 0.35rem; }
+.changeover p { margin: 0; }
+
+.step {
+  display: flex;
+  align-items: baseline;
+  justify-content: space-between;
+  gap: 0.5rem;
+  padding: 0.2rem 0.5rem;
+  border-inline-start: 3px solid var(--tone);
+  border-radius: 4px;
+  background: color-mix(in srgb, var(--tone) 16%, transparent);
+}
+
+.step-new { --tone: #f08c00; }
+.step-stays, .step-resagged { --tone: #2f9e5b; }
+.step-reused { --tone: #1c8fb3; }
+.step-taken_down { --tone: #9a8f88; background: none; color: var(--muted-foreground); }
+.step-idle { --tone: transparent; color: var(--muted-foreground); }
+
+.kit { display: flex; flex-wrap: wrap; align-items: end; justify-content: space-between; gap: 1rem; }
+.kit ul { display: grid; gap: 0.25rem; margin: 0.4rem 0 0; padding: 0; list-style: none; }
+.kit :global(.field) { width: 11rem; }
