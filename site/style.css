@@ -56,7 +56,7 @@
 
 .app { display: grid; grid-template: auto minmax(0, 1fr) / minmax(0, 1fr); height: 100dvh; }
 .app > main { overflow-y: auto; }
-.screen { margin: 0; padding: 0; }
+.app [role="tabpanel"] { margin: 0; padding: 0; }
 .screen:has(> .design) { display: grid; grid-template: auto minmax(0, 1fr) / minmax(0, 1fr); height: 100%; }
 
 .masthead {
@@ -72,11 +72,10 @@
 .masthead h1 { margin: 0; font-size: 1.3rem; color: var(--primary-text); white-space: nowrap; }
 .screens { align-self: stretch; margin: -0.5rem 0; border: 0; box-shadow: none; }
 .screens [role="tab"] { height: auto; font-size: 0.95rem; }
-[role="tab"][aria-selected="true"] { border-color: var(--primary); }
 .masthead .actions { display: flex; gap: 0.25rem; margin-inline-start: auto; }
 .masthead .alert { flex-basis: 100%; margin: 0; }
 
-.design { display: grid; grid-template: minmax(0, 1fr) / minmax(0, 1fr) 22rem; margin: 0; padding: 0; }
+.design { display: grid; grid-template: minmax(0, 1fr) / minmax(0, 1fr) 22rem; }
 .workbench { display: grid; grid-template: auto minmax(0, 1fr) auto / minmax(0, 1fr); }
 .sidebar { overflow-y: auto; border-inline-start: 1px solid var(--border); background: var(--card); }
 .sidebar > section { padding: 0.9rem 1rem; border-bottom: 1px solid var(--border); outline: none; }
@@ -92,3 +91,12 @@
 .sheet > section > p { margin: 0.2rem 0 0.75rem; }
 .day-cards { display: grid; grid-template-columns: repeat(auto-fit, minmax(12.5rem, 1fr)); gap: 0.75rem; }
 .day-cards > .card { margin: 0; padding: 0.85rem; }
+
+@media print {
+  .app, .app > main { display: block; height: auto; overflow: visible; }
+  .masthead, .app [role="tablist"], .sheet > header button { display: none; }
+  .sheet { display: block; padding: 0; }
+  .sheet > * { margin-bottom: 1.25rem; }
+  .day-cards { grid-template-columns: repeat(5, minmax(0, 1fr)); break-inside: avoid; }
+  .screen:has(> .design) { height: 90vh; }
+}

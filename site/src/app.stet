@@ -9,6 +9,7 @@ import ./panels/inspector { Inspector }
 import ./panels/summary { Checks, Lengths }
 import ./panels/toolbar { Hint, Toolbar }
 import ./scene/stage { Stage }
+import ./sheets/crew { CrewSheet }
 import ./sheets/order { FlowerOrder }
 import ./sheets/rota { LightRota }
 import ./state/hand
@@ -18,6 +19,7 @@ table Screen | label: Str {
   design     | "Design"
   flowers    | "Flowers"
   lights     | "Lights"
+  crew       | "Crew sheet"
 }
 
 var screen = Screen.design
@@ -31,6 +33,10 @@ view Page() {
           :design => <Design/>
           :flowers => <FlowerOrder/>
           :lights => <LightRota/>
+          :crew => {
+            <DayTabs/>
+            <tabs.Panel id="days"><CrewSheet/></tabs.Panel>
+          }
         }
       </tabs.Panel>
     </main>

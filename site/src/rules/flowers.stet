@@ -102,6 +102,8 @@ pub data OrderLine {
   needed: Size,
   sourcing: Sourcing,
   cost: Int,
+  // The last day for what's ordered on this one, which may be after the wedding.
+  last_fresh_day: Int,
 }
 
 // There's a line for each flower that's hung on each day, in order of day.
@@ -116,6 +118,7 @@ pub fn order_lines(plan: Plan) -> List<OrderLine> {
         needed: lengths_needed(plan, flower, day),
         sourcing: today,
         cost: today.ordered * plan.supplies.terms(flower).price,
+        last_fresh_day: day + plan.supplies.terms(flower).fresh_days - 1,
       })
     }
   }

@@ -63,10 +63,10 @@ fn quantity(plan: Plan, line: OrderLine) -> Text {
   "{line.sourcing.ordered} × {meters(plan.supplies.terms(line.flower).stock_length)}"
 }
 
-fn use_by(plan: Plan, line: OrderLine) -> Text {
-  last_day = line.day + plan.supplies.terms(line.flower).fresh_days
-  if last_day == line.day + 1 { return "this day only" }
-  if last_day >= day_count { "fresh to the end" } else { "fresh through day {last_day}" }
+fn use_by(line: OrderLine) -> Text {
+  if line.last_fresh_day == line.day { return "this day only" }
+  if line.last_fresh_day >= day_count - 1 { return "fresh to the end" }
+  "fresh through day {line.last_fresh_day + 1}"
 }
 
 view Delivery(day: Day, lines: [OrderLine]) {
@@ -79,7 +79,7 @@ view Delivery(day: Day, lines: [OrderLine]) {
           <div>
             <div>{line.flower.label}</div>
             <div><b>{quantity(studio.plan, line)}</b></div>
-            <small>{use_by(studio.plan, line)}</small>
+            <small>{use_by(line)}</small>
           </div>
         </li>
       }

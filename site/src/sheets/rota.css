@@ -5,13 +5,15 @@
   display: flex;
   align-items: baseline;
   justify-content: space-between;
-  gap: 0.5rem;
+  flex-wrap: wrap;
+  gap: 0 0.5rem;
   padding: 0.2rem 0.5rem;
   border-inline-start: 3px solid var(--tone);
   border-radius: 4px;
   background: color-mix(in srgb, var(--tone) 16%, transparent);
 }
 
+.step small, .step-idle { white-space: nowrap; }
 .step-new { --tone: #f08c00; }
 .step-stays, .step-resagged { --tone: #2f9e5b; }
 .step-reused { --tone: #1c8fb3; }

@@ -1,0 +1,216 @@
+// One day on paper, for the people on the ladders: a plan, the anchors and every strand to hang.
+import fields
+import icons { Icon }
+import extra/data_table
+import extra/gestures { Placement }
+import ../rules/flowers { order_lines }
+import ../rules/hanging { Hung }
+import ../rules/lights { LightString, light_strings, string_name }
+import ../rules/materials { whole_lengths }
+import ../rules/plan { Day, Plan }
+import ../scene/camera { Camera, from_above }
+import ../scene/decor { Decor }
+import ../scene/warnings { Warnings }
+import ../state/studio
+import ../words { day_title, describe, ends_name, meters }
+import ./paging { one_page }
+
+pub view CrewSheet() {
+  live strings = light_strings(studio.plan)
+
+  <article class="sheet">
+    <header>
+      <hgroup>
+        <h2>{day_title(studio.plan, studio.day)}</h2>
+        <p>"Sag is measured halfway along, down from a straight line between the two anchors."</p>
+      </hgroup>
+      <button on.click={Window.print()}><Icon name={icons.printer}/>"Print"</button>
+    </header>
+    for index, problem in studio.today.problems key index {
+      (title, detail) = describe(studio.plan, problem)
+      <p class="alert danger"><span><b>"{title}."</b>" {detail}"</span></p>
+    }
+    <div class="layout"><GroundPlan/><Anchors/></div>
+    <Preparations strings={@strings}/>
+    <Strands strings={@strings}/>
+  </article>
+}
+
+view GroundPlan() {
+  live lens = Camera(studio.plan.yard, from_above, Placement {})
+
+  <svg
+    class="scene"
+    viewBox="0 0 {camera.width} {camera.height}"
+    role="img"
+    aria-label="The courtyard from above, with north at the top"
+  >
+    <Decor camera={@lens} plan={studio.plan} day={studio.day} strands={studio.today.strands}>
+      <text class="north" x={camera.width - 8.0} y="22">"↑ N"</text>
+    </Decor>
+    <Warnings camera={@lens} plan={studio.plan} problems={studio.today.problems}/>
+    for id, anchor in studio.plan.anchors key id {
+      if studio.plan.is_in_use(id, studio.day) {
+        <g class="tag" transform={@lens.dot(anchor.tip()).translation()}>
+          <circle r="20"/>
+          <text y="6">{studio.plan.anchor_name(id)}</text>
+        </g>
+      }
+    }
+  </svg>
+}
+
+data AnchorRow { name: Text, height: Int, x: Int, y: Int }
+AnchorRow is fields.Fields
+
+view Anchors() {
+  var query = one_page
+  live rows = studio.plan.anchors.keys()
+    .filter(id => studio.plan.is_in_use(id, studio.day))
+    .map(id => {
+      anchor = studio.plan.anchor(id)
+      AnchorRow {
+        name: studio.plan.anchor_name(id),
+        height: anchor.height,
+        x: anchor.spot.x,
+        y: anchor.spot.y,
+      }
+    })
+
+  live columns = [
+    data_table.column("name", "Anchor"),
+    data_table.column("height", "Height"),
+    data_table.column("x", "From west"),
+    data_table.column("y", "From north"),
+  ]
+  live table = data_table.table(@rows, row => row.name, @columns, @query, on.query: @query = value)
+
+  <data_table.Table
+    table={@table}
+    label="Anchors"
+    class="anchors"
+    cards={false}
+    empty="No anchors are in use."
+  >
+    view cell(row, field) {
+      match field {
+        "height" => "{meters(row.height)}"
+        "x" => "{meters(row.x)}"
+        "y" => "{meters(row.y)}"
+        else => <b>{row.name}</b>
+      }
+    }
+  </data_table.Table>
+}
+
+view Preparations(strings: [LightString]) {
+  live chores = wilted(studio.plan, studio.day)
+    + spare_lights(strings, studio.day)
+    + spare_poles(studio.plan, studio.day)
+
+  if not @chores.is_empty() {
+    <section class="chores">
+      <h3>"Before you start"</h3>
+      <ul>
+        for chore in @chores { <li>{chore}</li> }
+      </ul>
+    </section>
+  }
+}
+
+// Even a garland that's in the right place has to come down once its days are up.
+fn wilted(plan: Plan, day: Day) -> List<Text> {
+  lines = order_lines(plan).filter(it => it.sourcing.ordered > 0 and it.last_fresh_day == day - 1)
+  lines.map(line => {
+    count = line.sourcing.ordered.with_noun("length", "lengths")
+    "Throw out the {line.flower.label.lower_ascii()} that came on day {line.day + 1}: {count}."
+  })
+}
+
+// The checks count on a pole's being gone when it holds nothing.
+fn spare_poles(plan: Plan, day: Day) -> List<Text> {
+  if day == 0 { return [] }
+  ids = plan.anchors.keys().filter(
+    id => plan.anchor(id).kind == :pole
+      and plan.is_in_use(id, day - 1)
+      and not plan.is_in_use(id, day)
+  )
+  take_down("poles", ids.map(id => plan.anchor_name(id)))
+}
+
+fn take_down(things: Str, names: [Text]) -> List<Text> {
+  if names.is_empty() { [] } else { ["Take down these {things}: {names.join(", ")}."] }
+}
+
+fn spare_lights(strings: [LightString], day: Day) -> List<Text> {
+  var names = List<Text>()
+  for position, string in strings {
+    if string.step(day) == :taken_down { names.push(string_name(position)) }
+  }
+
+  take_down("lights", names)
+}
+
+data StrandRow {
+  id: Int,
+  ends: Text,
+  material: Text,
+  sag: Int,
+  lowest: Int,
+  length: Int,
+  made_of: Text,
+}
+
+StrandRow is fields.Fields
+
+fn made_of(plan: Plan, strings: [LightString], hung: Hung) -> Text {
+  if hung.strand.material is :garland(flower) {
+    stock_length = plan.supplies.terms(flower).stock_length
+    return "{whole_lengths(hung.length, stock_length)} × {meters(stock_length)}"
+  }
+
+  position = strings.find_where(string => string.jobs[hung.strand.day]?.strand == hung.id)
+    else panic("every strand of lights has a string")
+  "{string_name(position)}, {strings[position].step(hung.strand.day).label.lower_ascii()}"
+}
+
+view Strands(strings: [LightString]) {
+  var query = one_page
+  live rows = studio.today.strands.map(hung => StrandRow {
+    id: hung.id,
+    ends: ends_name(studio.plan, hung.strand),
+    material: hung.strand.material.label(),
+    sag: hung.strand.sag,
+    lowest: hung.lowest_height(),
+    length: hung.length,
+    made_of: made_of(studio.plan, strings, hung),
+  })
+
+  live columns = [
+    data_table.column("ends", "Strand"),
+    data_table.column("material", "Material"),
+    data_table.column("sag", "Sag"),
+    data_table.column("lowest", "Lowest point"),
+    data_table.column("length", "Length"),
+    data_table.column("made_of", "Use", sortable: false),
+  ]
+  live table =
+    data_table.table(@rows, row => "{row.id}", @columns, @query, on.query: @query = value)
+
+  <data_table.Table
+    table={@table}
+    label="Strands"
+    class="strands"
+    empty="Nothing is hung on this day."
+  >
+    view cell(row, field) {
+      match field {
+        "ends" => <b>{row.ends}</b>
+        "sag" => "{meters(row.sag)}"
+        "lowest" => "{meters(row.lowest)}"
+        "length" => "{meters(row.length)}"
+        else => "{@table.cell_text(row, field)}"
+      }
+    }
+  </data_table.Table>
+}
