@@ -49,7 +49,7 @@ view Design() {
   <DayTabs/>
   <tabs.Panel id="days" class="design">
     <div class="workbench"><Toolbar/><Stage/><Hint/></div>
-    <aside class="sidebar"><Inspector/><Checks/><Lengths/><Routes/></aside>
+    <aside class="sidebar"><Inspector/><Checks/><Routes/><Lengths/></aside>
   </tabs.Panel>
 }
 

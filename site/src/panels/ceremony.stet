@@ -1,6 +1,8 @@
 // The day's own settings: its routes, its name and its light.
+import icons { Icon }
 import ../rules/plan { Id }
 import ../rules/route { Route }
+import ../state/parade
 import ../state/studio
 import ../state/tools
 import ../words { meters }
@@ -28,5 +30,13 @@ view RouteRow(id: Id, route: Route) {
       <strong>{route.traveler.label}</strong>
       <small>"{meters(route.width)} wide, needs {meters(route.headroom)}"</small>
     </button>
+    if parade.route_id == id {
+      <button class="small" on.click={parade.stop()}><Icon name={icons.square}/>"Stop"</button>
+    } else {
+      <button class="small" on.click={parade.start(id)}><Icon name={icons.play}/>"Rehearse"</button>
+    }
   </div>
+  if parade.route_id == id {
+    <p class="progress {parade.progress.name}" role="status">{parade.progress.label}</p>
+  }
 }

@@ -9,7 +9,7 @@ import ./strands { Beads }
 
 const pieces_in_a_strand = 28
 
-// The children are drawn just behind the strands.
+// The children are drawn over the floor, and behind the poles and the strands.
 pub view Decor(camera: Camera, plan: Plan, day: Day, strands: [Hung], children: view()) {
   <Haveli camera={camera} yard={plan.yard}>
     for id, procession in plan.processions key id {
@@ -23,10 +23,10 @@ pub view Decor(camera: Camera, plan: Plan, day: Day, strands: [Hung], children: 
         d={camera.path([hung.curve.from.on_ground(), hung.curve.to.on_ground()])}
       />
     }
+    children()
     for id, anchor in plan.anchors key id {
       <Support camera={camera} anchor={anchor} is_in_use={plan.is_in_use(id, day)}/>
     }
-    children()
     for hung in strands.sorted_by(it => camera.nearness(it.curve.point_across(0.5))) {
       <Beads path={strand_path(camera, hung)} material={hung.strand.material} scale={camera.scale}/>
     }

@@ -9,6 +9,7 @@ import ./camera { height, width }
 import ./decor { Decor }
 import ./handles { Halo, Handles }
 import ./preview { Preview }
+import ./travelers { Travelers }
 import ./warnings { Warnings }
 
 pub view Stage() {
@@ -29,6 +30,11 @@ pub view Stage() {
       on.wheel={hand.wheel(event)}
     >
       <Decor camera={@camera} plan={studio.plan} day={studio.day} strands={studio.today.strands}>
+        for id in studio.plan.routes_on(studio.day) {
+          if studio.plan.route(id) is some(route) {
+            <Travelers camera={@camera} id={id} route={route}/>
+          }
+        }
         <Halo camera={@camera}/>
       </Decor>
       <Warnings camera={@camera} plan={studio.plan} problems={studio.today.problems}/>

@@ -27,17 +27,21 @@ view Gauge(camera: Camera, clearance: Clearance) {
 
   <path class="rod" d={camera.path([@lowest.on_ground(), @lowest])}/>
   <path class="missing" d={camera.path([@lowest, @lowest.at_height(F64(clearance.needed))])}/>
-  <Flag at={camera.dot(@lowest)} text="{meters(clearance.needed - clearance.height)} too low"/>
+  <Flag
+    at={camera.dot(@lowest)}
+    label_at={camera.dot(@lowest.on_ground())}
+    text="{meters(clearance.needed - clearance.height)} too low"
+  />
 }
 
-view Flag(at: Dot, text: Str) {
+view Flag(at: Dot, text: Str, label_at: Dot? = none) {
   live width = F64(text.char_count()) * 6.6 + 16.0
 
-  <g class="flag" transform={at.translation()}>
+  <g transform={at.translation()}><circle class="marker" r="13"/></g>
+  <g class="flag" transform={(label_at else at).translation()}>
     <g class="marker">
-      <circle r="13"/>
-      <rect x="17" y="4" width={@width} height="21" rx="10.5"/>
-      <text x={17.0 + @width / 2.0} y="18.5">{text}</text>
+      <rect x={-@width / 2.0} y="15" width={@width} height="21" rx="10.5"/>
+      <text y="29.5">{text}</text>
     </g>
   </g>
 }
