@@ -1,13 +1,15 @@
 // A planner for the garlands and lights of a five-day wedding in one courtyard.
 import icons { Icon }
+import widgets/dialog
 import widgets/tabs
 import widgets/toasts
 import widgets/tooltips
-import ./panels/ceremony { Routes }
+import ./panels/ceremony { DaySettings, Routes }
 import ./panels/days { DayTabs }
 import ./panels/inspector { Inspector }
 import ./panels/summary { Checks, Lengths }
 import ./panels/toolbar { Hint, Toolbar }
+import ./panels/wedding { WeddingMenu }
 import ./scene/stage { Stage }
 import ./sheets/crew { CrewSheet }
 import ./sheets/order { FlowerOrder }
@@ -40,6 +42,7 @@ view Page() {
         }
       </tabs.Panel>
     </main>
+    <dialog.ConfirmDialog/>
     <toasts.ToastList/>
     <tooltips.Tooltips/>
   </div>
@@ -49,7 +52,7 @@ view Design() {
   <DayTabs/>
   <tabs.Panel id="days" class="design">
     <div class="workbench"><Toolbar/><Stage/><Hint/></div>
-    <aside class="sidebar"><Inspector/><Checks/><Routes/><Lengths/></aside>
+    <aside class="sidebar"><Inspector/><Checks/><Routes/><Lengths/><DaySettings/></aside>
   </tabs.Panel>
 }
 
@@ -85,6 +88,7 @@ view Masthead() {
       >
         <Icon name={icons.redo_2}/>
       </button>
+      <WeddingMenu/>
     </div>
     if studio.is_unreadable {
       <p class="alert warning" role="alert">

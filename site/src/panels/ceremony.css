@@ -4,3 +4,8 @@ p { margin: 0; }
 .route small { color: var(--muted-foreground); }
 .halted { color: var(--bad); }
 .arrived { color: var(--good); }
+
+.day-settings { display: grid; gap: 0.5rem; }
+.day-settings .row { flex-wrap: nowrap; gap: 0.6rem; }
+.day-settings .row > input { flex: 1; min-width: 0; }
+.day-settings label { white-space: nowrap; }

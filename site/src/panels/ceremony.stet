@@ -1,11 +1,13 @@
 // The day's own settings: its routes, its name and its light.
 import icons { Icon }
-import ../rules/plan { Id }
+import widgets/menus
+import widgets/toasts
+import ../rules/plan { Ceremony, Day, Id, day_count }
 import ../rules/route { Route }
 import ../state/parade
 import ../state/studio
 import ../state/tools
-import ../words { meters }
+import ../words { day_title, meters }
 
 pub view Routes() {
   live ids = studio.plan.routes_on(studio.day)
@@ -39,4 +41,64 @@ view RouteRow(id: Id, route: Route) {
   if parade.route_id == id {
     <p class="progress {parade.progress.name}" role="status">{parade.progress.label}</p>
   }
+}
+
+pub view DaySettings() {
+  live day = studio.day
+
+  fn set(changed: Ceremony) { studio.change(plan => plan.ceremonies[@day] = changed) }
+
+  <section class="day-settings" aria-label="This day">
+    <h2>"Day {@day + 1}"</h2>
+    <div class="row">
+      <input
+        key={@day}
+        aria-label="Ceremony"
+        maxlength="30"
+        value={studio.ceremony.name}
+        on.change={set(Ceremony { ..studio.ceremony, name: value.trim() })}
+      />
+      <label>
+        <input
+          type="checkbox"
+          role="switch"
+          checked={studio.ceremony.is_after_dark}
+          on.change={set(Ceremony { ..studio.ceremony, is_after_dark: checked })}
+        />
+        "After dark"
+      </label>
+    </div>
+    <div class="row">
+      <menus.Menu class="small">
+        view label() { <Icon name={icons.copy_plus}/>"Copy another day" }
+        for source in 0..day_count {
+          if source != @day {
+            <menus.MenuItem on.click={copy_from(source)}>
+              {day_title(studio.plan, source)}
+            </menus.MenuItem>
+          }
+        }
+      </menus.Menu>
+      <button
+        class="small"
+        disabled={studio.today.strands.is_empty() and studio.plan.routes_on(@day).is_empty()}
+        on.click={clear()}
+      >
+        <Icon name={icons.eraser}/>"Clear this day"
+      </button>
+    </div>
+  </section>
+}
+
+fn copy_from(source: Day) {
+  studio.select(none)
+  studio.change(plan => plan.copy_day(source, studio.day))
+  toasts.show(
+    "This day now has the strands and routes of day {source + 1}. Undo brings its own back."
+  )
+}
+
+fn clear() {
+  studio.change(plan => plan.clear_day(studio.day))
+  toasts.show("This day's strands and routes are gone. Undo brings them back.")
 }

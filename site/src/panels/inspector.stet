@@ -74,6 +74,9 @@ view AnchorCard(id: Id, anchor: Anchor) {
     </div>
     <p class="muted">
       "It holds {@strands.with_noun("strand", "strands")} over the five days. A change to it changes every day."
+      if anchor.kind == :pole and not studio.plan.is_in_use(id, studio.day) {
+        " It holds none on this day, so it isn't put up."
+      }
     </p>
   </Card>
 }

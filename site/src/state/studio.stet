@@ -52,6 +52,11 @@ pub fn change<R: Owned>(make_change: fn(edit Plan) -> R) -> R {
   outcome
 }
 
+pub fn replace_plan(next: Plan) {
+  save(next)
+  show_day(0)
+}
+
 // Shows a change to the saved plan, in place of any that was being shown.
 pub fn try_out(make_change: fn(edit Plan)) {
   var next = @store.value

@@ -1,0 +1,69 @@
+import test_tabs { BrowserTab, css }
+import ../rules/fixtures { empty_plan, spot }
+import ../sample { gateway, open_with, saved }
+
+with test_tabs
+
+fn choose(tab: BrowserTab, item: Str) {
+  tab.click("Plan")
+  tab.click(item)
+}
+
+fn drop_file(tab: BrowserTab, contents: [u8]) {
+  choose(tab, "Open a file…")
+  tab.add_file("plan.json", "application/json", contents)
+  tab.drop_files(css(".drop-zone"), ["plan.json"])
+}
+
+test "a plan that's saved to a file can be opened again" {
+  tab = open_with(gateway())
+  choose(tab, "Save to a file")
+  choose(tab, "Start with an empty courtyard")
+  tab.click("Replace")
+  expect saved(tab) == empty_plan()
+  drop_file(tab, tab.downloads()[0].body)
+  expect saved(tab) == gateway() and tab.count(css("dialog")) == 0
+}
+
+test "a file that breaks the plan's rules is refused" {
+  tab = open_with(gateway())
+  for (good, bad) in [
+    (`"sag":150`, `"sag":0`),
+    (`"to":2`, `"to":1`),
+    (`"x":1500`, `"x":2500`),
+    ("\{", ""),
+  ] {
+    drop_file(tab, json.encode(gateway()).replace(good, bad).bytes)
+    expect tab.is_visible("That file isn't a plan that this page can read.")
+    tab.click("Cancel")
+  }
+
+  expect saved(tab) == gateway()
+}
+
+test "starting again can be declined, and undone" {
+  tab = open_with(gateway())
+  choose(tab, "Start with the example")
+  tab.click("Cancel")
+  expect saved(tab) == gateway()
+  choose(tab, "Start with the example")
+  tab.click("Replace")
+  expect saved(tab) == example_plan()
+  tab.click("Undo")
+  expect saved(tab) == gateway()
+}
+
+test "the courtyard is resized only when both sides make sense" {
+  tab = open_with(gateway())
+  choose(tab, "Courtyard size…")
+  tab.type("West to east, in meters", "30")
+  for depth in ["", "41"] {
+    tab.type("North to south, in meters", depth)
+    tab.click("Resize")
+    expect tab.texts(css("dialog .danger")) == ["Each side has to be from 8.00 m to 40.00 m."]
+  }
+
+  tab.type("North to south, in meters", "10")
+  tab.click("Resize")
+  expect saved(tab).anchor(2).spot == spot(2250, 500)
+}
