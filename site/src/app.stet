@@ -6,6 +6,8 @@ import widgets/toasts
 import widgets/tooltips
 import ./panels/ceremony { DaySettings, Routes }
 import ./panels/days { DayTabs }
+import ./panels/help { HelpButton }
+import ./panels/inputs { IconButton }
 import ./panels/inspector { Inspector }
 import ./panels/summary { Checks, Lengths }
 import ./panels/toolbar { Hint, Toolbar }
@@ -14,7 +16,7 @@ import ./scene/stage { Stage }
 import ./sheets/crew { CrewSheet }
 import ./sheets/order { FlowerOrder }
 import ./sheets/rota { LightRota }
-import ./state/hand
+import ./state/commands
 import ./state/studio
 
 table Screen | label: Str {
@@ -27,7 +29,7 @@ table Screen | label: Str {
 var screen = Screen.design
 
 view Page() {
-  <div class="app" on.keydown.escape={hand.abandon()}>
+  <div class="app" on.keydown={commands.press(event, @screen == :design)}>
     <Masthead/>
     <main>
       <tabs.Panel id="screens" class="screen">
@@ -70,24 +72,23 @@ view Masthead() {
       view label(screen) { {screen.label} }
     </tabs.Tabs>
     <div class="actions">
-      <button
-        class="ghost icon"
-        aria-label="Undo"
-        data-tip="Undo"
+      <IconButton
+        label="Undo"
+        class="ghost"
         disabled={not studio.can_undo}
         on.click={studio.step_back()}
       >
         <Icon name={icons.undo_2}/>
-      </button>
-      <button
-        class="ghost icon"
-        aria-label="Redo"
-        data-tip="Redo"
+      </IconButton>
+      <IconButton
+        label="Redo"
+        class="ghost"
         disabled={not studio.can_redo}
         on.click={studio.step_forward()}
       >
         <Icon name={icons.redo_2}/>
-      </button>
+      </IconButton>
+      <HelpButton/>
       <WeddingMenu/>
     </div>
     if studio.is_unreadable {

@@ -1,4 +1,5 @@
-// Fields for a number that has limits. One that's outside them is refused, and the field goes back.
+// Small controls that the panels share. A field refuses a number that's outside its limits, and
+// goes back to what it had.
 import widgets/toasts
 import ../words { Meters, meters }
 
@@ -36,4 +37,9 @@ pub view CountField(label: Str, unit: Str, count: Int, least: Int, most: Int, on
       <span class="muted">{unit}</span>
     </span>
   </label>
+}
+
+// Its child is the icon.
+pub view IconButton(label: Str, children: view(), ...button) {
+  <button class="icon" aria-label={label} data-tip={label} ...>children()</button>
 }

@@ -10,7 +10,7 @@ import ../rules/yard { Anchor, Compass, Spot, lowest_anchor, wall_height }
 import ../scene/profile { Profile }
 import ../state/studio
 import ../words { meters, route_name, strand_name }
-import ./inputs { MetersField }
+import ./inputs { IconButton, MetersField }
 import ./toolbar { MaterialPicker }
 
 // The keys keep an entry that's half typed from landing on the next thing that's selected.
@@ -31,22 +31,12 @@ view Card(title: Str, children: view()) {
   <section class="inspector" aria-label="Selection">
     <header>
       <h2>{title}</h2>
-      <button
-        class="ghost icon small"
-        aria-label="Remove"
-        data-tip="Remove"
-        on.click={studio.remove_selection()}
-      >
+      <IconButton label="Remove" class="ghost small" on.click={studio.remove_selection()}>
         <Icon name={icons.trash_2}/>
-      </button>
-      <button
-        class="ghost icon small"
-        aria-label="Deselect"
-        data-tip="Deselect"
-        on.click={studio.select(none)}
-      >
+      </IconButton>
+      <IconButton label="Deselect" class="ghost small" on.click={studio.select(none)}>
         <Icon name={icons.x}/>
-      </button>
+      </IconButton>
     </header>
     children()
   </section>

@@ -13,4 +13,4 @@
 #courtyard.placing, #courtyard.placing :global(:is(.strand-handle, .route-handle)) { cursor: crosshair; }
 
 .view-buttons { position: absolute; inset: 0.75rem 0.75rem auto auto; display: flex; align-items: center; gap: 0.35rem; }
-.view-buttons > button { background: var(--card); }
+.view-buttons > :global(button) { background: var(--card); }

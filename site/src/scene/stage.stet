@@ -1,6 +1,7 @@
 // The picture of the courtyard, and the buttons that change the view of it.
 import icons { Icon }
 import extra/zoomable/buttons
+import ../panels/inputs { IconButton }
 import ../state/hand
 import ../state/studio
 import ../state/tools
@@ -53,22 +54,12 @@ pub view Stage() {
 view ViewButtons() {
   <div class="view-buttons">
     if not viewpoint.is_from_above {
-      <button
-        class="icon small"
-        aria-label="Turn left"
-        data-tip="Turn left"
-        on.click={viewpoint.orbit(-20.0, 0.0)}
-      >
+      <IconButton label="Turn left" class="small" on.click={viewpoint.orbit(-20.0, 0.0)}>
         <Icon name={icons.rotate_cw}/>
-      </button>
-      <button
-        class="icon small"
-        aria-label="Turn right"
-        data-tip="Turn right"
-        on.click={viewpoint.orbit(20.0, 0.0)}
-      >
+      </IconButton>
+      <IconButton label="Turn right" class="small" on.click={viewpoint.orbit(20.0, 0.0)}>
         <Icon name={icons.rotate_ccw}/>
-      </button>
+      </IconButton>
     }
     <div class="segmented" role="group" aria-label="View">
       <button
