@@ -100,3 +100,25 @@
   .day-cards { grid-template-columns: repeat(5, minmax(0, 1fr)); break-inside: avoid; }
   .screen:has(> .design) { height: 90vh; }
 }
+
+/* The picture shrinks with the window, so its labels and handles are scaled back up. */
+@media (max-height: 52rem), (max-width: 75rem) {
+  #courtyard .marker { scale: 1.3; }
+}
+
+/* On a narrow screen the page scrolls, with the picture first and the panels under it. */
+@media screen and (max-width: 60rem) {
+  .screen:has(> .design) { display: block; height: auto; }
+  .design { display: block; }
+  .workbench { grid-template-rows: auto min(88vw, 68dvh) auto; }
+  .sidebar { border-inline-start: 0; border-top: 1px solid var(--border); }
+  .sheet { padding-inline: 1rem; }
+}
+
+@media screen and (max-width: 44rem) {
+  .masthead { gap: 0 0.5rem; padding: 0.25rem 0.5rem 0 0.75rem; }
+  .masthead .actions { gap: 0; }
+  .masthead .screens { order: 1; flex-basis: 100%; justify-content: space-between; margin: 0; padding-inline-end: 0.25rem; }
+  .screens [role="tab"] { height: 2.25rem; }
+  #courtyard .marker { scale: 2.1; }
+}

@@ -51,10 +51,21 @@ view Page() {
 }
 
 view Design() {
+  // The selection's card is at the top of the sidebar, which may have been scrolled away from
+  // there.
+  task show_the_selection {
+    restart on studio.selection
+
+    await next_draw()
+    if studio.selection is not none { Window.scroll("sidebar", 0, 0) }
+  }
+
   <DayTabs/>
   <tabs.Panel id="days" class="design">
     <div class="workbench"><Toolbar/><Stage/><Hint/></div>
-    <aside class="sidebar"><Inspector/><Checks/><Routes/><Lengths/><DaySettings/></aside>
+    <aside id="sidebar" class="sidebar">
+      <Inspector/><Checks/><Routes/><Lengths/><DaySettings/>
+    </aside>
   </tabs.Panel>
 }
 

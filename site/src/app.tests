@@ -99,3 +99,29 @@ test "a damaged save is reported" {
     "The plan that this browser saved couldn't be read, so this is the example."
   )
 }
+
+test "no screen is wider than a phone" {
+  tab = open_tab("/")
+  tab.resize(360, 740)
+  tab.click(css(".problem strong", text: "Strands touch"))
+  for step in ["Pole", "String", "Route", "Flowers", "Lights", "Crew sheet"] {
+    tab.click(step)
+    expect not tab.overflows_horizontally(css("html"))
+      and not tab.overflows_horizontally(css("main"))
+  }
+}
+
+test "the work goes on, with a warning, when the browser can't save it" {
+  tab = open_with(gateway())
+  tab.set_storage_full(true)
+  tab.click(css(".problem .small"))
+  expect tab.count(css(".problem")) == 0
+  expect tab.screen().contains("saved")
+}
+
+test "clicking and typing at random never breaks the page" {
+  set_time_limit(120s)
+  tab = open_with(gateway())
+  tab.set_frame_rate(4)
+  tab.run_random_steps(100)
+}

@@ -23,3 +23,11 @@
 
 .hint { gap: 0.75rem; min-height: 2.5rem; padding: 0.2rem 0.9rem; border-top: 1px solid var(--border); background: var(--card); }
 .hint p { margin: 0; color: var(--muted-foreground); }
+
+/* The settings keep their row when it's empty, so that the picture stays put as the tool changes. */
+@media (max-width: 44rem) {
+  .tools, .settings { flex-basis: 100%; min-width: 0; }
+  .tools button { flex: 1; gap: 0.25rem; min-width: 0; padding-inline: 0.2rem; }
+  .settings { min-height: 2.5rem; }
+  .hint { min-height: 3.25rem; }
+}
