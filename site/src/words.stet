@@ -56,6 +56,8 @@ pub fn describe(plan: Plan, problem: Problem) -> (Text, Text) {
       "Strands touch",
       "{name_of(plan, one)} meets {name_of(plan, other)}, about {(at.z / 100.0).to_fixed(1)} m up.",
     )
+    :against_pole(strand, pole, _) =>
+      ("Touching a pole", "{name_of(plan, strand)} runs into {plan.anchor_name(pole)}.")
     :pole_in_route(pole, route) => (
       "Pole in the way",
       "{plan.anchor_name(pole)} stands in the route of the {route_name(plan, route).lower_ascii()}.",

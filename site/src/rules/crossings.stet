@@ -23,6 +23,12 @@ pub fn crossings(curve: Curve, thickness: F64, route: Route) -> List<Crossing> {
   })
 }
 
+// The lowest of the curve's points that are within `reach` of a spot, as seen from above.
+pub fn lowest_near(curve: Curve, spot: Point, reach: F64) -> Point? {
+  stretch = try over_disc(spot, reach, curve.from.on_ground(), curve.to.on_ground())
+  curve.point_across(curve.lowest_share(stretch.start, stretch.end))
+}
+
 // The ground within reach of a leg is a rectangle with a disc at each end.
 fn stretches_over(leg: Leg, reach: F64, from: Point, to: Point) -> List<Stretch> {
   parts = [

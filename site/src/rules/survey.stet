@@ -1,4 +1,5 @@
 // Lists what's wrong with one day's design, and finds a sag that would mend it.
+import ./crossings { lowest_near }
 import ./hanging { Hung, hang, hang_all }
 import ./headroom { Clearance, clearances_of, clears }
 import ./materials { Material }
@@ -11,6 +12,7 @@ pub type Problem =
   | too_low(Clearance)
   | on_ground(strand: Id, at: Point)
   | touching(one: Id, other: Id, at: Point)
+  | against_pole(strand: Id, pole: Id, at: Point)
   | pole_in_route(pole: Id, route: Id)
 
 pub data Survey { strands: List<Hung>, clearances: List<Clearance>, problems: List<Problem> }
@@ -33,6 +35,7 @@ pub fn survey(plan: Plan, day: Day) -> Survey {
   problems.append(poles_in_routes(plan, day))
   problems.append(strands.filter_map(hung => grounding(hung)))
   problems.append(touches(strands))
+  problems.append(strands.flat_map(hung => snags(plan, hung)))
   Survey { strands, clearances, problems }
 }
 
@@ -45,6 +48,21 @@ fn touches(strands: [Hung]) -> List<Problem> {
   for at, one in strands {
     for other in strands[at + 1..] {
       if one.touch_point(other) is some(point) { found.push(:touching(one.id, other.id, point)) }
+    }
+  }
+
+  found
+}
+
+// Where a strand runs into a pole that it isn't tied to. It may pass over the top.
+fn snags(plan: Plan, hung: Hung) -> List<Problem> {
+  var found = List<Problem>()
+  for id, anchor in plan.anchors {
+    if anchor.kind != :pole or hung.strand.is_tied_to(id) { continue }
+    point =
+      lowest_near(hung.curve, anchor.spot.point(), pole_radius + hung.thickness()) else continue
+    if point.z - hung.thickness() <= F64(anchor.height) and plan.is_in_use(id, hung.strand.day) {
+      found.push(:against_pole(hung.id, id, point))
     }
   }
 
@@ -69,7 +87,7 @@ fn poles_in_routes(plan: Plan, day: Day) -> List<Problem> {
 pub fn Problem.strands(self) -> List<Id> {
   match self {
     :too_low(clearance) => [clearance.strand]
-    :on_ground(strand, _) => [strand]
+    :on_ground(strand, _) | :against_pole(strand, _, _) => [strand]
     :touching(one, other, _) => [other, one]
     :pole_in_route(_, _) => []
   }
@@ -93,6 +111,7 @@ pub fn mending_sag(plan: Plan, id: Id) -> Sag? {
   sags.sorted_by(sag => (sag - strand.sag).abs()).first_where(sag => {
     hung = hang(plan, id, Strand { ..strand, sag })
     grounding(hung) is none
+      and snags(plan, hung).is_empty()
       and clearances_of(plan, hung).all(it => it.is_enough())
       and others.all(other => hung.touch_point(other) is none and other.touch_point(hung) is none)
   })

@@ -54,6 +54,17 @@ test "a pole is in a route's way only on a day when it holds something" {
   expect survey(plan, 0).problems == [:pole_in_route(pole, 1)]
 }
 
+test "a strand can pass over a standing pole, but not through it" {
+  var plan = gateway()
+  pole = add_pole(edit plan, 1000, 708, 380)
+  other = add_pole(edit plan, 1000, 1200, 200)
+  strand = fixtures.hang(edit plan, 1, 2, 100, day: 1)
+  expect survey(plan, 1).problems == []
+  fixtures.hang(edit plan, pole, other, 10, day: 1)
+  expect survey(plan, 1).problems is [:against_pole(1, 3, _)]
+  expect mending_sag(plan, strand) == 65
+}
+
 test "lengths are totaled by material" {
   var plan = gateway()
   for sag in [50, 100] { fixtures.hang(edit plan, 1, 2, sag) }

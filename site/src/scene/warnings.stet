@@ -11,7 +11,7 @@ pub view Warnings(camera: Camera, plan: Plan, problems: [Problem]) {
       match problem {
         :too_low(clearance) => <Gauge camera={camera} clearance={clearance}/>
         :on_ground(_, at) => <Flag at={camera.dot(at)} text="On the ground"/>
-        :touching(_, _, at) => <Flag at={camera.dot(at)} text="Touching"/>
+        :touching(_, _, at) | :against_pole(_, _, at) => <Flag at={camera.dot(at)} text="Touching"/>
         :pole_in_route(pole, _) => <Flag
           at={camera.dot(plan.anchor(pole).spot.point())}
           text="In the way"
