@@ -17,6 +17,7 @@ import ./sheets/crew { CrewSheet }
 import ./sheets/order { FlowerOrder }
 import ./sheets/rota { LightRota }
 import ./state/commands
+import ./state/hand
 import ./state/studio
 
 table Screen | label: Str {
@@ -27,6 +28,11 @@ table Screen | label: Str {
 }
 
 var screen = Screen.design
+
+fn open_screen(opened: Screen) {
+  hand.let_go()
+  @screen = opened
+}
 
 view Page() {
   <div class="app" on.keydown={commands.press(event, @screen == :design)}>
@@ -78,7 +84,7 @@ view Masthead() {
       aria-label="Screens"
       items={Screen.all}
       selected={@screen}
-      on.select={@screen = value}
+      on.select={open_screen(value)}
     >
       view label(screen) { {screen.label} }
     </tabs.Tabs>

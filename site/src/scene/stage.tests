@@ -75,3 +75,28 @@ test "dragging the ground turns the courtyard, and leaves the plan alone" {
   expect tab.count(css(".wall-west")) == 0 and tab.count(css(".wall-east")) == 1
   expect tab.is_disabled("Undo")
 }
+
+test "leaving the picture in the middle of a drag neither keeps the drag nor jams the next one" {
+  tab = open_with(gateway())
+  tab.finger_down("Pole P2", 10.0, 10.0)
+  tab.finger_move(css("#courtyard"), 400.0, 600.0)
+  tab.press_in("Flowers", "enter")
+  tab.finger_up()
+  expect tab.texts(css(".delivery b")) == ["8 × 1.50 m"]
+  tab.click("Design")
+  pull_marigolds_to(tab, 400.0)
+  tab.pointer_up()
+  expect saved(tab).strands.get(1)?.sag == 100 and saved(tab).anchors == gateway().anchors
+}
+
+test "a drag follows the pointer when the picture is zoomed in" {
+  tab = open_with(gateway())
+  tab.click("Zoom in")
+  start = Camera(gateway().yard, from_the_roof, Placement { x: -500.0, y: -360.0, scale: 2.0 })
+  (from, to) = (start.dot(marigolds_middle), start.dot(marigolds_middle.at_height(300.0)))
+  tab.point_at(css("#courtyard"), from.x, from.y)
+  tab.pointer_down()
+  tab.point_at(css("#courtyard"), to.x, to.y)
+  tab.pointer_up()
+  expect saved(tab).strands.get(1)?.sag == 200
+}

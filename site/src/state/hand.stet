@@ -86,6 +86,13 @@ pub fn abandon() {
   studio.drop_draft()
 }
 
+// Once the picture is gone, it won't hear of a finger that was still down.
+pub fn let_go() {
+  @pointers = gestures.Pointers.new()
+  @pointer = none
+  abandon()
+}
+
 pub fn wheel(event: PointerEvent) {
   event.prevent_default()
   if not @is_pressing {
