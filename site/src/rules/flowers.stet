@@ -63,12 +63,16 @@ pub fn hung_length(plan: Plan, flower: Flower, day: Int) -> Int {
 
 // Each strand is rounded up by itself, so that no stock length has to be cut and shared.
 pub fn lengths_needed(plan: Plan, flower: Flower, day: Int) -> Size {
-  claim result * plan.supplies.terms(flower).stock_length >= hung_length(plan, flower, day)
+  spec terms = plan.supplies.terms(flower)
+  claim result
+    == garlands(plan, flower, day).sum(it => whole_lengths(plan.length(it), terms.stock_length))
+  claim result * terms.stock_length >= hung_length(plan, flower, day)
 
   stock_length = plan.supplies.terms(flower).stock_length
   strands = garlands(plan, flower, day)
   var count: Size = 0
   for at, strand in strands {
+    invariant count == strands[..at].sum(it => whole_lengths(plan.length(it), stock_length))
     invariant count * stock_length >= strands[..at].sum(it => plan.length(it))
 
     count += whole_lengths(plan.length(strand), stock_length)
