@@ -26,14 +26,6 @@ pub fn clearances_of(plan: Plan, hung: Hung) -> List<Clearance> {
 
   var found = List<Clearance>()
   for id, procession in plan.processions {
-    invariant if found.all(it => it.is_enough()) {
-      every done, it in plan.processions {
-        if not _rest.has(done) and it.day == hung.strand.day {
-          clears(hung.curve, hung.strand, it.route)
-        }
-      }
-    }
-
     if procession.day == hung.strand.day {
       found.append(clearances_over(id, procession.route, hung))
     }

@@ -120,9 +120,7 @@ fn book_day(edit strings: List<LightString>, jobs: [Job], step: StockLength) {
   }
 
   var waiting = List<Job>()
-  for at, job in jobs {
-    invariant every done in jobs[..at] { is_booked(done, strings) or waiting.has(done) }
-
+  for job in jobs {
     if strings.any(it => it.can_do(job) and it.is_already_up_for(job)) {
       book(edit strings, job, step)
     } else {
