@@ -12,8 +12,8 @@ import ../rules/yard { Side, Yard, longest_side, shortest_side }
 import ../state/studio
 import ../words { Meters, meters }
 
-// A plan is some 15 KB, so a file that's far larger isn't one.
-const largest_file = 1_000_000
+// A plan is some 10 KB, so a file that's far larger isn't one.
+const largest_file = 200_000
 
 type Question = size | file
 
