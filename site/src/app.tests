@@ -51,6 +51,8 @@ test "the lengths are totaled by material, for the day that's showing" {
   expect tab.texts(css(".lengths summary"))
     == ["Orange marigold × 2 20.85 m", "Fairy lights × 1 10.07 m"]
   expect tab.texts(css(".lengths .total")) == ["In all 30.92 m"]
+  tab.click(css(".lengths summary", showing: "Orange"))
+  expect tab.texts(css("details[open] .strand-row")) == ["P1–P2 10.58 m", "P2–P1 10.27 m"]
   tab.click(css(".days strong", text: "Mehndi"))
   expect tab.texts(css(".lengths .total")) == ["In all 10.27 m"]
   expect tab.is_visible("Nothing touches. This day has no route, so no headroom was checked.")

@@ -27,6 +27,10 @@ test "the side view is to scale" {
     drawn = (tab.attribute(css(".headroom"), name) else "").to_float() else 0.0
     expect drawn.is_near(size, 0.01)
   }
+
+  path = tab.attribute(css(".profile .beads[stroke='#ff8208']"), "d") else ""
+  curve = path.split('L').list()
+  expect (curve[0], curve[20], curve[40]) == ("M48.0 20.0", "160.0 53.6", "272.0 20.0")
 }
 
 test "a slide of the sag is saved as one step" {

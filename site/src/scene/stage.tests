@@ -25,6 +25,17 @@ test "a strand is drawn from anchor to anchor through its sag" {
     == camera.path([gateway().anchor(1).tip(), marigolds_middle, gateway().anchor(2).tip()])
 }
 
+test "the poles, the carpet and the warning are drawn where the plan has them" {
+  tab = open_with(gateway())
+  camera = Camera(gateway().yard, from_the_roof, Placement {})
+  foot = Point { x: 500.0, y: 1100.0 }
+  expect tab.attribute(css(".spare .pole"), "d") == camera.path([foot, foot.at_height(500.0)])
+  expect tab.attribute(css(".carpet .border"), "d") == "M1000.0 0.0L1000.0 1400.0"
+  expect tab.attribute(css(".carpet .border"), "stroke-width") == "200"
+  expect tab.attribute(css(".warnings g:has(> circle)"), "transform")
+    == camera.dot(marigolds_middle.at_height(345.0)).translation()
+}
+
 test "the checks and lengths follow a drag, which is saved as one step when it ends" {
   tab = open_with(gateway())
   pull_marigolds_to(tab, 400.0)
