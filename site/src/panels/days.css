@@ -11,7 +11,7 @@
 }
 
 .days :global([aria-selected="true"]) { background: var(--accent); }
-.thumbnail { flex: none; width: 4.25rem; height: 3.1rem; border-radius: 6px; background: var(--paving); }
+.thumbnail { flex: none; width: 4.25rem; height: 3.1rem; border: 1px solid var(--plaster); border-radius: 6px; background: var(--paving); }
 .words { display: grid; min-width: 0; line-height: 1.25; }
 .words small, .verdict { font-size: 0.75rem; font-weight: 400; color: var(--muted-foreground); }
 

@@ -10,7 +10,9 @@ import ../words { describe, ends_name, meters, strand_name }
 pub view Checks() {
   <section class="checks" aria-label="Checks" tabindex="-1">
     <h2>"Checks"</h2>
-    if studio.today.strands.is_empty() {
+    if studio.plan.anchors.size < 2 {
+      <p class="muted">"Begin with some poles and hooks, for the strands to hang from."</p>
+    } else if studio.today.strands.is_empty() {
       <p class="muted">"Nothing is hung yet. Pick String, and then two anchors."</p>
     } else if studio.today.problems.is_empty() {
       <p class="all-clear"><Icon name={icons.circle_check}/><span>{all_clear()}</span></p>

@@ -21,6 +21,7 @@ test "a plan that's saved to a file can be opened again" {
   choose(tab, "Start with an empty courtyard")
   tab.click("Replace")
   expect saved(tab) == empty_plan()
+  expect tab.is_visible("Begin with some poles and hooks, for the strands to hang from.")
   drop_file(tab, tab.downloads()[0].body)
   expect saved(tab) == gateway() and tab.count(css("dialog")) == 0
 }

@@ -1,6 +1,6 @@
 .travelers { stroke-linecap: round; stroke-linejoin: round; }
 .shadow { fill: rgb(40 10 10 / 0.22); }
-.coat { fill: #fffdf8; stroke: #9c8674; stroke-width: 2.5; }
+.coat { fill: #fffdf8; stroke: #6b5141; stroke-width: 4; }
 .tail { fill: #d9ccbb; stroke: #9c8674; stroke-width: 2; }
 .leg { fill: none; stroke: #fffdf8; stroke-width: 14; transform-box: fill-box; transform-origin: top; }
 .leg.far { stroke: #d9ccbb; }

@@ -24,8 +24,10 @@ pub view Warnings(camera: Camera, plan: Plan, problems: [Problem]) {
 // A measuring rod, from the ground up to the headroom that the route needs.
 view Gauge(camera: Camera, clearance: Clearance) {
   live lowest = clearance.crossing.lowest
+  live rod = camera.path([@lowest.on_ground(), @lowest])
 
-  <path class="rod" d={camera.path([@lowest.on_ground(), @lowest])}/>
+  <path class="rod" d={@rod}/>
+  <path class="rod-marks" d={@rod}/>
   <path class="missing" d={camera.path([@lowest, @lowest.at_height(F64(clearance.needed))])}/>
   <Flag
     at={camera.dot(@lowest)}

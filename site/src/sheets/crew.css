@@ -1,4 +1,3 @@
-.alert { margin: -1rem 0 0; }
 .layout { display: grid; grid-template-columns: minmax(0, 3fr) minmax(0, 2fr); align-items: start; gap: 1.5rem; }
 .layout svg { width: 100%; }
 .north { fill: var(--muted-foreground); font-size: 20px; text-anchor: end; }
@@ -6,6 +5,15 @@
 .tag text { fill: #3c1c10; font-size: 17px; font-weight: 700; text-anchor: middle; }
 .chores ul { margin: 0.4rem 0 0; }
 .anchors :global(td), .strands :global(td) { height: auto; padding-block: 0.35rem; }
+
+@media screen {
+  .alert { margin: -1rem 0 0; }
+}
+
+@media print {
+  .layout { font-size: 0.75rem; }
+  .layout :global(th) { white-space: nowrap; }
+}
 
 @media screen and (max-width: 60rem) {
   .layout { grid-template-columns: minmax(0, 1fr); }
