@@ -8,6 +8,8 @@ import ./space { Point }
 
 pub data Stretch { start: F64, end: F64 }
 
+spec fn Stretch.covers(self, part: Stretch) -> Bool { @start <= part.start and part.end <= @end }
+
 const whole_strand = Stretch { start: 0.0, end: 1.0 }
 
 // `lowest` is on the strand's underside, where it's lowest in the stretch.
@@ -15,9 +17,24 @@ pub data Crossing { stretch: Stretch, lowest: Point }
 
 // There's a crossing for each separate time that any part of the strand is over the route.
 pub fn crossings(curve: Curve, thickness: F64, route: Route) -> List<Crossing> {
+  // No leg is skipped, and none of what's over a leg is lost when the stretches are joined.
+  spec half_width = F64(route.width) / 2.0 + thickness
+  claim every leg in route.legs() {
+    every part in stretches_over(leg, half_width, curve.from.on_ground(), curve.to.on_ground()) {
+      any crossing in result { crossing.stretch.covers(part) }
+    }
+  }
+
   reach = F64(route.width) / 2.0 + thickness
   (from, to) = (curve.from.on_ground(), curve.to.on_ground())
-  joined(route.legs().flat_map(leg => stretches_over(leg, reach, from, to))).map(stretch => {
+  parts = route.legs().flat_map(leg => stretches_over(leg, reach, from, to))
+  prove every leg in route.legs() {
+    every part in stretches_over(leg, reach, from, to) {
+      any it in parts { identical(it, part) }
+    }
+  }
+
+  joined(parts).map(stretch => {
     thread = curve.point_across(curve.lowest_share(stretch.start, stretch.end))
     Crossing { stretch, lowest: thread.at_height(thread.z - thickness) }
   })
@@ -31,6 +48,8 @@ pub fn lowest_near(curve: Curve, spot: Point, reach: F64) -> Point? {
 
 // The ground within reach of a leg is a rectangle with a disc at each end.
 fn stretches_over(leg: Leg, reach: F64, from: Point, to: Point) -> List<Stretch> {
+  claim every part in result { part.start <= part.end }
+
   parts = [
     over_disc(leg.from, reach, from, to),
     over_rectangle(leg, reach, from, to),
@@ -81,8 +100,23 @@ fn overlap(one: Stretch, other: Stretch) -> Stretch? {
 
 // Joins the stretches that meet, so that a bend in the route isn't counted as two crossings.
 fn joined(stretches: [Stretch]) -> List<Stretch> {
+  proved require every part in stretches { part.start <= part.end }
+  claim every part in stretches {
+    any whole in result { whole.covers(part) }
+  }
+
+  in_order = stretches.sorted_by(it => it.start)
   var separate = List<Stretch>()
-  for stretch in stretches.sorted_by(it => it.start) {
+  for at, stretch in in_order {
+    invariant every whole in separate { whole.start <= whole.end }
+    invariant every part in in_order[..at] {
+      any whole in separate { whole.covers(part) }
+    }
+
+    invariant if separate.last() is some(last) {
+      every part in in_order[at..] { last.start <= part.start }
+    }
+
     if separate.last() is some(last) and stretch.start <= last.end + 1e-9 {
       separate[separate.size - 1].end = max(last.end, stretch.end)
     } else {

@@ -2,6 +2,7 @@
 import ./materials { Material }
 import ./plan { Day, Id, Plan, Sag, Strand }
 import ./route { Route }
+import ./space { Point }
 import ./yard { Anchor, Height, Offset, Spot, Yard }
 
 pub const marigold = Material.garland(:orange_marigold)
@@ -28,3 +29,20 @@ pub fn hang(
 
 // The horse goes straight from north to south, with a width of 2 m and a headroom of 3.5 m.
 pub fn horse_route(x: Offset) -> Route { Route(:horse, spot(x, 0), spot(x, 1400)) }
+
+// How far a point is beyond a route's edge, as seen from above, which is negative inside it. This
+// judges the route's own code, so it works from the stops and shares nothing with that.
+pub fn distance_outside(route: Route, point: Point) -> F64 {
+  var nearest = F64.infinity()
+  for at, stop in route.stops {
+    (x, y) = (point.x - F64(stop.x), point.y - F64(stop.y))
+    nearest = min(nearest, x.hypot(y))
+    next = route.stops.get(at + 1) else continue
+    (east, south) = (F64(next.x - stop.x), F64(next.y - stop.y))
+    if 0.0 < x * east + y * south < east * east + south * south {
+      nearest = min(nearest, (x * south - y * east).abs() / east.hypot(south))
+    }
+  }
+
+  nearest - F64(route.width) / 2.0
+}

@@ -65,6 +65,12 @@ pub fn Leg.distance_from(self, point: Point) -> F64 {
 }
 
 pub fn Route.legs(self) -> List<Leg> {
+  // There's a leg from each stop to the next, however many stops there are.
+  claim result.size == @stops.size - 1
+  claim every at, leg in result {
+    identical(leg, Leg { from: @stops[at].point(), to: @stops[at + 1].point() })
+  }
+
   List.filled_by(@stops.size - 1, at => Leg {
     from: @stops[at].point(),
     to: @stops[at + 1].point(),
