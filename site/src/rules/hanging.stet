@@ -35,7 +35,16 @@ spec fn is_among(plan: Plan, strand: Strand, strands: [Hung]) -> Bool {
 }
 
 // Heights are rounded down, but not for a rounding error in one that's meant to be exact.
-pub fn height_of(point: Point) -> Int { (point.z + 1e-6).floor().to_int_clamped(-10_000, 10_000) }
+pub fn height_of(point: Point) -> Int {
+  // Nothing is said to be higher than it is, or a whole centimeter lower.
+  claim if result > 0 { F64(result) <= point.z + 1e-5 }
+  claim if -5000.0 <= point.z <= 5000.0 { point.z - 1.0 < F64(result) <= point.z + 1e-5 }
+
+  (point.z + 1e-6).floor().to_int_clamped(-10_000, 10_000)
+}
+
+expect height_of(Point { x: 0.0, y: 0.0, z: 349.999 }) == 349
+expect height_of(Point { x: 0.0, y: 0.0, z: 349.999_999_999 }) == 350
 
 pub fn Hung.thickness(self) -> F64 { F64(thickness(@strand.material)) }
 

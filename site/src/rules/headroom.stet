@@ -37,6 +37,11 @@ pub fn clearances_of(plan: Plan, hung: Hung) -> List<Clearance> {
 fn clearances_over(id: Id, route: Route, hung: Hung) -> List<Clearance> {
   claim result.all(it => it.is_enough()) == clears(hung.curve, hung.strand, route)
 
+  // No rounding lets a strand that would catch the groom's turban pass for high enough.
+  claim every clearance in result {
+    if clearance.is_enough() { clearance.crossing.lowest.z + 1e-5 >= F64(route.headroom) }
+  }
+
   crossings(hung.curve, hung.thickness(), route).map(crossing => Clearance {
     strand: hung.id,
     route: id,

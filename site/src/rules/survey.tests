@@ -1,6 +1,7 @@
 import ./fixtures { add_pole, empty_plan, fairy_lights, horse_route, marigold, spot }
 import ./fixtures
 import ./route { Route }
+import ./yard { Anchor }
 
 // Poles 1 and 2 are 4.55 m high, and the horse passes halfway between them on the first day.
 fn gateway() -> Plan {
@@ -19,6 +20,24 @@ fn problems_with_sag(sag: Sag, day: Day = 0) -> List<Problem> {
 test "exactly the headroom is enough, and a centimeter less isn't" {
   expect problems_with_sag(100) == []
   expect problems_with_sag(101) is [:too_low(Clearance { height: 349, needed: 350, .. })]
+}
+
+test "a strand that's a few millimeters too low isn't rounded up to the headroom" {
+  // With the horse off to one side, the underside is 349.77 cm high at the edge of the route.
+  var plan = gateway()
+  plan.set_route(1, horse_route(1130))
+  plan.set_anchor(1, Anchor { ..plan.anchor(1), height: 454 })
+  fixtures.hang(edit plan, 1, 2, 100)
+  [:too_low(low)] = survey(plan, 0).problems else panic("it passed")
+  expect low.crossing.lowest.z.is_near(349.77, 0.01) and low.height == 349
+}
+
+test "lights are thinner than a garland, so they can sag 2 cm more" {
+  var plan = gateway()
+  lights = fixtures.hang(edit plan, 1, 2, 102, material: fairy_lights)
+  expect survey(plan, 0).problems == []
+  plan.set_sag(lights, 103)
+  expect survey(plan, 0).problems is [:too_low(Clearance { height: 349, .. })]
 }
 
 test "a route counts only on its own day" { expect problems_with_sag(200, day: 1) == [] }
