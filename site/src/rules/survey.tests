@@ -65,6 +65,24 @@ test "only strands of the same day can touch" {
   expect survey(plan, 0).problems is [:touching(1, 3, _)]
 }
 
+test "two strands touch when their threads are as close as their two thicknesses allow" {
+  // They cross at their middles, where the second hangs `gap` lower than the first.
+  for (upper, lower, reach) in [
+    (marigold, marigold, 10),
+    (marigold, fairy_lights, 8),
+    (fairy_lights, marigold, 8),
+    (fairy_lights, fairy_lights, 6),
+  ] {
+    for gap in [reach, reach + 2] {
+      var plan = gateway()
+      ends = [200, 1200].map(y => add_pole(edit plan, 1000, y, 455))
+      fixtures.hang(edit plan, 1, 2, 50, day: 1, material: upper)
+      fixtures.hang(edit plan, ends[0], ends[1], 50 + gap, day: 1, material: lower)
+      expect survey(plan, 1).problems.size == if gap == reach { 1 } else { 0 }
+    }
+  }
+}
+
 test "a pole is in a route's way only on a day when it holds something" {
   var plan = gateway()
   pole = add_pole(edit plan, 1100, 200, 600)

@@ -26,6 +26,16 @@ pub fn touch_point(one: Curve, other: Curve, reach: F64) -> Point? {
 
 // All but the ties that it shares. A short strand keeps at least its middle half.
 fn free_part(curve: Curve, other: Curve) -> Piece {
+  // No more than a meter is let off at either end, and nothing at an end that isn't shared.
+  claim if 0.0 <= curve.length <= 1e6 {
+    result.start <= 100.0 and result.end >= curve.length - 100.0
+  }
+
+  claim curve.from == other.from or curve.from == other.to or result.start == 0.0
+  claim if 0.0 <= curve.length <= 1e6 {
+    curve.to == other.from or curve.to == other.to or result.end == curve.length
+  }
+
   tie = min(tie_length, curve.length / 4.0)
   Piece {
     start: if has_end(other, curve.from) { tie } else { 0.0 },

@@ -29,6 +29,36 @@ test "strands that lie together beyond their shared anchors are touching, howeve
   expect touch_point(short, short, 10.0) is not none
 }
 
+test "just the first meter is let off, at whichever end the anchor is shared" {
+  // Two taut strands fan out from one anchor. A meter along, they're a tenth of `spread` apart.
+  for (spread, is_touching) in [(98.0, true), (112.0, false)] {
+    (shared, near, far) = (at(0.0, 0.0), at(1000.0, 0.0), at(1000.0, spread))
+    for one in [Curve(shared, near, 5.0), Curve(near, shared, 5.0)] {
+      for other in [Curve(shared, far, 5.0), Curve(far, shared, 5.0)] {
+        expect (touch_point(one, other, 10.0) is not none) == is_touching
+      }
+    }
+  }
+}
+
+test "of a short strand, just the first quarter is let off" {
+  // These are 2 m long, so half a meter along, they're a quarter of `spread` apart.
+  for (spread, is_touching) in [(39.0, true), (47.0, false)] {
+    one = Curve(at(0.0, 0.0), at(200.0, 0.0), 5.0)
+    other = Curve(at(0.0, 0.0), at(200.0, spread), 5.0)
+    expect (touch_point(one, other, 10.0) is not none) == is_touching
+  }
+}
+
+test "nothing is let off at an anchor that isn't shared" {
+  // The second strand starts 9 cm from the first one's end, and goes straight away from it.
+  for x in [0.0, 1000.0] {
+    leaving = Curve(at(x, 509.0), at(x, 1400.0), 5.0)
+    expect touch_point(west_to_east(100.0), leaving, 10.0) is not none
+    expect touch_point(leaving, west_to_east(100.0), 10.0) is not none
+  }
+}
+
 // The space is small, so that many of the pairs come close.
 type Near = Int where 0 <= it <= 120
 type Drop = Int where 5 <= it <= 60
@@ -52,5 +82,40 @@ test "touching agrees with measuring between every two points" (first: Swag, sec
     expect gap > 10.0
   } else {
     expect gap <= 10.0 + tolerance + (one.length + other.length) / 240.0
+  }
+}
+
+type Far = Int where 200 <= it <= 1200
+data Spoke { end: (Far, Near, Near), sag: Drop, is_reversed: Bool }
+
+// It hangs from an anchor at the origin, which every spoke shares.
+fn Spoke.outward(self) -> Curve {
+  Curve(at(0.0, 0.0, 0.0), at(F64(@end.0), F64(@end.1), F64(@end.2)), F64(@sag))
+}
+
+fn Spoke.curve(self) -> Curve {
+  outward = @outward()
+  if @is_reversed { Curve(outward.to, outward.from, F64(@sag)) } else { outward }
+}
+
+// Points that are 4 cm apart or less, from where the tie ends.
+fn Spoke.points_past_the_tie(self) -> List<Point> {
+  curve = @outward()
+  tie = if curve.length >= 400.0 { 100.0 } else { curve.length / 4.0 }
+  List.filled_by(301, step => curve.point_along(tie + (curve.length - tie) * F64(step) / 300.0))
+}
+
+test "past a shared anchor, touching agrees with measuring too" (first: Spoke, second: Spoke) {
+  if first.end == second.end { return }
+  others = second.points_past_the_tie()
+  var gap = F64.infinity()
+  for here in first.points_past_the_tie() {
+    for there in others { gap = min(gap, here.distance_to(there)) }
+  }
+
+  if touch_point(first.curve(), second.curve(), 10.0) is none {
+    expect gap > 10.0
+  } else {
+    expect gap <= 11.0 + 4.0
   }
 }
