@@ -12,14 +12,22 @@ pub fn hang(plan: Plan, id: Id, strand: Strand) -> Hung {
 }
 
 pub fn hang_all(plan: Plan, day: Day) -> List<Hung> {
-  claim every _, strand in plan.strands {
-    if strand.day == day { is_among(plan, strand, result) }
-  }
+  claim are_hung(plan, day, result)
 
   var strands = List<Hung>()
   for id, strand in plan.strands {
     invariant every done, it in plan.strands {
-      if not _rest.has(done) and it.day == day { is_among(plan, it, strands) }
+      if not _rest.has(done) and it.day == day {
+        any hung in strands { hung.id == done }
+      }
+    }
+
+    invariant every hung in strands {
+      hung.strand.day == day and hung.is_from(plan) and not _rest.has(hung.id)
+    }
+
+    invariant every later, hung in strands {
+      every earlier in 0..later { strands[earlier].id != hung.id }
     }
 
     if strand.day == day { strands.push(hang(plan, id, strand)) }
@@ -28,10 +36,23 @@ pub fn hang_all(plan: Plan, day: Day) -> List<Hung> {
   strands
 }
 
-spec fn is_among(plan: Plan, strand: Strand, strands: [Hung]) -> Bool {
-  any hung in strands {
-    hung.strand == strand and identical(hung.curve, plan.curve(strand))
-  }
+// These are all of the day's strands, once each, and no others.
+pub spec fn are_hung(plan: Plan, day: Day, strands: [Hung]) -> Bool {
+  (every id, strand in plan.strands {
+    if strand.day == day {
+      any hung in strands { hung.id == id }
+    }
+  })
+    and (every hung in strands { hung.strand.day == day and hung.is_from(plan) })
+    and every later, hung in strands {
+      every earlier in 0..later { strands[earlier].id != hung.id }
+    }
+}
+
+pub spec fn Hung.is_from(self, plan: Plan) -> Bool {
+  plan.strands.get(@id) == @strand
+    and identical(@curve, plan.curve(@strand))
+    and @length == plan.length(@strand)
 }
 
 // Heights are rounded down, but not for a rounding error in one that's meant to be exact.

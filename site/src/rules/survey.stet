@@ -1,10 +1,11 @@
 // Lists what's wrong with one day's design, and finds a sag that would mend it.
 import ./crossings { lowest_near }
-import ./hanging { Hung, hang, hang_all }
+import ./hanging { Hung, are_hung, hang, hang_all }
 import ./headroom { Clearance, clearances_of, clears }
-import ./materials { Material }
+import ./materials { Material, thickness }
 import ./plan { Day, Id, Plan, Sag, Strand, least_sag, most_sag }
 import ./space { Point }
+import ./touching { touch_point }
 
 const pole_radius = 5.0
 
@@ -18,6 +19,8 @@ pub type Problem =
 pub data Survey { strands: List<Hung>, clearances: List<Clearance>, problems: List<Problem> }
 
 pub fn survey(plan: Plan, day: Day) -> Survey {
+  claim are_hung(plan, day, result.strands)
+
   // A day isn't called clear while any of its strands hangs into any of its routes.
   claim if result.problems.is_empty() {
     every _, strand in plan.strands {
@@ -29,9 +32,26 @@ pub fn survey(plan: Plan, day: Day) -> Survey {
     }
   }
 
+  // Nor while any two of them touch. The search is tried one way round, and either will do.
+  claim if result.problems.is_empty() {
+    every id, one in plan.strands {
+      every other_id, other in plan.strands {
+        if id != other_id and one.day == day and other.day == day {
+          not runs_into(plan, one, other) or not runs_into(plan, other, one)
+        }
+      }
+    }
+  }
+
   strands = hang_all(plan, day)
   clearances = strands.flat_map(hung => clearances_of(plan, hung))
   var problems = clearances.filter(it => not it.is_enough()).map(it => Problem.too_low(it))
+
+  // This step makes the proof about headroom quicker.
+  prove if problems.is_empty() {
+    every hung in strands { clearances_of(plan, hung).all(it => it.is_enough()) }
+  }
+
   problems.append(poles_in_routes(plan, day))
   problems.append(strands.filter_map(hung => grounding(hung)))
   problems.append(touches(strands))
@@ -39,11 +59,26 @@ pub fn survey(plan: Plan, day: Day) -> Survey {
   Survey { strands, clearances, problems }
 }
 
+// Each strand counts with its own thickness.
+spec fn runs_into(plan: Plan, one: Strand, other: Strand) -> Bool {
+  reach = F64(thickness(one.material)) + F64(thickness(other.material))
+  touch_point(plan.curve(one), plan.curve(other), reach) is not none
+}
+
 fn grounding(hung: Hung) -> Problem? {
   if hung.lowest_height() > 0 { none } else { :on_ground(hung.id, hung.curve.lowest().on_ground()) }
 }
 
 fn touches(strands: [Hung]) -> List<Problem> {
+  // Every pair that touches is listed, however far apart the two are in the list.
+  claim every at, one in strands {
+    every later in at + 1..strands.size {
+      if one.touch_point(strands[later]) is not none {
+        lists_touch(result, one.id, strands[later].id)
+      }
+    }
+  }
+
   var found = List<Problem>()
   for at, one in strands {
     for other in strands[at + 1..] {
@@ -52,6 +87,12 @@ fn touches(strands: [Hung]) -> List<Problem> {
   }
 
   found
+}
+
+spec fn lists_touch(problems: [Problem], one: Id, other: Id) -> Bool {
+  any problem in problems {
+    problem is :touching(first, second, _) and first == one and second == other
+  }
 }
 
 // Where a strand runs into a pole that it isn't tied to. It may pass over the top.

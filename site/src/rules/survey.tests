@@ -125,3 +125,15 @@ test "no sag mends a strand whose anchors are too low" {
   low = fixtures.hang(edit plan, ends[0], ends[1], 50)
   expect mending_sag(plan, low) is none
 }
+
+test "in a full day, the first strand and the last are compared too" {
+  var plan = empty_plan()
+  for row in 0..30 {
+    ends = [500, 1500].map(x => add_pole(edit plan, x, row * 40, 455))
+    fixtures.hang(edit plan, ends[0], ends[1], 50)
+  }
+
+  expect survey(plan, 0).problems == []
+  last = fixtures.hang(edit plan, 1, 2, 55)
+  expect survey(plan, 0).problems is [:touching(1, other, _)] and other == last
+}
