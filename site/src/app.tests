@@ -43,6 +43,19 @@ test "touches, strands on the ground and poles in the way are listed too" {
   ]
 }
 
+test "a strand that runs into a pole, and two that touch, are named" {
+  var plan = gateway()
+  plan.remove_route(1)
+  plan.set_sag(1, 52)
+  hang(edit plan, add_pole(edit plan, 700, 700, 700), 3, 10)
+  tab = open_with(plan)
+  expect tab.texts(css(".problem span")) == [
+    "Orange marigold P1–P2 meets Fairy lights P1–P2, about 4.5 m up.",
+    "Orange marigold P1–P2 runs into P4.",
+    "Fairy lights P1–P2 runs into P4.",
+  ]
+}
+
 test "the lengths are totaled by material, for the day that's showing" {
   var plan = gateway()
   hang(edit plan, 2, 1, 100)

@@ -24,6 +24,14 @@ pub fn clearances_of(plan: Plan, hung: Hung) -> List<Clearance> {
     }
   }
 
+  claim every clearance in result {
+    clearance.strand == hung.id
+      and plan.processions.get(clearance.route) is some(procession)
+      and procession.day == hung.strand.day
+      and clearance.needed == procession.route.headroom
+      and (clearance.is_enough() or not clears(hung.curve, hung.strand, procession.route))
+  }
+
   var found = List<Clearance>()
   for id, procession in plan.processions {
     if procession.day == hung.strand.day {

@@ -1,6 +1,6 @@
 // Lists what's wrong with one day's design, and finds a sag that would mend it.
 import ./crossings { lowest_near }
-import ./hanging { Hung, are_hung, hang, hang_all }
+import ./hanging { Hung, are_hung, hang, hang_all, height_of }
 import ./headroom { Clearance, clearances_of, clears }
 import ./materials { Material, thickness }
 import ./plan { Day, Id, Plan, Sag, Strand, least_sag, most_sag }
@@ -43,6 +43,26 @@ pub fn survey(plan: Plan, day: Day) -> Survey {
     }
   }
 
+  // Nor while one reaches the ground, or runs into a pole that's up.
+  claim if result.problems.is_empty() {
+    every _, strand in plan.strands {
+      if strand.day == day {
+        is_off_the_ground(plan, strand)
+          and every pole, _ in plan.anchors { not is_snagged(plan, strand, pole) }
+      }
+    }
+  }
+
+  // Nor while a pole that's up stands in a route.
+  claim if result.problems.is_empty() {
+    every pole, _ in plan.anchors {
+      every route, _ in plan.processions { not blocks(plan, day, pole, route) }
+    }
+  }
+
+  // Nothing is listed without one of those causes.
+  claim every problem in result.problems { has_cause(plan, day, problem) }
+
   strands = hang_all(plan, day)
   clearances = strands.flat_map(hung => clearances_of(plan, hung))
   var problems = clearances.filter(it => not it.is_enough()).map(it => Problem.too_low(it))
@@ -52,10 +72,25 @@ pub fn survey(plan: Plan, day: Day) -> Survey {
     every hung in strands { clearances_of(plan, hung).all(it => it.is_enough()) }
   }
 
+  prove every problem in problems { has_cause(plan, day, problem) }
   problems.append(poles_in_routes(plan, day))
+  prove every problem in problems { has_cause(plan, day, problem) }
+  prove if problems.is_empty() { poles_in_routes(plan, day).is_empty() }
   problems.append(strands.filter_map(hung => grounding(hung)))
+  prove every problem in problems { has_cause(plan, day, problem) }
   problems.append(touches(strands))
+  prove every problem in problems { has_cause(plan, day, problem) }
   problems.append(strands.flat_map(hung => snags(plan, hung)))
+  prove if problems.is_empty() {
+    every hung in strands { snags(plan, hung).is_empty() }
+  }
+
+  prove if problems.is_empty() {
+    every hung in strands {
+      every pole, _ in plan.anchors { not is_snagged(plan, hung.strand, pole) }
+    }
+  }
+
   Survey { strands, clearances, problems }
 }
 
@@ -63,6 +98,56 @@ pub fn survey(plan: Plan, day: Day) -> Survey {
 spec fn runs_into(plan: Plan, one: Strand, other: Strand) -> Bool {
   reach = F64(thickness(one.material)) + F64(thickness(other.material))
   touch_point(plan.curve(one), plan.curve(other), reach) is not none
+}
+
+spec fn is_off_the_ground(plan: Plan, strand: Strand) -> Bool {
+  height_of(plan.curve(strand).lowest()) > thickness(strand.material)
+}
+
+spec fn is_up(plan: Plan, day: Day, pole: Id) -> Bool {
+  plan.anchors.get(pole)?.kind == :pole and any _, strand in plan.strands {
+    strand.day == day and (strand.from == pole or strand.to == pole)
+  }
+}
+
+spec fn is_snagged(plan: Plan, strand: Strand, pole: Id) -> Bool {
+  reach = F64(thickness(strand.material))
+  is_up(plan, strand.day, pole)
+    and strand.from != pole
+    and strand.to != pole
+    and plan.anchors.get(pole) is some(anchor)
+    and lowest_near(plan.curve(strand), anchor.spot.point(), 5.0 + reach) is some(point)
+    and point.z - reach <= F64(anchor.height)
+}
+
+spec fn blocks(plan: Plan, day: Day, pole: Id, route: Id) -> Bool {
+  is_up(plan, day, pole)
+    and plan.anchors.get(pole) is some(anchor)
+    and plan.processions.get(route) is some(procession)
+    and procession.day == day
+    and procession.route.is_under(anchor.tip(), 5.0)
+}
+
+spec fn has_cause(plan: Plan, day: Day, problem: Problem) -> Bool {
+  match problem {
+    :too_low(low) => plan.strands.get(low.strand) is some(strand)
+      and strand.day == day
+      and plan.processions.get(low.route) is some(procession)
+      and procession.day == day
+      and not clears(plan.curve(strand), strand, procession.route)
+    :on_ground(id, _) => plan.strands.get(id) is some(strand)
+      and strand.day == day
+      and not is_off_the_ground(plan, strand)
+    :touching(id, other_id, _) => id != other_id
+      and plan.strands.get(id) is some(one)
+      and one.day == day
+      and plan.strands.get(other_id) is some(other)
+      and other.day == day
+      and runs_into(plan, one, other)
+    :against_pole(id, pole, _) =>
+      plan.strands.get(id) is some(strand) and strand.day == day and is_snagged(plan, strand, pole)
+    :pole_in_route(pole, route) => blocks(plan, day, pole, route)
+  }
 }
 
 fn grounding(hung: Hung) -> Problem? {
@@ -75,6 +160,17 @@ fn touches(strands: [Hung]) -> List<Problem> {
     every later in at + 1..strands.size {
       if one.touch_point(strands[later]) is not none {
         lists_touch(result, one.id, strands[later].id)
+      }
+    }
+  }
+
+  claim every problem in result {
+    any at, one in strands {
+      any later in at + 1..strands.size {
+        problem is :touching(first, second, _)
+          and first == one.id
+          and second == strands[later].id
+          and one.touch_point(strands[later]) is not none
       }
     }
   }
@@ -97,6 +193,15 @@ spec fn lists_touch(problems: [Problem], one: Id, other: Id) -> Bool {
 
 // Where a strand runs into a pole that it isn't tied to. It may pass over the top.
 fn snags(plan: Plan, hung: Hung) -> List<Problem> {
+  proved require identical(hung.curve, plan.curve(hung.strand))
+  claim if result.is_empty() {
+    every pole, _ in plan.anchors { not is_snagged(plan, hung.strand, pole) }
+  }
+
+  claim every problem in result {
+    problem is :against_pole(id, pole, _) and id == hung.id and is_snagged(plan, hung.strand, pole)
+  }
+
   var found = List<Problem>()
   for id, anchor in plan.anchors {
     if anchor.kind != :pole or hung.strand.is_tied_to(id) { continue }
@@ -111,6 +216,16 @@ fn snags(plan: Plan, hung: Hung) -> List<Problem> {
 }
 
 fn poles_in_routes(plan: Plan, day: Day) -> List<Problem> {
+  claim every pole, _ in plan.anchors {
+    every route, _ in plan.processions {
+      if blocks(plan, day, pole, route) { result.has(:pole_in_route(pole, route)) }
+    }
+  }
+
+  claim every problem in result {
+    problem is :pole_in_route(pole, route) and blocks(plan, day, pole, route)
+  }
+
   var found = List<Problem>()
   for id, anchor in plan.anchors {
     if anchor.kind != :pole or not plan.is_in_use(id, day) { continue }
@@ -135,8 +250,6 @@ pub fn Problem.strands(self) -> List<Id> {
 }
 
 pub fn Survey.hung(self, id: Id) -> Hung? { @strands.first_where(hung => hung.id == id) }
-
-pub fn Survey.is_in_trouble(self, id: Id) -> Bool { @problems.any(it => it.strands().has(id)) }
 
 pub fn Survey.length_of(self, material: Material) -> Int {
   @strands.filter(hung => hung.strand.material == material).sum(hung => hung.length)

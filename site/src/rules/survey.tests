@@ -102,6 +102,20 @@ test "a strand can pass over a standing pole, but not through it" {
   expect mending_sag(plan, strand) == 65
 }
 
+test "a pole is 10 cm thick, both to a route and to a garland" {
+  for (miss, count) in [(0, 1), (1, 0)] {
+    var plan = gateway()
+    beside_route = add_pole(edit plan, 1105 + miss, 200, 600)
+    fixtures.hang(edit plan, beside_route, 2, 20)
+    expect survey(plan, 0).problems.size == count
+
+    beside_garland = add_pole(edit plan, 1000, 710 + miss, 600)
+    fixtures.hang(edit plan, beside_garland, add_pole(edit plan, 1000, 1200, 600), 10, day: 1)
+    fixtures.hang(edit plan, 1, 2, 100, day: 1)
+    expect survey(plan, 1).problems.size == count
+  }
+}
+
 test "lengths are totaled by material" {
   var plan = gateway()
   for sag in [50, 100] { fixtures.hang(edit plan, 1, 2, sag) }
