@@ -1,7 +1,7 @@
 // Short ways for tests to build a plan.
 import ./materials { Material }
 import ./plan { Day, Id, Plan, Sag, Strand }
-import ./route { Route }
+import ./route { Route, Traveler }
 import ./space { Point }
 import ./yard { Anchor, Height, Offset, Spot, Yard }
 
@@ -45,4 +45,35 @@ pub fn distance_outside(route: Route, point: Point) -> F64 {
   }
 
   nearest - F64(route.width) / 2.0
+}
+
+// A generated design for two days. It's on a coarse grid, so that much of it meets or overlaps.
+pub data Sketch { poles: [(Place, Height); 5], strands: Swags, routes: Walks }
+
+type Cell = Int where 0 <= it <= 6
+type Pole = Int where 1 <= it <= 5
+type EarlyDay = Int where 0 <= it <= 1
+type Drop = Int where 5 <= it <= 300
+data Place { x: Cell, y: Cell }
+data Swag { day: EarlyDay, from: Pole, to: Pole, material: Material, sag: Drop }
+data Walk { day: EarlyDay, traveler: Traveler, stops: List<Place> } where 2 <= stops.size <= 7
+type Swags = List<Swag> where 3 <= it.size <= 9
+type Walks = List<Walk> where 1 <= it.size <= 3
+
+fn Place.spot(self) -> Spot { spot(@x * 200, @y * 200) }
+
+pub fn Sketch.plan(self) -> Plan {
+  var plan = empty_plan()
+  for (place, height) in @poles { _ = add_pole(edit plan, place.spot().x, place.spot().y, height) }
+  for swag in @strands {
+    if swag.from == swag.to { continue }
+    hang(edit plan, swag.from, swag.to, swag.sag, day: swag.day, material: swag.material)
+  }
+
+  for walk in @routes {
+    stops = walk.stops.map(place => place.spot())
+    _ = plan.add_route(walk.day, Route { ..Route(walk.traveler, stops[0], stops[1]), stops })
+  }
+
+  plan
 }

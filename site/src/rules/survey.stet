@@ -257,16 +257,47 @@ pub fn Survey.length_of(self, material: Material) -> Int {
 
 // The sag nearest to a strand's own, in steps of 5 cm, at which nothing is wrong with it.
 pub fn mending_sag(plan: Plan, id: Id) -> Sag? {
+  // Mending one problem never leaves the strand with another.
+  claim if result is some(sag) {
+    plan.strands.get(id) is some(before) and is_faultless(plan, id, Strand { ..before, sag })
+  }
+
   strand = try plan.strands.get(id)
-  others = hang_all(plan, strand.day).filter(other => other.id != id)
+  strands = hang_all(plan, strand.day)
   var sags = List<Sag>()
   for sag in least_sag..=most_sag by 5 { sags.push(sag) }
 
-  sags.sorted_by(sag => (sag - strand.sag).abs()).first_where(sag => {
-    hung = hang(plan, id, Strand { ..strand, sag })
-    grounding(hung) is none
-      and snags(plan, hung).is_empty()
-      and clearances_of(plan, hung).all(it => it.is_enough())
-      and others.all(other => hung.touch_point(other) is none and other.touch_point(hung) is none)
-  })
+  for sag in sags.sorted_by(it => (it - strand.sag).abs()) {
+    if fits_among(plan, hang(plan, id, Strand { ..strand, sag }), strands) { return sag }
+  }
+
+  none
+}
+
+fn fits_among(plan: Plan, hung: Hung, strands: [Hung]) -> Bool {
+  proved require identical(hung.curve, plan.curve(hung.strand))
+  proved require are_hung(plan, hung.strand.day, strands)
+  claim if result { is_faultless(plan, hung.id, hung.strand) }
+
+  grounding(hung) is none
+    and snags(plan, hung).is_empty()
+    and clearances_of(plan, hung).all(it => it.is_enough())
+    and strands.all(
+      other => other.id == hung.id
+        or (hung.touch_point(other) is none and other.touch_point(hung) is none)
+    )
+}
+
+// Whether this strand could take the place of the one that has this number.
+spec fn is_faultless(plan: Plan, id: Id, strand: Strand) -> Bool {
+  is_off_the_ground(plan, strand)
+    and (every pole, _ in plan.anchors { not is_snagged(plan, strand, pole) })
+    and (every _, procession in plan.processions {
+      if procession.day == strand.day { clears(plan.curve(strand), strand, procession.route) }
+    })
+    and every other_id, other in plan.strands {
+      if other_id != id and other.day == strand.day {
+        not runs_into(plan, strand, other) and not runs_into(plan, other, strand)
+      }
+    }
 }

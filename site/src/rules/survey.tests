@@ -1,4 +1,6 @@
-import ./fixtures { add_pole, empty_plan, fairy_lights, horse_route, marigold, spot }
+import ./fixtures {
+  Sketch, add_pole, distance_outside, empty_plan, fairy_lights, horse_route, marigold, spot,
+}
 import ./fixtures
 import ./route { Route }
 import ./yard { Anchor }
@@ -150,4 +152,69 @@ test "in a full day, the first strand and the last are compared too" {
   expect survey(plan, 0).problems == []
   last = fixtures.hang(edit plan, 1, 2, 55)
   expect survey(plan, 0).problems is [:touching(1, other, _)] and other == last
+}
+
+fn problems_of(plan: Plan, day: Day, id: Id) -> List<Problem> {
+  survey(plan, day).problems.filter(problem => problem.strands().has(id))
+}
+
+test "in a busy day, every low strand is listed for every route that it dips into" (
+  sketch: Sketch,
+) {
+  plan = sketch.plan()
+  problems = survey(plan, 0).problems
+  for id, strand in plan.strands {
+    reach = if strand.material is :garland(_) { 5.0 } else { 3.0 }
+    points = plan.curve(strand).points(100)
+    for route, procession in plan.processions {
+      if strand.day != 0 or procession.day != 0 { continue }
+      over = points.filter(point => distance_outside(procession.route, point) < reach - 0.001)
+      lowest = (over.map(point => point.z).min() else continue) - reach
+      if lowest > F64(procession.route.headroom) - 0.001 { continue }
+      expect problems.any(
+        it => it is :too_low(low)
+          and low.strand == id
+          and low.route == route
+          and F64(low.height) <= lowest + 0.001
+      )
+    }
+  }
+}
+
+test "in a busy day, each problem is listed as it would be with nothing else wrong" (
+  sketch: Sketch,
+) {
+  plan = sketch.plan()
+  problems = survey(plan, 0).problems
+  for one in plan.strands.keys() {
+    for other in plan.strands.keys().filter(it => it >= one) {
+      var pair = copy plan
+      for id in plan.strands.keys() {
+        if id != one and id != other { pair.remove_strand(id) }
+      }
+
+      for problem in survey(pair, 0).problems { expect problems.count(it => it == problem) == 1 }
+    }
+  }
+}
+
+test "mending agrees with trying every sag" (sketch: Sketch) {
+  var plan = sketch.plan()
+  strand = plan.strands.get(1) else return
+  mended = mending_sag(plan, 1)
+  for sag in 5..=600 by 5 {
+    if mended is some(best)
+        and best != sag
+        and (sag - strand.sag).abs() >= (best - strand.sag).abs() {
+      continue
+    }
+
+    plan.set_sag(1, sag)
+
+    // A near miss may count as a touch only one way round, and Fix steers clear of those too.
+    hung = hang(plan, 1, Strand { ..strand, sag })
+    is_grazed =
+      hang_all(plan, strand.day).any(it => it.id != 1 and it.touch_point(hung) is not none)
+    expect (problems_of(plan, strand.day, 1).is_empty() and not is_grazed) == (mended == sag)
+  }
 }
