@@ -64,7 +64,10 @@ fn Place.spot(self) -> Spot { spot(@x * 200, @y * 200) }
 
 pub fn Sketch.plan(self) -> Plan {
   var plan = empty_plan()
-  for (place, height) in @poles { _ = add_pole(edit plan, place.spot().x, place.spot().y, height) }
+  for (place, height) in @poles {
+    _ = add_pole(edit plan, place.spot().x, place.spot().y, height)
+  }
+
   for swag in @strands {
     if swag.from == swag.to { continue }
     hang(edit plan, swag.from, swag.to, swag.sag, day: swag.day, material: swag.material)

@@ -39,6 +39,10 @@ spec fn is_sound(today: Sourcing, needed: Int, earlier: [Sourcing], fresh_days: 
         and (count == 0 or days_in_use <= fresh_days)
         // Nothing is ordered while fresh flowers lie unused.
         and (today.ordered == 0 or days_in_use > fresh_days or count == earlier[delivered].ordered)
+        // Nor is a later delivery used while fresh flowers from this one lie unused.
+        and (days_in_use > fresh_days
+          or count == earlier[delivered].ordered
+          or every later in delivered + 1..earlier.size { today.reused[later] == 0 })
     }
 }
 
@@ -53,6 +57,13 @@ fn schedule(needs: [Size], fresh_days: FreshDays) -> List<Sourcing> {
 }
 
 fn garlands(plan: Plan, flower: Flower, day: Int) -> List<Strand> {
+  // The claims below rely on this to count every garland of the day, and nothing else.
+  claim every strand: Strand {
+    is_wanted = strand.day == day and strand.material == :garland(flower)
+    result.count(it => it == strand)
+      == if is_wanted { plan.strands.values().count(it => it == strand) } else { 0 }
+  }
+
   plan.strands.values().filter(it => it.day == day and it.material == :garland(flower))
 }
 
@@ -110,22 +121,55 @@ pub data OrderLine {
   last_fresh_day: Int,
 }
 
+spec fn OrderLine.keeps_the_terms(self, plan: Plan) -> Bool {
+  terms = plan.supplies.terms(@flower)
+  @cost == @sourcing.ordered * terms.price and @last_fresh_day - @day + 1 == terms.fresh_days
+}
+
 // There's a line for each flower that's hung on each day, in order of day.
 pub fn order_lines(plan: Plan) -> List<OrderLine> {
-  var lines = List<OrderLine>()
-  for flower in Flower.all {
-    for day, today in sourcing(plan, flower) {
-      lines.push(OrderLine {
-        day,
-        flower,
-        hung_length: hung_length(plan, flower, day),
-        needed: lengths_needed(plan, flower, day),
-        sourcing: today,
-        cost: today.ordered * plan.supplies.terms(flower).price,
-        last_fresh_day: day + plan.supplies.terms(flower).fresh_days - 1,
-      })
-    }
+  claim every line in result { line.keeps_the_terms(plan) }
+
+  // Nothing is made up, and nothing that's needed is left off the order.
+  claim every line in result {
+    any flower in Flower.all { lines_for(plan, flower).has(line) }
+  }
+
+  claim every flower: Flower {
+    every line in lines_for(plan, flower) { line.needed == 0 or result.has(line) }
+  }
+
+  lines = Flower.all.flat_map(flower => lines_for(plan, flower))
+  prove every flower: Flower {
+    every line in lines_for(plan, flower) { lines.has(line) }
   }
 
   lines.filter(line => line.needed > 0).sorted_by(line => line.day)
+}
+
+fn lines_for(plan: Plan, flower: Flower) -> List<OrderLine> {
+  claim result.size == day_count
+  claim every day, line in result {
+    line.day == day
+      and line.flower == flower
+      and line.keeps_the_terms(plan)
+      and line.sourcing == sourcing(plan, flower)[day]
+      and line.needed == lengths_needed(plan, flower, day)
+      and line.hung_length == hung_length(plan, flower, day)
+  }
+
+  var lines = List<OrderLine>()
+  for day, today in sourcing(plan, flower) {
+    lines.push(OrderLine {
+      day,
+      flower,
+      hung_length: hung_length(plan, flower, day),
+      needed: lengths_needed(plan, flower, day),
+      sourcing: today,
+      cost: today.ordered * plan.supplies.terms(flower).price,
+      last_fresh_day: day + plan.supplies.terms(flower).fresh_days - 1,
+    })
+  }
+
+  lines
 }

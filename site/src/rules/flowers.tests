@@ -1,4 +1,6 @@
 import ./fixtures { add_pole, empty_plan, fairy_lights, hang }
+import ./materials { Rupees, StockLength, Terms }
+import ./plan { Sag }
 
 fn orders(needs: [Size], fresh_days: FreshDays) -> List<Size> {
   schedule(needs, fresh_days).map(day => day.ordered)
@@ -53,4 +55,64 @@ test "each strand is rounded up by itself, and each flower is ordered apart" {
       (1, :rose, 1027, 11, 11, 1980),
       (2, :orange_marigold, 1058, 8, 8, 480),
     ]
+}
+
+type Life = Int where 1 <= it <= 6
+data Offer { stock_length: StockLength, life: Life, price: Rupees }
+data Swag { day: Day, flower: Flower, sag: Sag }
+type Swags = List<Swag> where it.size <= 30
+
+// Each flower has terms of its own, and its garlands hang between two poles that are 4 m apart.
+fn wedding(offers: [Offer; 5], swags: [Swag]) -> Plan {
+  var plan = empty_plan()
+  for x in [0, 400] { _ = add_pole(edit plan, x, 0, 800) }
+  for at, offer in offers {
+    plan.supplies.flowers[Flower.all[at]] = Terms {
+      stock_length: offer.stock_length,
+      fresh_days: offer.life,
+      price: offer.price,
+    }
+  }
+
+  for swag in swags {
+    hang(edit plan, 1, 2, swag.sag, day: swag.day, material: :garland(swag.flower))
+  }
+
+  plan
+}
+
+test "the whole order is that of a crew that lays out every length" (
+  offers: [Offer; 5],
+  swags: Swags,
+) {
+  plan = wedding(offers, swags)
+  var expected = List<(Int, Flower, Int, Int, Int)>()
+  var days_left = List.filled(5, List<Int>())
+  for day in 0..5 {
+    for at, offer in offers {
+      var needed = 0, bought = 0
+      for _, strand in plan.strands {
+        if strand.day != day or strand.material != :garland(Flower.all[at]) { continue }
+        var laid = 0
+        while F64(laid) < plan.curve(strand).length {
+          laid += offer.stock_length
+          needed += 1
+        }
+      }
+
+      while days_left[at].size < needed {
+        days_left[at].push(offer.life)
+        bought += 1
+      }
+
+      days_left[at] = days_left[at].map(days => days - 1).filter(days => days > 0)
+      if needed > 0 {
+        expected.push((day, Flower.all[at], needed, bought, bought * offer.price))
+      }
+    }
+  }
+
+  expect order_lines(plan)
+      .map(it => (Int(it.day), it.flower, Int(it.needed), Int(it.sourcing.ordered), it.cost))
+    == expected
 }

@@ -55,6 +55,9 @@ pub data Supplies is Json {
 }
 
 pub fn Supplies.terms(self, flower: Flower) -> Terms {
+  // What was entered for this flower is what counts.
+  claim if @flowers.get(flower) is some(entered) { result == entered }
+
   @flowers.get(flower) else usual_terms(flower)
 }
 
