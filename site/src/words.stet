@@ -1,4 +1,5 @@
 // How the page writes its figures, and what it calls things.
+import ./rules/flowers { Bundle }
 import ./rules/plan { Day, Id, Plan, Strand }
 import ./rules/survey { Problem }
 
@@ -26,6 +27,8 @@ pub fn rupees(amount: Int) -> Text {
 expect rupees(999) == "₹999"
 expect rupees(12_005) == "₹12,005"
 expect rupees(10_203_040) == "₹1,02,03,040"
+
+pub fn bundle_text(bundle: Bundle) -> Text { "{bundle.count} × {meters(bundle.stock_length)}" }
 
 pub fn day_name(plan: Plan, day: Day) -> Text {
   name = plan.ceremonies[day].name.trim()

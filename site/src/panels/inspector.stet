@@ -1,7 +1,7 @@
 // The figures and fields of whatever is selected.
 import icons { Icon }
+import ../rules/flowers { bundle_for }
 import ../rules/hanging { Hung }
-import ../rules/materials { whole_lengths }
 import ../rules/plan { Id, least_sag, most_sag }
 import ../rules/route {
   Route, Traveler, least_headroom, most_headroom, narrowest_route, widest_route,
@@ -9,7 +9,7 @@ import ../rules/route {
 import ../rules/yard { Anchor, Compass, Spot, lowest_anchor, wall_height }
 import ../scene/profile { Profile }
 import ../state/studio
-import ../words { meters, route_name, strand_name }
+import ../words { bundle_text, meters, route_name, strand_name }
 import ./inputs { IconButton, MetersField }
 import ./toolbar { MaterialPicker }
 
@@ -144,9 +144,9 @@ view StrandCard(hung: Hung) {
     <dl class="figures">
       <div><dt>"Length"</dt><dd>{meters(hung.length)}</dd></div>
       if hung.strand.material is :garland(flower) {
-        stock = studio.plan.supplies.terms(flower).stock_length
+        bundle = bundle_for(studio.plan, flower, hung.length)
         <div>
-          <dt>"Stock lengths"</dt><dd>"{whole_lengths(hung.length, stock)} × {meters(stock)}"</dd>
+          <dt>"Stock lengths"</dt><dd>{bundle_text(bundle)}</dd>
         </div>
       }
       <div><dt>"Lowest point"</dt><dd>{meters(hung.lowest_height())}</dd></div>

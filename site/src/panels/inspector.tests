@@ -18,6 +18,16 @@ test "a strand's figures are worked out again for a sag that's typed" {
   expect tab.count(css(".profile .headroom.short")) == 0
 }
 
+test "a strand's figures follow a change of material" {
+  tab = open_with(gateway())
+  select_marigolds(tab)
+  tab.click("Change to Rose")
+  expect tab.texts(css(".figures dd"))
+    == ["10.58 m", "11 × 1.00 m", "3.45 m", "3.45 m, needs 3.50 m"]
+  tab.click("Change to Festoon bulbs")
+  expect tab.texts(css(".figures dd")) == ["10.58 m", "3.47 m", "3.47 m, needs 3.50 m"]
+}
+
 test "the side view is to scale" {
   tab = open_with(gateway())
   select_marigolds(tab)

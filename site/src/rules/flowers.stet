@@ -2,7 +2,7 @@
 //
 // A strand is tied together from whole stock lengths, which can be taken apart and used again on a
 // later day while they're fresh.
-import ./materials { Flower, FreshDays, whole_lengths }
+import ./materials { Flower, FreshDays, StockLength, whole_lengths }
 import ./plan { Day, Plan, Strand, day_count }
 
 // Where one day's stock lengths come from. `reused` has a count for each earlier day's delivery.
@@ -172,4 +172,25 @@ fn lines_for(plan: Plan, flower: Flower) -> List<OrderLine> {
   }
 
   lines
+}
+
+// The deliveries to throw out before this day's work. Even a garland that's in the right place has
+// to come down once its days are up.
+pub fn wilted(plan: Plan, day: Day) -> List<OrderLine> {
+  // Each goes on the first morning that it's stale, by the freshness of its own flower.
+  claim result == order_lines(plan).filter(line => line.sourcing.ordered > 0 and day - line.day == plan.supplies.terms(line.flower).fresh_days)
+
+  order_lines(plan).filter(line => line.sourcing.ordered > 0 and line.last_fresh_day == day - 1)
+}
+
+// The stock lengths that one garland is tied together from.
+pub data Bundle { count: Size, stock_length: StockLength }
+
+pub fn bundle_for(plan: Plan, flower: Flower, length: Size) -> Bundle {
+  // They're this flower's own, they reach, and one fewer wouldn't.
+  claim result.stock_length == plan.supplies.terms(flower).stock_length
+  claim (result.count - 1) * result.stock_length < length <= result.count * result.stock_length
+
+  stock_length = plan.supplies.terms(flower).stock_length
+  Bundle { count: whole_lengths(length, stock_length), stock_length }
 }

@@ -3,16 +3,15 @@ import fields
 import icons { Icon }
 import extra/data_table
 import extra/gestures { Placement }
-import ../rules/flowers { order_lines }
+import ../rules/flowers { bundle_for, wilted }
 import ../rules/hanging { Hung }
 import ../rules/lights { LightString, light_strings, string_name }
-import ../rules/materials { whole_lengths }
 import ../rules/plan { Day, Plan }
 import ../scene/camera { Camera, from_above }
 import ../scene/decor { Decor }
 import ../scene/warnings { Warnings }
 import ../state/studio
-import ../words { day_title, describe, ends_name, meters }
+import ../words { bundle_text, day_title, describe, ends_name, meters }
 import ./paging { one_page }
 
 pub view CrewSheet() {
@@ -104,7 +103,7 @@ view Anchors() {
 }
 
 view Preparations(strings: [LightString]) {
-  live chores = wilted(studio.plan, studio.day)
+  live chores = stale_flowers(studio.plan, studio.day)
     + spare_lights(strings, studio.day)
     + spare_poles(studio.plan, studio.day)
 
@@ -118,10 +117,8 @@ view Preparations(strings: [LightString]) {
   }
 }
 
-// Even a garland that's in the right place has to come down once its days are up.
-fn wilted(plan: Plan, day: Day) -> List<Text> {
-  lines = order_lines(plan).filter(it => it.sourcing.ordered > 0 and it.last_fresh_day == day - 1)
-  lines.map(line => {
+fn stale_flowers(plan: Plan, day: Day) -> List<Text> {
+  wilted(plan, day).map(line => {
     count = line.sourcing.ordered.with_noun("length", "lengths")
     "Throw out the {line.flower.label.lower_ascii()} that came on day {line.day + 1}: {count}."
   })
@@ -165,8 +162,7 @@ StrandRow is fields.Fields
 
 fn made_of(plan: Plan, strings: [LightString], hung: Hung) -> Text {
   if hung.strand.material is :garland(flower) {
-    stock_length = plan.supplies.terms(flower).stock_length
-    return "{whole_lengths(hung.length, stock_length)} × {meters(stock_length)}"
+    return bundle_text(bundle_for(plan, flower, hung.length))
   }
 
   position = strings.find_where(string => string.jobs[hung.strand.day]?.strand == hung.id)

@@ -1,5 +1,7 @@
 import test_tabs { css }
 import ../rules/fixtures { fairy_lights, hang }
+import ../rules/materials { Flower, Terms }
+import ../rules/plan { Plan }
 import ../sample { gateway, open_with }
 
 with test_tabs
@@ -34,4 +36,74 @@ test "the crew is told to throw out flowers on the day after their last fresh on
   ]
   tab.click(css(".days strong", text: "Baraat"))
   expect tab.texts(css(".chores li")) == ["Take down these poles: P1, P2."]
+}
+
+// The first day has 10.58 m of every flower. They come in lengths of 1, 2, 3, 4 and 5 m, and stay
+// fresh for as many days.
+fn every_flower() -> Plan {
+  var plan = gateway()
+  plan.clear_day(0)
+  for at, flower in Flower.all {
+    plan.supplies.flowers[flower] = Terms {
+      stock_length: (at + 1) * 100,
+      fresh_days: at + 1,
+      price: 10,
+    }
+
+    hang(edit plan, 1, 2, 150, material: :garland(flower))
+  }
+
+  plan
+}
+
+test "each garland is made of its own flower's stock lengths" {
+  tab = open_with(every_flower())
+  tab.click("Crew sheet")
+  expect tab.texts(css(".strands tbody tr")) == [
+    "P1–P2 Orange marigold 1.50 m 3.45 m 10.58 m 11 × 1.00 m",
+    "P1–P2 Yellow marigold 1.50 m 3.45 m 10.58 m 6 × 2.00 m",
+    "P1–P2 Rose 1.50 m 3.45 m 10.58 m 4 × 3.00 m",
+    "P1–P2 Jasmine 1.50 m 3.45 m 10.58 m 3 × 4.00 m",
+    "P1–P2 Mango leaf 1.50 m 3.45 m 10.58 m 3 × 5.00 m",
+  ]
+}
+
+test "each delivery is thrown out by the freshness that was entered for its flower" {
+  // The second day reuses the 4 lengths of rose, and has 4 more delivered.
+  var plan = every_flower()
+  for _ in 0..2 {
+    hang(edit plan, 1, 2, 150, day: 1, material: :garland(:rose))
+  }
+
+  tab = open_with(plan)
+  tab.click("Crew sheet")
+  var reminders = List<Text>()
+  for name in ["Haldi", "Mehndi", "Sangeet", "Baraat", "Reception"] {
+    tab.click(css(".days strong", text: name))
+    for chore in tab.texts(css(".chores li")) {
+      if chore.starts_with("Throw") { reminders.push("{name}: {chore}") }
+    }
+  }
+
+  expect reminders == [
+    "Mehndi: Throw out the orange marigold that came on day 1: 11 lengths.",
+    "Sangeet: Throw out the yellow marigold that came on day 1: 6 lengths.",
+    "Baraat: Throw out the rose that came on day 1: 4 lengths.",
+    "Reception: Throw out the jasmine that came on day 1: 3 lengths.",
+    "Reception: Throw out the rose that came on day 2: 4 lengths.",
+  ]
+}
+
+test "each strand of lights is told its own string, on each day" {
+  // The longer span of the first day gets L1. On the second day, L1 moves and L2 stays.
+  var plan = gateway()
+  plan.clear_day(0)
+  for day in [0, 1] { hang(edit plan, 1, 3, 40, day: day, material: fairy_lights) }
+  hang(edit plan, 2, 3, 40, material: fairy_lights)
+  hang(edit plan, 1, 2, 40, day: 1, material: fairy_lights)
+  tab = open_with(plan)
+  tab.click("Crew sheet")
+  expect tab.texts(css(".strands tbody td:last-child")) == ["L2, new", "L1, new"]
+  tab.click(css(".days strong", text: "Mehndi"))
+  expect tab.texts(css(".strands tbody td:last-child")) == ["L2, stays up", "L1, reused"]
 }
