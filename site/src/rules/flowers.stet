@@ -178,7 +178,10 @@ fn lines_for(plan: Plan, flower: Flower) -> List<OrderLine> {
 // to come down once its days are up.
 pub fn wilted(plan: Plan, day: Day) -> List<OrderLine> {
   // Each goes on the first morning that it's stale, by the freshness of its own flower.
-  claim result == order_lines(plan).filter(line => line.sourcing.ordered > 0 and day - line.day == plan.supplies.terms(line.flower).fresh_days)
+  claim result == order_lines(plan).filter(
+    line => line.sourcing.ordered > 0
+      and day - line.day == plan.supplies.terms(line.flower).fresh_days
+  )
 
   order_lines(plan).filter(line => line.sourcing.ordered > 0 and line.last_fresh_day == day - 1)
 }

@@ -75,6 +75,42 @@ spec fn is_booked(job: Job, strings: [LightString]) -> Bool {
   any string in strings { string.jobs[job.day] == job }
 }
 
+// Whether it hung between the job's anchors on the day before, and is of its kind and long enough.
+spec fn LightString.could_stay_for(self, job: Job) -> Bool {
+  job.day > 0
+    and @jobs[job.day - 1]?.ends == job.ends
+    and @lamp == job.lamp
+    and @length >= job.length
+}
+
+spec fn LightString.stays_on(self, day: Day) -> Bool {
+  day > 0 and @jobs[day] is some(job) and @jobs[day - 1]?.ends == job.ends
+}
+
+// Every string that could stay up for this job is staying up, for it or for its neighbor.
+spec fn wastes_none(strings: [LightString], job: Job) -> Bool {
+  every string in strings { not string.could_stay_for(job) or string.stays_on(job.day) }
+}
+
+// No string comes down while another is put up to do what it could have done.
+spec fn leaves_them_up(strings: [LightString]) -> Bool {
+  every string in strings {
+    every day in 0..day_count {
+      if string.jobs[day] is some(job) { string.stays_on(day) or wastes_none(strings, job) }
+    }
+  }
+}
+
+spec fn are_free_after(strings: [LightString], day: Int) -> Bool {
+  every string in strings {
+    every later in 0..day_count { later <= day or string.jobs[later] is none }
+  }
+}
+
+spec fn are_left_or_free(strings: [LightString], day: Day) -> Bool {
+  every string in strings { string.jobs[day] is none or string.stays_on(day) }
+}
+
 // Gives the job to a string that can do it, or else to a new one. One that's already in place is
 // best, and after that the shortest, which leaves the long ones for the jobs that need them.
 fn book(edit strings: List<LightString>, job: Job, step: StockLength) {
@@ -86,6 +122,22 @@ fn book(edit strings: List<LightString>, job: Job, step: StockLength) {
   // No string is added while one that would do lies unused.
   claim strings.size == old strings.size + if old strings.any(it => it.can_do(job)) { 0 } else { 1 }
 
+  spec can_stay = any it in old strings { it.jobs[job.day] is none and it.could_stay_for(job) }
+  claim if are_free_after(old strings, job.day) { are_free_after(strings, job.day) }
+  claim if can_stay and are_left_or_free(old strings, job.day) {
+    are_left_or_free(strings, job.day)
+  }
+
+  claim every other: Job {
+    if other.day <= job.day and wastes_none(old strings, other) { wastes_none(strings, other) }
+  }
+
+  claim if are_free_after(old strings, job.day)
+      and leaves_them_up(old strings)
+      and (can_stay or wastes_none(old strings, job)) {
+    leaves_them_up(strings)
+  }
+
   if best_string(strings, job) is some(at) {
     strings[at].jobs[job.day] = job
   } else {
@@ -96,6 +148,15 @@ fn book(edit strings: List<LightString>, job: Job, step: StockLength) {
 fn best_string(strings: [LightString], job: Job) -> Size? {
   claim if result is some(at) { at < strings.size and strings[at].can_do(job) }
   claim (result is none) == not strings.any(it => it.can_do(job))
+
+  // One that's in place is always preferred, and one that's moved is the shortest that would do.
+  claim if result is some(at) and not strings[at].could_stay_for(job) {
+    every other in strings {
+      if other.can_do(job) {
+        not other.could_stay_for(job) and other.length >= strings[at].length
+      }
+    }
+  }
 
   var best: Size? = none
   for at, string in strings {
@@ -113,7 +174,10 @@ fn LightString.trouble(self, job: Job) -> (Bool, Bool, Size) {
 }
 
 // The jobs whose strings can stay up choose first, so that no other job takes those away.
-fn book_day(edit strings: List<LightString>, jobs: [Job], step: StockLength) {
+fn book_day(edit strings: List<LightString>, day: Day, jobs: [Job], step: StockLength) {
+  proved require every job in jobs { job.day == day }
+  proved require are_free_after(strings, day - 1) and leaves_them_up(strings)
+  claim are_free_after(strings, day) and leaves_them_up(strings)
   claim every job in jobs { is_booked(job, strings) }
   claim every other: Job {
     if is_booked(other, old strings) { is_booked(other, strings) }
@@ -121,6 +185,11 @@ fn book_day(edit strings: List<LightString>, jobs: [Job], step: StockLength) {
 
   var waiting = List<Job>()
   for job in jobs {
+    invariant are_free_after(strings, day)
+      and leaves_them_up(strings)
+      and are_left_or_free(strings, day)
+    invariant every it in waiting { it.day == day and wastes_none(strings, it) }
+
     if strings.any(it => it.can_do(job) and it.is_already_up_for(job)) {
       book(edit strings, job, step)
     } else {
@@ -130,18 +199,27 @@ fn book_day(edit strings: List<LightString>, jobs: [Job], step: StockLength) {
 
   for at, job in waiting {
     invariant every any_job in jobs { is_booked(any_job, strings) or waiting[at..].has(any_job) }
+    invariant are_free_after(strings, day) and leaves_them_up(strings)
+    invariant every it in waiting { it.day == day and wastes_none(strings, it) }
 
     book(edit strings, job, step)
   }
 }
 
 fn job_for(plan: Plan, id: Id, strand: Strand, lamp: Lamp) -> Job {
+  // The claims below know a strand only by its job, so the job has to describe it truly.
+  claim result.strand == id and result.day == strand.day and result.lamp == lamp
+  claim result.sag == strand.sag and result.length == plan.length(strand)
+  claim result.ends.0 <= result.ends.1
+  claim result.ends == (strand.from, strand.to) or result.ends == (strand.to, strand.from)
+
   ends = (min(strand.from, strand.to), max(strand.from, strand.to))
   Job { strand: id, day: strand.day, lamp, ends, sag: strand.sag, length: plan.length(strand) }
 }
 
 // A day's strands of lights, with the longest first.
 fn jobs_on(plan: Plan, day: Day) -> List<Job> {
+  claim every job in result { job.day == day }
   claim every id, strand in plan.strands {
     if strand.day == day and strand.material is :lights(lamp) {
       result.has(job_for(plan, id, strand, lamp))
@@ -171,15 +249,18 @@ pub fn light_strings(plan: Plan) -> List<LightString> {
     }
   }
 
+  claim leaves_them_up(result)
+
   var strings = List<LightString>()
   for day in 0..day_count {
+    invariant are_free_after(strings, day - 1) and leaves_them_up(strings)
     invariant every id, strand in plan.strands {
       if strand.day < day and strand.material is :lights(lamp) {
         if job_for(plan, id, strand, lamp) returns job { is_booked(job, strings) }
       }
     }
 
-    book_day(edit strings, jobs_on(plan, day), plan.supplies.light_step)
+    book_day(edit strings, day, jobs_on(plan, day), plan.supplies.light_step)
   }
 
   strings

@@ -53,6 +53,34 @@ test "a longer job doesn't take away a string that could stay up" {
     == ["2500: new reused stays taken_down idle", "1500: idle idle new taken_down idle"]
 }
 
+test "a string that's in place gets a new sag, though a shorter one from elsewhere would reach" {
+  var plan = four_poles()
+  light(edit plan, 0, 1, 2, sag: 200)
+  light(edit plan, 0, 2, 1, sag: 60)
+  light(edit plan, 1, 1, 2, sag: 200)
+  light(edit plan, 2, 1, 2, sag: 50)
+  expect rota(plan)
+    == ["1000: new stays resagged taken_down idle", "500: new taken_down idle idle idle"]
+}
+
+test "of two strings in place, the one that has the right sag stays, though it's the longer" {
+  var plan = four_poles()
+  light(edit plan, 0, 1, 2, sag: 200)
+  for day in [1, 2, 3] { light(edit plan, day, 1, 2, sag: 90) }
+  light(edit plan, 2, 1, 2, sag: 50)
+  expect rota(plan)
+    == ["1000: new resagged stays stays taken_down", "500: idle idle new taken_down idle"]
+}
+
+test "the longest strand chooses first, so that any new string is a short one" {
+  var plan = four_poles()
+  light(edit plan, 0, 1, 4)
+  light(edit plan, 1, 1, 2)
+  light(edit plan, 1, 1, 3)
+  expect rota(plan)
+    == ["2500: new reused taken_down idle idle", "500: idle new taken_down idle idle"]
+}
+
 test "one kind of light doesn't stand in for another, and garlands need no string" {
   var plan = four_poles()
   light(edit plan, 0, 1, 2)
@@ -77,5 +105,29 @@ test "each strand of lights gets exactly one string, which reaches" (wishes: Lis
     [string] = strings.filter(it => it.jobs[strand.day]?.strand == id) else panic("not just one")
     expect strand.material == :lights(string.lamp)
     expect F64(string.length) >= plan.curve(strand).length and string.length % 500 == 0
+  }
+}
+
+// With two poles to choose from at each end and one kind of light, many strands repeat.
+type Near = Int where 1 <= it <= 2
+type Far = Int where 3 <= it <= 4
+data Repeat { day: Day, near: Near, far: Far, sag: Sag }
+
+test "no string comes down where one like it goes up" (repeats: List<Repeat>) {
+  var plan = four_poles()
+  for it in repeats { light(edit plan, it.day, it.near, it.far, sag: it.sag) }
+
+  strings = light_strings(plan)
+  for id, strand in plan.strands {
+    chosen = strings.first_where(it => it.jobs[strand.day]?.strand == id) else panic("it has none")
+    if strand.day == 0 or chosen.step(strand.day) is :stays | :resagged { continue }
+    for string in strings {
+      before = plan.strands.get(string.jobs[strand.day - 1]?.strand else continue)
+        else panic("it's made up")
+      if (before.from, before.to) == (strand.from, strand.to)
+          and string.length >= plan.length(strand) {
+        expect string.step(strand.day) is :stays | :resagged
+      }
+    }
   }
 }
