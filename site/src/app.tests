@@ -1,6 +1,6 @@
 import json
 import test_tabs { css, open_tab }
-import ./rules/fixtures { add_pole, hang }
+import ./rules/fixtures { add_pole, hang, horse_route }
 import ./rules/plan { Id }
 import ./rules/yard { Anchor }
 import ./sample { gateway, open_with, saved }
@@ -139,4 +139,13 @@ test "clicking and typing at random never breaks the page" {
   tab = open_with(gateway())
   tab.set_frame_rate(4)
   tab.run_random_steps(100)
+}
+
+test "the room to spare is that of the tightest crossing" {
+  // The marigolds leave the horse 0.45 m and the guests 1.75 m, and the lights leave more.
+  var plan = gateway()
+  plan.set_sag(1, 100)
+  _ = plan.add_route(0, horse_route(1000).taken_by(:guests))
+  expect open_with(plan).texts(css(".all-clear"))
+    == ["Nothing touches. Headroom is checked at 4 crossings, with at least 0.45 m to spare."]
 }

@@ -1,5 +1,5 @@
 import test_tabs { BrowserTab, css }
-import ../rules/fixtures { hang, spot }
+import ../rules/fixtures { hang, horse_route, spot }
 import ../sample { enter, gateway, open_with, saved }
 
 with test_tabs
@@ -106,4 +106,23 @@ test "a route's headroom, width and stops are what's checked" {
   expect tab.count(css(".flag")) == 0
   enter(tab, css("[aria-label='Stop 2'] [aria-label='From north']"), "3")
   expect tab.texts(css(".flag")) == ["0.55 m too low"]
+}
+
+test "a route is checked again when a stop is removed, and for a new traveler" {
+  // The bend takes the horse round P2, and without it the way goes under the marigolds.
+  var plan = gateway()
+  plan.set_route(1, Route {
+    ..horse_route(1000),
+    stops: [spot(1000, 0), spot(1900, 700), spot(1000, 1400)],
+  })
+
+  tab = open_with(plan)
+  expect tab.count(css(".flag")) == 0
+  tab.click(css(".routes .plain"))
+  tab.click("3 stops")
+  tab.click("Remove stop 2")
+  expect saved(tab) == gateway() and tab.texts(css(".flag")) == ["0.05 m too low"]
+  tab.type("Who takes it", "Bride's canopy")
+  expect tab.texts(css(".routes .plain")) == ["Bride's canopy 2.20 m wide, needs 2.70 m"]
+  expect tab.count(css(".flag")) == 0
 }

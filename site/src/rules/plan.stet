@@ -83,6 +83,8 @@ pub fn Plan.set_anchor(edit self, id: Id, anchor: Anchor) {
 
 // Its strands come down with it, on every day.
 pub fn Plan.remove_anchor(edit self, id: Id) {
+  claim every other, strand in old @strands { @strands.has(other) == not strand.is_tied_to(id) }
+
   @strands.retain((_, strand) => not strand.is_tied_to(id))
   @anchors.retain((other, _) => other != id)
 }
@@ -110,11 +112,16 @@ pub fn Plan.set_material(edit self, id: Id, material: Material) {
 pub fn Plan.remove_strand(edit self, id: Id) { @strands.retain((other, _) => other != id) }
 
 pub fn Plan.curve(self, strand: Strand) -> Curve {
+  claim identical(result.from, @anchor(strand.from).tip())
+    and identical(result.to, @anchor(strand.to).tip())
+
   Curve(@anchor(strand.from).tip(), @anchor(strand.to).tip(), F64(strand.sag))
 }
 
 // The length along the curve, rounded up to a whole centimeter.
 pub fn Plan.length(self, strand: Strand) -> Size {
+  claim F64(result) == @curve(strand).length.ceil()
+
   @curve(strand).length.ceil().to_int(0, 1_000_000) else panic("no strand is this long")
 }
 
@@ -155,6 +162,10 @@ pub fn Plan.set_route(edit self, id: Id, route: Route) {
 }
 
 pub fn Plan.clear_day(edit self, day: Day) {
+  // All of the day goes, and none of any other day.
+  claim every id, strand in old @strands { @strands.has(id) == (strand.day != day) }
+  claim every id, procession in old @processions { @processions.has(id) == (procession.day != day) }
+
   @strands.retain((_, strand) => strand.day != day)
   @processions.retain((_, procession) => procession.day != day)
 }

@@ -1,5 +1,6 @@
 import json
-import ./fixtures { add_pole, empty_plan, hang, horse_route, marigold, spot }
+import ./fixtures { Sketch, add_pole, empty_plan, hang, horse_route, marigold, spot }
+import ./materials { Terms }
 
 // Three poles in a row, 10 m apart.
 fn three_poles() -> Plan {
@@ -63,4 +64,42 @@ test "a saved plan reads back, unless a strand has lost its anchor" {
   saved = json.encode(plan)
   expect json.try_decode<Plan>(saved) == plan
   expect json.try_decode<Plan>(saved.replace(`"to":3`, `"to":4`)) is none
+}
+
+test "copying a day leaves every other day as it was" (sketch: Sketch, target: Day) {
+  before = sketch.plan()
+  var plan = copy before
+  plan.copy_day(0, target)
+  for day in 0..day_count {
+    source = if day == target { 0 } else { day }
+    expect plan.strands.values().filter(it => it.day == day)
+      == before.strands.values().filter(it => it.day == source).map(it => Strand { ..it, day })
+    expect plan.processions.values().filter(it => it.day == day).map(it => it.route)
+      == before.processions.values().filter(it => it.day == source).map(it => it.route)
+  }
+}
+
+test "a saved plan keeps its routes and the florist's terms" (sketch: Sketch, supplies: Supplies) {
+  var plan = sketch.plan()
+  plan.supplies = supplies
+  expect json.try_decode<Plan>(json.encode(plan)) == plan
+}
+
+test "a saved plan is refused for a hook off its wall, or terms or a route that make no sense" {
+  var plan = three_poles()
+  _ = plan.add_anchor(Anchor { kind: :hook, spot: spot(0, 333), height: 500 })
+  _ = plan.add_route(0, horse_route(500))
+  plan.supplies.flowers[:rose] = Terms { stock_length: 100, fresh_days: 3, price: 50 }
+  saved = json.encode(plan)
+  expect json.try_decode<Plan>(saved) == plan
+  for (good, bad) in [
+    (`"x":0,"y":333`, `"x":1,"y":333`),
+    (`"x":0,"y":333`, `"x":0,"y":1401`),
+    (`"fresh_days":3`, `"fresh_days":0`),
+    (`"stock_length":100`, `"stock_length":0`),
+    (`"day":0`, `"day":5`),
+    (`,{"x":500,"y":1400}`, ""),
+  ] {
+    expect saved.contains(good) and json.try_decode<Plan>(saved.replace(good, bad)) is none
+  }
 }
