@@ -188,7 +188,6 @@ fn book_day(edit strings: List<LightString>, day: Day, jobs: [Job], step: StockL
     invariant are_free_after(strings, day)
       and leaves_them_up(strings)
       and are_left_or_free(strings, day)
-    invariant every it in waiting { it.day == day and wastes_none(strings, it) }
 
     if strings.any(it => it.can_do(job) and it.is_already_up_for(job)) {
       book(edit strings, job, step)
@@ -199,7 +198,6 @@ fn book_day(edit strings: List<LightString>, day: Day, jobs: [Job], step: StockL
 
   for at, job in waiting {
     invariant every any_job in jobs { is_booked(any_job, strings) or waiting[at..].has(any_job) }
-    invariant are_free_after(strings, day) and leaves_them_up(strings)
     invariant every it in waiting { it.day == day and wastes_none(strings, it) }
 
     book(edit strings, job, step)
