@@ -1,7 +1,8 @@
 import json
 import test_tabs { css, open_tab }
-import ./rules/fixtures { add_pole, hang, horse_route }
+import ./rules/fixtures { add_pole, hang, horse_route, spot }
 import ./rules/plan { Id }
+import ./rules/route { Route }
 import ./rules/yard { Anchor }
 import ./sample { gateway, open_with, saved }
 
@@ -12,6 +13,12 @@ test "the five days say which of them need attention" {
   expect tab.texts(css(".days strong")) == ["Haldi", "Mehndi", "Sangeet", "Baraat", "Reception"]
   expect tab.texts(css(".verdict"))
     == ["All clear", "All clear", "All clear", "2 to fix", "All clear"]
+}
+
+test "a day isn't all clear while a pole stands in its route" {
+  var plan = gateway()
+  plan.set_route(1, horse_route(1500))
+  expect open_with(plan).texts(css(".verdict")) == ["1 to fix", "Bare", "Bare", "Bare", "Bare"]
 }
 
 test "each day is drawn with its own routes and its own light" {
@@ -83,6 +90,19 @@ test "Fix lifts a strand just clear, and that can be undone, redone and reloaded
   tab.click("Redo")
   tab.reload()
   expect tab.texts(css(".all-clear")) == all_clear
+}
+
+test "Fix moves the other strand of a touch, if no sag would do for the first" {
+  // The new strand crosses the marigolds 3 m up, and its poles are too short for the horse.
+  var plan = gateway()
+  plan.set_sag(1, 200)
+  plan.set_route(1, Route(:horse, spot(800, 400), spot(1200, 400)))
+  ends = [200, 1200].map(y => add_pole(edit plan, 1000, y, 340))
+  hang(edit plan, ends[0], ends[1], 40)
+  tab = open_with(plan)
+  tab.click(css(".problem .small[aria-label*='meets']"))
+  expect saved(tab).strands.values().map(it => it.sag) == [185, 50, 40]
+  expect tab.texts(css(".problem strong")) == ["Too low for the groom's horse"]
 }
 
 test "Fix says so when no sag would do" {

@@ -18,6 +18,14 @@ test "a strand's figures are worked out again for a sag that's typed" {
   expect tab.count(css(".profile .headroom.short")) == 0
 }
 
+test "a strand's card has its own crossings, and no other's" {
+  var plan = gateway()
+  plan.set_sag(2, 200)
+  tab = open_with(plan)
+  tab.click(css(".problem .plain", showing: "Fairy lights"))
+  expect tab.texts(css(".figures dd"))[1..] == ["2.97 m", "2.97 m, needs 3.50 m"]
+}
+
 test "a strand's figures follow a change of material" {
   tab = open_with(gateway())
   select_marigolds(tab)

@@ -33,6 +33,11 @@ test "a route that doubles back is crossed twice, and one that bends underneath 
   expect heights(crossings(swag(), 0.0, bent)) == ["369.0"]
 }
 
+test "two passes with a hand's width between them are two crossings" {
+  stops = [spot(200, 0), spot(200, 1200), spot(410, 1200), spot(410, 0)]
+  expect heights(crossings(swag(), 0.0, Route { ..horse_route(0), stops })) == ["369.0", "328.5"]
+}
+
 test "a strand is checked over any leg of a long route" {
   // The route paces up and down the north wall, and only one of its stops is out by the strand.
   for out in 0..40 {

@@ -1,7 +1,8 @@
 import test_tabs { css }
-import ../rules/fixtures { fairy_lights, hang }
+import ../rules/fixtures { fairy_lights, hang, spot }
 import ../rules/materials { Flower, Terms }
 import ../rules/plan { Plan }
+import ../rules/yard { Anchor }
 import ../sample { gateway, open_with }
 
 with test_tabs
@@ -36,6 +37,29 @@ test "the crew is told to throw out flowers on the day after their last fresh on
   ]
   tab.click(css(".days strong", text: "Baraat"))
   expect tab.texts(css(".chores li")) == ["Take down these poles: P1, P2."]
+}
+
+test "every problem is on the sheet" {
+  var plan = gateway()
+  plan.set_sag(2, 200)
+  tab = open_with(plan)
+  tab.click("Crew sheet")
+  expect tab.texts(css(".sheet .alert")) == [
+    "Too low for the groom's horse. Orange marigold P1–P2 leaves 3.45 m, and the route needs 3.50 m.",
+    "Too low for the groom's horse. Fairy lights P1–P2 leaves 2.97 m, and the route needs 3.50 m.",
+  ]
+}
+
+test "a pole that's no longer needed comes down, but a hook stays" {
+  var plan = gateway()
+  plan.clear_day(0)
+  hook = plan.add_anchor(Anchor { kind: :hook, spot: spot(0, 700), height: 500 })
+  for pole in [1, 3] { hang(edit plan, hook, pole, 50) }
+  hang(edit plan, 1, 2, 50, day: 1)
+  tab = open_with(plan)
+  tab.click("Crew sheet")
+  tab.click(css(".days strong", text: "Mehndi"))
+  expect tab.texts(css(".chores li")) == ["Take down these poles: P3."]
 }
 
 // The first day has 10.58 m of every flower. They come in lengths of 1, 2, 3, 4 and 5 m, and stay

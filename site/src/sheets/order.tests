@@ -53,6 +53,19 @@ test "the order follows the freshness, the stock length and the price that are e
     == ["17 stock lengths for ₹1,21,980. Reusing fresh flowers saves 9 more."]
 }
 
+test "the freshness that's entered for one flower is that flower's alone" {
+  tab = open_order()
+  for (days, use_by) in [
+    ("3", "fresh through day 4"),
+    ("4", "fresh to the end"),
+    ("30", "fresh to the end"),
+  ] {
+    enter(tab, css("[aria-label='Rose'] [aria-label='Fresh for']"), days)
+    expect tab.texts(css(".delivery li small"))
+      == ["fresh through day 2", "fresh through day 3", "{use_by}", "fresh through day 4"]
+  }
+}
+
 test "no freshness and no stock length are refused" {
   tab = open_order()
   for label in ["Fresh for", "Stock length"] { enter(tab, marigold_field(label), "0") }

@@ -46,6 +46,7 @@ test "every string is listed, however many there are" {
   tab = open_with(plan)
   tab.click("Lights")
   expect tab.count(css("tbody tr")) == 60
+  expect tab.texts(css(".kit li")) == ["Fairy lights: 59 × 5.00 m, 1 × 15.00 m"]
 }
 
 test "with no lights there are no strings" {
