@@ -44,25 +44,33 @@ The brief left some of this open. What was decided here is in italics.
    quarter of a short one. A miss of under 1 cm may count as a touch.*
 6. **A light string stays up** if the next day has the same lights between the same anchors, and it's
    long enough. *Otherwise it can move to any span that it reaches. Strings aren't cut or joined, and
-   leaving one up comes before needing the fewest.*
+   leaving one up comes before needing the fewest. Where several stay up between the same two anchors,
+   the longest strand chooses first, which can mean setting more sags than were needed.*
 7. *Anchors are shared by all five days, and a pole that holds nothing on a day isn't put up that day.*
 
 ## What's proved, and what's only tested
 
-The claims are in site/src/rules, and are about calls that return.
+The claims are in site/src/rules, and are about calls that return. The geometry is only tested, so
+the proofs say what's done with its answers. Each row says where its proof stops.
 
 | Proved | Only tested |
 |-|-|
-| | The curve, its length and its lowest point. They're compared with textbook values, and with measuring along generated curves. |
-| A day has no problems listed only if every crossing that was found, of each of its strands with each of its routes, has that route's headroom. | Finding the crossings and their heights, which is compared with a walk along generated strands. Also that there are no false alarms. |
-| Each strand takes the fewest whole stock lengths that reach its length as worked out above. A day's new and reused lengths add up to exactly what its strands take. | The costs, and the order as it's listed and copied. |
-| No length is reused after its last fresh day, no more is reused than was delivered, and nothing is ordered while fresh lengths lie unused. | That the oldest are reused first, and the reminders to throw flowers out. |
-| Every strand of lights gets a string to itself on its day, of the right kind and long enough. A string is said to stay up exactly when it hung between the same anchors the day before. | Which string is chosen, including that one in place is preferred, and that no strand gets two. |
-| Every strand has two different anchors that exist, every pole is inside the courtyard, and every hook is on a wall. | That a saved plan or a file that breaks this is refused. |
-| | Touching, the ground, poles in the way, Fix and Rehearse. |
+| A strand's length is its curve's, rounded up to a centimeter. | The curve, its length and its lowest point, which are compared with textbook values and with measuring along generated curves. Also the totals by material. |
+| A day is called clear only if every crossing that was found, of each of its strands with each of its routes, has that route's headroom. No leg of a route is skipped, and no height is rounded up, beyond 0.0001 mm. | Finding where a strand is over a leg, and its height there. That's compared with a walk along generated strands, over routes of any width with up to 12 stops. |
+| A day is called clear only if every two of its strands were searched for a touch, each with its own thickness, and none was found. No more than a meter is marked off as a tie, and only at a shared end. | The search, and that it skips just the part that's marked off. It's compared with measuring between points along both strands. |
+| A day is called clear only if none of its strands was found on the ground or against a pole that's up, and no such pole was found in a route. | Measuring those distances, and the thicknesses of strands. |
+| No problem is listed unless one of those checks found it, for a strand or a route of that day. | That a day with several problems lists them all, and the figures and words of each. |
+| A sag that Fix finds passes all of those checks for its strand. | That it finds one if there is one, and the nearest, in steps of 5 cm. |
+| Each garland takes the fewest whole stock lengths of its own flower that reach its length. A day's new and reused lengths add up to exactly what its garlands take. | |
+| No length is reused after the last fresh day that was entered for its flower, and no more is reused than was delivered. The oldest are reused first, and nothing is ordered while fresh lengths lie unused. | |
+| The order has a line for each flower that a day needs, with those counts and their cost. A delivery is due to be thrown out on just the first morning that it's stale. | That no line is there twice, the order of the lines, and the totals. |
+| Every strand of lights gets a string to itself on its day, of the right kind and long enough. A string is said to stay up exactly when it hung between the same anchors the day before. None comes down or moves while another goes up in its place to do what it could have done. | Which string is chosen otherwise, how long a new one is, and that no strand gets two. |
+| Every strand has two different anchors that exist, every pole is inside the courtyard, and every hook is on a wall. Clearing a day removes all of its strands and routes, and none of another's. | That a damaged save or file is refused, which is checked as each is read. Also copying a day, resizing and Undo. |
+| | Rehearse, including that nobody is walked into a low strand of a generated design. |
 
-Nothing that's drawn is proved. Page tests read back the figures, lists and main drawings, and try
-mistaken entries, interrupted drags, a second tab and full storage. Printing was only looked at.
+Nothing that's drawn is proved, and nor is it proved that a screen asks the rules about the right day
+or flower. Page tests read back the figures, lists and main drawings, and try mistaken entries,
+interrupted drags, a second tab and full storage. Printing was only looked at.
 
 ## The code
 

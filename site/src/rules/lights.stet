@@ -122,6 +122,7 @@ fn book(edit strings: List<LightString>, job: Job, step: StockLength) {
   // No string is added while one that would do lies unused.
   claim strings.size == old strings.size + if old strings.any(it => it.can_do(job)) { 0 } else { 1 }
 
+  // These let a day be booked one job at a time, without undoing what the earlier ones kept.
   spec can_stay = any it in old strings { it.jobs[job.day] is none and it.could_stay_for(job) }
   claim if are_free_after(old strings, job.day) { are_free_after(strings, job.day) }
   claim if can_stay and are_left_or_free(old strings, job.day) {
@@ -247,6 +248,7 @@ pub fn light_strings(plan: Plan) -> List<LightString> {
     }
   }
 
+  // None is taken down or moved while another goes up to do what it could have done.
   claim leaves_them_up(result)
 
   var strings = List<LightString>()

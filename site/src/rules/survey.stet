@@ -67,7 +67,7 @@ pub fn survey(plan: Plan, day: Day) -> Survey {
   clearances = strands.flat_map(hung => clearances_of(plan, hung))
   var problems = clearances.filter(it => not it.is_enough()).map(it => Problem.too_low(it))
 
-  // This step makes the proof about headroom quicker.
+  // The steps from here on carry each check's findings past the ones that are added after it.
   prove if problems.is_empty() {
     every hung in strands { clearances_of(plan, hung).all(it => it.is_enough()) }
   }
