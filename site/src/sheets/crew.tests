@@ -1,5 +1,5 @@
 import test_tabs { css }
-import ../rules/fixtures { fairy_lights, hang, spot }
+import ../rules/fixtures { fairy_lights, hang, horse_route, spot }
 import ../rules/materials { Flower, Terms }
 import ../rules/plan { Plan }
 import ../rules/yard { Anchor }
@@ -130,4 +130,18 @@ test "each strand of lights is told its own string, on each day" {
   expect tab.texts(css(".strands tbody td:last-child")) == ["L2, new", "L1, new"]
   tab.click(css(".days strong", text: "Mehndi"))
   expect tab.texts(css(".strands tbody td:last-child")) == ["L2, stays up", "L1, reused"]
+}
+
+test "a fresh garland that's in the next day's route is taken down, and so is a string that moves" {
+  // The marigolds are too low for the horse, which only comes on the second day.
+  var plan = gateway()
+  plan.remove_route(1)
+  _ = plan.add_route(1, horse_route(1000))
+  hang(edit plan, 1, 3, 40, day: 1, material: fairy_lights)
+  hang(edit plan, 2, 3, 40, day: 1, material: :garland(:rose))
+  tab = open_with(plan)
+  tab.click("Crew sheet")
+  tab.click(css(".days strong", text: "Mehndi"))
+  expect tab.texts(css(".chores li"))
+    == ["Take down the orange marigold: P1–P2.", "Take down these lights, to hang elsewhere: L1."]
 }
