@@ -1,7 +1,7 @@
 import test_tabs { css }
-import ../rules/fixtures { fairy_lights, hang, horse_route, spot }
+import ../rules/fixtures { Sketch, fairy_lights, hang, horse_route, spot }
 import ../rules/materials { Flower, Terms }
-import ../rules/plan { Plan }
+import ../rules/plan { Plan, Strand }
 import ../rules/yard { Anchor }
 import ../sample { gateway, open_with }
 
@@ -144,4 +144,46 @@ test "a fresh garland that's in the next day's route is taken down, and so is a 
   tab.click(css(".days strong", text: "Mehndi"))
   expect tab.texts(css(".chores li"))
     == ["Take down the orange marigold: P1–P2.", "Take down these lights, to hang elsewhere: L1."]
+}
+
+// Whether a chore that starts with these words lists this name.
+fn is_listed(chores: [Text], start: Str, name: Str) -> Bool {
+  chores.any(it => it.starts_with(start) and (it.contains(" {name},") or it.ends_with(" {name}.")))
+}
+
+// The checks look only at the day's own design, so nothing else may be left hanging.
+test "each of yesterday's strands is taken down, unless it has a place in today's design" (
+  sketch: Sketch,
+) {
+  set_time_limit(120s)
+
+  // One strand in three is kept for the second day, tied the other way round.
+  var plan = sketch.plan()
+  yesterday = plan.strands.values().filter(it => it.day == 0)
+  for at, it in yesterday {
+    if at % 3 == 2 {
+      hang(edit plan, it.to, it.from, it.sag, day: 1, material: it.material)
+    }
+  }
+
+  tab = open_with(plan)
+  tab.click("Crew sheet")
+  tab.click(css(".days strong", text: "Mehndi"))
+  chores = tab.texts(css(".chores li"))
+  for strand in yesterday {
+    :garland(flower) = strand.material else continue
+    (ends, start) = ("P{strand.from}–P{strand.to}", "Take down the {flower.label.lower_ascii()}:")
+    namesakes = yesterday.filter(it => Strand { ..it, sag: strand.sag } == strand)
+    expect is_listed(chores, start, ends) == namesakes.any(it => not is_hung_again(plan, it))
+  }
+
+  for position, string in light_strings(plan) {
+    comes_down = string.jobs[0] is some(job) and string.jobs[1]?.ends != job.ends
+    expect is_listed(chores, "Take down these lights", "L{position + 1}") == comes_down
+  }
+}
+
+fn is_hung_again(plan: Plan, strand: Strand) -> Bool {
+  again = Strand { ..strand, day: 1 }
+  plan.strands.values().any(it => it == again or Strand { ..it, from: it.to, to: it.from } == again)
 }
