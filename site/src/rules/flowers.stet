@@ -186,6 +186,29 @@ pub fn wilted(plan: Plan, day: Day) -> List<OrderLine> {
   order_lines(plan).filter(line => line.sourcing.ordered > 0 and line.last_fresh_day == day - 1)
 }
 
+// The garlands of the day before that have no place in this day's design, fresh or not.
+pub fn spare_garlands(plan: Plan, flower: Flower, day: Day) -> List<Strand> {
+  // Whatever is left hanging is in this day's design, so this day's checks cover it.
+  claim every _, strand in plan.strands {
+    if strand.day == day - 1 and strand.material == :garland(flower) and not result.has(strand) {
+      any _, kept in plan.strands {
+        kept.day == day
+          and kept.material == strand.material
+          and kept.sag == strand.sag
+          and kept.is_tied_to(strand.from)
+          and kept.is_tied_to(strand.to)
+      }
+    }
+  }
+
+  today = garlands(plan, flower, day)
+  garlands(plan, flower, day - 1).filter(
+    before => not today.any(
+      it => it.sag == before.sag and it.is_tied_to(before.from) and it.is_tied_to(before.to)
+    )
+  )
+}
+
 // The stock lengths that one garland is tied together from.
 pub data Bundle { count: Size, stock_length: StockLength }
 

@@ -71,6 +71,11 @@ pub fn LightString.step(self, day: Day) -> Step {
   }
 }
 
+// Whether it comes down from one place to go up in another, and isn't fetched from the store.
+pub fn LightString.moves_on(self, day: Day) -> Bool {
+  @step(day) == :reused and @job_before(day) is not none
+}
+
 spec fn is_booked(job: Job, strings: [LightString]) -> Bool {
   any string in strings { string.jobs[job.day] == job }
 }

@@ -3,9 +3,10 @@ import fields
 import icons { Icon }
 import extra/data_table
 import extra/gestures { Placement }
-import ../rules/flowers { bundle_for, wilted }
+import ../rules/flowers { bundle_for, spare_garlands, wilted }
 import ../rules/hanging { Hung }
 import ../rules/lights { LightString, light_strings, string_name }
+import ../rules/materials { Flower }
 import ../rules/plan { Day, Plan }
 import ../scene/camera { Camera, from_above }
 import ../scene/decor { Decor }
@@ -102,8 +103,10 @@ view Anchors() {
   </data_table.Table>
 }
 
+// The checks look only at the day's own design, so they count on the rest being gone.
 view Preparations(strings: [LightString]) {
   live chores = stale_flowers(studio.plan, studio.day)
+    + spare_flowers(studio.plan, studio.day)
     + spare_lights(strings, studio.day)
     + spare_poles(studio.plan, studio.day)
 
@@ -124,7 +127,13 @@ fn stale_flowers(plan: Plan, day: Day) -> List<Text> {
   })
 }
 
-// The checks count on a pole's being gone when it holds nothing.
+fn spare_flowers(plan: Plan, day: Day) -> List<Text> {
+  Flower.all.flat_map(flower => {
+    names = spare_garlands(plan, flower, day).map(strand => ends_name(plan, strand))
+    take_down("the {flower.label.lower_ascii()}", names)
+  })
+}
+
 fn spare_poles(plan: Plan, day: Day) -> List<Text> {
   if day == 0 { return [] }
   ids = plan.anchors.keys().filter(
@@ -132,20 +141,21 @@ fn spare_poles(plan: Plan, day: Day) -> List<Text> {
       and plan.is_in_use(id, day - 1)
       and not plan.is_in_use(id, day)
   )
-  take_down("poles", ids.map(id => plan.anchor_name(id)))
+  take_down("these poles", ids.map(id => plan.anchor_name(id)))
 }
 
 fn take_down(things: Str, names: [Text]) -> List<Text> {
-  if names.is_empty() { [] } else { ["Take down these {things}: {names.join(", ")}."] }
+  if names.is_empty() { [] } else { ["Take down {things}: {names.join(", ")}."] }
 }
 
 fn spare_lights(strings: [LightString], day: Day) -> List<Text> {
-  var names = List<Text>()
+  var stored = List<Text>(), moved = List<Text>()
   for position, string in strings {
-    if string.step(day) == :taken_down { names.push(string_name(position)) }
+    if string.step(day) == :taken_down { stored.push(string_name(position)) }
+    if string.moves_on(day) { moved.push(string_name(position)) }
   }
 
-  take_down("lights", names)
+  take_down("these lights", stored) + take_down("these lights, to hang elsewhere", moved)
 }
 
 data StrandRow {

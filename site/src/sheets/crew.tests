@@ -36,7 +36,8 @@ test "the crew is told to throw out flowers on the day after their last fresh on
     "Take down these lights: L1.",
   ]
   tab.click(css(".days strong", text: "Baraat"))
-  expect tab.texts(css(".chores li")) == ["Take down these poles: P1, P2."]
+  expect tab.texts(css(".chores li"))
+    == ["Take down the orange marigold: P1–P2.", "Take down these poles: P1, P2."]
 }
 
 test "every problem is on the sheet" {
@@ -59,7 +60,8 @@ test "a pole that's no longer needed comes down, but a hook stays" {
   tab = open_with(plan)
   tab.click("Crew sheet")
   tab.click(css(".days strong", text: "Mehndi"))
-  expect tab.texts(css(".chores li")) == ["Take down these poles: P3."]
+  expect tab.texts(css(".chores li"))
+    == ["Take down the orange marigold: H4–P1, H4–P3.", "Take down these poles: P3."]
 }
 
 // The first day has 10.58 m of every flower. They come in lengths of 1, 2, 3, 4 and 5 m, and stay
