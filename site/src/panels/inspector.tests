@@ -63,6 +63,26 @@ test "a slide of the sag is saved as one step" {
   expect saved(tab) == gateway() and tab.value("Sag") == "1.50"
 }
 
+// Takes hold of the slider's thumb, and moves it to each of these distances from there, in pixels.
+fn slide(tab: BrowserTab, sag: Int, offsets: [Int]) {
+  thumb = 8.0 + (tab.bounding_box("Sag in centimeters").width - 16.0) * F64(sag - 5) / 595.0
+  tab.point_at("Sag in centimeters", thumb, 8.0)
+  tab.pointer_down()
+  for offset in offsets { tab.point_at("Sag in centimeters", thumb + F64(offset), 8.0) }
+  tab.pointer_up()
+}
+
+test "a slide that ends where it began saves the sag that it shows" {
+  // The slider has no notch for 1.47 m, which is too low, so its thumb is at 1.45 m, which isn't.
+  var plan = gateway()
+  plan.set_sag(1, 147)
+  tab = open_with(plan)
+  select_marigolds(tab)
+  slide(tab, 145, [30, 0])
+  expect tab.value("Sag") == "1.45" and tab.count(css(".problem")) == 0
+  expect saved(tab).strands.get(1)?.sag == 145
+}
+
 test "an entry that's out of range, empty or not a number changes nothing" {
   tab = open_with(gateway())
   tab.press_in("Pole P1", "enter")
