@@ -1,3 +1,4 @@
+import json
 import test_tabs { BrowserTab, css }
 import ../rules/fixtures { hang, horse_route, spot }
 import ../sample { enter, gateway, open_with, saved }
@@ -63,9 +64,13 @@ test "a slide of the sag is saved as one step" {
   expect saved(tab) == gateway() and tab.value("Sag") == "1.50"
 }
 
+fn thumb_at(tab: BrowserTab, sag: Int) -> F64 {
+  8.0 + (tab.bounding_box("Sag in centimeters").width - 16.0) * F64(sag - 5) / 595.0
+}
+
 // Takes hold of the slider's thumb, and moves it to each of these distances from there, in pixels.
 fn slide(tab: BrowserTab, sag: Int, offsets: [Int]) {
-  thumb = 8.0 + (tab.bounding_box("Sag in centimeters").width - 16.0) * F64(sag - 5) / 595.0
+  thumb = thumb_at(tab, sag)
   tab.point_at("Sag in centimeters", thumb, 8.0)
   tab.pointer_down()
   for offset in offsets { tab.point_at("Sag in centimeters", thumb + F64(offset), 8.0) }
@@ -81,6 +86,34 @@ test "a slide that ends where it began saves the sag that it shows" {
   slide(tab, 145, [30, 0])
   expect tab.value("Sag") == "1.45" and tab.count(css(".problem")) == 0
   expect saved(tab).strands.get(1)?.sag == 145
+}
+
+type Ending = mouse_up | finger_up | interruption
+
+test "however a slide ends, the design that's showing is the one that's saved" {
+  set_time_limit(120s)
+  tab = open_with(gateway())
+  for ending in Ending.all {
+    for (sag, offset) in [(147, 0), (148, 0), (150, 0), (147, -20)] {
+      var plan = gateway()
+      plan.set_sag(1, sag)
+      tab.store(:local, "wedding", json.encode(plan))
+      select_marigolds(tab)
+      notch = (sag + 2) / 5 * 5
+      if ending == :mouse_up {
+        slide(tab, notch, [30, offset])
+      } else {
+        thumb = thumb_at(tab, notch)
+        tab.finger_down("Sag in centimeters", thumb, 8.0)
+        for it in [30, offset] { tab.finger_move("Sag in centimeters", thumb + F64(it), 8.0) }
+        if ending == :finger_up { tab.finger_up() } else { tab.cancel_touch() }
+      }
+
+      shown = (tab.texts(css(".checks")), tab.texts(css(".lengths")))
+      tab.reload()
+      expect (tab.texts(css(".checks")), tab.texts(css(".lengths"))) == shown
+    }
+  }
 }
 
 test "an entry that's out of range, empty or not a number changes nothing" {
