@@ -130,6 +130,7 @@ view StrandCard(hung: Hung) {
         most={most_sag}
         on.change={set_sag(value)}
       />
+      // A slide that ends where it began sends no change, so the pointer's own end is heard too.
       <input
         type="range"
         aria-label="Sag in centimeters"
@@ -139,6 +140,8 @@ view StrandCard(hung: Hung) {
         value={Int(hung.strand.sag)}
         on.input={studio.try_out(plan => plan.set_sag(hung.id, value))}
         on.change={set_sag(value)}
+        on.pointerup={studio.keep_draft()}
+        on.pointercancel={studio.drop_draft()}
       />
     </div>
     <dl class="figures">
