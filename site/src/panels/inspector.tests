@@ -135,6 +135,15 @@ test "a height that's typed goes to its own pole, though another is clicked next
   expect saved(tab).anchors.values().map(it => it.height) == [600, 500, 500]
 }
 
+test "a height that's typed is kept when a finger taps another pole" {
+  tab = open_with(gateway())
+  tab.tap("Pole P1")
+  tab.type("Height", "6")
+  tab.tap("Pole P2")
+  expect tab.texts(css(".inspector h2")) == ["Pole P2"]
+  expect saved(tab).anchors.values().map(it => it.height) == [600, 500, 500]
+}
+
 test "a hook can be moved along its wall, and to another" {
   var plan = gateway()
   hook = plan.add_anchor(Anchor { kind: :hook, spot: spot(300, 0), height: 500 })
