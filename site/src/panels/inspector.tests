@@ -144,6 +144,42 @@ test "a height that's typed is kept when a finger taps another pole" {
   expect saved(tab).anchors.values().map(it => it.height) == [600, 500, 500]
 }
 
+type NextMove = tap_a_pole | tap_the_sky | drag_a_pole | tap_a_button | tap_a_day
+
+test "whatever a finger does next, what was typed in a card is kept" {
+  set_time_limit(120s)
+  tab = open_with(gateway())
+  for next in NextMove.all {
+    for (owner, field) in [
+      ("Pole P1", "Height"),
+      (css(".problem .plain"), "Sag"),
+      (css(".routes .plain"), "Headroom"),
+    ] {
+      tab.store(:local, "wedding", json.encode(gateway()))
+      tab.reload()
+      tab.tap(owner)
+      tab.type(field, "4.21")
+      match next {
+        :tap_a_pole => tab.tap("Pole P3")
+        :tap_a_button => tab.tap("Deselect")
+        :tap_a_day => tab.tap(css(".days strong", text: "Mehndi"))
+        :tap_the_sky => {
+          tab.finger_down(css("#courtyard"), 5.0, 5.0)
+          tab.finger_up()
+        }
+        :drag_a_pole => {
+          tab.finger_down("Pole P3", 10.0, 10.0)
+          tab.finger_move(css("#courtyard"), 400.0, 600.0)
+          tab.finger_up()
+          expect saved(tab).anchor(3) != gateway().anchor(3)
+        }
+      }
+
+      expect json.encode(saved(tab)).contains("\"{field.lower_ascii()}\":421")
+    }
+  }
+}
+
 test "a hook can be moved along its wall, and to another" {
   var plan = gateway()
   hook = plan.add_anchor(Anchor { kind: :hook, spot: spot(300, 0), height: 500 })
