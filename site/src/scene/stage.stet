@@ -1,4 +1,5 @@
 // The picture of the courtyard, and the buttons that change the view of it.
+import browser
 import icons { Icon }
 import extra/zoomable/buttons
 import ../panels/inputs { IconButton }
@@ -23,7 +24,7 @@ pub view Stage() {
       viewBox="0 0 {width} {height}"
       role="group"
       aria-label="Courtyard"
-      on.pointerdown={hand.begin(event)}
+      on.pointerdown={press(event)}
       on.pointermove={hand.move(event)}
       on.pointerup={hand.end(event)}
       on.pointercancel={hand.cancel(event)}
@@ -49,6 +50,13 @@ pub view Stage() {
       on.zoom={viewpoint.zoom_by(value)}
     />
   </div>
+}
+
+// A field hands in what's typed as it loses the focus. A mouse takes that at once, but a finger not
+// until it has lifted, when the field may have gone with the selection.
+fn press(event: PointerEvent) {
+  if (event.touch or event.pen) and document.active_element is some(focused) { focused.blur() }
+  hand.begin(event)
 }
 
 view ViewButtons() {
