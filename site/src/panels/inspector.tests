@@ -190,6 +190,15 @@ test "a hook can be moved along its wall, and to another" {
   expect saved(tab).anchor(hook).spot == spot(2000, 925) and tab.value("From north") == "9.25"
 }
 
+test "a hook goes to the wall that's chosen, though that's shorter than its own" {
+  var plan = gateway()
+  hook = plan.add_anchor(Anchor { kind: :hook, spot: spot(1715, 0), height: 500 })
+  tab = open_with(plan)
+  tab.press_in("Hook H4", "enter")
+  tab.type("Wall", "East")
+  expect tab.value("Wall") == "east" and saved(tab).anchor(hook).spot == spot(2000, 1399)
+}
+
 test "removing an anchor says how many strands came down with it" {
   var plan = gateway()
   hang(edit plan, 1, 3, 50, day: 4)
