@@ -97,7 +97,7 @@ view WallFields(spot: Spot, on.change: Spot) {
 
   <label class="choice">
     "Wall"
-    <select value={@wall} on.change={on.change(@yard.spot_on(value, @along))}>
+    <select value={@wall} on.change={on.change(@yard.spot_moved_to(value, @along))}>
       for side in Compass.all { <option value={side.name}>{side.label}</option> }
     </select>
   </label>

@@ -88,6 +88,15 @@ pub fn Yard.spot_on(self, wall: Compass, along: Int) -> Spot {
   }
 }
 
+// Where a hook goes when it's moved to this wall from `along` another.
+pub fn Yard.spot_moved_to(self, wall: Compass, along: Int) -> Spot {
+  // It's on the wall that was asked for, and as far along as it was if there's room.
+  claim @wall_at(result) == wall
+  claim if 0 < along < @wall_length(wall) { result == @spot_on(wall, along) }
+
+  @spot_on(wall, along)
+}
+
 // The place in a courtyard of another size that matches this one, with everything stretched to fit.
 pub fn Yard.matching_spot(self, spot: Spot, other: Yard) -> Spot {
   claim other.contains(result)
