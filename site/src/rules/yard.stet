@@ -94,7 +94,8 @@ pub fn Yard.spot_moved_to(self, wall: Compass, along: Int) -> Spot {
   claim @wall_at(result) == wall
   claim if 0 < along < @wall_length(wall) { result == @spot_on(wall, along) }
 
-  @spot_on(wall, along)
+  // A corner belongs to two walls, so the hook stops just short of it.
+  @spot_on(wall, along.clamp(1, @wall_length(wall) - 1))
 }
 
 // The place in a courtyard of another size that matches this one, with everything stretched to fit.
