@@ -241,3 +241,13 @@ test "a route is checked again when a stop is removed, and for a new traveler" {
   expect tab.texts(css(".routes .plain")) == ["Bride's canopy 2.20 m wide, needs 2.70 m"]
   expect tab.count(css(".flag")) == 0
 }
+
+test "a route can be given a bend with only the keyboard" {
+  tab = open_with(gateway())
+  tab.press_in(css(".routes .plain"), "enter")
+  tab.press_in("2 stops", "enter")
+  tab.press_in("Add a stop after stop 1", "enter")
+  expect saved(tab).route(1)?.stops == [spot(1000, 0), spot(1000, 700), spot(1000, 1400)]
+  enter(tab, css("[aria-label='Stop 2'] [aria-label='From west']"), "19")
+  expect tab.count(css(".flag")) == 0
+}
