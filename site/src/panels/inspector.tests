@@ -251,3 +251,20 @@ test "a route can be given a bend with only the keyboard" {
   enter(tab, css("[aria-label='Stop 2'] [aria-label='From west']"), "19")
   expect tab.count(css(".flag")) == 0
 }
+
+type Meter = Int where 0 <= it <= 14
+type Stops = List<(Meter, Meter)> where 2 <= it.size <= 5
+
+test "any route can be entered with only the keyboard" (stops: Stops) {
+  set_time_limit(120s)
+  tab = open_with(gateway())
+  for control in ["Route", "Add without pointing", "2 stops"] { tab.press_in(control, "enter") }
+  for at, (x, y) in stops {
+    if at >= 2 { tab.press_in("Add a stop after stop {at}", "enter") }
+    for (field, meters) in [("From west", x), ("From north", y)] {
+      enter(tab, css("[aria-label='Stop {at + 1}'] [aria-label='{field}']"), "{meters}")
+    }
+  }
+
+  expect saved(tab).route(2)?.stops == stops.map(((x, y)) => spot(x * 100, y * 100))
+}
