@@ -8,7 +8,7 @@ p { margin: 0; font-size: 0.8rem; }
 .choice select { width: 100%; min-width: 0; }
 .sag { display: grid; grid-template-columns: 6rem minmax(0, 1fr); align-items: end; gap: 0.75rem; }
 .sag > input { margin-bottom: 0.5rem; }
-.stop { display: grid; grid-template-columns: 1fr 1fr auto; align-items: end; gap: 0.5rem; margin-top: 0.4rem; }
+.stop { display: grid; grid-template-columns: 1fr 1fr auto auto; align-items: end; gap: 0.5rem; margin-top: 0.4rem; }
 details { margin: 0; padding: 0; border: 0; }
 
 .figures { display: grid; grid-template-columns: minmax(0, 1fr); gap: 0.2rem; margin: 0; }

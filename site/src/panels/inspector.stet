@@ -202,6 +202,13 @@ view RouteCard(id: Id, route: Route) {
           <SpotFields spot={stop} on.change={set(route.with_stop(index, value))}/>
           <button
             class="ghost icon"
+            aria-label="Add a stop after stop {index + 1}"
+            on.click={set(route.with_stop_after(index))}
+          >
+            <Icon name={icons.plus}/>
+          </button>
+          <button
+            class="ghost icon"
             aria-label="Remove stop {index + 1}"
             disabled={route.stops.size == 2}
             on.click={set(route.without_stop(index))}

@@ -44,6 +44,14 @@ pub fn Route.with_stop(self, index: Size, stop: Spot) -> Route {
   Route { ..self, stops }
 }
 
+// The new stop is halfway to the next one, or on top of the last.
+pub fn Route.with_stop_after(self, index: Size) -> Route {
+  (here, next) = (@stops[index], @stops.get(index + 1) else @stops[index])
+  var stops = @stops
+  stops.insert(index + 1, Spot { x: (here.x + next.x) / 2, y: (here.y + next.y) / 2 })
+  Route { ..self, stops }
+}
+
 pub fn Route.without_stop(self, index: Size) -> Route {
   if @stops.size == 2 { return self }
   Route { ..self, stops: @stops[..index] + @stops[index + 1..] }
