@@ -1,6 +1,6 @@
 // Short ways for tests to build a plan.
 import ./materials { Material }
-import ./plan { Day, Id, Plan, Sag, Strand }
+import ./plan { Day, Id, Plan, Sag, Strand, day_count }
 import ./route { Route, Traveler }
 import ./space { Point }
 import ./yard { Anchor, Height, Offset, Spot, Yard }
@@ -29,6 +29,22 @@ pub fn hang(
 
 // The horse goes straight from north to south, with a width of 2 m and a headroom of 3.5 m.
 pub fn horse_route(x: Offset) -> Route { Route(:horse, spot(x, 0), spot(x, 1400)) }
+
+// A ceiling of marigolds and lights over the largest courtyard. Each row has one of each every day.
+pub fn canopy(rows: Int) -> Plan {
+  var plan = Plan(Yard { width: 4000, depth: 4000 })
+  for row in 0..rows {
+    ends = [0, 4000].map(
+      x => plan.add_anchor(Anchor { kind: :hook, spot: spot(x, row * 4000 / rows), height: 700 })
+    )
+    for day in 0..day_count {
+      hang(edit plan, ends[0], ends[1], 200, day: day)
+      hang(edit plan, ends[0], ends[1], 40, day: day, material: fairy_lights)
+    }
+  }
+
+  plan
+}
 
 // How far a point is beyond a route's edge, as seen from above, which is negative inside it. This
 // judges the route's own code, so it works from the stops and shares nothing with that.

@@ -218,3 +218,12 @@ test "mending agrees with trying every sag" (sketch: Sketch) {
     expect (problems_of(plan, strand.day, 1).is_empty() and not is_grazed) == (mended == sag)
   }
 }
+
+// The page checks all five days at each edit. What judges the speed is a test's limit of 30 s.
+test "a ceiling of hundreds of strands can be edited without a long wait" {
+  var plan = fixtures.canopy(rows: 220)
+  for sag in 200..205 {
+    plan.set_sag(1, sag)
+    for day in 0..5 { expect survey(plan, day).problems == [] }
+  }
+}
