@@ -119,3 +119,17 @@ test "past a shared anchor, touching agrees with measuring too" (first: Spoke, s
     expect gap <= 11.0 + 4.0
   }
 }
+
+// A test has 30 s, and a search along each of these pairs takes several times that.
+test "strands that run side by side are told apart at once, in any direction" {
+  for degrees in 0..360 by 15 {
+    angle = F64(degrees).to_radians()
+    (run, aside) = (at(angle.cos(), angle.sin(), 0.0), at(-angle.sin(), angle.cos(), 0.0))
+    rows = List.filled_by(2, row => {
+      start = at(0.0, 0.0).plus(aside.times(F64(row) * 12.0))
+      Curve(start, start.plus(run.times(4000.0)), 100.0)
+    })
+
+    for _ in 0..500 { expect touch_point(rows[0], rows[1], 10.0) is none }
+  }
+}
