@@ -21,7 +21,17 @@ fn Piece.halves(self) -> [Piece; 2] {
 
 // A place where the strands' threads come within `reach` of each other, if there's one.
 pub fn touch_point(one: Curve, other: Curve, reach: F64) -> Point? {
+  // The search is slowest for strands that run side by side, as most in a ceiling of them do.
+  if is_off_to_one_side(other, one, reach + tolerance) { return none }
   search(one, free_part(one, other), other, free_part(other, one), reach)
+}
+
+// Seen from above, each strand is a straight line, so its two ends settle this.
+fn is_off_to_one_side(curve: Curve, of: Curve, margin: F64) -> Bool {
+  aside = Point { x: of.from.y - of.to.y, y: of.to.x - of.from.x }
+  (first, last) = (curve.from.minus(of.from).dot(aside), curve.to.minus(of.from).dot(aside))
+  limit = margin * aside.dot(aside).sqrt()
+  min(first, last) > limit or max(first, last) < -limit
 }
 
 // All but the ties that it shares. A short strand keeps at least its middle half.

@@ -133,3 +133,12 @@ test "strands that run side by side are told apart at once, in any direction" {
     for _ in 0..500 { expect touch_point(rows[0], rows[1], 10.0) is none }
   }
 }
+
+test "a pair that's passed over has no touch that the search would find" (
+  first: Swag,
+  second: Swag,
+) {
+  (one, other) = (first.curve(), second.curve())
+  expect touch_point(one, other, 10.0)
+    == search(one, free_part(one, other), other, free_part(other, one), 10.0)
+}
