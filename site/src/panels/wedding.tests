@@ -1,5 +1,5 @@
 import test_tabs { BrowserTab, css }
-import ../rules/fixtures { empty_plan, spot }
+import ../rules/fixtures { canopy, empty_plan, spot }
 import ../sample { gateway, open_with, saved }
 
 with test_tabs
@@ -24,6 +24,14 @@ test "a plan that's saved to a file can be opened again" {
   expect tab.is_visible("Begin with some poles and hooks, for the strands to hang from.")
   drop_file(tab, tab.downloads()[0].body)
   expect saved(tab) == gateway() and tab.count(css("dialog")) == 0
+}
+
+test "a plan with thousands of strands can be opened from its own file" {
+  set_time_limit(120s)
+  plan = canopy(rows: 220)
+  tab = open_with(gateway())
+  drop_file(tab, json.encode(plan).bytes)
+  expect tab.count(css("dialog")) == 0 and saved(tab) == plan
 }
 
 test "a file that breaks the plan's rules is refused" {
