@@ -34,6 +34,15 @@ test "a plan with thousands of strands can be opened from its own file" {
   expect tab.count(css("dialog")) == 0 and saved(tab) == plan
 }
 
+test "a file isn't refused for any size that a browser could have saved" {
+  set_time_limit(120s)
+
+  // Chromium keeps 5 MiB of text for a site. Spaces stand in for that many strands.
+  tab = open_with(empty_plan())
+  drop_file(tab, json.encode(gateway()).pad_end(each(1024 * 1024, 5 * 1024 * 1024)).bytes)
+  expect saved(tab) == gateway()
+}
+
 test "a file that breaks the plan's rules is refused" {
   tab = open_with(gateway())
   for (good, bad) in [
