@@ -12,8 +12,8 @@ import ../rules/yard { Side, Yard, longest_side, shortest_side }
 import ../state/studio
 import ../words { Meters, meters }
 
-// A plan is some 10 KB, so a file that's far larger isn't one.
-const largest_file = 200_000
+// This is twice what a browser will store for the page, so a larger file isn't a plan.
+const largest_file = 10 * 1024 * 1024
 
 type Question = size | file
 
