@@ -1,4 +1,4 @@
-import test_tabs { css }
+import test_tabs { css, open_tab }
 import ../rules/fixtures { Sketch, fairy_lights, hang, horse_route, spot }
 import ../rules/materials { Flower, Terms }
 import ../rules/plan { Plan, Strand }
@@ -188,4 +188,14 @@ test "each of yesterday's strands is taken down, unless it has a place in today'
 fn is_hung_again(plan: Plan, strand: Strand) -> Bool {
   again = Strand { ..strand, day: 1 }
   plan.strands.values().any(it => it == again or Strand { ..it, from: it.to, to: it.from } == again)
+}
+
+test "the anchors' last column is on the paper" {
+  // This is as wide as A4 is between its margins.
+  tab = open_tab("/")
+  tab.click("Crew sheet")
+  tab.resize(718, 1046)
+  tab.set_printing(true)
+  anchors = tab.bounding_box(css(".anchors table"))
+  expect anchors.x + anchors.width <= 718.0
 }
