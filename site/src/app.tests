@@ -146,6 +146,22 @@ test "no screen is wider than a phone" {
   }
 }
 
+test "no table of any sheet runs off the paper" {
+  // These are as wide as A4 is between margins of 1 cm and of 1.5 cm.
+  tab = open_tab("/")
+  for sheet in ["Flowers", "Lights", "Crew sheet"] {
+    tab.click(sheet)
+    tab.set_printing(true)
+    for width in [718, 680] {
+      tab.resize(width, 1046)
+      tables = tab.bounding_boxes(css(".sheet table"))
+      expect not tables.is_empty() and tables.all(it => 0.0 <= it.x <= F64(width) - it.width)
+    }
+
+    tab.set_printing(false)
+  }
+}
+
 test "the work goes on, with a warning, when the browser can't save it" {
   tab = open_with(gateway())
   tab.set_storage_full(true)
