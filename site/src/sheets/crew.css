@@ -11,7 +11,7 @@
 }
 
 @media print {
-  .layout { font-size: 0.75rem; }
+  .layout { grid-template-columns: minmax(0, 1fr) max-content; font-size: 0.75rem; }
   .layout :global(th) { white-space: nowrap; }
 }
 
