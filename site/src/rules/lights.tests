@@ -72,6 +72,22 @@ test "of two strings in place, the one that has the right sag stays, though it's
     == ["1000: new resagged stays stays taken_down", "500: idle idle new taken_down idle"]
 }
 
+test "a string that's already right is left alone when a deeper one is added below it" {
+  var plan = four_poles()
+  for day in [0, 1] { light(edit plan, day, 1, 2, sag: 30) }
+  light(edit plan, 1, 1, 2, sag: 90)
+  expect rota(plan) == ["500: new stays taken_down idle idle", "500: idle new taken_down idle idle"]
+}
+
+test "of two strings in place, only the one whose sag changes is given a new one" {
+  var plan = four_poles()
+  for day in [0, 1] { light(edit plan, day, 1, 2, sag: 30) }
+  light(edit plan, 0, 1, 2, sag: 200)
+  light(edit plan, 1, 1, 2, sag: 90)
+  expect rota(plan)
+    == ["1000: new resagged taken_down idle idle", "500: new stays taken_down idle idle"]
+}
+
 test "the longest strand chooses first, so that any new string is a short one" {
   var plan = four_poles()
   light(edit plan, 0, 1, 4)
