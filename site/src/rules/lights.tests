@@ -147,3 +147,28 @@ test "no string comes down where one like it goes up" (repeats: List<Repeat>) {
     }
   }
 }
+
+// With one span and few sags, many strands are the same as on the day before.
+type Depth = Int where 1 <= it <= 6
+data Tier { day: Day, depth: Depth }
+type Tiers = List<Tier> where it.size <= 16
+
+test "no string is given a new sag while one that could do that goes to its old one" (
+  tiers: Tiers,
+) {
+  var plan = four_poles()
+  for it in tiers { light(edit plan, it.day, 1, 2, sag: it.depth * 30) }
+
+  strings = light_strings(plan)
+  for day in 1..day_count {
+    for string in strings {
+      (some(before), some(job)) = (string.jobs[day - 1], string.jobs[day]) else continue
+      if job.sag == before.sag { continue }
+      for other in strings {
+        if other.jobs[day]?.sag == before.sag and other.length >= job.length {
+          expect other.step(day) == :stays
+        }
+      }
+    }
+  }
+}
