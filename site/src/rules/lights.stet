@@ -210,6 +210,45 @@ fn book_day(edit strings: List<LightString>, day: Day, jobs: [Job], step: StockL
   }
 }
 
+// The longest job chooses first, so it may have taken a string that was just right for a shorter
+// one. Each trade leaves one more string untouched, so they come to an end.
+fn spare_the_sags(edit strings: List<LightString>, day: Day) {
+  proved require are_free_after(strings, day) and leaves_them_up(strings)
+  claim are_free_after(strings, day) and leaves_them_up(strings)
+  claim every job: Job {
+    if is_booked(job, old strings) { is_booked(job, strings) }
+  }
+
+  while next_trade(strings, day) is some((one, other)) {
+    (longer, shorter) = (strings[one].jobs[day], strings[other].jobs[day])
+    strings[one].jobs[day] = shorter
+    strings[other].jobs[day] = longer
+  }
+}
+
+fn next_trade(strings: [LightString], day: Day) -> (Size, Size)? {
+  claim if result is some((one, other)) {
+    one < strings.size and other < strings.size and strings[one].should_trade(strings[other], day)
+  }
+
+  for one, string in strings {
+    if string.step(day) != :resagged { continue }
+    if strings.find_where(it => string.should_trade(it, day)) is some(other) { return (one, other) }
+  }
+
+  none
+}
+
+// Whether the other string is being hung just as this one already is, and could do this one's job.
+fn LightString.should_trade(self, other: LightString, day: Day) -> Bool {
+  (some(before), some(mine), some(theirs)) =
+    (@job_before(day), @jobs[day], other.jobs[day]) else return false
+  @step(day) == :resagged
+    and other.step(day) != :stays
+    and (theirs.lamp, theirs.ends, theirs.sag) == (@lamp, before.ends, before.sag)
+    and theirs.length <= mine.length <= other.length
+}
+
 fn job_for(plan: Plan, id: Id, strand: Strand, lamp: Lamp) -> Job {
   // The claims below know a strand only by its job, so the job has to describe it truly.
   claim result.strand == id and result.day == strand.day and result.lamp == lamp
@@ -266,6 +305,7 @@ pub fn light_strings(plan: Plan) -> List<LightString> {
     }
 
     book_day(edit strings, day, jobs_on(plan, day), plan.supplies.light_step)
+    spare_the_sags(edit strings, day)
   }
 
   strings
