@@ -195,7 +195,7 @@ view RouteCard(id: Id, route: Route) {
       />
     </div>
     <p class="muted">"Drag a stop to move it, or a white dot to add a bend."</p>
-    <details>
+    <details tabindex="-1">
       <summary>"{route.stops.size} stops"</summary>
       for index, stop in route.stops key (index, route.stops.size) {
         <div class="stop" role="group" aria-label="Stop {index + 1}">

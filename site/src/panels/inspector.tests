@@ -248,6 +248,7 @@ test "a route can be given a bend with only the keyboard" {
   tab.press_in("2 stops", "enter")
   tab.press_in("Add a stop after stop 1", "enter")
   expect saved(tab).route(1)?.stops == [spot(1000, 0), spot(1000, 700), spot(1000, 1400)]
+  expect tab.is_focused(css(".inspector details"))
   enter(tab, css("[aria-label='Stop 2'] [aria-label='From west']"), "19")
   expect tab.count(css(".flag")) == 0
 }
