@@ -12,6 +12,25 @@ been tried only in Chromium.
     stet prove          # proves the claims
     stet release        # writes the site to site/dist
 
+## Questions for the owner
+
+The brief doesn't settle these. Each says what the page does today, and then the alternative.
+
+1. **Should a day without the horse's route be "All clear"?** Copying a day replaces its routes too,
+   so copying the mehndi onto the baraat drops the horse, and the day is then called clear. A copy
+   could keep the day's own routes, and a day with none could say "Headroom not checked".
+2. **Should a light string be bought long enough for its later days?** It's bought for its first. A
+   4 m span that sags 0.5 m and then 2 m takes a 5 m string and a 10 m one, where the 10 m one could
+   have stayed up for both.
+3. **Is a meter too much to let off at a shared anchor?** A 70 cm strand can lie against a longer one
+   for its whole length and not be reported. A shorter tie would report more strands that fan out.
+4. **Can a pole have ties at two heights?** It has one. A second pole in the same place is reported,
+   since its strands run into the taller one.
+5. **Should Fix try every centimeter?** It tries steps of 5 cm, so in a tight gap it can say that no
+   sag clears everything when 0.97 m would.
+6. **Should the page offer a damaged save as a file?** It warns and shows the example. At the next
+   edit the old text is kept in the browser as "wedding.unread", where only a programmer can get it.
+
 ## Using it
 
 It opens on an example wedding, with two mistakes left in the baraat.
@@ -21,7 +40,8 @@ It opens on an example wedding, with two mistakes left in the baraat.
   that works, and *Rehearse* walks the horse up to whatever is in its way.
 - **Flowers** has each day's delivery. Enter the florist's stock lengths, freshness and prices there.
 - **Lights** follows each string through the five days: new, staying up, reused or taken down.
-- **Crew sheet** is one day on paper, with what to throw out and take down first.
+- **Crew sheet** is one day on paper, with the flowers to throw out first, and the garlands, lights
+  and poles to take down. A garland whose sag changes is taken down and hung again.
 
 The plan is saved in the browser as you work. The Plan menu saves it to a file, resizes the courtyard
 or starts afresh, and Help lists the keys.
@@ -44,8 +64,8 @@ The brief left some of this open. What was decided here is in italics.
    quarter of a short one. A miss of under 1 cm may count as a touch.*
 6. **A light string stays up** if the next day has the same lights between the same anchors, and it's
    long enough. *Otherwise it can move to any span that it reaches. Strings aren't cut or joined, and
-   leaving one up comes before needing the fewest. Where several stay up between the same two anchors,
-   the longest strand chooses first, which can mean setting more sags than were needed.*
+   leaving one up comes before needing the fewest. One that already has the right sag is left alone,
+   unless a deeper strand between the same anchors needs its length.*
 7. *Anchors are shared by all five days, and a pole that holds nothing on a day isn't put up that day.*
 
 ## What's proved, and what's only tested
@@ -55,22 +75,27 @@ the proofs say what's done with its answers. Each row says where its proof stops
 
 | Proved | Only tested |
 |-|-|
-| A strand's length is its curve's, rounded up to a centimeter. | The curve, its length and its lowest point, which are compared with textbook values and with measuring along generated curves. Also the totals by material. |
+| A strand's length is its curve's, rounded up to a centimeter. | The curve, its sag, its length and its lowest point, which are compared with textbook values and with measuring along generated curves. Also the totals by material. |
 | A day is called clear only if every crossing that was found, of each of its strands with each of its routes, has that route's headroom. No leg of a route is skipped, and no height is rounded up, beyond 0.0001 mm. | Finding where a strand is over a leg, and its height there. That's compared with a walk along generated strands, over routes of any width with up to 12 stops. |
-| A day is called clear only if every two of its strands were searched for a touch, each with its own thickness, and none was found. No more than a meter is marked off as a tie, and only at a shared end. | The search, and that it skips just the part that's marked off. It's compared with measuring between points along both strands. |
+| A day is called clear only if every two of its strands were searched for a touch, each with its own thickness, and none was found. No more than a meter is marked off as a tie, and only at a shared end. | The search, and that it skips just the part that's marked off and pairs that are too far apart. It's compared with measuring between points along both strands. |
 | A day is called clear only if none of its strands was found on the ground or against a pole that's up, and no such pole was found in a route. | Measuring those distances, and the thicknesses of strands. |
 | No problem is listed unless one of those checks found it, for a strand or a route of that day. | That a day with several problems lists them all, and the figures and words of each. |
 | A sag that Fix finds passes all of those checks for its strand. | That it finds one if there is one, and the nearest, in steps of 5 cm. |
 | Each garland takes the fewest whole stock lengths of its own flower that reach its length. A day's new and reused lengths add up to exactly what its garlands take. | |
 | No length is reused after the last fresh day that was entered for its flower, and no more is reused than was delivered. The oldest are reused first, and nothing is ordered while fresh lengths lie unused. | |
 | The order has a line for each flower that a day needs, with those counts and their cost. A delivery is due to be thrown out on just the first morning that it's stale. | That no line is there twice, the order of the lines, and the totals. |
-| Every strand of lights gets a string to itself on its day, of the right kind and long enough. A string is said to stay up exactly when it hung between the same anchors the day before. None comes down or moves while another goes up in its place to do what it could have done. | Which string is chosen otherwise, how long a new one is, and that no strand gets two. |
-| Every strand has two different anchors that exist, every pole is inside the courtyard, and every hook is on a wall. Clearing a day removes all of its strands and routes, and none of another's. | That a damaged save or file is refused, which is checked as each is read. Also copying a day, resizing and Undo. |
+| A garland of the day before that isn't listed to take down is in the day's design, with the same flower, anchors and sag. | That no other is listed, and the lists of lights and poles to take down. |
+| Every strand of lights gets a string to itself on its day, of the right kind and long enough. A string is said to stay up exactly when it hung between the same anchors the day before. None comes down or moves while another goes up in its place to do what it could have done. | That no sag is changed for nothing, since a string with a new sag counts as staying up. Also which string is chosen otherwise, how long a new one is, and that no strand gets two. |
+| Every strand has two different anchors that exist, every pole is inside the courtyard, and every hook is on a wall. A hook that's moved to a wall is on that one. Clearing a day removes all of its strands and routes, and none of another's. | That a damaged save or file is refused, which is checked as each is read. Also copying a day, resizing and Undo. |
 | | Rehearse, including that nobody is walked into a low strand of a generated design. |
 
 Nothing that's drawn is proved, and nor is it proved that a screen asks the rules about the right day
 or flower. Page tests read back the figures, lists and main drawings, and try mistaken entries,
-interrupted drags, a second tab and full storage. Printing was only looked at.
+interrupted drags, a second tab and full storage. Of printing, they check only that the example's
+tables fit across A4.
+
+Each edit checks all five days again. With 120 strands on every day that takes about a second, and
+with 440 side by side about three.
 
 ## The code
 
