@@ -34,9 +34,12 @@ pub fn horse_route(x: Offset) -> Route { Route(:horse, spot(x, 0), spot(x, 1400)
 pub fn canopy(rows: Int) -> Plan {
   var plan = Plan(Yard { width: 4000, depth: 4000 })
   for row in 0..rows {
-    ends = [0, 4000].map(
-      x => plan.add_anchor(Anchor { kind: :hook, spot: spot(x, row * 4000 / rows), height: 700 })
-    )
+    ends = [0, 4000].map(x => plan.add_anchor(Anchor {
+      kind: :hook,
+      spot: spot(x, row * 4000 / rows),
+      height: 700,
+    }))
+
     for day in 0..day_count {
       hang(edit plan, ends[0], ends[1], 200, day: day)
       hang(edit plan, ends[0], ends[1], 40, day: day, material: fairy_lights)
