@@ -172,6 +172,12 @@ pub fn Plan.clear_day(edit self, day: Day) {
 
 // Replaces one day's strands and routes with another's.
 pub fn Plan.copy_day(edit self, source: Day, target: Day) {
+  // No route of any day is removed or changed, and a day that has one gains none.
+  claim every id, procession in old @processions { @processions.get(id) == procession }
+  claim if old @processions.any((_, it) => it.day == target) {
+    identical(@processions, old @processions)
+  }
+
   strands = @strands.values().filter(strand => strand.day == source)
   processions = @processions.values().filter(procession => procession.day == source)
   @clear_day(target)

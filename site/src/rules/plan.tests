@@ -38,7 +38,7 @@ test "a second strand between the same anchors hangs below the first" {
   expect plan.pleasing_sag(0, 2, 1) == 150 and plan.pleasing_sag(1, 2, 1) == 100
 }
 
-test "copying a day replaces the strands and routes of the other" {
+test "copying a day replaces the strands of the other, and not its routes" {
   var plan = three_poles()
   hang(edit plan, 1, 2, 50)
   hang(edit plan, 2, 3, 70, day: 1)
@@ -46,7 +46,7 @@ test "copying a day replaces the strands and routes of the other" {
   _ = plan.add_route(1, horse_route(900))
   plan.copy_day(0, 1)
   expect plan.strands.values().map(strand => (strand.day, strand.sag)) == [(0, 50), (1, 50)]
-  expect plan.processions.values().map(it => (it.day, it.route.stops[0].x)) == [(0, 500), (1, 500)]
+  expect plan.processions.values().map(it => (it.day, it.route.stops[0].x)) == [(0, 500), (1, 900)]
 }
 
 test "resizing the courtyard stretches what's in it" {
@@ -66,16 +66,25 @@ test "a saved plan reads back, unless a strand has lost its anchor" {
   expect json.try_decode<Plan>(saved.replace(`"to":3`, `"to":4`)) is none
 }
 
-test "copying a day leaves every other day as it was" (sketch: Sketch, target: Day) {
+fn routes_of(plan: Plan, day: Day) -> List<Route> {
+  plan.processions.values().filter(it => it.day == day).map(it => it.route)
+}
+
+test "a copy brings routes only to a day with none, and leaves every other day as it was" (
+  sketch: Sketch,
+) {
+  // A sketch fills only the first two days, so the third is bare.
   before = sketch.plan()
+  (copied, target) = (each(0..3), each(0..day_count))
   var plan = copy before
-  plan.copy_day(0, target)
+  plan.copy_day(copied, target)
   for day in 0..day_count {
-    source = if day == target { 0 } else { day }
+    source = if day == target { copied } else { day }
     expect plan.strands.values().filter(it => it.day == day)
       == before.strands.values().filter(it => it.day == source).map(it => Strand { ..it, day })
-    expect plan.processions.values().filter(it => it.day == day).map(it => it.route)
-      == before.processions.values().filter(it => it.day == source).map(it => it.route)
+
+    own = routes_of(before, day)
+    expect routes_of(plan, day) == if own.is_empty() { routes_of(before, source) } else { own }
   }
 }
 
