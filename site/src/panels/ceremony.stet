@@ -91,11 +91,17 @@ pub view DaySettings() {
 }
 
 fn copy_from(source: Day) {
+  message = if studio.plan.has_route(studio.day) {
+    "This day now has the strands of day {source + 1}, and keeps its own routes. Undo brings its own strands back."
+  } else if studio.plan.has_route(source) {
+    "This day now has the strands and routes of day {source + 1}. Undo brings its own back."
+  } else {
+    "This day now has the strands of day {source + 1}. Neither day has a route. Undo brings its own strands back."
+  }
+
   studio.select(none)
   studio.change(plan => plan.copy_day(source, studio.day))
-  toasts.show(
-    "This day now has the strands and routes of day {source + 1}. Undo brings its own back."
-  )
+  toasts.show(message)
 }
 
 fn clear() {

@@ -155,6 +155,8 @@ pub fn Plan.routes_on(self, day: Day) -> List<Id> {
   @processions.keys().filter(id => @processions.get(id)?.day == day)
 }
 
+pub fn Plan.has_route(self, day: Day) -> Bool { @processions.any((_, it) => it.day == day) }
+
 pub fn Plan.remove_route(edit self, id: Id) { @processions.retain((other, _) => other != id) }
 
 pub fn Plan.set_route(edit self, id: Id, route: Route) {
@@ -170,7 +172,7 @@ pub fn Plan.clear_day(edit self, day: Day) {
   @processions.retain((_, procession) => procession.day != day)
 }
 
-// Replaces one day's strands and routes with another's.
+// Replaces one day's strands with another's. It takes the other's routes only if it has none.
 pub fn Plan.copy_day(edit self, source: Day, target: Day) {
   // No route of any day is removed or changed, and a day that has one gains none.
   claim every id, procession in old @processions { @processions.get(id) == procession }
@@ -179,9 +181,11 @@ pub fn Plan.copy_day(edit self, source: Day, target: Day) {
   }
 
   strands = @strands.values().filter(strand => strand.day == source)
-  processions = @processions.values().filter(procession => procession.day == source)
-  @clear_day(target)
+  @strands.retain((_, strand) => strand.day != target)
   for strand in strands { _ = @add_strand(Strand { ..strand, day: target }) }
+
+  if @has_route(target) { return }
+  processions = @processions.values().filter(procession => procession.day == source)
   for procession in processions { _ = @add_route(target, procession.route) }
 }
 
