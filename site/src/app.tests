@@ -1,5 +1,6 @@
 import json
 import test_tabs { css, open_tab }
+import ./rules/example { example_plan }
 import ./rules/fixtures { add_pole, hang, horse_route, spot }
 import ./rules/plan { Id }
 import ./rules/route { Route }
@@ -19,6 +20,18 @@ test "a day isn't all clear while a pole stands in its route" {
   var plan = gateway()
   plan.set_route(1, horse_route(1500))
   expect open_with(plan).texts(css(".verdict")) == ["1 to fix", "Bare", "Bare", "Bare", "Bare"]
+}
+
+test "a day with no route isn't called all clear, once its strands are fixed" {
+  var plan = example_plan()
+  plan.remove_route(plan.routes_on(3)[0])
+  plan.clear_day(4)
+  tab = open_with(plan)
+  expect tab.texts(css(".verdict")) == ["All clear", "All clear", "All clear", "1 to fix", "Bare"]
+  expect tab.texts(css(".problem strong")) == ["Strands touch"]
+  tab.click(css(".problem .small"))
+  expect tab.texts(css(".verdict")) == ["All clear", "All clear", "All clear", "No route", "Bare"]
+  expect tab.texts(css(".verdict.good")) == ["All clear", "All clear", "All clear"]
 }
 
 test "each day is drawn with its own routes and its own light" {

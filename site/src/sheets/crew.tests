@@ -1,4 +1,5 @@
 import test_tabs { css, open_tab }
+import ../rules/example { example_plan }
 import ../rules/fixtures { Sketch, fairy_lights, hang, horse_route, spot }
 import ../rules/materials { Flower, Terms }
 import ../rules/plan { Plan, Strand }
@@ -49,6 +50,27 @@ test "every problem is on the sheet" {
     "Too low for the groom's horse. Orange marigold P1–P2 leaves 3.45 m, and the route needs 3.50 m.",
     "Too low for the groom's horse. Fairy lights P1–P2 leaves 2.97 m, and the route needs 3.50 m.",
   ]
+}
+
+const unchecked = "Headroom wasn't checked. This day has no route."
+
+test "a day with strands and no route says that headroom wasn't checked, on paper too" {
+  var plan = example_plan()
+  plan.remove_route(plan.routes_on(3)[0])
+  plan.clear_day(4)
+  tab = open_with(plan)
+  tab.click("Crew sheet")
+  expect tab.is_visible(unchecked) and tab.count(css(".sheet .alert.danger")) == 1
+  tab.click("Design")
+  tab.click(css(".problem .small"))
+  tab.click("Crew sheet")
+  tab.set_printing(true)
+  expect tab.texts(css(".sheet .alert")) == [unchecked]
+  tab.set_printing(false)
+  for name in ["Haldi", "Reception"] {
+    tab.click(css(".days strong", text: name))
+    expect tab.count(css(".sheet .alert")) == 0
+  }
 }
 
 test "a pole that's no longer needed comes down, but a hook stays" {
