@@ -34,6 +34,40 @@ test "a day with no route isn't called all clear, once its strands are fixed" {
   expect tab.texts(css(".verdict.good")) == ["All clear", "All clear", "All clear"]
 }
 
+type Dressing = bare | sound | grounded
+data Outline { dressing: Dressing, has_route: Bool }
+
+test "each day's tab and crew sheet claim no more than was checked" (days: [Outline; 5]) {
+  set_time_limit(120s)
+
+  // The route is well away from the strand, so it adds no problem of its own.
+  var plan = gateway()
+  plan.clear_day(0)
+  for day, it in days {
+    if it.dressing != :bare {
+      hang(edit plan, 1, 2, if it.dressing == :sound { 50 } else { 550 }, day: day)
+    }
+
+    if it.has_route { _ = plan.add_route(day, horse_route(1800)) }
+  }
+
+  tab = open_with(plan)
+  tab.click("Crew sheet")
+  for day, it in days {
+    expect tab.texts(css(".verdict"))[day] == match it.dressing {
+      :bare => "Bare"
+      :grounded => "1 to fix"
+      :sound => if it.has_route { "All clear" } else { "No route" }
+    }
+
+    tab.press("{day + 1}")
+    expect tab.has_text(css(".sheet"), "Headroom wasn't checked")
+      == (it.dressing != :bare and not it.has_route)
+  }
+
+  expect tab.count(css(".verdict.good")) == days.count(it => it.dressing == :sound and it.has_route)
+}
+
 test "each day is drawn with its own routes and its own light" {
   tab = open_tab("/")
   expect tab.count(css(".carpet.for-horse")) == 1 and tab.count(css(".stage.after-dark")) == 0
