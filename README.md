@@ -52,6 +52,8 @@ The brief left some of this open. What was decided here is in italics.
    stretch or wind.*
 2. **Headroom is checked wherever a strand crosses a route** of its day. *That means the route's
    whole width, to the strand's underside. A garland counts as 10 cm thick, and lights as 6 cm.*
+   A day with strands and no route is never "All clear". With no problems it reads "No route", and
+   with or without them its crew sheet says that headroom wasn't checked.
 3. **Garlands are ordered in whole stock lengths, rounded up.** *Each strand is rounded up by itself,
    so no length is cut and shared.*
 4. **Flowers are never reused beyond their days of freshness.** *The day of delivery is the first of
@@ -75,7 +77,7 @@ the proofs say what's done with its answers. Each row says where its proof stops
 | Proved | Only tested |
 |-|-|
 | A strand's length is its curve's, rounded up to a centimeter. | The curve, its sag, its length and its lowest point, which are compared with textbook values and with measuring along generated curves. Also the totals by material. |
-| A day is called clear only if every crossing that was found, of each of its strands with each of its routes, has that route's headroom. No leg of a route is skipped, and no height is rounded up, beyond 0.0001 mm. | Finding where a strand is over a leg, and its height there. That's compared with a walk along generated strands, over routes of any width with up to 12 stops. |
+| A day is called clear only if it has a route, and every crossing that was found, of each of its strands with each of its routes, has that route's headroom. No leg of a route is skipped, and no height is rounded up, beyond 0.0001 mm. | Finding where a strand is over a leg, and its height there. That's compared with a walk along generated strands, over routes of any width with up to 12 stops. |
 | A day is called clear only if every two of its strands were searched for a touch, each with its own thickness, and none was found. No more than a meter is marked off as a tie, and only at a shared end. | The search, and that it skips just the part that's marked off and pairs that are too far apart. It's compared with measuring between points along both strands. |
 | A day is called clear only if none of its strands was found on the ground or against a pole that's up, and no such pole was found in a route. | Measuring those distances, and the thicknesses of strands. |
 | No problem is listed unless one of those checks found it, for a strand or a route of that day. | That a day with several problems lists them all, and the figures and words of each. |

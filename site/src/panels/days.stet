@@ -29,14 +29,11 @@ pub view DayTabs() {
 }
 
 view Verdict(day: Day) {
-  live problems = studio.surveys[day].problems.size
-
-  if @problems > 0 {
-    <span class="verdict bad">"{@problems} to fix"</span>
-  } else if studio.surveys[day].strands.is_empty() {
-    <span class="verdict">"Bare"</span>
-  } else {
-    <span class="verdict good">"All clear"</span>
+  match studio.surveys[day].verdict() {
+    :to_fix(count) => <span class="verdict bad">"{count} to fix"</span>
+    :bare => <span class="verdict">"Bare"</span>
+    :no_route => <span class="verdict">"No route"</span>
+    :all_clear => <span class="verdict good">"All clear"</span>
   }
 }
 

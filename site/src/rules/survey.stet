@@ -16,12 +16,30 @@ pub type Problem =
   | against_pole(strand: Id, pole: Id, at: Point)
   | pole_in_route(pole: Id, route: Id)
 
-pub data Survey { strands: List<Hung>, clearances: List<Clearance>, problems: List<Problem> }
+pub data Survey {
+  strands: List<Hung>,
+  has_route: Bool,
+  clearances: List<Clearance>,
+  problems: List<Problem>,
+}
+
+pub type Verdict = to_fix(count: Int) | bare | no_route | all_clear
+
+pub fn Survey.verdict(self) -> Verdict {
+  claim (result == :all_clear) == (@problems.is_empty() and @has_route and @strands.size > 0)
+
+  if not @problems.is_empty() { return :to_fix(@problems.size) }
+  if @strands.is_empty() { return :bare }
+  if @has_route { :all_clear } else { :no_route }
+}
 
 pub fn survey(plan: Plan, day: Day) -> Survey {
   claim are_hung(plan, day, result.strands)
 
-  // A day isn't called clear while any of its strands hangs into any of its routes.
+  // A day isn't called clear unless it has a route, since no headroom was checked.
+  claim result.has_route == any _, procession in plan.processions { procession.day == day }
+
+  // Nor while any of its strands hangs into any of its routes.
   claim if result.problems.is_empty() {
     every _, strand in plan.strands {
       every _, procession in plan.processions {
@@ -91,7 +109,7 @@ pub fn survey(plan: Plan, day: Day) -> Survey {
     }
   }
 
-  Survey { strands, clearances, problems }
+  Survey { strands, has_route: plan.has_route(day), clearances, problems }
 }
 
 // Each strand counts with its own thickness.

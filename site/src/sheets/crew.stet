@@ -30,6 +30,11 @@ pub view CrewSheet() {
       (title, detail) = describe(studio.plan, problem)
       <p class="alert danger"><span><b>"{title}."</b>" {detail}"</span></p>
     }
+    if not studio.today.has_route and not studio.today.strands.is_empty() {
+      <p class="alert warning">
+        <span><b>"Headroom wasn't checked."</b>" This day has no route."</span>
+      </p>
+    }
     <div class="layout"><GroundPlan/><Anchors/></div>
     <Preparations strings={@strings}/>
     <Strands strings={@strings}/>
