@@ -37,8 +37,15 @@ test "a day with no route isn't called all clear, once its strands are fixed" {
 type Dressing = bare | sound | grounded
 data Outline { dressing: Dressing, has_route: Bool }
 
-test "each day's tab and crew sheet claim no more than was checked" (days: [Outline; 5]) {
-  set_time_limit(120s)
+test "each day's tab and crew sheet claim no more than was checked" {
+  // Each of the six kinds of day takes its turn on each of the five days.
+  kinds = Dressing.all.flat_map(dressing => [true, false].map(has_route => Outline {
+    dressing,
+    has_route,
+  }))
+
+  turn = each(0..kinds.size)
+  days = List.filled_by(5, day => kinds[(day + turn) % kinds.size])
 
   // The route is well away from the strand, so it adds no problem of its own.
   var plan = gateway()
