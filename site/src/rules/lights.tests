@@ -27,11 +27,40 @@ test "a string stays up between the same anchors, whichever way round they were 
   expect rota(plan) == ["500: new stays resagged taken_down reused"]
 }
 
-test "a string that's too short for a deeper sag comes down" {
+test "a string is bought long enough to stay up for a deeper sag" {
   var plan = four_poles()
   light(edit plan, 0, 1, 2)
   light(edit plan, 1, 1, 2, sag: 200)
-  expect rota(plan) == ["500: new taken_down idle idle idle", "1000: idle new taken_down idle idle"]
+  expect rota(plan) == ["1000: new resagged taken_down idle idle"]
+}
+
+test "a string that's in place is bought longer, though a spare one would reach" {
+  var plan = four_poles()
+  light(edit plan, 0, 1, 4)
+  light(edit plan, 0, 1, 2)
+  light(edit plan, 1, 1, 2, sag: 200)
+  expect rota(plan)
+    == ["2500: new taken_down idle idle idle", "1000: new resagged taken_down idle idle"]
+}
+
+test "of two strands that outgrow the string in place, the shorter keeps it" {
+  // They're 5.99 m and 11.18 m long, and the spare string reaches either.
+  var plan = four_poles()
+  light(edit plan, 0, 1, 3)
+  light(edit plan, 0, 1, 2)
+  for sag in [200, 490] { light(edit plan, 1, 1, 2, sag: sag) }
+  expect rota(plan)
+    == ["1500: new reused taken_down idle idle", "1000: new resagged taken_down idle idle"]
+}
+
+test "if every spare string is too short, the longest is bought longer" {
+  var plan = four_poles()
+  light(edit plan, 0, 1, 2)
+  light(edit plan, 1, 1, 2)
+  light(edit plan, 1, 2, 3)
+  light(edit plan, 2, 1, 4)
+  expect rota(plan)
+    == ["500: new stays taken_down idle idle", "2500: idle new reused taken_down idle"]
 }
 
 test "the shortest string that reaches is the one that's moved" {
@@ -86,6 +115,39 @@ test "of two strings in place, only the one whose sag changes is given a new one
   light(edit plan, 1, 1, 2, sag: 90)
   expect rota(plan)
     == ["1000: new resagged taken_down idle idle", "500: new stays taken_down idle idle"]
+}
+
+// On the second day the string is 10 m long, but hangs with little sag. On the third, a strand that
+// needs 5.99 m joins it.
+fn deeper_joins() -> Plan {
+  var plan = four_poles()
+  light(edit plan, 0, 1, 2, sag: 200)
+  for day in [1, 2] { light(edit plan, day, 1, 2, sag: 30) }
+  light(edit plan, 2, 1, 2, sag: 200)
+  plan
+}
+
+test "a string that's already right is let down for a deeper strand that needs its length" {
+  expect rota(deeper_joins())
+    == ["1000: new resagged resagged taken_down idle", "500: idle idle new taken_down idle"]
+}
+
+test "it's left alone if the other string is bought as long for a later day" {
+  var plan = deeper_joins()
+  for _ in 0..2 { light(edit plan, 4, 2, 3) }
+  expect rota(plan)
+    == ["1000: new resagged stays taken_down reused", "1000: idle idle new taken_down reused"]
+}
+
+test "it's left alone if a spare string reaches the deeper strand" {
+  var plan = deeper_joins()
+  light(edit plan, 0, 1, 3)
+  light(edit plan, 0, add_pole(edit plan, 0, 300, 600), 1)
+  expect rota(plan) == [
+    "1500: new taken_down reused taken_down idle",
+    "1000: new resagged stays taken_down idle",
+    "500: new taken_down idle idle idle",
+  ]
 }
 
 test "the longest strand chooses first, so that any new string is a short one" {
