@@ -80,12 +80,9 @@ spec fn is_booked(job: Job, strings: [LightString]) -> Bool {
   any string in strings { string.jobs[job.day] == job }
 }
 
-// Whether it hung between the job's anchors on the day before, and is of its kind and long enough.
+// Whether it hung between the job's anchors on the day before, and is of its kind.
 spec fn LightString.could_stay_for(self, job: Job) -> Bool {
-  job.day > 0
-    and @jobs[job.day - 1]?.ends == job.ends
-    and @lamp == job.lamp
-    and @length >= job.length
+  job.day > 0 and @jobs[job.day - 1]?.ends == job.ends and @lamp == job.lamp
 }
 
 spec fn LightString.stays_on(self, day: Day) -> Bool {
@@ -114,6 +111,12 @@ spec fn are_free_after(strings: [LightString], day: Int) -> Bool {
 
 spec fn are_left_or_free(strings: [LightString], day: Day) -> Bool {
   every string in strings { string.jobs[day] is none or string.stays_on(day) }
+}
+
+spec fn bought(strings: [LightString], lamp: Lamp) -> Int { strings.count(it => it.lamp == lamp) }
+
+spec fn wanted(plan: Plan, lamp: Lamp, day: Int) -> Int {
+  plan.strands.values().count(it => it.day == day and it.material == :lights(lamp))
 }
 
 // Gives the job to a string that can do it, or else to a new one. One that's already in place is
@@ -294,6 +297,11 @@ pub fn light_strings(plan: Plan) -> List<LightString> {
 
   // None is taken down or moved while another goes up to do what it could have done.
   claim leaves_them_up(result)
+
+  // No more of a kind are bought than hang on that kind's busiest day.
+  claim every lamp: Lamp {
+    any day in 0..day_count { bought(result, lamp) <= wanted(plan, lamp, day) }
+  }
 
   var strings = List<LightString>()
   for day in 0..day_count {

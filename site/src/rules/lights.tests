@@ -170,7 +170,9 @@ test "one kind of light doesn't stand in for another, and garlands need no strin
 type Pole = Int where 1 <= it <= 4
 data Wish { day: Day, from: Pole, to: Pole, sag: Sag, lamp: Lamp }
 
-test "each strand of lights gets exactly one string, which reaches" (wishes: List<Wish>) {
+test "each strand of lights gets one string that reaches, and none is bought for nothing" (
+  wishes: List<Wish>,
+) {
   var plan = four_poles()
   for wish in wishes {
     if wish.from == wish.to { continue }
@@ -179,6 +181,14 @@ test "each strand of lights gets exactly one string, which reaches" (wishes: Lis
 
   strings = light_strings(plan)
   expect strings.sum(it => it.jobs.count(job => job is not none)) == plan.strands.size
+  for lamp in Lamp.all {
+    counts = List.filled_by(
+      day_count,
+      day => plan.strands.count((_, it) => it.day == day and it.material == :lights(lamp)),
+    )
+    expect strings.count(it => it.lamp == lamp) == counts.max()
+  }
+
   for id, strand in plan.strands {
     [string] = strings.filter(it => it.jobs[strand.day]?.strand == id) else panic("not just one")
     expect strand.material == :lights(string.lamp)
@@ -191,22 +201,52 @@ type Near = Int where 1 <= it <= 2
 type Far = Int where 3 <= it <= 4
 data Repeat { day: Day, near: Near, far: Far, sag: Sag }
 
-test "no string comes down where one like it goes up" (repeats: List<Repeat>) {
+fn plan_of(repeats: [Repeat]) -> Plan {
   var plan = four_poles()
   for it in repeats { light(edit plan, it.day, it.near, it.far, sag: it.sag) }
+  plan
+}
 
-  strings = light_strings(plan)
-  for id, strand in plan.strands {
-    chosen = strings.first_where(it => it.jobs[strand.day]?.strand == id) else panic("it has none")
-    if strand.day == 0 or chosen.step(strand.day) is :stays | :resagged { continue }
-    for string in strings {
-      before = plan.strands.get(string.jobs[strand.day - 1]?.strand else continue)
-        else panic("it's made up")
-      if (before.from, before.to) == (strand.from, strand.to)
-          and string.length >= plan.length(strand) {
-        expect string.step(strand.day) is :stays | :resagged
+test "between two anchors, as many stay up as the lesser of the two days' counts" (
+  repeats: List<Repeat>,
+) {
+  strings = light_strings(plan_of(repeats))
+  for it in repeats {
+    counts = [it.day - 1, it.day].map(
+      day => repeats.count(other => (other.day, other.near, other.far) == (day, it.near, it.far))
+    )
+    there = strings.filter(string => string.jobs[it.day]?.ends == (it.near, it.far))
+    expect there.count(string => string.step(it.day) is :stays | :resagged) == counts.min()
+  }
+}
+
+// What a string would be bought as if the wedding ended before this day, in steps of 5 m.
+fn length_before(string: LightString, day: Day) -> Int {
+  (string.jobs[..day].map(job => job?.length else 0).max() else 0).ceil_div(500) * 500
+}
+
+test "a strand gets the shortest spare that reaches, or the longest, or else a new string" (
+  repeats: List<Repeat>,
+) {
+  strings = light_strings(plan_of(repeats))
+  for day in 0..day_count {
+    // Each choice is a strand's length and its string's length so far, which is 0 for a new one.
+    free = strings.filter(it => it.step(day) is not :stays | :resagged)
+    chosen = free.filter_map(it => (try it.jobs[day]?.length, length_before(it, day))).sorted()
+
+    var spares = free.map(it => length_before(it, day)).filter(it => it > 0).sorted()
+    var expected = List<(Size, Int)>()
+    for (length, _) in chosen.reversed() {
+      spare = if spares.find_where(it => it >= length) is some(at) {
+        spares.remove(at)
+      } else {
+        spares.pop() else 0
       }
+
+      expected.push((length, spare))
     }
+
+    expect chosen == expected.sorted()
   }
 }
 
