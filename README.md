@@ -16,16 +16,13 @@ been tried only in Chromium.
 
 The brief doesn't settle these. Each says what the page does today, and then the alternative.
 
-1. **Should a light string be bought long enough for its later days?** It's bought for its first. A
-   4 m span that sags 0.5 m and then 2 m takes a 5 m string and a 10 m one, where the 10 m one could
-   have stayed up for both.
-2. **Is a meter too much to let off at a shared anchor?** A 70 cm strand can lie against a longer one
+1. **Is a meter too much to let off at a shared anchor?** A 70 cm strand can lie against a longer one
    for its whole length and not be reported. A shorter tie would report more strands that fan out.
-3. **Can a pole have ties at two heights?** It has one. A second pole in the same place is reported,
+2. **Can a pole have ties at two heights?** It has one. A second pole in the same place is reported,
    since its strands run into the taller one.
-4. **Should Fix try every centimeter?** It tries steps of 5 cm, so in a tight gap it can say that no
+3. **Should Fix try every centimeter?** It tries steps of 5 cm, so in a tight gap it can say that no
    sag clears everything when 0.97 m would.
-5. **Should the page offer a damaged save as a file?** It warns and shows the example. At the next
+4. **Should the page offer a damaged save as a file?** It warns and shows the example. At the next
    edit the old text is kept in the browser as "wedding.unread", where only a programmer can get it.
 
 ## Using it
@@ -61,10 +58,13 @@ The brief left some of this open. What was decided here is in italics.
 5. **Strands that touch are reported,** as are one on the ground or against a pole, and a pole in a
    route. *Two strands are let off for the first meter from an anchor that they share, or the first
    quarter of a short one. A miss of under 1 cm may count as a touch.*
-6. **A light string stays up** if the next day has the same lights between the same anchors, and it's
-   long enough. *Otherwise it can move to any span that it reaches. Strings aren't cut or joined, and
-   leaving one up comes before needing the fewest. One that already has the right sag is left alone,
-   unless a deeper strand between the same anchors needs its length.*
+6. **A light string is bought long enough for all of its jobs,** as the fewest whole steps that reach
+   the longest. It stays up if the next day has the same lights between the same anchors, and of
+   several there, as many stay up as the lesser of the two days' counts. Any other strand gets the
+   shortest spare string of its kind that reaches, or else the longest, bought longer. A string is
+   added only when none of its kind is spare. *Strings aren't cut or joined, and the longest strand
+   chooses first. One that already has the right sag is left alone, unless a deeper strand between
+   the same anchors needs its length.*
 7. *Anchors are shared by all five days, and a pole that holds nothing on a day isn't put up that day.*
 8. **Copying a day replaces only the strands.** A day that has any route keeps its routes exactly,
    and gains none. A day with none takes the other day's.
@@ -86,7 +86,7 @@ the proofs say what's done with its answers. Each row says where its proof stops
 | No length is reused after the last fresh day that was entered for its flower, and no more is reused than was delivered. The oldest are reused first, and nothing is ordered while fresh lengths lie unused. | |
 | The order has a line for each flower that a day needs, with those counts and their cost. A delivery is due to be thrown out on just the first morning that it's stale. | That no line is there twice, the order of the lines, and the totals. |
 | A garland of the day before that isn't listed to take down is in the day's design, with the same flower, anchors and sag. | That no other is listed, and the lists of lights and poles to take down. |
-| Every strand of lights gets a string to itself on its day, of the right kind and long enough. A string is said to stay up exactly when it hung between the same anchors the day before. None comes down or moves while another goes up in its place to do what it could have done. | That no sag is changed for nothing, since a string with a new sag counts as staying up. Also which string is chosen otherwise, how long a new one is, and that no strand gets two. |
+| Every strand of lights gets a string to itself on its day, of the right kind and long enough. No more strings of a kind are bought than hang on its busiest day. A string is said to stay up exactly when it hung between the same anchors the day before. None comes down or moves while another of its kind goes up in its place. | That no sag is changed for nothing, since a string with a new sag counts as staying up. Also which string is chosen otherwise, how long it is, and that no strand gets two. |
 | Every strand has two different anchors that exist, every pole is inside the courtyard, and every hook is on a wall. A hook that's moved to a wall is on that one. Clearing a day removes all of its strands and routes, and none of another's. | That a damaged save or file is refused, which is checked as each is read. Also resizing and Undo. |
 | Copying a day removes or changes no route, and adds none if the day already has one. | That it copies the strands, and the routes for a day with none. |
 | | Rehearse, including that nobody is walked into a low strand of a generated design. |

@@ -1,7 +1,8 @@
 // Works out which light strings are needed, and where each one hangs on each day.
 //
-// A light string isn't cut or joined. It can do any job of its own kind that isn't longer than it
-// is, with the rest coiled at one end. Lengths are in centimeters.
+// A light string isn't cut or joined, and what a job doesn't need of it is coiled at one end.
+// Nothing is bought until all the days are planned, so a string can be made longer for a later job.
+// Lengths are in centimeters.
 import ./materials { Lamp, StockLength, whole_lengths }
 import ./plan { Day, Id, Plan, Sag, Strand, day_count }
 
@@ -29,8 +30,15 @@ fn LightString.new(job: Job, step: StockLength) -> LightString {
   LightString { lamp: job.lamp, length: whole_lengths(job.length, step) * step, jobs }
 }
 
-fn LightString.can_do(self, job: Job) -> Bool {
-  @jobs[job.day] is none and @lamp == job.lamp and @length >= job.length
+fn LightString.is_free_for(self, job: Job) -> Bool { @jobs[job.day] is none and @lamp == job.lamp }
+
+fn LightString.reaches(self, job: Job) -> Bool { @length >= job.length }
+
+fn LightString.take_on(edit self, job: Job, step: StockLength) {
+  proved require @is_free_for(job)
+
+  if not @reaches(job) { @length = whole_lengths(job.length, step) * step }
+  @jobs[job.day] = job
 }
 
 fn LightString.job_before(self, day: Day) -> Job? {
@@ -39,6 +47,11 @@ fn LightString.job_before(self, day: Day) -> Job? {
 
 fn LightString.is_already_up_for(self, job: Job) -> Bool {
   @job_before(job.day) is some(before) and before.ends == job.ends
+}
+
+fn LightString.is_already_right_for(self, job: Job) -> Bool {
+  @job_before(job.day) is some(before)
+    and (before.sag, before.ends, before.lamp) == (job.sag, job.ends, job.lamp)
 }
 
 // What the crew does with a string before a day's ceremony.
@@ -115,20 +128,28 @@ spec fn are_left_or_free(strings: [LightString], day: Day) -> Bool {
 
 spec fn bought(strings: [LightString], lamp: Lamp) -> Int { strings.count(it => it.lamp == lamp) }
 
+spec fn in_use(strings: [LightString], lamp: Lamp, day: Day) -> Int {
+  strings.count(it => it.lamp == lamp and it.jobs[day] is not none)
+}
+
+spec fn asked(jobs: [Job], lamp: Lamp) -> Int { jobs.count(it => it.lamp == lamp) }
+
 spec fn wanted(plan: Plan, lamp: Lamp, day: Int) -> Int {
   plan.strands.values().count(it => it.day == day and it.material == :lights(lamp))
 }
 
-// Gives the job to a string that can do it, or else to a new one. One that's already in place is
-// best, and after that the shortest, which leaves the long ones for the jobs that need them.
+// Gives the job to the best string that's free, or else to a new one.
 fn book(edit strings: List<LightString>, job: Job, step: StockLength) {
   claim is_booked(job, strings)
   claim every other: Job {
     if is_booked(other, old strings) { is_booked(other, strings) }
   }
 
-  // No string is added while one that would do lies unused.
-  claim strings.size == old strings.size + if old strings.any(it => it.can_do(job)) { 0 } else { 1 }
+  // No string is added while one of its kind lies unused.
+  claim every lamp: Lamp {
+    in_use(strings, lamp, job.day) == in_use(old strings, lamp, job.day) + Int(lamp == job.lamp)
+      and bought(strings, lamp) == max(bought(old strings, lamp), in_use(strings, lamp, job.day))
+  }
 
   // These let a day be booked one job at a time, without undoing what the earlier ones kept.
   spec can_stay = any it in old strings { it.jobs[job.day] is none and it.could_stay_for(job) }
@@ -148,28 +169,34 @@ fn book(edit strings: List<LightString>, job: Job, step: StockLength) {
   }
 
   if best_string(strings, job) is some(at) {
-    strings[at].jobs[job.day] = job
+    strings[at].take_on(job, step)
   } else {
     strings.push(LightString(job, step))
   }
 }
 
 fn best_string(strings: [LightString], job: Job) -> Size? {
-  claim if result is some(at) { at < strings.size and strings[at].can_do(job) }
-  claim (result is none) == not strings.any(it => it.can_do(job))
+  claim if result is some(at) { at < strings.size and strings[at].is_free_for(job) }
+  claim (result is none) == not strings.any(it => it.is_free_for(job))
 
-  // One that's in place is always preferred, and one that's moved is the shortest that would do.
+  // One that's in place is always preferred. One that's moved is the shortest that reaches, or the
+  // longest if none does.
   claim if result is some(at) and not strings[at].could_stay_for(job) {
     every other in strings {
-      if other.can_do(job) {
-        not other.could_stay_for(job) and other.length >= strings[at].length
+      if other.is_free_for(job) {
+        not other.could_stay_for(job)
+          and if other.length >= job.length {
+            job.length <= strings[at].length <= other.length
+          } else {
+            strings[at].length >= other.length
+          }
       }
     }
   }
 
   var best: Size? = none
   for at, string in strings {
-    if not string.can_do(job) { continue }
+    if not string.is_free_for(job) { continue }
     if best is some(other) and strings[other].trouble(job) <= string.trouble(job) { continue }
     best = at
   }
@@ -177,13 +204,25 @@ fn best_string(strings: [LightString], job: Job) -> Size? {
   best
 }
 
-fn LightString.trouble(self, job: Job) -> (Bool, Bool, Size) {
-  is_in_place = @is_already_up_for(job)
-  (not is_in_place, not (is_in_place and @job_before(job.day)?.sag == job.sag), @length)
+// The nearest in length leaves the long ones for the jobs that need them, or has least added to it.
+fn LightString.trouble(self, job: Job) -> (Bool, Bool, Bool, Int) {
+  (
+    not @is_already_up_for(job),
+    not @is_already_right_for(job),
+    not @reaches(job),
+    (@length - job.length).abs(),
+  )
 }
 
-// The jobs whose strings can stay up choose first, so that no other job takes those away.
-fn book_day(edit strings: List<LightString>, day: Day, jobs: [Job], step: StockLength) {
+// The jobs whose strings can stay up choose first, so that no other job takes those away. `jobs`
+// has the longest first, and the `favored` strands keep any string that's already right for them.
+fn book_day(
+  edit strings: List<LightString>,
+  day: Day,
+  jobs: [Job],
+  favored: Set<Id>,
+  step: StockLength,
+) {
   proved require every job in jobs { job.day == day }
   proved require are_free_after(strings, day - 1) and leaves_them_up(strings)
   claim are_free_after(strings, day) and leaves_them_up(strings)
@@ -192,64 +231,96 @@ fn book_day(edit strings: List<LightString>, day: Day, jobs: [Job], step: StockL
     if is_booked(other, old strings) { is_booked(other, strings) }
   }
 
+  claim every lamp: Lamp {
+    bought(strings, lamp) == max(bought(old strings, lamp), asked(jobs, lamp))
+  }
+
+  var waiting = book_in_place(
+    edit strings,
+    day,
+    jobs,
+    step,
+    (string, job) => favored.has(job.strand) and string.is_already_right_for(job),
+  )
+  waiting = book_in_place(edit strings, day, waiting, step, (string, job) => string.reaches(job))
+
+  // Any that's still in place has to be made longer, so it goes to the shortest job there.
+  waiting = book_in_place(edit strings, day, waiting.reversed(), step, (_, _) => true).reversed()
+
+  for at, job in waiting {
+    invariant every any_job in jobs { is_booked(any_job, strings) or waiting[at..].has(any_job) }
+    invariant every it in waiting { it.day == day and wastes_none(strings, it) }
+    invariant every lamp: Lamp {
+      in_use(strings, lamp, day) + asked(waiting[at..], lamp) == asked(jobs, lamp)
+        and bought(strings, lamp) == max(bought(old strings, lamp), in_use(strings, lamp, day))
+    }
+
+    book(edit strings, job, step)
+  }
+}
+
+// Books each job that finds a string in place that suits it, and returns the others.
+fn book_in_place(
+  edit strings: List<LightString>,
+  day: Day,
+  jobs: [Job],
+  step: StockLength,
+  suits: fn(LightString, Job) -> Bool,
+) -> List<Job> {
+  proved require every job in jobs { job.day == day }
+  proved require are_free_after(strings, day)
+    and leaves_them_up(strings)
+    and are_left_or_free(strings, day)
+  claim are_free_after(strings, day) and leaves_them_up(strings) and are_left_or_free(strings, day)
+  claim every job in jobs { is_booked(job, strings) or result.has(job) }
+  claim every other: Job {
+    if is_booked(other, old strings) { is_booked(other, strings) }
+  }
+
+  claim every job in result {
+    jobs.has(job) and every it in strings {
+      not (it.is_free_for(job) and it.could_stay_for(job) and suits(it, job))
+    }
+  }
+
+  claim every lamp: Lamp {
+    bought(strings, lamp) == bought(old strings, lamp)
+      and in_use(strings, lamp, day) + asked(result, lamp)
+        == in_use(old strings, lamp, day) + asked(jobs, lamp)
+  }
+
   var waiting = List<Job>()
   for job in jobs {
-    invariant are_free_after(strings, day)
-      and leaves_them_up(strings)
-      and are_left_or_free(strings, day)
-
-    if strings.any(it => it.can_do(job) and it.is_already_up_for(job)) {
+    if strings.any(it => it.is_free_for(job) and it.is_already_up_for(job) and suits(it, job)) {
       book(edit strings, job, step)
     } else {
       waiting.push(job)
     }
   }
 
-  for at, job in waiting {
-    invariant every any_job in jobs { is_booked(any_job, strings) or waiting[at..].has(any_job) }
-    invariant every it in waiting { it.day == day and wastes_none(strings, it) }
-
-    book(edit strings, job, step)
-  }
+  waiting
 }
 
-// The longest job chooses first, so it may have taken a string that was just right for a shorter
-// one. Each trade leaves one more string untouched, so they come to an end.
-fn spare_the_sags(edit strings: List<LightString>, day: Day) {
-  proved require are_free_after(strings, day) and leaves_them_up(strings)
-  claim are_free_after(strings, day) and leaves_them_up(strings)
-  claim every job: Job {
-    if is_booked(job, old strings) { is_booked(job, strings) }
-  }
-
-  while next_trade(strings, day) is some((one, other)) {
-    (longer, shorter) = (strings[one].jobs[day], strings[other].jobs[day])
-    strings[one].jobs[day] = shorter
-    strings[other].jobs[day] = longer
-  }
-}
-
-fn next_trade(strings: [LightString], day: Day) -> (Size, Size)? {
-  claim if result is some((one, other)) {
-    one < strings.size and other < strings.size and strings[one].should_trade(strings[other], day)
-  }
-
-  for one, string in strings {
+// The strands whose string was already right, and was given a deeper one's sag though that could
+// have had another string.
+fn displaced_for_nothing(strings: [LightString], day: Day) -> List<Id> {
+  var displaced = List<Id>()
+  for string in strings {
     if string.step(day) != :resagged { continue }
-    if strings.find_where(it => string.should_trade(it, day)) is some(other) { return (one, other) }
+    deeper = string.jobs[day] else panic("a string with a new sag has a job")
+    has_spare = strings.any(it => it.is_free_for(deeper) and it.reaches(deeper))
+    for other in strings {
+      job = other.jobs[day] else continue
+      if not string.is_already_right_for(job) or other.is_already_right_for(job) { continue }
+
+      // One that's in place has to stay up, so no spare can stand in for it.
+      if other.reaches(deeper) or (has_spare and not other.is_already_up_for(job)) {
+        displaced.push(job.strand)
+      }
+    }
   }
 
-  none
-}
-
-// Whether the other string is being hung just as this one already is, and could do this one's job.
-fn LightString.should_trade(self, other: LightString, day: Day) -> Bool {
-  (some(before), some(mine), some(theirs)) =
-    (@job_before(day), @jobs[day], other.jobs[day]) else return false
-  @step(day) == :resagged
-    and other.step(day) != :stays
-    and (theirs.lamp, theirs.ends, theirs.sag) == (@lamp, before.ends, before.sag)
-    and theirs.length <= mine.length <= other.length
+  displaced
 }
 
 fn job_for(plan: Plan, id: Id, strand: Strand, lamp: Lamp) -> Job {
@@ -266,6 +337,7 @@ fn job_for(plan: Plan, id: Id, strand: Strand, lamp: Lamp) -> Job {
 // A day's strands of lights, with the longest first.
 fn jobs_on(plan: Plan, day: Day) -> List<Job> {
   claim every job in result { job.day == day }
+  claim every lamp: Lamp { asked(result, lamp) == wanted(plan, lamp, day) }
   claim every id, strand in plan.strands {
     if strand.day == day and strand.material is :lights(lamp) {
       result.has(job_for(plan, id, strand, lamp))
@@ -303,20 +375,33 @@ pub fn light_strings(plan: Plan) -> List<LightString> {
     any day in 0..day_count { bought(result, lamp) <= wanted(plan, lamp, day) }
   }
 
-  var strings = List<LightString>()
-  for day in 0..day_count {
-    invariant are_free_after(strings, day - 1) and leaves_them_up(strings)
-    invariant every id, strand in plan.strands {
-      if strand.day < day and strand.material is :lights(lamp) {
-        if job_for(plan, id, strand, lamp) returns job { is_booked(job, strings) }
+  // Whether a new sag saves any length shows only once every string's length is known. Where it
+  // saves none, the strand that lost its string is favored, and the days are booked again.
+  var favored = Set<Id>()
+  loop {
+    var strings = List<LightString>()
+    for day in 0..day_count {
+      invariant are_free_after(strings, day - 1) and leaves_them_up(strings)
+      invariant every lamp: Lamp {
+        any busiest in 0..day_count { bought(strings, lamp) <= wanted(plan, lamp, busiest) }
       }
+
+      invariant every id, strand in plan.strands {
+        if strand.day < day and strand.material is :lights(lamp) {
+          if job_for(plan, id, strand, lamp) returns job { is_booked(job, strings) }
+        }
+      }
+
+      book_day(edit strings, day, jobs_on(plan, day), favored, plan.supplies.light_step)
     }
 
-    book_day(edit strings, day, jobs_on(plan, day), plan.supplies.light_step)
-    spare_the_sags(edit strings, day)
-  }
+    favored_before = favored.size
+    for day in 1..day_count {
+      for id in displaced_for_nothing(strings, day) { favored.add(id) }
+    }
 
-  strings
+    if favored.size == favored_before { return strings }
+  }
 }
 
 // The label that's tied to the string at this position, such as "L3".

@@ -52,8 +52,8 @@ pub view LightRota() {
     <section>
       <h3>"Where each string goes"</h3>
       <p class="muted">
-        "A string stays up if the next day has the same lights between the same anchors, and it's long enough. "
-        "Otherwise it can move to any span that it reaches."
+        "A string stays up if the next day has the same lights between the same anchors. "
+        "Otherwise it can move to another span. Each is bought long enough for all of its jobs."
       </p>
       <Journeys strings={@strings}/>
     </section>
