@@ -1,7 +1,7 @@
 import json
 import test_tabs { css, open_tab }
 import ./rules/example { example_plan }
-import ./rules/fixtures { add_pole, hang, horse_route, spot }
+import ./rules/fixtures { add_pole, empty_plan, fairy_lights, hang, horse_route, spot }
 import ./rules/plan { Id }
 import ./rules/route { Route }
 import ./rules/yard { Anchor }
@@ -157,6 +157,23 @@ test "Fix moves the other strand of a touch, if no sag would do for the first" {
   tab.click(css(".problem .small[aria-label*='meets']"))
   expect saved(tab).strands.values().map(it => it.sag) == [185, 50, 40]
   expect tab.texts(css(".problem strong")) == ["Too low for the groom's horse"]
+}
+
+test "Fix finds a sag that lies between two steps of 5 cm" {
+  // The marigold is too low at 0.20 m or more, and touches the lights at 0.15 m or less.
+  var plan = empty_plan()
+  for (x, y, height) in [(0, 700, 374), (2000, 700, 374), (1000, 0, 400), (1000, 1400, 400)] {
+    _ = plan.add_anchor(Anchor { kind: :hook, spot: spot(x, y), height })
+  }
+
+  hang(edit plan, 1, 2, 60)
+  hang(edit plan, 3, 4, 34, material: fairy_lights)
+  _ = plan.add_route(0, horse_route(1000))
+  tab = open_with(plan)
+  tab.click(css(".problem .small"))
+  expect saved(tab).strands.values().map(it => it.sag) == [19, 34]
+  expect tab.is_visible("Orange marigold H1–H2 now sags 0.19 m.")
+  expect tab.texts(css(".verdict"))[0] == "All clear"
 }
 
 test "Fix says so when no sag would do" {
