@@ -280,6 +280,11 @@ pub fn mending_sag(plan: Plan, id: Id) -> Sag? {
     plan.strands.get(id) is some(before) and is_faultless(plan, id, Strand { ..before, sag })
   }
 
+  // It gives up only if no whole centimeter from 0.05 m to 6.00 m would do.
+  claim if result is none and plan.strands.get(id) is some(before) {
+    every sag in 5..=600 { not is_faultless(plan, id, Strand { ..before, sag }) }
+  }
+
   strand = try plan.strands.get(id)
   strands = hang_all(plan, strand.day)
   var sags = List<Sag>()
@@ -295,7 +300,7 @@ pub fn mending_sag(plan: Plan, id: Id) -> Sag? {
 fn fits_among(plan: Plan, hung: Hung, strands: [Hung]) -> Bool {
   proved require identical(hung.curve, plan.curve(hung.strand))
   proved require are_hung(plan, hung.strand.day, strands)
-  claim if result { is_faultless(plan, hung.id, hung.strand) }
+  claim result == is_faultless(plan, hung.id, hung.strand)
 
   grounding(hung) is none
     and snags(plan, hung).is_empty()

@@ -219,6 +219,52 @@ test "mending agrees with trying every sag" (sketch: Sketch) {
   }
 }
 
+type Spacing = Int where 17 <= it <= 21
+type Shallow = Int where 5 <= it <= 80
+
+// Three strings of lights cross the middle of a garland, one below another. They leave it gaps of a
+// few centimeters, and the horse leaves it none below the last.
+fn between_lights(sag: Sag, spacings: [Spacing; 3]) -> Plan {
+  var plan = gateway()
+  fixtures.hang(edit plan, 1, 2, sag)
+  ends = [200, 1200].map(y => add_pole(edit plan, 1000, y, 455))
+  var depth = -7
+  for spacing in spacings {
+    depth += spacing
+    fixtures.hang(edit plan, ends[0], ends[1], depth, material: fairy_lights)
+  }
+
+  plan.set_route(1, Route { ..horse_route(1000), headroom: 450 - depth })
+  plan
+}
+
+test "in tight gaps, mending takes the nearest step, or else the nearest centimeter" (
+  own: Shallow,
+  spacings: [Spacing; 3],
+) {
+  var working = List<Int>()
+  for sag in 5..=60 {
+    if problems_of(between_lights(sag, spacings), 0, 1).is_empty() { working.push(sag) }
+  }
+
+  steps = working.filter(sag => sag % 5 == 0)
+  choices = if steps.is_empty() { working } else { steps }
+  expect mending_sag(between_lights(own, spacings), 1)
+    == choices.min_by(sag => ((sag - own).abs(), sag))
+}
+
+test "of two centimeters that are as near, mending takes the smaller" {
+  // The lights sag 10, 28 and 46 cm, which leaves the garland only 19 and 37.
+  for (own, mended) in [(27, 19), (28, 19), (29, 37)] {
+    expect mending_sag(between_lights(own, [17, 18, 18]), 1) == mended
+  }
+}
+
+test "mending takes a step of 5 cm that works, though a centimeter that works is nearer" {
+  // The lights sag 10, 28 and 49 cm, which leaves the garland 19, and 37 to 40.
+  expect mending_sag(between_lights(18, [17, 18, 21]), 1) == 40
+}
+
 // The page checks all five days at each edit. What judges the speed is a test's limit of 30 s.
 test "a ceiling of hundreds of strands can be edited without a long wait" {
   var plan = fixtures.canopy(rows: 220)
