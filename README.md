@@ -20,9 +20,7 @@ The brief doesn't settle these. Each says what the page does today, and then the
    for its whole length and not be reported. A shorter tie would report more strands that fan out.
 2. **Can a pole have ties at two heights?** It has one. A second pole in the same place is reported,
    since its strands run into the taller one.
-3. **Should Fix try every centimeter?** It tries steps of 5 cm, so in a tight gap it can say that no
-   sag clears everything when 0.97 m would.
-4. **Should the page offer a damaged save as a file?** It warns and shows the example. At the next
+3. **Should the page offer a damaged save as a file?** It warns and shows the example. At the next
    edit the old text is kept in the browser as "wedding.unread", where only a programmer can get it.
 
 ## Using it
@@ -68,6 +66,8 @@ The brief left some of this open. What was decided here is in italics.
 7. *Anchors are shared by all five days, and a pole that holds nothing on a day isn't put up that day.*
 8. **Copying a day replaces only the strands.** A day that has any route keeps its routes exactly,
    and gains none. A day with none takes the other day's.
+9. **Fix takes the nearest step of 5 cm that works,** or if none does, the nearest whole centimeter.
+   Of two as near, it takes the smaller.
 
 ## What's proved, and what's only tested
 
@@ -81,7 +81,7 @@ the proofs say what's done with its answers. Each row says where its proof stops
 | A day is called clear only if every two of its strands were searched for a touch, each with its own thickness, and none was found. No more than a meter is marked off as a tie, and only at a shared end. | The search, and that it skips just the part that's marked off and pairs that are too far apart. It's compared with measuring between points along both strands. |
 | A day is called clear only if none of its strands was found on the ground or against a pole that's up, and no such pole was found in a route. | Measuring those distances, and the thicknesses of strands. |
 | No problem is listed unless one of those checks found it, for a strand or a route of that day. | That a day with several problems lists them all, and the figures and words of each. |
-| A sag that Fix finds passes all of those checks for its strand. | That it finds one if there is one, and the nearest, in steps of 5 cm. |
+| A sag that Fix finds passes all of those checks for its strand, and it finds none only if no whole centimeter from 0.05 m to 6.00 m passes them. | That it's the nearest, and a step of 5 cm where one works. Also that both strands of a touch are tried. |
 | Each garland takes the fewest whole stock lengths of its own flower that reach its length. A day's new and reused lengths add up to exactly what its garlands take. | |
 | No length is reused after the last fresh day that was entered for its flower, and no more is reused than was delivered. The oldest are reused first, and nothing is ordered while fresh lengths lie unused. | |
 | The order has a line for each flower that a day needs, with those counts and their cost. A delivery is due to be thrown out on just the first morning that it's stale. | That no line is there twice, the order of the lines, and the totals. |

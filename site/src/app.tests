@@ -172,7 +172,7 @@ test "Fix finds a sag that lies between two steps of 5 cm" {
   tab = open_with(plan)
   tab.click(css(".problem .small"))
   expect saved(tab).strands.values().map(it => it.sag) == [19, 34]
-  expect tab.is_visible("Orange marigold H1–H2 now sags 0.19 m.")
+  expect tab.is_visible("Orange marigold H1–H2 now sags 0.19\u{a0}m.")
   expect tab.texts(css(".verdict"))[0] == "All clear"
 }
 

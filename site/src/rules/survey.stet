@@ -273,7 +273,8 @@ pub fn Survey.length_of(self, material: Material) -> Int {
   @strands.filter(hung => hung.strand.material == material).sum(hung => hung.length)
 }
 
-// The sag nearest to a strand's own, in steps of 5 cm, at which nothing is wrong with it.
+// The sag nearest to a strand's own at which nothing is wrong with it, and the smaller of two as
+// near. It's a step of 5 cm if any of those works.
 pub fn mending_sag(plan: Plan, id: Id) -> Sag? {
   // Mending one problem never leaves the strand with another.
   claim if result is some(sag) {
@@ -288,9 +289,18 @@ pub fn mending_sag(plan: Plan, id: Id) -> Sag? {
   strand = try plan.strands.get(id)
   strands = hang_all(plan, strand.day)
   var sags = List<Sag>()
-  for sag in least_sag..=most_sag by 5 { sags.push(sag) }
+  for sag in least_sag..most_sag + 1 {
+    invariant every smaller in least_sag..sag { sags.has(smaller) }
 
-  for sag in sags.sorted_by(it => (it - strand.sag).abs()) {
+    sags.push(sag)
+  }
+
+  sags.sort_by(it => (it % 5 != 0, (it - strand.sag).abs()))
+  for at, sag in sags {
+    invariant every tried in sags[..at] {
+      not is_faultless(plan, id, Strand { ..strand, sag: tried })
+    }
+
     if fits_among(plan, hang(plan, id, Strand { ..strand, sag }), strands) { return sag }
   }
 

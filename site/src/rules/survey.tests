@@ -198,12 +198,13 @@ test "in a busy day, each problem is listed as it would be with nothing else wro
   }
 }
 
-test "mending agrees with trying every sag" (sketch: Sketch) {
+test "mending agrees with trying every step of 5 cm" (sketch: Sketch) {
   var plan = sketch.plan()
   strand = plan.strands.get(1) else return
   mended = mending_sag(plan, 1)
   for sag in 5..=600 by 5 {
     if mended is some(best)
+        and best % 5 == 0
         and best != sag
         and (sag - strand.sag).abs() >= (best - strand.sag).abs() {
       continue
