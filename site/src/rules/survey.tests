@@ -266,6 +266,26 @@ test "mending takes a step of 5 cm that works, though a centimeter that works is
   expect mending_sag(between_lights(18, [17, 18, 21]), 1) == 40
 }
 
+test "mending and the checks agree about a near miss between strands of the same length" {
+  // At a sag of 81 cm, the first strand misses the second by under 1 cm. With less it touches one
+  // of the four above it, and with more it's too low for the route.
+  var plan = empty_plan()
+  for (x, y, height) in [(0, 150, 500), (548, 150, 500), (189, 0, 480), (189, 548, 480)] {
+    _ = add_pole(edit plan, x, y, height)
+  }
+
+  for (from, to) in [(1, 2), (3, 4)] { fixtures.hang(edit plan, from, to, 81) }
+  ends = [0, 300].map(y => add_pole(edit plan, 274, y, 500))
+  for sag in [10, 30, 50, 70] { fixtures.hang(edit plan, ends[0], ends[1], sag) }
+  _ = plan.add_route(0, Route {
+    ..Route(:horse, spot(274, 140), spot(274, 160)),
+    width: 50,
+    headroom: 414,
+  })
+
+  expect mending_sag(plan, 1) == if problems_of(plan, 0, 1).is_empty() { some(81) } else { none }
+}
+
 // The page checks all five days at each edit. What judges the speed is a test's limit of 30 s.
 test "a ceiling of hundreds of strands can be edited without a long wait" {
   var plan = fixtures.canopy(rows: 220)
