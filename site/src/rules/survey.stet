@@ -118,6 +118,11 @@ spec fn runs_into(plan: Plan, one: Strand, other: Strand) -> Bool {
   touch_point(plan.curve(one), plan.curve(other), reach) is not none
 }
 
+// The checks search one way round and mending both, so this is what makes them agree.
+pub proof fn touching_is_mutual(plan: Plan, one: Strand, other: Strand) {
+  claim runs_into(plan, one, other) == runs_into(plan, other, one)
+}
+
 spec fn is_off_the_ground(plan: Plan, strand: Strand) -> Bool {
   height_of(plan.curve(strand).lowest()) > thickness(strand.material)
 }

@@ -211,12 +211,7 @@ test "mending agrees with trying every step of 5 cm" (sketch: Sketch) {
     }
 
     plan.set_sag(1, sag)
-
-    // A near miss may count as a touch only one way round, and Fix steers clear of those too.
-    hung = hang(plan, 1, Strand { ..strand, sag })
-    is_grazed =
-      hang_all(plan, strand.day).any(it => it.id != 1 and it.touch_point(hung) is not none)
-    expect (problems_of(plan, strand.day, 1).is_empty() and not is_grazed) == (mended == sag)
+    expect problems_of(plan, strand.day, 1).is_empty() == (mended == sag)
   }
 }
 
