@@ -78,7 +78,7 @@ the proofs say what's done with its answers. Each row says where its proof stops
 |-|-|
 | A strand's length is its curve's, rounded up to a centimeter. | The curve, its sag, its length and its lowest point, which are compared with textbook values and with measuring along generated curves. Also the totals by material. |
 | A day is called clear only if it has a route, and every crossing that was found, of each of its strands with each of its routes, has that route's headroom. No leg of a route is skipped, and no height is rounded up, beyond 0.0001 mm. | Finding where a strand is over a leg, and its height there. That's compared with a walk along generated strands, over routes of any width with up to 12 stops. |
-| A day is called clear only if every two of its strands were searched for a touch, each with its own thickness, and none was found. No more than a meter is marked off as a tie, and only at a shared end. | The search, and that it skips just the part that's marked off and pairs that are too far apart. It's compared with measuring between points along both strands. |
+| A day is called clear only if every two of its strands were searched for a touch, each with its own thickness, and none was found. It makes no difference which of the two is taken first. No more than a meter is marked off as a tie, and only at a shared end. | The search, and that it skips just the part that's marked off and pairs that are too far apart. It's compared with measuring between points along both strands. |
 | A day is called clear only if none of its strands was found on the ground or against a pole that's up, and no such pole was found in a route. | Measuring those distances, and the thicknesses of strands. |
 | No problem is listed unless one of those checks found it, for a strand or a route of that day. | That a day with several problems lists them all, and the figures and words of each. |
 | A sag that Fix finds passes all of those checks for its strand, and it finds none only if no whole centimeter from 0.05 m to 6.00 m passes them. | That it's the nearest, and a step of 5 cm where one works. Also that both strands of a touch are tried. |

@@ -50,7 +50,7 @@ pub fn survey(plan: Plan, day: Day) -> Survey {
     }
   }
 
-  // Nor while any two of them touch. The search is tried one way round, and either will do.
+  // Nor while any two of them touch. Either way round will do, by `touching_is_mutual`.
   claim if result.problems.is_empty() {
     every id, one in plan.strands {
       every other_id, other in plan.strands {
@@ -120,7 +120,11 @@ spec fn runs_into(plan: Plan, one: Strand, other: Strand) -> Bool {
 
 // The checks search one way round and mending both, so this is what makes them agree.
 pub proof fn touching_is_mutual(plan: Plan, one: Strand, other: Strand) {
-  claim runs_into(plan, one, other) == runs_into(plan, other, one)
+  spec reach = F64(thickness(one.material)) + F64(thickness(other.material))
+  claim if touch_point(plan.curve(one), plan.curve(other), reach) returns _
+      and touch_point(plan.curve(other), plan.curve(one), reach) returns _ {
+    runs_into(plan, one, other) == runs_into(plan, other, one)
+  }
 }
 
 spec fn is_off_the_ground(plan: Plan, strand: Strand) -> Bool {

@@ -22,8 +22,27 @@ fn Piece.halves(self) -> [Piece; 2] {
 // A place where the strands' threads come within `reach` of each other, if there's one.
 pub fn touch_point(one: Curve, other: Curve, reach: F64) -> Point? {
   // The search is slowest for strands that run side by side, as most in a ceiling of them do.
-  if is_off_to_one_side(other, one, reach + tolerance) { return none }
-  search(one, free_part(one, other), other, free_part(other, one), reach)
+  margin = reach + tolerance
+  if is_off_to_one_side(other, one, margin) or is_off_to_one_side(one, other, margin) {
+    return none
+  }
+
+  search_free_parts(one, other, reach)
+}
+
+// Whether a near miss counts can depend on which part is halved first. That's the longer one, and
+// if they're as long as each other, both are tried.
+fn search_free_parts(one: Curve, other: Curve, reach: F64) -> Point? {
+  (piece, other_piece) = (free_part(one, other), free_part(other, one))
+  if piece.half_length() > other_piece.half_length() {
+    return search(one, piece, other, other_piece, reach)
+  }
+
+  if piece.half_length() < other_piece.half_length() {
+    return search(other, other_piece, one, piece, reach)
+  }
+
+  search(one, piece, other, other_piece, reach) else search(other, other_piece, one, piece, reach)
 }
 
 // Seen from above, each strand is a straight line, so its two ends settle this.

@@ -139,6 +139,5 @@ test "a pair that's passed over has no touch that the search would find" (
   second: Swag,
 ) {
   (one, other) = (first.curve(), second.curve())
-  expect touch_point(one, other, 10.0)
-    == search(one, free_part(one, other), other, free_part(other, one), 10.0)
+  expect touch_point(one, other, 10.0) == search_free_parts(one, other, 10.0)
 }
