@@ -1,4 +1,5 @@
 import test_tabs { css }
+import ../rules/example { example_plan }
 import ../rules/space { Point }
 import ../sample { gateway, open_with, point_to, saved }
 
@@ -26,6 +27,20 @@ test "Delete removes the selection, but not from a field or another screen" {
   expect saved(tab).strands.keys() == [2]
   tab.press("ctrl+z")
   expect saved(tab) == gateway()
+}
+
+test "Backspace and Delete remove nothing behind an open menu" {
+  tab = open_with(example_plan())
+  tab.click(css(".problem strong", text: "Too low for the groom's horse"))
+  for (menu, key) in [("Plan", "backspace"), ("Copy another day", "delete")] {
+    tab.click(menu)
+    tab.press(key)
+    expect tab.texts(css(".lengths .total")) == ["In all 147.76 m"]
+    tab.press("escape")
+  }
+
+  tab.press("delete")
+  expect tab.texts(css(".lengths .total")) == ["In all 140.37 m"]
 }
 
 test "a shortcut in the middle of a drag only cancels the drag" {
