@@ -1,4 +1,4 @@
-import test_tabs { css }
+import test_tabs { css, role }
 import ../rules/example { example_plan }
 import ../rules/space { Point }
 import ../sample { gateway, open_with, point_to, saved }
@@ -41,6 +41,23 @@ test "Backspace and Delete remove nothing behind an open menu" {
 
   tab.press("delete")
   expect tab.texts(css(".lengths .total")) == ["In all 140.37 m"]
+}
+
+test "whatever is selected, no menu of the page lets a key remove it until that's closed" {
+  tab = open_with(gateway())
+  tab.press_in(each("Pole P1", css(".problem .plain"), css(".route .plain")), "enter")
+  key = each("delete", "backspace")
+
+  // The count fails for a menu that's added later, until it's listed here.
+  openers = [css("header [aria-haspopup=menu]"), css("main [aria-haspopup=menu]")]
+  expect tab.count(css("[aria-haspopup]")) == openers.size
+  opener = openers[each(0..openers.size)]
+  if each(true, false) { tab.click(opener) } else { tab.press_in(opener, "enter") }
+  tab.press(key)
+  expect saved(tab) == gateway() and tab.is_visible(role(:menu))
+  tab.press("escape")
+  tab.press(key)
+  expect saved(tab) != gateway()
 }
 
 test "a shortcut in the middle of a drag only cancels the drag" {
