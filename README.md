@@ -36,7 +36,7 @@ It opens on an example wedding, with two mistakes left in the baraat.
   and poles to take down. A garland whose sag changes is taken down and hung again.
 
 The plan is saved in the browser as you work. The Plan menu saves it to a file, resizes the courtyard
-or starts afresh, and Help lists the keys.
+or starts afresh, and Help lists the keys. Backspace and Delete remove nothing while a menu is open.
 
 ## The rules
 

@@ -52,8 +52,11 @@ fn run(order: Order) {
     :show(day) => studio.show_day(day)
     :switch_view => viewpoint.look_from_above(not viewpoint.is_from_above)
     :back_out => tools.finish()
-    :remove => studio.remove_selection()
+    :remove => if not is_a_menu_open() { studio.remove_selection() }
     :undo => studio.step_back()
     :redo => studio.step_forward()
   }
 }
+
+// Each menu keeps its own state, so the page is asked.
+fn is_a_menu_open() -> Bool { not Window.find("[role=menu]", "role").is_empty() }
