@@ -41,6 +41,13 @@ test "the crew is told to throw out flowers on the day after their last fresh on
     == ["Take down the orange marigold: P1–P2.", "Take down these poles: P1, P2."]
 }
 
+test "the sheet says that sag is measured halfway across" {
+  tab = open_with(gateway())
+  tab.click("Crew sheet")
+  expect tab.texts(css(".sheet hgroup p"))
+    == ["Sag is measured halfway across, down from a straight line between the two anchors."]
+}
+
 test "every problem is on the sheet" {
   var plan = gateway()
   plan.set_sag(2, 200)
