@@ -1,8 +1,10 @@
 import test_tabs { css, open_tab }
+import ../rules/catenary { Curve }
 import ../rules/example { example_plan }
 import ../rules/fixtures { Sketch, fairy_lights, hang, horse_route, spot }
 import ../rules/materials { Flower, Terms }
 import ../rules/plan { Plan, Strand }
+import ../rules/space { Point }
 import ../rules/yard { Anchor }
 import ../sample { gateway, open_with }
 
@@ -46,6 +48,29 @@ test "the sheet says that sag is measured halfway across" {
   tab.click("Crew sheet")
   expect tab.texts(css(".sheet hgroup p"))
     == ["Sag is measured halfway across, down from a straight line between the two anchors."]
+}
+
+test "measuring where the sheet says to gives a strand's sag, however steep it is" {
+  tab = open_with(gateway())
+  tab.click("Crew sheet")
+  is_across = tab.has_text(css(".sheet hgroup"), "halfway across")
+  for rise in 0..=700 by 100 {
+    for sag in [5.0, 50.0, 300.0] {
+      curve = Curve(
+        Point { x: 0.0, y: 0.0, z: 100.0 },
+        Point { x: 400.0, y: 0.0, z: 100.0 + F64(rise) },
+        sag,
+      )
+      point = if is_across {
+        curve.point_across(0.5)
+      } else {
+        curve.point_along(curve.length / 2.0)
+      }
+
+      line_height = 100.0 + F64(rise) * point.x / 400.0
+      expect (line_height - point.z).is_near(sag, 0.5)
+    }
+  }
 }
 
 test "every problem is on the sheet" {
