@@ -22,7 +22,7 @@ pub view CrewSheet() {
     <header>
       <hgroup>
         <h2>{day_title(studio.plan, studio.day)}</h2>
-        <p>"Sag is measured halfway along, down from a straight line between the two anchors."</p>
+        <p>"Sag is measured halfway across, down from a straight line between the two anchors."</p>
       </hgroup>
       <button on.click={Window.print()}><Icon name={icons.printer}/>"Print"</button>
     </header>
