@@ -23,7 +23,7 @@ pub type LightString {
   }
 
 fn LightString.new(job: Job, step: StockLength) -> LightString {
-  claim result.jobs[job.day] == job
+  claim result.jobs[job.day] == job and result.is_just_long_enough(step)
 
   var jobs: [Job?; day_count] = [none; day_count]
   jobs[job.day] = job
@@ -36,6 +36,12 @@ fn LightString.reaches(self, job: Job) -> Bool { @length >= job.length }
 
 fn LightString.take_on(edit self, job: Job, step: StockLength) {
   proved require @is_free_for(job)
+  claim @lamp == old @lamp
+  claim every day in 0..day_count {
+    @jobs[day] == if day == job.day { some(job) } else { old @jobs[day] }
+  }
+
+  claim if (old self).is_just_long_enough(step) { @is_just_long_enough(step) }
 
   if not @reaches(job) { @length = whole_lengths(job.length, step) * step }
   @jobs[job.day] = job
@@ -93,6 +99,16 @@ spec fn is_booked(job: Job, strings: [LightString]) -> Bool {
   any string in strings { string.jobs[job.day] == job }
 }
 
+// It's a whole number of steps, and one fewer wouldn't reach one of its jobs.
+spec fn LightString.is_just_long_enough(self, step: StockLength) -> Bool {
+  @length % step == 0
+    and any day in 0..day_count { @jobs[day] is some(job) and job.length > @length - step }
+}
+
+spec fn are_just_long_enough(strings: [LightString], step: StockLength) -> Bool {
+  every string in strings { string.is_just_long_enough(step) }
+}
+
 // Whether it hung between the job's anchors on the day before, and is of its kind.
 spec fn LightString.could_stay_for(self, job: Job) -> Bool {
   job.day > 0 and @jobs[job.day - 1]?.ends == job.ends and @lamp == job.lamp
@@ -140,10 +156,11 @@ spec fn wanted(plan: Plan, lamp: Lamp, day: Int) -> Int {
 
 // Gives the job to the best string that's free, or else to a new one.
 fn book(edit strings: List<LightString>, job: Job, step: StockLength) {
-  claim is_booked(job, strings)
   claim every other: Job {
-    if is_booked(other, old strings) { is_booked(other, strings) }
+    is_booked(other, strings) == (other == job or is_booked(other, old strings))
   }
+
+  claim if are_just_long_enough(old strings, step) { are_just_long_enough(strings, step) }
 
   // No string is added while one of its kind lies unused.
   claim every lamp: Lamp {
@@ -231,6 +248,12 @@ fn book_day(
     if is_booked(other, old strings) { is_booked(other, strings) }
   }
 
+  claim every job: Job {
+    if is_booked(job, strings) { jobs.has(job) or is_booked(job, old strings) }
+  }
+
+  claim if are_just_long_enough(old strings, step) { are_just_long_enough(strings, step) }
+
   claim every lamp: Lamp {
     bought(strings, lamp) == max(bought(old strings, lamp), asked(jobs, lamp))
   }
@@ -249,7 +272,11 @@ fn book_day(
 
   for at, job in waiting {
     invariant every any_job in jobs { is_booked(any_job, strings) or waiting[at..].has(any_job) }
-    invariant every it in waiting { it.day == day and wastes_none(strings, it) }
+    invariant every it in waiting { it.day == day and jobs.has(it) and wastes_none(strings, it) }
+    invariant every it: Job {
+      if is_booked(it, strings) { jobs.has(it) or is_booked(it, old strings) }
+    }
+
     invariant every lamp: Lamp {
       in_use(strings, lamp, day) + asked(waiting[at..], lamp) == asked(jobs, lamp)
         and bought(strings, lamp) == max(bought(old strings, lamp), in_use(strings, lamp, day))
@@ -276,6 +303,12 @@ fn book_in_place(
   claim every other: Job {
     if is_booked(other, old strings) { is_booked(other, strings) }
   }
+
+  claim every job: Job {
+    if is_booked(job, strings) { jobs.has(job) or is_booked(job, old strings) }
+  }
+
+  claim if are_just_long_enough(old strings, step) { are_just_long_enough(strings, step) }
 
   claim every job in result {
     jobs.has(job) and every it in strings {
@@ -334,9 +367,16 @@ fn job_for(plan: Plan, id: Id, strand: Strand, lamp: Lamp) -> Job {
   Job { strand: id, day: strand.day, lamp, ends, sag: strand.sag, length: plan.length(strand) }
 }
 
+spec fn is_from(job: Job, plan: Plan) -> Bool {
+  plan.strands.get(job.strand) is some(strand)
+    and strand.material == :lights(job.lamp)
+    and (job.day, job.sag, job.length) == (strand.day, strand.sag, plan.length(strand))
+    and (job.ends == (strand.from, strand.to) or job.ends == (strand.to, strand.from))
+}
+
 // A day's strands of lights, with the longest first.
 fn jobs_on(plan: Plan, day: Day) -> List<Job> {
-  claim every job in result { job.day == day }
+  claim every job in result { job.day == day and is_from(job, plan) }
   claim every lamp: Lamp { asked(result, lamp) == wanted(plan, lamp, day) }
   claim every id, strand in plan.strands {
     if strand.day == day and strand.material is :lights(lamp) {
@@ -375,6 +415,12 @@ pub fn light_strings(plan: Plan) -> List<LightString> {
     any day in 0..day_count { bought(result, lamp) <= wanted(plan, lamp, day) }
   }
 
+  // Each is the fewest whole steps that reach its longest job, and every job is one of the plan's.
+  claim are_just_long_enough(result, plan.supplies.light_step)
+  claim every job: Job {
+    if is_booked(job, result) { is_from(job, plan) }
+  }
+
   // Whether a new sag saves any length shows only once every string's length is known. Where it
   // saves none, the strand that lost its string is favored, and the days are booked again.
   var favored = Set<Id>()
@@ -382,6 +428,11 @@ pub fn light_strings(plan: Plan) -> List<LightString> {
     var strings = List<LightString>()
     for day in 0..day_count {
       invariant are_free_after(strings, day - 1) and leaves_them_up(strings)
+      invariant are_just_long_enough(strings, plan.supplies.light_step)
+      invariant every job: Job {
+        if is_booked(job, strings) { is_from(job, plan) }
+      }
+
       invariant every lamp: Lamp {
         any busiest in 0..day_count { bought(strings, lamp) <= wanted(plan, lamp, busiest) }
       }

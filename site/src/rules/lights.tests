@@ -159,6 +159,19 @@ test "the longest strand chooses first, so that any new string is a short one" {
     == ["2500: new reused taken_down idle idle", "500: idle new taken_down idle idle"]
 }
 
+test "a strand of just two steps gets two, and one a centimeter longer gets three" {
+  // That goes both for a new string and for one that's bought longer.
+  for (x, length, bought) in [(1493, 1000, 1000), (1494, 1001, 1500)] {
+    var plan = empty_plan()
+    for place in [500, x, 800] { _ = add_pole(edit plan, place, 700, 500) }
+    light(edit plan, 1, 1, 2)
+    expect light_strings(plan).map(it => (it.jobs[1]?.length else 0, it.length))
+      == [(length, bought)]
+    light(edit plan, 0, 1, 3)
+    expect light_strings(plan).map(it => it.length) == [bought]
+  }
+}
+
 test "one kind of light doesn't stand in for another, and garlands need no string" {
   var plan = four_poles()
   light(edit plan, 0, 1, 2)
@@ -193,6 +206,25 @@ test "each strand of lights gets one string that reaches, and none is bought for
     [string] = strings.filter(it => it.jobs[strand.day]?.strand == id) else panic("not just one")
     expect strand.material == :lights(string.lamp)
     expect F64(string.length) >= plan.curve(strand).length and string.length % 500 == 0
+  }
+}
+
+test "each string is the fewest whole steps that reach its longest strand" (
+  wishes: List<Wish>,
+  step: StockLength,
+) {
+  var plan = four_poles()
+  plan.supplies.light_step = step
+  for wish in wishes {
+    if wish.from != wish.to {
+      light(edit plan, wish.day, wish.from, wish.to, sag: wish.sag)
+    }
+  }
+
+  for string in light_strings(plan) {
+    strands = string.jobs.filter_map(job => plan.strands.get(try job?.strand))
+    longest = strands.map(it => plan.length(it)).max() else panic("it's never hung")
+    expect string.length == longest.ceil_div(step) * step
   }
 }
 
