@@ -85,7 +85,7 @@ the proofs say what's done with its answers. Each row says where its proof stops
 | Each garland takes the fewest whole stock lengths of its own flower that reach its length. A day's new and reused lengths add up to exactly what its garlands take. | |
 | No length is reused after the last fresh day that was entered for its flower, and no more is reused than was delivered. The oldest are reused first, and nothing is ordered while fresh lengths lie unused. | |
 | The order has a line for each flower that a day needs, with those counts and their cost. A delivery is due to be thrown out on just the first morning that it's stale. | That no line is there twice, the order of the lines, and the totals. |
-| A garland of the day before that isn't listed to take down is in the day's design, with the same flower, anchors and sag. | That no other is listed, and the lists of lights and poles to take down. |
+| A garland of the day before that isn't listed to take down is in the day's design, with the same flower, anchors and sag. Only garlands of the day before are listed. A light string is due to come down exactly when it hung the day before and doesn't stay up. | That no garland that could stay is listed, the list of poles to take down, and turning all of these into the crew's lists. |
 | Every strand of lights gets a string to itself on its day, of the right kind and long enough. Each string is the fewest whole steps that reach its longest job, and every job is a strand of the plan. No more strings of a kind are bought than hang on its busiest day. A string is said to stay up exactly when it hung between the same anchors the day before. None comes down or moves while another of its kind goes up in its place. | That no sag is changed for nothing, since a string with a new sag counts as staying up. Also which spare string is chosen, and that no strand gets two. |
 | Every strand has two different anchors that exist, every pole is inside the courtyard, and every hook is on a wall. A hook that's moved to a wall is on that one. Clearing a day removes all of its strands and routes, and none of another's. | That a damaged save or file is refused, which is checked as each is read. Also resizing and Undo. |
 | Copying a day removes or changes no route, and adds none if the day already has one. | That it copies the strands, and the routes for a day with none. |

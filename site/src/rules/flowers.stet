@@ -201,6 +201,13 @@ pub fn spare_garlands(plan: Plan, flower: Flower, day: Day) -> List<Strand> {
     }
   }
 
+  // Only what's hanging is listed.
+  claim every strand in result {
+    strand.day == day - 1
+      and strand.material == :garland(flower)
+      and plan.strands.values().has(strand)
+  }
+
   today = garlands(plan, flower, day)
   garlands(plan, flower, day - 1).filter(
     before => not today.any(

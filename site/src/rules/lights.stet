@@ -78,6 +78,9 @@ pub fn LightString.step(self, day: Day) -> Step {
       and @jobs[day - 1] is some(before)
       and job.ends == before.ends)
 
+  // It's put away exactly when it's hanging and isn't wanted.
+  claim (result == :taken_down) == (day > 0 and @jobs[day - 1] is not none and @jobs[day] is none)
+
   match (@job_before(day), @jobs[day]) {
     (none, none) => :idle
     (some(_), none) => :taken_down
@@ -92,6 +95,12 @@ pub fn LightString.step(self, day: Day) -> Step {
 
 // Whether it comes down from one place to go up in another, and isn't fetched from the store.
 pub fn LightString.moves_on(self, day: Day) -> Bool {
+  claim result
+    == (day > 0
+      and @jobs[day - 1] is some(before)
+      and @jobs[day] is some(job)
+      and job.ends != before.ends)
+
   @step(day) == :reused and @job_before(day) is not none
 }
 

@@ -1,9 +1,9 @@
 import test_tabs { css, open_tab }
 import ../rules/catenary { Curve }
 import ../rules/example { example_plan }
-import ../rules/fixtures { Sketch, fairy_lights, hang, horse_route, spot }
+import ../rules/fixtures { Sketch, fairy_lights, hang, horse_route, marigold, spot }
 import ../rules/materials { Flower, Terms }
-import ../rules/plan { Plan, Strand }
+import ../rules/plan { Plan, Strand, day_count }
 import ../rules/space { Point }
 import ../rules/yard { Anchor }
 import ../sample { gateway, open_with }
@@ -242,6 +242,71 @@ test "each of yesterday's strands is taken down, unless it has a place in today'
 fn is_hung_again(plan: Plan, strand: Strand) -> Bool {
   again = Strand { ..strand, day: 1 }
   plan.strands.values().any(it => it == again or Strand { ..it, from: it.to, to: it.from } == again)
+}
+
+test "lights that come from the store are in no list to take down" {
+  tab = open_tab("/")
+  tab.click("Crew sheet")
+  tab.click(css(".days strong", text: "Reception"))
+  expect tab.texts(css(".chores li", showing: "lights"))
+    == ["Take down these lights, to hang elsewhere: L8, L14."]
+  uses = tab.texts(css(".strands tbody td:last-child"))
+  for number in [1, 2, 3, 4, 10, 12] { expect uses.has("L{number}, reused") }
+}
+
+// With few spans and sags, much stays up, moves or comes back from the store.
+type Span = Int where 0 <= it <= 2
+data Swag { day: Day, span: Span, is_deep: Bool, is_lit: Bool }
+type Swags = List<Swag> where 4 <= it.size <= 16
+
+fn listing(start: Str, names: [Text]) -> List<Text> {
+  if names.is_empty() { [] } else { ["{start}: {names.join(", ")}."] }
+}
+
+test "on every day, the crew takes down just what's hanging and has no place" (swags: Swags) {
+  var plan = gateway()
+  plan.clear_day(0)
+  for it in swags {
+    (from, to) = [(1, 2), (1, 3), (2, 3)][it.span]
+    hang(
+      edit plan,
+      from,
+      to,
+      if it.is_deep { 200 } else { 50 },
+      day: it.day,
+      material: if it.is_lit { fairy_lights } else { marigold },
+    )
+  }
+
+  strings = light_strings(plan)
+  for day in 0..day_count {
+    var stored = List<Text>(), moved = List<Text>()
+    for position, string in strings {
+      before = (if day > 0 { string.jobs[day - 1] } else { none }) else continue
+      if string.jobs[day] is none {
+        stored.push("L{position + 1}")
+      } else if string.jobs[day]?.ends != before.ends {
+        moved.push("L{position + 1}")
+      }
+    }
+
+    expect spare_lights(strings, day)
+      == listing("Take down these lights", stored)
+        + listing("Take down these lights, to hang elsewhere", moved)
+
+    yesterday = plan.strands.values().filter(it => it.day == day - 1)
+    today = plan.strands.values().filter(it => it.day == day)
+    garlands =
+      yesterday.filter(it => it.material == marigold and not today.has(Strand { ..it, day }))
+    expect spare_flowers(plan, day)
+      == listing("Take down the orange marigold", garlands.map(it => "P{it.from}–P{it.to}"))
+
+    poles = [1, 2, 3].filter(
+      pole => yesterday.any(it => it.from == pole or it.to == pole)
+        and today.all(it => it.from != pole and it.to != pole)
+    )
+    expect spare_poles(plan, day) == listing("Take down these poles", poles.map(it => "P{it}"))
+  }
 }
 
 test "the anchors' last column is on the paper" {

@@ -1,4 +1,4 @@
-import test_tabs { BrowserTab, css }
+import test_tabs { BrowserTab, css, open_tab }
 import ../rules/fixtures { add_pole, empty_plan, fairy_lights, hang }
 import ../rules/plan { Day }
 import ../sample { enter, gateway, open_with }
@@ -65,6 +65,35 @@ test "one string does for a shallow strand and a deep one on the next day, and i
 test "one string does for both with a bare day between them" {
   expect open_deeper_on(2).texts(css("tbody tr"))
     == ["L1 Fairy lights 10.00 m New P1–P2 Take down Reused P1–P2 Take down Not up"]
+}
+
+test "the example needs 7 fairy strings, 6 festoon and 4 colored" {
+  tab = open_tab("/")
+  tab.click("Lights")
+  expect tab.texts(css(".kit li")) == [
+    "Fairy lights: 1 × 5.00 m, 6 × 10.00 m",
+    "Festoon bulbs: 3 × 10.00 m, 3 × 15.00 m",
+    "Colored bulbs: 1 × 10.00 m, 3 × 15.00 m",
+  ]
+  expect tab.texts(css("tbody tr")) == [
+    "L1 Fairy lights 10.00 m Not up New H2–H3 Stays up H2–H3 Take down Reused H2–H3",
+    "L2 Fairy lights 10.00 m Not up New H6–H7 Stays up H6–H7 Take down Reused H6–H7",
+    "L3 Fairy lights 10.00 m Not up New H1–H2 Stays up H1–H2 Take down Reused H1–H2",
+    "L4 Fairy lights 10.00 m Not up New H7–H8 Stays up H7–H8 Take down Reused H7–H8",
+    "L5 Fairy lights 10.00 m Not up New H3–H4 Stays up H3–H4 Stays up H3–H4 Stays up H3–H4",
+    "L6 Fairy lights 10.00 m Not up New H5–H6 Stays up H5–H6 Stays up H5–H6 Stays up H5–H6",
+    "L7 Fairy lights 5.00 m Not up New H4–H5 Stays up H4–H5 Stays up H4–H5 Stays up H4–H5",
+    "L8 Festoon bulbs 15.00 m Not up Not up New H1–P9 Reused H6–P11 Reused H2–P10",
+    "L9 Colored bulbs 15.00 m Not up Not up New H8–P9 Take down Not up",
+    "L10 Festoon bulbs 15.00 m Not up Not up New H7–P9 Take down Reused H7–P11",
+    "L11 Colored bulbs 15.00 m Not up Not up New H2–P9 Take down Not up",
+    "L12 Festoon bulbs 15.00 m Not up Not up New H3–P9 Take down Reused H8–P13",
+    "L13 Colored bulbs 15.00 m Not up Not up New H6–P9 Take down Not up",
+    "L14 Festoon bulbs 10.00 m Not up Not up New H5–P9 Reused H5–H7 Reused H1–P12",
+    "L15 Colored bulbs 10.00 m Not up Not up New H4–P9 Take down Not up",
+    "L16 Festoon bulbs 10.00 m Not up Not up Not up Not up New H4–P10",
+    "L17 Festoon bulbs 10.00 m Not up Not up Not up Not up New H5–P11",
+  ]
 }
 
 test "every string is listed, however many there are" {
