@@ -293,15 +293,18 @@ test "no string is given a new sag while one that could do that goes to its old 
   var plan = four_poles()
   for it in tiers { light(edit plan, it.day, 1, 2, sag: it.depth * 30) }
 
+  // With the short step nearly every sag takes a different length, so many are bought longer.
+  plan.supplies.light_step = each(500, 30)
   strings = light_strings(plan)
   for day in 1..day_count {
     for string in strings {
       (some(before), some(job)) = (string.jobs[day - 1], string.jobs[day]) else continue
       if job.sag == before.sag { continue }
+      has_spare = strings.any(it => it.jobs[day] is none and it.length >= job.length)
       for other in strings {
-        if other.jobs[day]?.sag == before.sag and other.length >= job.length {
-          expect other.step(day) == :stays
-        }
+        if other.jobs[day]?.sag != before.sag { continue }
+        if other.length >= job.length { expect other.step(day) == :stays }
+        if has_spare { expect other.step(day) is :stays | :resagged }
       }
     }
   }
