@@ -12,23 +12,12 @@ been tried only in Chromium.
     stet prove          # proves the claims
     stet release        # writes the site to site/dist
 
-## Questions for the owner
-
-The brief doesn't settle these. Each says what the page does today, and then the alternative.
-
-1. **Is a meter too much to let off at a shared anchor?** A 70 cm strand can lie against a longer one
-   for its whole length and not be reported. A shorter tie would report more strands that fan out.
-2. **Can a pole have ties at two heights?** It has one. A second pole in the same place is reported,
-   since its strands run into the taller one.
-3. **Should the page offer a damaged save as a file?** It warns and shows the example. At the next
-   edit the old text is kept in the browser as "wedding.unread", where only a programmer can get it.
-
 ## Using it
 
 It opens on an example wedding, with two mistakes left in the baraat.
 
 - **Design.** Place poles and hooks, string between them, and drag a strand to set its sag. Draw a
-  route, and give it a width and a headroom. *Checks* lists what's wrong, *Fix* picks the nearest sag
+  route, and give it a width and a headroom. *Checks* lists what's wrong, *Fix* picks a nearby sag
   that works, and *Rehearse* walks the horse up to whatever is in its way.
 - **Flowers** has each day's delivery. Enter the florist's stock lengths, freshness and prices there.
 - **Lights** follows each string through the five days: new, staying up, reused or taken down.
@@ -69,6 +58,16 @@ The brief left some of this open. What was decided here is in italics.
 9. **Fix takes the nearest step of 5 cm that works,** or if none does, the nearest whole centimeter.
    Of two as near, it takes the smaller.
 
+## Limits
+
+- **A short strand can hide in a tie.** A meter is let off at a shared anchor, so a 70 cm strand can
+  lie against a longer one for its whole length and not be reported.
+- **A pole has ties at one height.** A second pole in the same place is reported, since its strands
+  run into the taller one.
+- **A damaged save can't be got back from the page.** It warns and shows the example. At the next
+  edit the old text is kept in the browser as "wedding.unread", where only a programmer can get it.
+- **Panning and tilting the picture take a pointer.** A keyboard can turn it and zoom it.
+
 ## What's proved, and what's only tested
 
 The claims are in site/src/rules, and are about calls that return. The geometry is only tested, so
@@ -94,7 +93,7 @@ the proofs say what's done with its answers. Each row says where its proof stops
 Nothing that's drawn is proved, and nor is it proved that a screen asks the rules about the right day
 or flower. Page tests read back the figures, lists and main drawings, and try mistaken entries,
 interrupted drags, a second tab and full storage. Of printing, they check only that the example's
-tables fit across A4.
+tables fit across A4, and that a sheet still says when headroom wasn't checked.
 
 Each edit checks all five days again. With 120 strands on every day that takes about a second, and
 with 440 side by side about three.
