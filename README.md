@@ -49,9 +49,10 @@ The brief left some of this open. What was decided here is in italics.
    the longest. It stays up if the next day has the same lights between the same anchors, and of
    several there, as many stay up as the lesser of the two days' counts. Any other strand gets the
    shortest spare string of its kind that reaches, or else the longest, bought longer. A string is
-   added only when none of its kind is spare. *Strings aren't cut or joined, and the longest strand
-   chooses first. One that already has the right sag is left alone, unless a deeper strand between
-   the same anchors needs its length.*
+   added only when none of its kind is spare. *Strings aren't cut or joined. The longest strand
+   chooses first, but a string in place that's too short for all of those left goes to the shortest.
+   One that already has the right sag is left alone, unless a deeper strand between the same anchors
+   needs its length, because no other string that it could have would reach.*
 7. *Anchors are shared by all five days, and a pole that holds nothing on a day isn't put up that day.*
 8. **Copying a day replaces only the strands.** A day that has any route keeps its routes exactly,
    and gains none. A day with none takes the other day's.
