@@ -32,7 +32,7 @@ or starts afresh, and Help lists the keys. Backspace and Delete remove nothing w
 The brief left some of this open. What was decided here is in italics.
 
 1. **A strand's length follows its curve,** a catenary, and is rounded up to a centimeter. *Sag is
-   the drop halfway across, below the straight line between the anchors. Nothing is added for knots,
+   the drop halfway across, below the straight line between the anchors. Nothing is added for
    stretch or wind.*
 2. **Headroom is checked wherever a strand crosses a route** of its day. *That means the route's
    whole width, to the strand's underside. A garland counts as 10 cm thick, and lights as 6 cm.*
@@ -55,9 +55,35 @@ The brief left some of this open. What was decided here is in italics.
    needs its length, because no other string that it could have would reach.*
 7. *Anchors are shared by all five days, and a pole that holds nothing on a day isn't put up that day.*
 8. **Copying a day replaces only the strands.** A day that has any route keeps its routes exactly,
-   and gains none. A day with none takes the other day's.
+   and gains none. A day with none takes the other day's. A copy that changes nothing says so.
+   *That's when the day already has the same strands, strung in the same order, and gains no route.*
 9. **Fix takes the nearest step of 5 cm that works,** or if none does, the nearest whole centimeter.
    Of two as near, it takes the smaller.
+10. **Each end has an allowance for tying,** from 0.00 m to 2.00 m: one for each flower, and one for
+    all lights. A garland's stock lengths, or a light string, must reach the strand's length plus both
+    allowances. The strand's own length, the totals and the checks leave them out. It's 0.00 m in new
+    plans, the example, and old saves and files. *So an empty courtyard keeps the other terms, but not
+    the allowances.*
+11. **The spare is what's supplied less the strand's length,** and is wound on the anchors. A
+    garland's is halved, with any odd centimeter at the lower-numbered anchor. Lights leave just the
+    allowance there, and the rest at the other.
+12. **A garland stays up** exactly when the next day has the same flower, anchors (either way round)
+    and sag, and all of its lengths are still fresh then. It keeps those lengths. Identical garlands
+    pair off from day to day in the order that they were strung. Every other garland comes down: its
+    stale lengths are thrown out, and its fresh ones go to the store, ready for that same day.
+13. **The garlands to be made take the store's oldest lengths first,** and then the day's delivery,
+    so nothing is ordered while fresh lengths lie in store. The one whose unbroken run of days in the
+    design ends soonest chooses first, and on a tie, the one strung first. **This doesn't always
+    remake the fewest garlands.** *A strand keeps its turn when its sag or material is changed.*
+
+These must always hold:
+
+- On each day, every length delivered so far is in exactly one place: one garland, the store, or
+  thrown out. None hangs or is kept past its freshness.
+- Every garland of the day before is either left up, with the same lengths, or listed to come down,
+  and never both.
+- A strand's length and its two spares add up to exactly what's supplied, and neither spare is less
+  than the allowance.
 
 ## Limits
 
