@@ -31,8 +31,9 @@ pub view HelpButton() {
             <li><b>"Order"</b>" from Flowers and Lights, and print a crew sheet for each day."</li>
           </ol>
           <p class="muted">
-            "The curves are those of an even strand that doesn't stretch. Nothing is added for knots, wind or "
-            "poles that bend, so leave some headroom to spare. The plan is saved in this browser only."
+            "The curves are those of an even strand that doesn't stretch. Nothing is added for wind or "
+            "poles that bend, so leave some headroom to spare. Enter an allowance for tying in Flowers "
+            "and in Lights. The plan is saved in this browser only."
           </p>
         </div>
         <shortcuts.Sheet commands={all_commands}/>

@@ -41,10 +41,13 @@ pub view WeddingMenu() {
   }
 }
 
-// The courtyard and the florist are likely to be the same next time.
+// The courtyard and the florist are likely to be the same next time, but every new plan starts
+// with no allowances.
 fn empty_like(plan: Plan) -> Plan {
   var empty = Plan(plan.yard)
   empty.supplies = plan.supplies
+  empty.supplies.light_allowance = 0
+  for _, edit terms in empty.supplies.flowers { terms.allowance = 0 }
   empty
 }
 

@@ -1,5 +1,6 @@
 import test_tabs { BrowserTab, css }
 import ../rules/fixtures { canopy, empty_plan, spot }
+import ../rules/materials { Terms }
 import ../sample { gateway, open_with, saved }
 
 with test_tabs
@@ -84,4 +85,39 @@ test "the courtyard is resized only when both sides make sense" {
   tab.type("North to south, in meters", "10")
   tab.click("Resize")
   expect saved(tab).anchor(2).spot == spot(2250, 500)
+}
+
+const old_example: [u8] = embed "golden/example-before-allowances.json"
+
+test "a file from before there were allowances opens with none, and orders the same" {
+  tab = open_with(gateway())
+  drop_file(tab, old_example)
+  expect saved(tab) == example_plan() and saved(tab).strands.keys() == example_plan().strands.keys()
+  tab.click("Flowers")
+  expect tab.texts(css(".totals"))[0].starts_with("246 stock lengths for ₹19,700.")
+}
+
+test "terms that were saved before there were allowances are kept, with none" {
+  rose = `"flowers":[["rose",{"stock_length":120,"fresh_days":3,"price":50}]]`
+  tab = open_with(gateway())
+  tab.store(:local, "wedding", old_example.utf8_lossy().replace(`"flowers":[]`, rose))
+  tab.reload()
+  tab.click("Flowers")
+  expect ["Stock length", "Allowance to tie each end"].map(
+    label => tab.value(css("[aria-label='Rose'] [aria-label='{label}']"))
+  ) == ["1.20", "0.00"]
+}
+
+test "an empty courtyard keeps the terms, but starts with no allowances" {
+  terms = Terms { stock_length: 120, fresh_days: 3, price: 50 }
+  var plan = gateway()
+  plan.supplies.light_step = 300
+  plan.supplies.flowers[:rose] = terms
+  kept = plan.supplies
+  plan.supplies.light_allowance = 25
+  plan.supplies.flowers[:rose] = Terms { ..terms, allowance: 30 }
+  tab = open_with(plan)
+  choose(tab, "Start with an empty courtyard")
+  tab.click("Replace")
+  expect saved(tab).supplies == kept
 }

@@ -27,6 +27,25 @@ pub fn hang(
   plan.add_strand(Strand { day, from, to, material, sag }) else panic("the strand can't hang")
 }
 
+// P1–P2, P3–P4 and P5–P6 are each 10 m across and 5 m high, in rows 4 m apart. With a sag of 1.5 m,
+// a garland there is 10.58 m long, and takes 8 lengths of marigold.
+pub fn six_poles() -> Plan {
+  var plan = empty_plan()
+  for y in [300, 700, 1100] {
+    for x in [500, 1500] { _ = add_pole(edit plan, x, y, 500) }
+  }
+
+  plan
+}
+
+// P2 is moved so that the first day's fairy lights, from P2 to P1, are just 10 m long.
+pub fn ten_meters_of_lights() -> Plan {
+  var plan = six_poles()
+  plan.set_anchor(2, Anchor { ..plan.anchor(2), spot: spot(1493, 300) })
+  hang(edit plan, 2, 1, 50, material: fairy_lights)
+  plan
+}
+
 // The horse goes straight from north to south, with a width of 2 m and a headroom of 3.5 m.
 pub fn horse_route(x: Offset) -> Route { Route(:horse, spot(x, 0), spot(x, 1400)) }
 

@@ -2,7 +2,7 @@
 //
 // A strand is tied together from whole stock lengths, which can be taken apart and used again on a
 // later day while they're fresh.
-import ./materials { Flower, FreshDays, StockLength, whole_lengths }
+import ./materials { Flower, FreshDays, StockLength, Terms, whole_lengths }
 import ./plan { Day, Plan, Strand, day_count }
 
 // Where one day's stock lengths come from. `reused` has a count for each earlier day's delivery.
@@ -76,17 +76,16 @@ pub fn hung_length(plan: Plan, flower: Flower, day: Int) -> Int {
 pub fn lengths_needed(plan: Plan, flower: Flower, day: Int) -> Size {
   spec terms = plan.supplies.terms(flower)
   claim result
-    == garlands(plan, flower, day).sum(it => whole_lengths(plan.length(it), terms.stock_length))
+    == garlands(plan, flower, day).sum(it => bundle_for(plan, flower, plan.length(it)).count)
   claim result * terms.stock_length >= hung_length(plan, flower, day)
 
-  stock_length = plan.supplies.terms(flower).stock_length
   strands = garlands(plan, flower, day)
   var count: Size = 0
   for at, strand in strands {
-    invariant count == strands[..at].sum(it => whole_lengths(plan.length(it), stock_length))
-    invariant count * stock_length >= strands[..at].sum(it => plan.length(it))
+    invariant count == strands[..at].sum(it => bundle_for(plan, flower, plan.length(it)).count)
+    invariant count * terms.stock_length >= strands[..at].sum(it => plan.length(it))
 
-    count += whole_lengths(plan.length(strand), stock_length)
+    count += bundle_for(plan, flower, plan.length(strand)).count
   }
 
   count
@@ -220,10 +219,11 @@ pub fn spare_garlands(plan: Plan, flower: Flower, day: Day) -> List<Strand> {
 pub data Bundle { count: Size, stock_length: StockLength }
 
 pub fn bundle_for(plan: Plan, flower: Flower, length: Size) -> Bundle {
-  // They're this flower's own, they reach, and one fewer wouldn't.
+  // They're this flower's own, they reach with both ends tied, and one fewer wouldn't.
+  spec reach = length + 2 * plan.supplies.terms(flower).allowance
   claim result.stock_length == plan.supplies.terms(flower).stock_length
-  claim (result.count - 1) * result.stock_length < length <= result.count * result.stock_length
+  claim (result.count - 1) * result.stock_length < reach <= result.count * result.stock_length
 
-  stock_length = plan.supplies.terms(flower).stock_length
-  Bundle { count: whole_lengths(length, stock_length), stock_length }
+  Terms { stock_length, allowance, .. } = plan.supplies.terms(flower)
+  Bundle { count: whole_lengths(length + 2 * allowance, stock_length), stock_length }
 }

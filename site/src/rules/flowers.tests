@@ -1,5 +1,5 @@
 import ./fixtures { add_pole, empty_plan, fairy_lights, hang }
-import ./materials { Rupees, StockLength, Terms }
+import ./materials { Allowance, Rupees, StockLength, Terms }
 import ./plan { Sag }
 
 fn orders(needs: [Size], fresh_days: FreshDays) -> List<Size> {
@@ -58,7 +58,7 @@ test "each strand is rounded up by itself, and each flower is ordered apart" {
 }
 
 type Life = Int where 1 <= it <= 6
-data Offer { stock_length: StockLength, life: Life, price: Rupees }
+data Offer { stock_length: StockLength, life: Life, price: Rupees, allowance: Allowance }
 data Swag { day: Day, flower: Flower, sag: Sag }
 type Swags = List<Swag> where it.size <= 30
 
@@ -71,6 +71,7 @@ fn wedding(offers: [Offer; 5], swags: [Swag]) -> Plan {
       stock_length: offer.stock_length,
       fresh_days: offer.life,
       price: offer.price,
+      allowance: offer.allowance,
     }
   }
 
@@ -93,7 +94,7 @@ test "the whole order is that of a crew that lays out every length" (
       var needed = 0, bought = 0
       for _, strand in plan.strands {
         if strand.day != day or strand.material != :garland(Flower.all[at]) { continue }
-        var laid = 0
+        var laid = -2 * offer.allowance
         while F64(laid) < plan.curve(strand).length {
           laid += offer.stock_length
           needed += 1

@@ -6,7 +6,8 @@
 import ./materials { Lamp, StockLength, whole_lengths }
 import ./plan { Day, Id, Plan, Sag, Strand, day_count }
 
-// A strand of lights that has to be hung. `ends` has the lower anchor number first.
+// A strand of lights that has to be hung. `ends` has the lower anchor number first, and `length`
+// is what a string has to reach: the strand, and the allowance at each end.
 pub data Job { strand: Id, day: Day, lamp: Lamp, ends: (Id, Id), sag: Sag, length: Size }
 
 // There's one place for each day, so a string can't be wanted in two places at once.
@@ -368,18 +369,21 @@ fn displaced_for_nothing(strings: [LightString], day: Day) -> List<Id> {
 fn job_for(plan: Plan, id: Id, strand: Strand, lamp: Lamp) -> Job {
   // The claims below know a strand only by its job, so the job has to describe it truly.
   claim result.strand == id and result.day == strand.day and result.lamp == lamp
-  claim result.sag == strand.sag and result.length == plan.length(strand)
+  claim result.sag == strand.sag
+  claim result.length == plan.length(strand) + 2 * plan.supplies.light_allowance
   claim result.ends.0 <= result.ends.1
   claim result.ends == (strand.from, strand.to) or result.ends == (strand.to, strand.from)
 
   ends = (min(strand.from, strand.to), max(strand.from, strand.to))
-  Job { strand: id, day: strand.day, lamp, ends, sag: strand.sag, length: plan.length(strand) }
+  length = plan.length(strand) + 2 * plan.supplies.light_allowance
+  Job { strand: id, day: strand.day, lamp, ends, sag: strand.sag, length }
 }
 
 spec fn is_from(job: Job, plan: Plan) -> Bool {
   plan.strands.get(job.strand) is some(strand)
     and strand.material == :lights(job.lamp)
-    and (job.day, job.sag, job.length) == (strand.day, strand.sag, plan.length(strand))
+    and (job.day, job.sag) == (strand.day, strand.sag)
+    and job.length == plan.length(strand) + 2 * plan.supplies.light_allowance
     and (job.ends == (strand.from, strand.to) or job.ends == (strand.to, strand.from))
 }
 

@@ -1,4 +1,5 @@
 import ./fixtures { add_pole, empty_plan, fairy_lights, hang }
+import ./materials { Allowance }
 
 // Poles 1 to 4 stand in a row, at 0, 4, 10 and 20 m.
 fn four_poles() -> Plan {
@@ -70,6 +71,20 @@ test "the shortest string that reaches is the one that's moved" {
   light(edit plan, 1, 1, 2)
   expect rota(plan)
     == ["2500: new taken_down idle idle idle", "1000: new reused taken_down idle idle"]
+}
+
+test "a spare string that would reach only without the allowances is passed over" {
+  // The strands are 3.22 m, 6.11 m and 4.17 m long.
+  var plan = four_poles()
+  light(edit plan, 0, 1, add_pole(edit plan, 0, 300, 600))
+  light(edit plan, 0, 2, 3)
+  light(edit plan, 1, 1, 2)
+  plan.supplies.light_allowance = 41
+  expect rota(plan)
+    == ["1000: new taken_down idle idle idle", "500: new reused taken_down idle idle"]
+  plan.supplies.light_allowance = 42
+  expect rota(plan)
+    == ["1000: new reused taken_down idle idle", "500: new taken_down idle idle idle"]
 }
 
 test "a longer job doesn't take away a string that could stay up" {
@@ -209,11 +224,13 @@ test "each strand of lights gets one string that reaches, and none is bought for
   }
 }
 
-test "each string is the fewest whole steps that reach its longest strand" (
+test "each string is the fewest whole steps that reach its longest strand, and tie it" (
   wishes: List<Wish>,
   step: StockLength,
+  allowance: Allowance,
 ) {
   var plan = four_poles()
+  plan.supplies.light_allowance = allowance
   plan.supplies.light_step = step
   for wish in wishes {
     if wish.from != wish.to {
@@ -224,7 +241,7 @@ test "each string is the fewest whole steps that reach its longest strand" (
   for string in light_strings(plan) {
     strands = string.jobs.filter_map(job => plan.strands.get(try job?.strand))
     longest = strands.map(it => plan.length(it)).max() else panic("it's never hung")
-    expect string.length == longest.ceil_div(step) * step
+    expect string.length == (longest + 2 * allowance).ceil_div(step) * step
   }
 }
 

@@ -37,6 +37,7 @@ pub const shortest_stock = 30
 pub const longest_stock = 5000
 pub const most_fresh_days = 30
 pub const highest_price = 100_000
+pub const most_allowance = 200
 
 pub type StockLength = Int where shortest_stock <= it <= longest_stock
 
@@ -45,13 +46,22 @@ pub type FreshDays = Int where 1 <= it <= most_fresh_days
 
 pub type Rupees = Int where 0 <= it <= highest_price
 
+// What it takes to tie one end of a strand.
+pub type Allowance = Int where 0 <= it <= most_allowance
+
 // The price is for one stock length.
-pub data Terms { stock_length: StockLength, fresh_days: FreshDays, price: Rupees }
+pub data Terms {
+  stock_length: StockLength,
+  fresh_days: FreshDays,
+  price: Rupees,
+  allowance: Allowance = 0,
+}
 
 pub data Supplies is Json {
   flowers: Map<Flower, Terms> = Map(),
   // Light strings come in multiples of this length.
   light_step: StockLength = 500,
+  light_allowance: Allowance = 0,
 }
 
 pub fn Supplies.terms(self, flower: Flower) -> Terms {

@@ -6,7 +6,7 @@ import widgets/toasts
 import ../panels/inputs { CountField, MetersField }
 import ../rules/flowers { OrderLine, order_lines }
 import ../rules/materials {
-  Flower, Terms, highest_price, longest_stock, most_fresh_days, shortest_stock,
+  Flower, Terms, highest_price, longest_stock, most_allowance, most_fresh_days, shortest_stock,
 }
 import ../rules/plan { Day, Plan, day_count }
 import ../scene/strands { Swatch }
@@ -48,7 +48,8 @@ pub view FlowerOrder() {
     <section>
       <h3>"How it adds up"</h3>
       <p class="muted">
-        "Each strand is rounded up to whole stock lengths, and the oldest fresh ones are used first."
+        "Each strand, with its two allowances, is rounded up to whole stock lengths. "
+        "The oldest fresh ones are used first."
       </p>
       <Workings lines={@lines}/>
     </section>
@@ -121,6 +122,13 @@ view TermsCard(flower: Flower) {
       least={0}
       most={highest_price}
       on.change={set(Terms { ..@terms, price: value })}
+    />
+    <MetersField
+      label="Allowance to tie each end"
+      length={@terms.allowance}
+      least={0}
+      most={most_allowance}
+      on.change={set(Terms { ..@terms, allowance: value })}
     />
   </div>
 }

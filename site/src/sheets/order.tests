@@ -1,5 +1,5 @@
-import test_tabs { BrowserTab, css }
-import ../rules/fixtures { empty_plan, hang }
+import test_tabs { BrowserTab, css, open_tab }
+import ../rules/fixtures { empty_plan, hang, six_poles }
 import ../sample { enter, gateway, open_with }
 
 with test_tabs
@@ -91,4 +91,64 @@ test "with no garlands there's nothing to order" {
   tab = open_with(empty_plan())
   tab.click("Flowers")
   expect tab.is_visible("No garlands are hung yet.") and tab.is_disabled("Copy for the florist")
+}
+
+const allowance = "Allowance to tie each end"
+
+fn allowance_field(flower: Flower) -> Text {
+  css("[aria-label='{flower.label}'] [aria-label='{allowance}']")
+}
+
+fn open_one_garland() -> BrowserTab {
+  var plan = six_poles()
+  hang(edit plan, 1, 2, 150)
+  tab = open_with(plan)
+  tab.click("Flowers")
+  tab
+}
+
+const eight_lengths = "Day 1, Haldi Orange marigold 10.58 m 8 none 8 ₹480"
+
+test "a garland takes another length once its allowances outgrow its spare" {
+  tab = open_one_garland()
+  expect tab.value(marigold_field(allowance)) == "0.00"
+  enter(tab, marigold_field(allowance), "0.71")
+  expect tab.texts(css("tbody tr")) == [eight_lengths]
+  enter(tab, marigold_field(allowance), "0.72")
+  expect tab.texts(css("tbody tr")) == ["Day 1, Haldi Orange marigold 10.58 m 9 none 9 ₹540"]
+  tab.click("Undo")
+  expect tab.texts(css("tbody tr")) == [eight_lengths]
+  tab.click("Redo")
+  tab.reload()
+  tab.click("Flowers")
+  expect tab.value(marigold_field(allowance)) == "0.72"
+}
+
+test "an allowance is from 0 to 2 m" {
+  tab = open_one_garland()
+  for typed in ["2.01", "-0.01"] { enter(tab, marigold_field(allowance), typed) }
+  expect tab.is_visible("{allowance} has to be from 0.00\u{a0}m to 2.00\u{a0}m.")
+  expect tab.value(marigold_field(allowance)) == "0.00" and tab.is_disabled("Undo")
+  enter(tab, marigold_field(allowance), "2")
+  expect tab.texts(css(".delivery b")) == ["10 × 1.50 m"]
+}
+
+test "an allowance for roses or for lights adds no marigolds" {
+  tab = open_one_garland()
+  enter(tab, allowance_field(:rose), "2")
+  tab.click("Lights")
+  enter(tab, allowance, "2")
+  tab.click("Flowers")
+  expect tab.texts(css("tbody tr")) == [eight_lengths]
+}
+
+test "an allowance adds to the example's order, but not to its lengths or its problems" {
+  tab = open_tab("/")
+  tab.click("Flowers")
+  expect tab.texts(css(".totals"))[0].starts_with("246 stock lengths for ₹19,700.")
+  for flower in Flower.all { enter(tab, allowance_field(flower), "0.25") }
+  expect tab.texts(css(".totals"))[0].starts_with("267 stock lengths for ₹21,320.")
+  tab.click("Design")
+  expect tab.texts(css(".lengths .total")) == ["In all 147.76 m"]
+  expect tab.texts(css(".verdict"))[3] == "2 to fix"
 }

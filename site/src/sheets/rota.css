@@ -20,6 +20,7 @@
 .step-taken_down { --tone: #9a8f88; background: none; color: var(--muted-foreground); }
 .step-idle { --tone: transparent; color: var(--muted-foreground); }
 
-.kit { display: flex; flex-wrap: wrap; align-items: end; justify-content: space-between; gap: 1rem; }
+.kit { display: flex; flex-wrap: wrap; align-items: end; gap: 1rem; }
+.kit > div { flex: 1 1 20rem; }
 .kit ul { display: grid; gap: 0.25rem; margin: 0.4rem 0 0; padding: 0; list-style: none; }
 .kit :global(.field) { width: 11rem; }

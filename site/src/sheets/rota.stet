@@ -4,7 +4,7 @@ import icons { Icon }
 import extra/data_table
 import ../panels/inputs { MetersField }
 import ../rules/lights { LightString, Step, light_strings, string_name }
-import ../rules/materials { Lamp, longest_stock, shortest_stock }
+import ../rules/materials { Lamp, longest_stock, most_allowance, shortest_stock }
 import ../rules/plan { Day, day_count }
 import ../scene/strands { Swatch }
 import ../state/studio
@@ -47,6 +47,13 @@ pub view LightRota() {
         least={shortest_stock}
         most={longest_stock}
         on.change={studio.change(plan => plan.supplies.light_step = value)}
+      />
+      <MetersField
+        label="Allowance to tie each end"
+        length={studio.plan.supplies.light_allowance}
+        least={0}
+        most={most_allowance}
+        on.change={studio.change(plan => plan.supplies.light_allowance = value)}
       />
     </section>
     <section>

@@ -1,7 +1,7 @@
 import test_tabs { BrowserTab, css, open_tab }
-import ../rules/fixtures { add_pole, empty_plan, fairy_lights, hang }
+import ../rules/fixtures { add_pole, empty_plan, fairy_lights, hang, ten_meters_of_lights }
 import ../rules/plan { Day }
-import ../sample { enter, gateway, open_with }
+import ../sample { enter, gateway, open_with, saved }
 
 with test_tabs
 
@@ -109,4 +109,16 @@ test "with no lights there are no strings" {
   tab = open_with(empty_plan())
   tab.click("Lights")
   expect tab.is_visible("No lights are hung yet.")
+}
+
+test "a string is bought to reach its strand and both allowances" {
+  tab = open_with(ten_meters_of_lights())
+  tab.click("Lights")
+  enter(tab, "Allowance to tie each end", "2.01")
+  expect tab.texts(css(".kit li")) == ["Fairy lights: 1 × 10.00 m"] and tab.is_disabled("Undo")
+  enter(tab, "Allowance to tie each end", "0.25")
+  expect tab.texts(css(".kit li")) == ["Fairy lights: 1 × 15.00 m"]
+  expect saved(tab).supplies.light_allowance == 25
+  tab.click("Undo")
+  expect saved(tab) == ten_meters_of_lights()
 }
