@@ -2,6 +2,7 @@
 import ./rules/flowers { Bundle }
 import ./rules/plan { Day, Id, Plan, Strand }
 import ./rules/survey { Problem }
+import ./rules/tying { Spare }
 
 // Two decimal places of a meter are whole centimeters.
 pub type Meters = Decimal(2)
@@ -29,6 +30,10 @@ expect rupees(12_005) == "₹12,005"
 expect rupees(10_203_040) == "₹1,02,03,040"
 
 pub fn bundle_text(bundle: Bundle) -> Text { "{bundle.count} × {meters(bundle.stock_length)}" }
+
+pub fn spare_text(plan: Plan, spare: Spare) -> Text {
+  "{meters(spare.length)} at {plan.anchor_name(spare.anchor)}"
+}
 
 pub fn day_name(plan: Plan, day: Day) -> Text {
   name = plan.ceremonies[day].name.trim()

@@ -2,10 +2,13 @@
 import icons { Icon }
 import ../rules/flowers { bundle_for }
 import ../rules/hanging { Hung }
+import ../rules/lights { light_strings, string_for, string_name }
+import ../rules/materials { Flower }
 import ../rules/plan { Id, least_sag, most_sag }
 import ../rules/route {
   Route, Traveler, least_headroom, most_headroom, narrowest_route, widest_route,
 }
+import ../rules/tying { Spares, garland_spares, light_spares }
 import ../rules/yard { Anchor, Compass, Spot, lowest_anchor, wall_height }
 import ../scene/profile { Profile }
 import ../state/studio
@@ -146,11 +149,9 @@ view StrandCard(hung: Hung) {
     </div>
     <dl class="figures">
       <div><dt>"Length"</dt><dd>{meters(hung.length)}</dd></div>
-      if hung.strand.material is :garland(flower) {
-        bundle = bundle_for(studio.plan, flower, hung.length)
-        <div>
-          <dt>"Stock lengths"</dt><dd>{bundle_text(bundle)}</dd>
-        </div>
+      match hung.strand.material {
+        :garland(flower) => <GarlandFigures hung={hung} flower={flower}/>
+        :lights(_) => <LightFigures hung={hung}/>
       }
       <div><dt>"Lowest point"</dt><dd>{meters(hung.lowest_height())}</dd></div>
       for index, clearance in @clearances key index {
@@ -166,6 +167,30 @@ view StrandCard(hung: Hung) {
       on.pick={studio.change(plan => plan.set_material(hung.id, value))}
     />
   </Card>
+}
+
+view GarlandFigures(hung: Hung, flower: Flower) {
+  live bundle = bundle_for(studio.plan, flower, hung.length)
+
+  <div><dt>"Stock lengths"</dt><dd>{bundle_text(@bundle)}</dd></div>
+  <SpareFigures spares={garland_spares(studio.plan, flower, hung.strand)}/>
+}
+
+view LightFigures(hung: Hung) {
+  live strings = light_strings(studio.plan)
+  live position = string_for(@strings, hung.strand.day, hung.id)
+  live string = @strings[@position]
+
+  <div><dt>"Light string"</dt><dd>"{string_name(@position)}, {meters(@string.length)}"</dd></div>
+  <SpareFigures spares={light_spares(studio.plan, @string, hung.strand.day)}/>
+}
+
+view SpareFigures(spares: Spares) {
+  for spare in spares {
+    <div>
+      <dt>"Spare at {studio.plan.anchor_name(spare.anchor)}"</dt><dd>{meters(spare.length)}</dd>
+    </div>
+  }
 }
 
 view RouteCard(id: Id, route: Route) {

@@ -1,6 +1,6 @@
 import json
 import test_tabs { BrowserTab, css }
-import ../rules/fixtures { hang, horse_route, spot }
+import ../rules/fixtures { hang, horse_route, spot, ten_meters_of_lights }
 import ../sample { enter, gateway, open_with, saved }
 
 with test_tabs
@@ -11,11 +11,11 @@ test "a strand's figures are worked out again for a sag that's typed" {
   tab = open_with(gateway())
   select_marigolds(tab)
   expect tab.texts(css(".figures dd"))
-    == ["10.58 m", "8 × 1.50 m", "3.45 m", "3.45 m, needs 3.50 m"]
+    == ["10.58 m", "8 × 1.50 m", "0.71 m", "0.71 m", "3.45 m", "3.45 m, needs 3.50 m"]
   expect tab.count(css(".profile .headroom.short")) == 1
   enter(tab, "Sag", "1")
   expect tab.texts(css(".figures dd"))
-    == ["10.27 m", "7 × 1.50 m", "3.95 m", "3.95 m, needs 3.50 m"]
+    == ["10.27 m", "7 × 1.50 m", "0.12 m", "0.11 m", "3.95 m", "3.95 m, needs 3.50 m"]
   expect tab.count(css(".profile .headroom.short")) == 0
 }
 
@@ -24,7 +24,7 @@ test "a strand's card has its own crossings, and no other's" {
   plan.set_sag(2, 200)
   tab = open_with(plan)
   tab.click(css(".problem .plain", showing: "Fairy lights"))
-  expect tab.texts(css(".figures dd"))[1..] == ["2.97 m", "2.97 m, needs 3.50 m"]
+  expect tab.texts(css(".figures dd"))[4..] == ["2.97 m", "2.97 m, needs 3.50 m"]
 }
 
 test "a strand's figures follow a change of material" {
@@ -32,9 +32,22 @@ test "a strand's figures follow a change of material" {
   select_marigolds(tab)
   tab.click("Change to Rose")
   expect tab.texts(css(".figures dd"))
-    == ["10.58 m", "11 × 1.00 m", "3.45 m", "3.45 m, needs 3.50 m"]
+    == ["10.58 m", "11 × 1.00 m", "0.21 m", "0.21 m", "3.45 m", "3.45 m, needs 3.50 m"]
   tab.click("Change to Festoon bulbs")
-  expect tab.texts(css(".figures dd")) == ["10.58 m", "3.47 m", "3.47 m, needs 3.50 m"]
+  expect tab.texts(css(".figures dd"))
+    == ["10.58 m", "L1, 15.00 m", "0.00 m", "4.42 m", "3.47 m", "3.47 m, needs 3.50 m"]
+}
+
+test "a strand's card names the anchor that each spare is wound on" {
+  tab = open_with(ten_meters_of_lights())
+  tab.click(css(".lengths summary"))
+  tab.click(css(".strand-row"))
+  expect tab.texts(css(".figures div"))[2..4] == ["Spare at P1 0.00 m", "Spare at P2 0.00 m"]
+  tab.click("Lights")
+  enter(tab, "Allowance to tie each end", "0.25")
+  tab.click("Design")
+  expect tab.texts(css(".figures div"))[..4]
+    == ["Length 10.00 m", "Light string L1, 15.00 m", "Spare at P1 0.25 m", "Spare at P2 4.75 m"]
 }
 
 test "the side view is to scale" {

@@ -1,6 +1,6 @@
 // Works out which light strings are needed, and where each one hangs on each day.
 //
-// A light string isn't cut or joined, and what a job doesn't need of it is coiled at one end.
+// A light string isn't cut or joined, and what a job doesn't need of it is wound on the anchors.
 // Nothing is bought until all the days are planned, so a string can be made longer for a later job.
 // Lengths are in centimeters.
 import ./materials { Lamp, StockLength, whole_lengths }
@@ -374,9 +374,8 @@ fn job_for(plan: Plan, id: Id, strand: Strand, lamp: Lamp) -> Job {
   claim result.ends.0 <= result.ends.1
   claim result.ends == (strand.from, strand.to) or result.ends == (strand.to, strand.from)
 
-  ends = (min(strand.from, strand.to), max(strand.from, strand.to))
   length = plan.length(strand) + 2 * plan.supplies.light_allowance
-  Job { strand: id, day: strand.day, lamp, ends, sag: strand.sag, length }
+  Job { strand: id, day: strand.day, lamp, ends: strand.ends(), sag: strand.sag, length }
 }
 
 spec fn is_from(job: Job, plan: Plan) -> Bool {
@@ -466,6 +465,14 @@ pub fn light_strings(plan: Plan) -> List<LightString> {
 
     if favored.size == favored_before { return strings }
   }
+}
+
+// The position of the string that hangs as this strand.
+pub fn string_for(strings: [LightString], day: Day, strand: Id) -> Size {
+  claim result < strings.size and strings[result].jobs[day]?.strand == strand
+
+  strings.find_where(string => string.jobs[day]?.strand == strand)
+    else panic("every strand of lights has a string")
 }
 
 // The label that's tied to the string at this position, such as "L3".

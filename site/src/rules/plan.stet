@@ -21,6 +21,9 @@ pub data Strand { day: Day, from: Id, to: Id, material: Material, sag: Sag }
 
 pub fn Strand.is_tied_to(self, anchor: Id) -> Bool { @from == anchor or @to == anchor }
 
+// The lower-numbered anchor is first, whichever way round it was strung.
+pub fn Strand.ends(self) -> (Id, Id) { (min(@from, @to), max(@from, @to)) }
+
 pub data Procession { day: Day, route: Route }
 
 pub type Plan {

@@ -5,6 +5,7 @@
 .tag text { fill: #3c1c10; font-size: 17px; font-weight: 700; text-anchor: middle; }
 .chores ul { margin: 0.4rem 0 0; }
 .anchors :global(td), .strands :global(td) { height: auto; padding-block: 0.35rem; }
+.lines { white-space: nowrap; }
 
 @media screen {
   .alert { margin: -1rem 0 0; }

@@ -5,14 +5,15 @@ import extra/data_table
 import extra/gestures { Placement }
 import ../rules/flowers { bundle_for, spare_garlands, wilted }
 import ../rules/hanging { Hung }
-import ../rules/lights { LightString, light_strings, string_name }
+import ../rules/lights { LightString, light_strings, string_for, string_name }
 import ../rules/materials { Flower }
 import ../rules/plan { Day, Plan }
+import ../rules/tying { Spares, garland_spares, light_spares }
 import ../scene/camera { Camera, from_above }
 import ../scene/decor { Decor }
 import ../scene/warnings { Warnings }
 import ../state/studio
-import ../words { bundle_text, day_title, describe, ends_name, meters }
+import ../words { bundle_text, day_title, describe, ends_name, meters, spare_text }
 import ./paging { one_page }
 
 pub view CrewSheet() {
@@ -170,31 +171,44 @@ data StrandRow {
   sag: Int,
   lowest: Int,
   length: Int,
-  made_of: Text,
+  // These two have a line of their cell for each item.
+  spares: List<Text>,
+  made_of: List<Text>,
 }
 
 StrandRow is fields.Fields
 
-fn made_of(plan: Plan, strings: [LightString], hung: Hung) -> Text {
-  if hung.strand.material is :garland(flower) {
-    return bundle_text(bundle_for(plan, flower, hung.length))
-  }
-
-  position = strings.find_where(string => string.jobs[hung.strand.day]?.strand == hung.id)
-    else panic("every strand of lights has a string")
-  "{string_name(position)}, {strings[position].step(hung.strand.day).label.lower_ascii()}"
-}
-
-view Strands(strings: [LightString]) {
-  var query = one_page
-  live rows = studio.today.strands.map(hung => StrandRow {
+fn row_for(plan: Plan, hung: Hung, spares: Spares, made_of: List<Text>) -> StrandRow {
+  StrandRow {
     id: hung.id,
-    ends: ends_name(studio.plan, hung.strand),
+    ends: ends_name(plan, hung.strand),
     material: hung.strand.material.label(),
     sag: hung.strand.sag,
     lowest: hung.lowest_height(),
     length: hung.length,
-    made_of: made_of(studio.plan, strings, hung),
+    spares: spares.map(spare => spare_text(plan, spare)),
+    made_of,
+  }
+}
+
+fn garland_row(plan: Plan, hung: Hung, flower: Flower) -> StrandRow {
+  bundle = bundle_text(bundle_for(plan, flower, hung.length))
+  row_for(plan, hung, garland_spares(plan, flower, hung.strand), [bundle])
+}
+
+fn lights_row(plan: Plan, hung: Hung, strings: [LightString]) -> StrandRow {
+  day = hung.strand.day
+  position = string_for(strings, day, hung.id)
+  string = strings[position]
+  use = "{string_name(position)}, {string.step(day).label.lower_ascii()}"
+  row_for(plan, hung, light_spares(plan, string, day), [use])
+}
+
+view Strands(strings: [LightString]) {
+  var query = one_page
+  live rows = studio.today.strands.map(hung => match hung.strand.material {
+    :garland(flower) => garland_row(studio.plan, hung, flower)
+    :lights(_) => lights_row(studio.plan, hung, strings)
   })
 
   live columns = [
@@ -203,25 +217,41 @@ view Strands(strings: [LightString]) {
     data_table.column("sag", "Sag"),
     data_table.column("lowest", "Lowest point"),
     data_table.column("length", "Length"),
-    data_table.column("made_of", "Use", sortable: false),
+    data_table.column("spares", "Spare", has_data: false),
+    data_table.column("made_of", "Use", has_data: false),
   ]
   live table =
     data_table.table(@rows, row => "{row.id}", @columns, @query, on.query: @query = value)
 
-  <data_table.Table
-    table={@table}
-    label="Strands"
-    class="strands"
-    empty="Nothing is hung on this day."
-  >
-    view cell(row, field) {
-      match field {
-        "ends" => <b>{row.ends}</b>
-        "sag" => "{meters(row.sag)}"
-        "lowest" => "{meters(row.lowest)}"
-        "length" => "{meters(row.length)}"
-        else => "{@table.cell_text(row, field)}"
+  <section class="hanging">
+    <h3>"What to hang"</h3>
+    <p class="muted">
+      "The spare is what's supplied less the strand's length. Wind that much on each anchor, "
+      "counting the knot. Don't let it hang, or the strand will be lower than was checked."
+    </p>
+    <data_table.Table
+      table={@table}
+      label="Strands"
+      class="strands"
+      empty="Nothing is hung on this day."
+    >
+      view cell(row, field) {
+        match field {
+          "ends" => <b>{row.ends}</b>
+          "sag" => "{meters(row.sag)}"
+          "lowest" => "{meters(row.lowest)}"
+          "length" => "{meters(row.length)}"
+          "spares" => <Lines lines={row.spares}/>
+          "made_of" => <Lines lines={row.made_of}/>
+          else => "{@table.cell_text(row, field)}"
+        }
       }
-    }
-  </data_table.Table>
+    </data_table.Table>
+  </section>
+}
+
+view Lines(lines: [Text]) {
+  <div class="lines">
+    for line in lines { <div>{line}</div> }
+  </div>
 }

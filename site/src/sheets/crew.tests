@@ -19,8 +19,8 @@ test "the sheet has the day's problems, its anchors in use and its strands" {
   expect tab.texts(css(".anchors tbody tr"))
     == ["P1 5.00 m 5.00 m 7.00 m", "P2 5.00 m 15.00 m 7.00 m"]
   expect tab.texts(css(".strands tbody tr")) == [
-    "P1–P2 Orange marigold 1.50 m 3.45 m 10.58 m 8 × 1.50 m",
-    "P1–P2 Fairy lights 0.50 m 4.47 m 10.07 m L1, new",
+    "P1–P2 Orange marigold 1.50 m 3.45 m 10.58 m 0.71 m at P1 0.71 m at P2 8 × 1.50 m",
+    "P1–P2 Fairy lights 0.50 m 4.47 m 10.07 m 0.00 m at P1 4.93 m at P2 L1, new",
   ]
 }
 
@@ -48,6 +48,16 @@ test "the sheet says that sag is measured halfway across" {
   tab.click("Crew sheet")
   expect tab.texts(css(".sheet hgroup p"))
     == ["Sag is measured halfway across, down from a straight line between the two anchors."]
+}
+
+test "the sheet gives the spare of the baraat's P10–P11, and says what to do with it" {
+  tab = open_tab("/")
+  tab.click("Crew sheet")
+  expect tab.texts(css(".strands tbody tr", showing: "P10–P11"))[0]
+    .contains(" 6.35 m 0.58 m at P10 0.57 m at P11 5 × 1.50 m")
+  expect tab.texts(css(".hanging > p")) == [
+    "The spare is what's supplied less the strand's length. Wind that much on each anchor, counting the knot. Don't let it hang, or the strand will be lower than was checked.",
+  ]
 }
 
 test "measuring where the sheet says to gives a strand's sag, however steep it is" {
@@ -140,11 +150,11 @@ test "each garland is made of its own flower's stock lengths" {
   tab = open_with(every_flower())
   tab.click("Crew sheet")
   expect tab.texts(css(".strands tbody tr")) == [
-    "P1–P2 Orange marigold 1.50 m 3.45 m 10.58 m 11 × 1.00 m",
-    "P1–P2 Yellow marigold 1.50 m 3.45 m 10.58 m 6 × 2.00 m",
-    "P1–P2 Rose 1.50 m 3.45 m 10.58 m 4 × 3.00 m",
-    "P1–P2 Jasmine 1.50 m 3.45 m 10.58 m 3 × 4.00 m",
-    "P1–P2 Mango leaf 1.50 m 3.45 m 10.58 m 3 × 5.00 m",
+    "P1–P2 Orange marigold 1.50 m 3.45 m 10.58 m 0.21 m at P1 0.21 m at P2 11 × 1.00 m",
+    "P1–P2 Yellow marigold 1.50 m 3.45 m 10.58 m 0.71 m at P1 0.71 m at P2 6 × 2.00 m",
+    "P1–P2 Rose 1.50 m 3.45 m 10.58 m 0.71 m at P1 0.71 m at P2 4 × 3.00 m",
+    "P1–P2 Jasmine 1.50 m 3.45 m 10.58 m 0.71 m at P1 0.71 m at P2 3 × 4.00 m",
+    "P1–P2 Mango leaf 1.50 m 3.45 m 10.58 m 2.21 m at P1 2.21 m at P2 3 × 5.00 m",
   ]
 }
 
