@@ -2,31 +2,12 @@
 //
 // A strand is tied together from whole stock lengths, which can be taken apart and used again on a
 // later day while they're fresh.
+import ./inventory { hanging, inventories }
 import ./materials { Flower, FreshDays, StockLength, Terms, whole_lengths }
 import ./plan { Day, Plan, Strand, day_count }
 
 // Where one day's stock lengths come from. `reused` has a count for each earlier day's delivery.
 pub data Sourcing { ordered: Size, reused: List<Size> }
-
-// The day of delivery is the first of the fresh days.
-fn is_fresh(delivered: Int, used: Int, fresh_days: FreshDays) -> Bool {
-  used - delivered < fresh_days
-}
-
-// Orders as late as possible, and reuses the oldest flowers first.
-fn source(needed: Size, earlier: [Sourcing], fresh_days: FreshDays) -> Sourcing {
-  claim is_sound(result, needed, earlier, fresh_days)
-
-  var missing = needed, reused = List<Size>()
-  for delivered, delivery in earlier {
-    is_usable = is_fresh(delivered, earlier.size, fresh_days)
-    count = if is_usable { min(missing, delivery.ordered) } else { 0 }
-    reused.push(count)
-    missing -= count
-  }
-
-  Sourcing { ordered: missing, reused }
-}
 
 spec fn is_sound(today: Sourcing, needed: Int, earlier: [Sourcing], fresh_days: FreshDays) -> Bool {
   // The day gets exactly what it needs.
@@ -39,21 +20,7 @@ spec fn is_sound(today: Sourcing, needed: Int, earlier: [Sourcing], fresh_days: 
         and (count == 0 or days_in_use <= fresh_days)
         // Nothing is ordered while fresh flowers lie unused.
         and (today.ordered == 0 or days_in_use > fresh_days or count == earlier[delivered].ordered)
-        // Nor is a later delivery used while fresh flowers from this one lie unused.
-        and (days_in_use > fresh_days
-          or count == earlier[delivered].ordered
-          or every later in delivered + 1..earlier.size { today.reused[later] == 0 })
     }
-}
-
-fn schedule(needs: [Size], fresh_days: FreshDays) -> List<Sourcing> {
-  claim result.size == needs.size
-  claim every day, today in result { is_sound(today, needs[day], result[..day], fresh_days) }
-
-  var days = List<Sourcing>()
-  for needed in needs { days.push(source(needed, days, fresh_days)) }
-
-  days
 }
 
 fn garlands(plan: Plan, flower: Flower, day: Int) -> List<Strand> {
@@ -104,8 +71,11 @@ pub fn sourcing(plan: Plan, flower: Flower) -> List<Sourcing> {
     (today.ordered + today.reused.sum()) * terms.stock_length >= hung_length(plan, flower, day)
   }
 
-  needs = List.filled_by(day_count, day => lengths_needed(plan, flower, day))
-  schedule(needs, plan.supplies.terms(flower).fresh_days)
+  days = inventories(plan, flower)
+  List.filled_by(day_count, day => Sourcing {
+    ordered: days[day + 1].delivered[day],
+    reused: List.filled_by(day, delivery => hanging(days[day + 1].garlands, delivery)),
+  })
 }
 
 // What the florist and the crew need to know about one flower on one day.

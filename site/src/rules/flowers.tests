@@ -1,6 +1,17 @@
-import ./fixtures { add_pole, empty_plan, fairy_lights, hang }
+import ./fixtures { add_pole, empty_plan, fairy_lights, hang, six_poles }
 import ./materials { Allowance, Rupees, StockLength, Terms }
 import ./plan { Sag }
+
+// Each garland takes one length, and none stays up, since each day has a sag of its own.
+fn schedule(needs: [Size], fresh_days: FreshDays) -> List<Sourcing> {
+  var plan = six_poles()
+  plan.supplies.flowers[:orange_marigold] = Terms { stock_length: 2000, fresh_days, price: 1 }
+  for day, needed in needs {
+    for _ in 0..needed { hang(edit plan, 1, 2, 50 + day, day: day) }
+  }
+
+  sourcing(plan, :orange_marigold)[..needs.size]
+}
 
 fn orders(needs: [Size], fresh_days: FreshDays) -> List<Size> {
   schedule(needs, fresh_days).map(day => day.ordered)
@@ -21,6 +32,16 @@ test "flowers age while they're in store, and reusing them doesn't make them you
 
 test "the oldest flowers are reused first" {
   expect schedule([5, 8, 6], 3)[2] == Sourcing { ordered: 0, reused: [5, 1] }
+}
+
+test "a garland that stays up is what's reused, though older lengths lie in store" {
+  var plan = six_poles()
+  plan.supplies.flowers[:orange_marigold] = Terms { stock_length: 150, fresh_days: 3, price: 60 }
+  for (day, from) in [(0, 1), (1, 1), (1, 3), (2, 3)] {
+    hang(edit plan, from, from + 1, 150, day: day)
+  }
+
+  expect sourcing(plan, :orange_marigold)[2] == Sourcing { ordered: 0, reused: [0, 8] }
 }
 
 type Few = Int where 0 <= it <= 9

@@ -49,7 +49,7 @@ pub view FlowerOrder() {
       <h3>"How it adds up"</h3>
       <p class="muted">
         "Each strand, with its two allowances, is rounded up to whole stock lengths. "
-        "The oldest fresh ones are used first."
+        "A garland that stays up keeps its own, and the rest use the oldest fresh ones first."
       </p>
       <Workings lines={@lines}/>
     </section>

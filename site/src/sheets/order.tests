@@ -152,3 +152,16 @@ test "an allowance adds to the example's order, but not to its lengths or its pr
   expect tab.texts(css(".lengths .total")) == ["In all 147.76 m"]
   expect tab.texts(css(".verdict"))[3] == "2 to fix"
 }
+
+test "the reused counts follow the garlands" {
+  var plan = six_poles()
+  for (day, from) in [(0, 1), (1, 1), (1, 3), (2, 3)] {
+    hang(edit plan, from, from + 1, 150, day: day)
+  }
+
+  tab = open_with(plan)
+  tab.click("Flowers")
+  enter(tab, marigold_field("Fresh for"), "3")
+  expect tab.texts(css("tbody tr"))[2]
+    == "Day 3, Sangeet Orange marigold 10.58 m 8 8 from day 2 0 ₹0"
+}
