@@ -1,5 +1,6 @@
 // How the page writes its figures, and what it calls things.
 import ./rules/flowers { Bundle }
+import ./rules/inventory { Garland }
 import ./rules/plan { Day, Id, Plan, Strand }
 import ./rules/survey { Problem }
 import ./rules/tying { Spare }
@@ -30,6 +31,20 @@ expect rupees(12_005) == "₹12,005"
 expect rupees(10_203_040) == "₹1,02,03,040"
 
 pub fn bundle_text(bundle: Bundle) -> Text { "{bundle.count} × {meters(bundle.stock_length)}" }
+
+pub fn work_label(garland: Garland) -> Str { if garland.stays_up { "Stays up" } else { "To be made" } }
+
+// `counts` has a number of stock lengths for each day of delivery.
+pub fn origins(counts: [Size]) -> List<Text> {
+  var parts = List<Text>()
+  for day, count in counts {
+    if count > 0 { parts.push("{count} from day {day + 1}") }
+  }
+
+  parts
+}
+
+expect origins([3, 0, 5]) == ["3 from day 1", "5 from day 3"]
 
 pub fn spare_text(plan: Plan, spare: Spare) -> Text {
   "{meters(spare.length)} at {plan.anchor_name(spare.anchor)}"

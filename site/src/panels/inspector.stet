@@ -1,5 +1,6 @@
 // The figures and fields of whatever is selected.
 import icons { Icon }
+import ../rules/changeover { changeover_for }
 import ../rules/flowers { bundle_for }
 import ../rules/hanging { Hung }
 import ../rules/lights { light_strings, string_for, string_name }
@@ -12,7 +13,7 @@ import ../rules/tying { Spares, garland_spares, light_spares }
 import ../rules/yard { Anchor, Compass, Spot, lowest_anchor, wall_height }
 import ../scene/profile { Profile }
 import ../state/studio
-import ../words { bundle_text, meters, route_name, strand_name }
+import ../words { bundle_text, meters, origins, route_name, strand_name, work_label }
 import ./inputs { IconButton, MetersField }
 import ./toolbar { MaterialPicker }
 
@@ -171,8 +172,15 @@ view StrandCard(hung: Hung) {
 
 view GarlandFigures(hung: Hung, flower: Flower) {
   live bundle = bundle_for(studio.plan, flower, hung.length)
+  live garland = changeover_for(studio.plan, flower, hung.strand.day).garland_for(hung.id).1
 
   <div><dt>"Stock lengths"</dt><dd>{bundle_text(@bundle)}</dd></div>
+  <div>
+    <dt>{work_label(@garland)}</dt>
+    <dd>
+      for origin in origins(@garland.lengths) { <div>{origin}</div> }
+    </dd>
+  </div>
   <SpareFigures spares={garland_spares(studio.plan, flower, hung.strand)}/>
 }
 

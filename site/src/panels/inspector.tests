@@ -1,6 +1,6 @@
 import json
 import test_tabs { BrowserTab, css }
-import ../rules/fixtures { hang, horse_route, spot, ten_meters_of_lights }
+import ../rules/fixtures { hang, horse_route, six_poles, spot, ten_meters_of_lights }
 import ../sample { enter, gateway, open_with, saved }
 
 with test_tabs
@@ -10,12 +10,26 @@ fn select_marigolds(tab: BrowserTab) { tab.click(css(".problem .plain")) }
 test "a strand's figures are worked out again for a sag that's typed" {
   tab = open_with(gateway())
   select_marigolds(tab)
-  expect tab.texts(css(".figures dd"))
-    == ["10.58 m", "8 × 1.50 m", "0.71 m", "0.71 m", "3.45 m", "3.45 m, needs 3.50 m"]
+  expect tab.texts(css(".figures dd")) == [
+    "10.58 m",
+    "8 × 1.50 m",
+    "8 from day 1",
+    "0.71 m",
+    "0.71 m",
+    "3.45 m",
+    "3.45 m, needs 3.50 m",
+  ]
   expect tab.count(css(".profile .headroom.short")) == 1
   enter(tab, "Sag", "1")
-  expect tab.texts(css(".figures dd"))
-    == ["10.27 m", "7 × 1.50 m", "0.12 m", "0.11 m", "3.95 m", "3.95 m, needs 3.50 m"]
+  expect tab.texts(css(".figures dd")) == [
+    "10.27 m",
+    "7 × 1.50 m",
+    "7 from day 1",
+    "0.12 m",
+    "0.11 m",
+    "3.95 m",
+    "3.95 m, needs 3.50 m",
+  ]
   expect tab.count(css(".profile .headroom.short")) == 0
 }
 
@@ -31,17 +45,41 @@ test "a strand's figures follow a change of material" {
   tab = open_with(gateway())
   select_marigolds(tab)
   tab.click("Change to Rose")
-  expect tab.texts(css(".figures dd"))
-    == ["10.58 m", "11 × 1.00 m", "0.21 m", "0.21 m", "3.45 m", "3.45 m, needs 3.50 m"]
+  expect tab.texts(css(".figures dd")) == [
+    "10.58 m",
+    "11 × 1.00 m",
+    "11 from day 1",
+    "0.21 m",
+    "0.21 m",
+    "3.45 m",
+    "3.45 m, needs 3.50 m",
+  ]
   tab.click("Change to Festoon bulbs")
   expect tab.texts(css(".figures dd"))
     == ["10.58 m", "L1, 15.00 m", "0.00 m", "4.42 m", "3.47 m", "3.47 m, needs 3.50 m"]
 }
 
+fn select_the_only_strand(tab: BrowserTab) {
+  if tab.count(css(".lengths details[open]")) == 0 { tab.click(css(".lengths summary")) }
+  tab.click(css(".strand-row"))
+}
+
+test "a garland's card says whether it stays up, and when its lengths came" {
+  var plan = six_poles()
+  hang(edit plan, 1, 2, 100)
+  hang(edit plan, 1, 2, 150, day: 1)
+  tab = open_with(plan)
+  tab.press("2")
+  select_the_only_strand(tab)
+  expect tab.texts(css(".figures > div"))[2] == "To be made 7 from day 1 1 from day 2"
+  enter(tab, "Sag", "1")
+  expect tab.texts(css(".figures > div"))[2..5]
+    == ["Stays up 7 from day 1", "Spare at P1 0.12 m", "Spare at P2 0.11 m"]
+}
+
 test "a strand's card names the anchor that each spare is wound on" {
   tab = open_with(ten_meters_of_lights())
-  tab.click(css(".lengths summary"))
-  tab.click(css(".strand-row"))
+  select_the_only_strand(tab)
   expect tab.texts(css(".figures div"))[2..4] == ["Spare at P1 0.00 m", "Spare at P2 0.00 m"]
   tab.click("Lights")
   enter(tab, "Allowance to tie each end", "0.25")

@@ -3,7 +3,7 @@
 .north { fill: var(--muted-foreground); font-size: 20px; text-anchor: end; }
 .tag circle { fill: white; stroke: #7d3b22; stroke-width: 2; }
 .tag text { fill: #3c1c10; font-size: 17px; font-weight: 700; text-anchor: middle; }
-.chores ul { margin: 0.4rem 0 0; }
+.chores ul, .store ul { margin: 0.4rem 0 0; }
 .anchors :global(td), .strands :global(td) { height: auto; padding-block: 0.35rem; }
 .lines { white-space: nowrap; }
 

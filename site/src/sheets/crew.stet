@@ -3,6 +3,7 @@ import fields
 import icons { Icon }
 import extra/data_table
 import extra/gestures { Placement }
+import ../rules/changeover { Changeover, changeover_for }
 import ../rules/flowers { bundle_for, spare_garlands, wilted }
 import ../rules/hanging { Hung }
 import ../rules/lights { LightString, light_strings, string_for, string_name }
@@ -13,11 +14,14 @@ import ../scene/camera { Camera, from_above }
 import ../scene/decor { Decor }
 import ../scene/warnings { Warnings }
 import ../state/studio
-import ../words { bundle_text, day_title, describe, ends_name, meters, spare_text }
+import ../words {
+  bundle_text, day_title, describe, ends_name, meters, origins, spare_text, work_label,
+}
 import ./paging { one_page }
 
 pub view CrewSheet() {
   live strings = light_strings(studio.plan)
+  live changeovers = Flower.all.map(flower => changeover_for(studio.plan, flower, studio.day))
 
   <article class="sheet">
     <header>
@@ -38,7 +42,8 @@ pub view CrewSheet() {
     }
     <div class="layout"><GroundPlan/><Anchors/></div>
     <Preparations strings={@strings}/>
-    <Strands strings={@strings}/>
+    <Strands changeovers={@changeovers} strings={@strings}/>
+    <Store changeovers={@changeovers}/>
   </article>
 }
 
@@ -191,9 +196,12 @@ fn row_for(plan: Plan, hung: Hung, spares: Spares, made_of: List<Text>) -> Stran
   }
 }
 
-fn garland_row(plan: Plan, hung: Hung, flower: Flower) -> StrandRow {
-  bundle = bundle_text(bundle_for(plan, flower, hung.length))
-  row_for(plan, hung, garland_spares(plan, flower, hung.strand), [bundle])
+fn garland_row(plan: Plan, hung: Hung, change: Changeover) -> StrandRow {
+  (_, garland) = change.garland_for(hung.id)
+  bundle = bundle_for(plan, change.flower, hung.length)
+  var use: List<Text> = ["{bundle_text(bundle)}, {work_label(garland).lower_ascii()}"]
+  use += origins(garland.lengths)
+  row_for(plan, hung, garland_spares(plan, change.flower, hung.strand), use)
 }
 
 fn lights_row(plan: Plan, hung: Hung, strings: [LightString]) -> StrandRow {
@@ -204,10 +212,11 @@ fn lights_row(plan: Plan, hung: Hung, strings: [LightString]) -> StrandRow {
   row_for(plan, hung, light_spares(plan, string, day), [use])
 }
 
-view Strands(strings: [LightString]) {
+// There's a changeover for each flower, in their order.
+view Strands(changeovers: [Changeover], strings: [LightString]) {
   var query = one_page
   live rows = studio.today.strands.map(hung => match hung.strand.material {
-    :garland(flower) => garland_row(studio.plan, hung, flower)
+    :garland(flower) => garland_row(studio.plan, hung, changeovers[Int(flower)])
     :lights(_) => lights_row(studio.plan, hung, strings)
   })
 
@@ -254,4 +263,22 @@ view Lines(lines: [Text]) {
   <div class="lines">
     for line in lines { <div>{line}</div> }
   </div>
+}
+
+view Store(changeovers: [Changeover]) {
+  live stocked = changeovers.filter(change => change.after.store.sum() > 0)
+
+  <section class="store">
+    <h3>"Left in store"</h3>
+    if @stocked.is_empty() {
+      <p class="muted">"No flowers are left once this day is hung."</p>
+    } else {
+      <p class="muted">"These stock lengths are left once this day is hung."</p>
+      <ul>
+        for change in @stocked {
+          <li>"{change.flower.label}: {origins(change.after.store).join(", ")}."</li>
+        }
+      </ul>
+    }
+  </section>
 }

@@ -1,7 +1,7 @@
-import test_tabs { css, open_tab }
+import test_tabs { BrowserTab, css, open_tab }
 import ../rules/catenary { Curve }
 import ../rules/example { example_plan }
-import ../rules/fixtures { Sketch, fairy_lights, hang, horse_route, marigold, spot }
+import ../rules/fixtures { Sketch, fairy_lights, hang, horse_route, marigold, six_poles, spot }
 import ../rules/materials { Flower, Terms }
 import ../rules/plan { Plan, Strand, day_count }
 import ../rules/space { Point }
@@ -19,7 +19,7 @@ test "the sheet has the day's problems, its anchors in use and its strands" {
   expect tab.texts(css(".anchors tbody tr"))
     == ["P1 5.00 m 5.00 m 7.00 m", "P2 5.00 m 15.00 m 7.00 m"]
   expect tab.texts(css(".strands tbody tr")) == [
-    "P1–P2 Orange marigold 1.50 m 3.45 m 10.58 m 0.71 m at P1 0.71 m at P2 8 × 1.50 m",
+    "P1–P2 Orange marigold 1.50 m 3.45 m 10.58 m 0.71 m at P1 0.71 m at P2 8 × 1.50 m, to be made 8 from day 1",
     "P1–P2 Fairy lights 0.50 m 4.47 m 10.07 m 0.00 m at P1 4.93 m at P2 L1, new",
   ]
 }
@@ -150,11 +150,11 @@ test "each garland is made of its own flower's stock lengths" {
   tab = open_with(every_flower())
   tab.click("Crew sheet")
   expect tab.texts(css(".strands tbody tr")) == [
-    "P1–P2 Orange marigold 1.50 m 3.45 m 10.58 m 0.21 m at P1 0.21 m at P2 11 × 1.00 m",
-    "P1–P2 Yellow marigold 1.50 m 3.45 m 10.58 m 0.71 m at P1 0.71 m at P2 6 × 2.00 m",
-    "P1–P2 Rose 1.50 m 3.45 m 10.58 m 0.71 m at P1 0.71 m at P2 4 × 3.00 m",
-    "P1–P2 Jasmine 1.50 m 3.45 m 10.58 m 0.71 m at P1 0.71 m at P2 3 × 4.00 m",
-    "P1–P2 Mango leaf 1.50 m 3.45 m 10.58 m 2.21 m at P1 2.21 m at P2 3 × 5.00 m",
+    "P1–P2 Orange marigold 1.50 m 3.45 m 10.58 m 0.21 m at P1 0.21 m at P2 11 × 1.00 m, to be made 11 from day 1",
+    "P1–P2 Yellow marigold 1.50 m 3.45 m 10.58 m 0.71 m at P1 0.71 m at P2 6 × 2.00 m, to be made 6 from day 1",
+    "P1–P2 Rose 1.50 m 3.45 m 10.58 m 0.71 m at P1 0.71 m at P2 4 × 3.00 m, to be made 4 from day 1",
+    "P1–P2 Jasmine 1.50 m 3.45 m 10.58 m 0.71 m at P1 0.71 m at P2 3 × 4.00 m, to be made 3 from day 1",
+    "P1–P2 Mango leaf 1.50 m 3.45 m 10.58 m 2.21 m at P1 2.21 m at P2 3 × 5.00 m, to be made 3 from day 1",
   ]
 }
 
@@ -327,4 +327,59 @@ test "the anchors' last column is on the paper" {
   tab.set_printing(true)
   anchors = tab.bounding_box(css(".anchors table"))
   expect anchors.x + anchors.width <= 718.0
+}
+
+// The day is numbered as it is on the page, from 1.
+fn open_sheet(plan: Plan, day_number: Int) -> BrowserTab {
+  tab = open_with(plan)
+  tab.click("Crew sheet")
+  tab.press("{day_number}")
+  tab
+}
+
+fn shown_uses(tab: BrowserTab) -> List<Text> { tab.texts(css(".strands tbody td:last-child")) }
+
+fn shown_store(tab: BrowserTab) -> List<Text> { tab.texts(css(".store li")) }
+
+// Each pair is a day, from 1, and the west pole of a row that has a garland on it.
+fn rows_of_marigolds(garlands: [(Int, Int)], fresh_days: Int = 2) -> Plan {
+  var plan = six_poles()
+  plan.supplies.flowers[:orange_marigold] = Terms { stock_length: 150, fresh_days, price: 60 }
+  for (day, west) in garlands { hang(edit plan, west, west + 1, 150, day: day - 1) }
+  plan
+}
+
+test "the example's sheets say where each garland's lengths came from, and what's left" {
+  tab = open_sheet(example_plan(), 4)
+  expect tab.texts(css(".strands tbody tr"))[3..6] == [
+    "H1–H2 Orange marigold 1.10 m 4.45 m 6.14 m 0.68 m at H1 0.68 m at H2 5 × 1.50 m, to be made 5 from day 3",
+    "H2–H3 Orange marigold 1.10 m 4.64 m 6.79 m 0.36 m at H2 0.35 m at H3 5 × 1.50 m, to be made 5 from day 3",
+    "H3–H4 Orange marigold 1.10 m 5.04 m 5.57 m 0.22 m at H3 0.21 m at H4 4 × 1.50 m, to be made 2 from day 3 2 from day 4",
+  ]
+  tab.press("5")
+  expect shown_store(tab) == ["Orange marigold: 20 from day 4.", "Yellow marigold: 30 from day 4."]
+}
+
+test "a garland that's given the fresher lengths stays up" {
+  tab = open_sheet(rows_of_marigolds([(1, 1), (2, 3), (2, 5), (3, 3)]), 2)
+  expect shown_uses(tab)
+    == ["8 × 1.50 m, to be made 8 from day 2", "8 × 1.50 m, to be made 8 from day 1"]
+  tab.press("3")
+  expect shown_uses(tab) == ["8 × 1.50 m, stays up 8 from day 2"]
+  expect tab.is_visible("No flowers are left once this day is hung.")
+  tab.click("Flowers")
+  expect tab.texts(css(".delivery"))[2] == "Day 3 Sangeet Nothing to deliver"
+}
+
+test "older lengths wait in store while a garland stays up, until they're stale" {
+  tab = open_sheet(rows_of_marigolds([(1, 1), (2, 1), (2, 3), (3, 3)], fresh_days: 3), 3)
+  expect shown_uses(tab) == ["8 × 1.50 m, stays up 8 from day 2"]
+  expect shown_store(tab) == ["Orange marigold: 8 from day 1."]
+  tab.press("4")
+  expect shown_store(tab) == ["Orange marigold: 8 from day 2."]
+}
+
+test "the store is listed by day of delivery" {
+  tab = open_sheet(rows_of_marigolds([(1, 1), (2, 1), (2, 3), (2, 5)], fresh_days: 30), 5)
+  expect shown_store(tab) == ["Orange marigold: 8 from day 1, 16 from day 2."]
 }

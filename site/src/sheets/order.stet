@@ -11,7 +11,7 @@ import ../rules/materials {
 import ../rules/plan { Day, Plan, day_count }
 import ../scene/strands { Swatch }
 import ../state/studio
-import ../words { day_name, day_title, meters, rupees }
+import ../words { day_name, day_title, meters, origins, rupees }
 import ./paging { one_page }
 
 pub view FlowerOrder() {
@@ -137,11 +137,7 @@ data Row { day: Text, flower: Text, hung: Int, needed: Int, reused: Text, ordere
 Row is fields.Fields
 
 fn row_for(plan: Plan, line: OrderLine) -> Row {
-  var reused = List<Text>()
-  for day, count in line.sourcing.reused {
-    if count > 0 { reused.push("{count} from day {day + 1}") }
-  }
-
+  reused = origins(line.sourcing.reused)
   Row {
     day: day_title(plan, line.day),
     flower: line.flower.label,
