@@ -143,48 +143,6 @@ fn lines_for(plan: Plan, flower: Flower) -> List<OrderLine> {
   lines
 }
 
-// The deliveries to throw out before this day's work. Even a garland that's in the right place has
-// to come down once its days are up.
-pub fn wilted(plan: Plan, day: Day) -> List<OrderLine> {
-  // Each goes on the first morning that it's stale, by the freshness of its own flower.
-  claim result == order_lines(plan).filter(
-    line => line.sourcing.ordered > 0
-      and day - line.day == plan.supplies.terms(line.flower).fresh_days
-  )
-
-  order_lines(plan).filter(line => line.sourcing.ordered > 0 and line.last_fresh_day == day - 1)
-}
-
-// The garlands of the day before that have no place in this day's design, fresh or not.
-pub fn spare_garlands(plan: Plan, flower: Flower, day: Day) -> List<Strand> {
-  // Whatever is left hanging is in this day's design, so this day's checks cover it.
-  claim every _, strand in plan.strands {
-    if strand.day == day - 1 and strand.material == :garland(flower) and not result.has(strand) {
-      any _, kept in plan.strands {
-        kept.day == day
-          and kept.material == strand.material
-          and kept.sag == strand.sag
-          and kept.is_tied_to(strand.from)
-          and kept.is_tied_to(strand.to)
-      }
-    }
-  }
-
-  // Only what's hanging is listed.
-  claim every strand in result {
-    strand.day == day - 1
-      and strand.material == :garland(flower)
-      and plan.strands.values().has(strand)
-  }
-
-  today = garlands(plan, flower, day)
-  garlands(plan, flower, day - 1).filter(
-    before => not today.any(
-      it => it.sag == before.sag and it.is_tied_to(before.from) and it.is_tied_to(before.to)
-    )
-  )
-}
-
 // The stock lengths that one garland is tied together from.
 pub data Bundle { count: Size, stock_length: StockLength }
 

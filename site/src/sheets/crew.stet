@@ -3,9 +3,10 @@ import fields
 import icons { Icon }
 import extra/data_table
 import extra/gestures { Placement }
-import ../rules/changeover { Changeover, changeover_for }
-import ../rules/flowers { bundle_for, spare_garlands, wilted }
+import ../rules/changeover { Changeover, Discard, Fate, changeover_for }
+import ../rules/flowers { bundle_for }
 import ../rules/hanging { Hung }
+import ../rules/inventory { Garlands, Place }
 import ../rules/lights { LightString, light_strings, string_for, string_name }
 import ../rules/materials { Flower }
 import ../rules/plan { Day, Plan }
@@ -41,7 +42,7 @@ pub view CrewSheet() {
       </p>
     }
     <div class="layout"><GroundPlan/><Anchors/></div>
-    <Preparations strings={@strings}/>
+    <Preparations changeovers={@changeovers} strings={@strings}/>
     <Strands changeovers={@changeovers} strings={@strings}/>
     <Store changeovers={@changeovers}/>
   </article>
@@ -115,9 +116,11 @@ view Anchors() {
 }
 
 // The checks look only at the day's own design, so they count on the rest being gone.
-view Preparations(strings: [LightString]) {
-  live chores = stale_flowers(studio.plan, studio.day)
-    + spare_flowers(studio.plan, studio.day)
+view Preparations(changeovers: [Changeover], strings: [LightString]) {
+  live chores = stale_flowers(studio.plan, changeovers)
+    + Fate.all.flat_map(
+      fate => changeovers.flat_map(change => old_garlands(studio.plan, change, fate))
+    )
     + spare_lights(strings, studio.day)
     + spare_poles(studio.plan, studio.day)
 
@@ -131,18 +134,52 @@ view Preparations(strings: [LightString]) {
   }
 }
 
-fn stale_flowers(plan: Plan, day: Day) -> List<Text> {
-  wilted(plan, day).map(line => {
-    count = line.sourcing.ordered.with_noun("length", "lengths")
-    "Throw out the {line.flower.label.lower_ascii()} that came on day {line.day + 1}: {count}."
-  })
+// The oldest delivery is first.
+fn stale_flowers(plan: Plan, changeovers: [Changeover]) -> List<Text> {
+  changeovers
+    .flat_map(change => change.discards().map(it => (it.delivery, throw_out(plan, change, it))))
+    .sorted_by(((delivery, _)) => delivery)
+    .map(((_, chore)) => chore)
 }
 
-fn spare_flowers(plan: Plan, day: Day) -> List<Text> {
-  Flower.all.flat_map(flower => {
-    names = spare_garlands(plan, flower, day).map(strand => ends_name(plan, strand))
-    take_down("the {flower.label.lower_ascii()}", names)
-  })
+fn throw_out(plan: Plan, change: Changeover, discard: Discard) -> Text {
+  var places = discard.in_garlands.map(
+    ((place, count)) => "{count} in {garland_name(plan, change.before.garlands, place)}"
+  )
+  places.push(if discard.in_store == 0 { "none in store" } else { "{discard.in_store} in store" })
+  what = "{discard.count.with_noun("length", "lengths")} of {change.flower.label.lower_ascii()}"
+  "Throw out the {what} that came on day {discard.delivery + 1}: {places.join(", ")}."
+}
+
+fn old_garlands(plan: Plan, change: Changeover, fate: Fate) -> List<Text> {
+  places = change.listed(fate)
+  if places.is_empty() { return [] }
+  names = places.map(place => garland_name(plan, change.before.garlands, place)).join(", ")
+  flower = change.flower.label.lower_ascii()
+  match fate {
+    :left_up => ["Leave up the {flower}: {names}."]
+    :taken_down => ["Take down the {flower}: {names}."]
+    :remade => ["Take down and remake the stale {flower}: {names}."]
+  }
+}
+
+// Garlands of one flower between the same anchors are told apart by their sag, and then by number.
+fn garland_name(plan: Plan, garlands: Garlands, place: Place) -> Text {
+  garland = garlands.get(place) else panic("no garland has this place")
+  strand = plan.strands.get(garland.strand) else panic("the garland is from another plan")
+  var marks = List<Text>()
+  if garlands.any((other, _) => other.ends == place.ends and other.sag != place.sag) {
+    marks.push("sag {meters(place.sag)}")
+  }
+
+  if twin_number(garlands, place) is some(number) { marks.push(number) }
+  name = ends_name(plan, strand)
+  if marks.is_empty() { name } else { "{name} ({marks.join(", ")})" }
+}
+
+// Identical garlands may hold different deliveries. Each keeps its number from day to day.
+fn twin_number(garlands: Garlands, place: Place) -> Text? {
+  if garlands.has(Place { ..place, rank: 1 }) { "no.\u{a0}{place.rank + 1}" } else { none }
 }
 
 fn spare_poles(plan: Plan, day: Day) -> List<Text> {
@@ -197,11 +234,13 @@ fn row_for(plan: Plan, hung: Hung, spares: Spares, made_of: List<Text>) -> Stran
 }
 
 fn garland_row(plan: Plan, hung: Hung, change: Changeover) -> StrandRow {
-  (_, garland) = change.garland_for(hung.id)
+  (place, garland) = change.garland_for(hung.id)
   bundle = bundle_for(plan, change.flower, hung.length)
   var use: List<Text> = ["{bundle_text(bundle)}, {work_label(garland).lower_ascii()}"]
   use += origins(garland.lengths)
-  row_for(plan, hung, garland_spares(plan, change.flower, hung.strand), use)
+  row = row_for(plan, hung, garland_spares(plan, change.flower, hung.strand), use)
+  number = twin_number(change.after.garlands, place) else return row
+  StrandRow { ..row, ends: "{row.ends} ({number})" }
 }
 
 fn lights_row(plan: Plan, hung: Hung, strings: [LightString]) -> StrandRow {

@@ -31,11 +31,12 @@ test "the crew is told to throw out flowers on the day after their last fresh on
   tab = open_with(plan)
   tab.click("Crew sheet")
   tab.click(css(".days strong", text: "Mehndi"))
-  expect tab.count(css(".chores")) == 0
+  expect tab.texts(css(".chores li")) == ["Leave up the orange marigold: P1–P2."]
   expect tab.texts(css(".strands tbody tr"))[1].ends_with("L1, stays up")
   tab.click(css(".days strong", text: "Sangeet"))
   expect tab.texts(css(".chores li")) == [
-    "Throw out the orange marigold that came on day 1: 8 lengths.",
+    "Throw out the 8 lengths of orange marigold that came on day 1: 8 in P1–P2, none in store.",
+    "Take down and remake the stale orange marigold: P1–P2.",
     "Take down these lights: L1.",
   ]
   tab.click(css(".days strong", text: "Baraat"))
@@ -176,11 +177,11 @@ test "each delivery is thrown out by the freshness that was entered for its flow
   }
 
   expect reminders == [
-    "Mehndi: Throw out the orange marigold that came on day 1: 11 lengths.",
-    "Sangeet: Throw out the yellow marigold that came on day 1: 6 lengths.",
-    "Baraat: Throw out the rose that came on day 1: 4 lengths.",
-    "Reception: Throw out the jasmine that came on day 1: 3 lengths.",
-    "Reception: Throw out the rose that came on day 2: 4 lengths.",
+    "Mehndi: Throw out the 11 lengths of orange marigold that came on day 1: 11 in P1–P2, none in store.",
+    "Sangeet: Throw out the 6 lengths of yellow marigold that came on day 1: 6 in store.",
+    "Baraat: Throw out the 4 lengths of rose that came on day 1: 4 in store.",
+    "Reception: Throw out the 3 lengths of jasmine that came on day 1: 3 in store.",
+    "Reception: Throw out the 4 lengths of rose that came on day 2: 4 in store.",
   ]
 }
 
@@ -217,6 +218,33 @@ fn is_listed(chores: [Text], start: Str, name: Str) -> Bool {
   chores.any(it => it.starts_with(start) and (it.contains(" {name},") or it.ends_with(" {name}.")))
 }
 
+fn is_beside(one: Strand, other: Strand) -> Bool {
+  one.material == other.material and other.is_tied_to(one.from) and other.is_tied_to(one.to)
+}
+
+fn count_like(strands: [Strand], one: Strand) -> Int {
+  strands.count(it => is_beside(it, one) and it.sag == one.sag)
+}
+
+// Identical garlands pair off, first with first.
+fn is_hung_again(yesterday: [Strand], at: Int, today: [Strand]) -> Bool {
+  count_like(yesterday[..at], yesterday[at]) < count_like(today, yesterday[at])
+}
+
+// What a chore should call one of a day's garlands.
+fn name_among(strands: [Strand], at: Int) -> Text {
+  it = strands[at]
+  ends = "P{it.from}–P{it.to}"
+  (sag, number) = ("sag {meters(it.sag)}", "no.\u{a0}{count_like(strands[..at], it) + 1}")
+  has_other_sags = strands.count(other => is_beside(other, it)) > count_like(strands, it)
+  match (has_other_sags, count_like(strands, it) > 1) {
+    (false, false) => ends
+    (true, false) => "{ends} ({sag})"
+    (false, true) => "{ends} ({number})"
+    (true, true) => "{ends} ({sag}, {number})"
+  }
+}
+
 // The checks look only at the day's own design, so nothing else may be left hanging.
 test "each of yesterday's strands is taken down, unless it has a place in today's design" (
   sketch: Sketch,
@@ -236,22 +264,22 @@ test "each of yesterday's strands is taken down, unless it has a place in today'
   tab.click("Crew sheet")
   tab.click(css(".days strong", text: "Mehndi"))
   chores = tab.texts(css(".chores li"))
-  for strand in yesterday {
+  today = plan.strands.values().filter(it => it.day == 1)
+  for at, strand in yesterday {
     :garland(flower) = strand.material else continue
-    (ends, start) = ("P{strand.from}–P{strand.to}", "Take down the {flower.label.lower_ascii()}:")
-    namesakes = yesterday.filter(it => Strand { ..it, sag: strand.sag } == strand)
-    expect is_listed(chores, start, ends) == namesakes.any(it => not is_hung_again(plan, it))
+    (label, name) = (flower.label.lower_ascii(), name_among(yesterday, at).replace("\u{a0}", " "))
+    is_wanted = is_hung_again(yesterday, at, today)
+    is_fresh = flower is not :rose | :jasmine
+    expect is_listed(chores, "Take down the {label}:", name) == not is_wanted
+    expect is_listed(chores, "Leave up the {label}:", name) == (is_wanted and is_fresh)
+    expect is_listed(chores, "Take down and remake the stale {label}:", name)
+      == (is_wanted and not is_fresh)
   }
 
   for position, string in light_strings(plan) {
     comes_down = string.jobs[0] is some(job) and string.jobs[1]?.ends != job.ends
     expect is_listed(chores, "Take down these lights", "L{position + 1}") == comes_down
   }
-}
-
-fn is_hung_again(plan: Plan, strand: Strand) -> Bool {
-  again = Strand { ..strand, day: 1 }
-  plan.strands.values().any(it => it == again or Strand { ..it, from: it.to, to: it.from } == again)
 }
 
 test "lights that come from the store are in no list to take down" {
@@ -306,10 +334,15 @@ test "on every day, the crew takes down just what's hanging and has no place" (s
 
     yesterday = plan.strands.values().filter(it => it.day == day - 1)
     today = plan.strands.values().filter(it => it.day == day)
-    garlands =
-      yesterday.filter(it => it.material == marigold and not today.has(Strand { ..it, day }))
-    expect spare_flowers(plan, day)
-      == listing("Take down the orange marigold", garlands.map(it => "P{it.from}–P{it.to}"))
+    var names = List<Text>()
+    for at, it in yesterday {
+      if it.material == marigold and not is_hung_again(yesterday, at, today) {
+        names.push(name_among(yesterday, at))
+      }
+    }
+
+    expect old_garlands(plan, changeover_for(plan, :orange_marigold, day), :taken_down)
+      == listing("Take down the orange marigold", names)
 
     poles = [1, 2, 3].filter(
       pole => yesterday.any(it => it.from == pole or it.to == pole)
@@ -339,6 +372,8 @@ fn open_sheet(plan: Plan, day_number: Int) -> BrowserTab {
 
 fn shown_uses(tab: BrowserTab) -> List<Text> { tab.texts(css(".strands tbody td:last-child")) }
 
+fn shown_chores(tab: BrowserTab) -> List<Text> { tab.texts(css(".chores li")) }
+
 fn shown_store(tab: BrowserTab) -> List<Text> { tab.texts(css(".store li")) }
 
 // Each pair is a day, from 1, and the west pole of a row that has a garland on it.
@@ -358,6 +393,11 @@ test "the example's sheets say where each garland's lengths came from, and what'
   ]
   tab.press("5")
   expect shown_store(tab) == ["Orange marigold: 20 from day 4.", "Yellow marigold: 30 from day 4."]
+  expect tab.texts(css(".chores li", showing: "Throw out")) == [
+    "Throw out the 20 lengths of mango leaf that came on day 2: 20 in store.",
+    "Throw out the 12 lengths of orange marigold that came on day 3: 5 in H1–H2, 5 in H2–H3, 2 in H3–H4, none in store.",
+    "Throw out the 7 lengths of rose that came on day 4: 7 in P12–P13, none in store.",
+  ]
 }
 
 test "a garland that's given the fresher lengths stays up" {
@@ -366,6 +406,12 @@ test "a garland that's given the fresher lengths stays up" {
     == ["8 × 1.50 m, to be made 8 from day 2", "8 × 1.50 m, to be made 8 from day 1"]
   tab.press("3")
   expect shown_uses(tab) == ["8 × 1.50 m, stays up 8 from day 2"]
+  expect shown_chores(tab) == [
+    "Throw out the 8 lengths of orange marigold that came on day 1: 8 in P5–P6, none in store.",
+    "Leave up the orange marigold: P3–P4.",
+    "Take down the orange marigold: P5–P6.",
+    "Take down these poles: P5, P6.",
+  ]
   expect tab.is_visible("No flowers are left once this day is hung.")
   tab.click("Flowers")
   expect tab.texts(css(".delivery"))[2] == "Day 3 Sangeet Nothing to deliver"
@@ -376,10 +422,77 @@ test "older lengths wait in store while a garland stays up, until they're stale"
   expect shown_uses(tab) == ["8 × 1.50 m, stays up 8 from day 2"]
   expect shown_store(tab) == ["Orange marigold: 8 from day 1."]
   tab.press("4")
+  expect shown_chores(tab) == [
+    "Throw out the 8 lengths of orange marigold that came on day 1: 8 in store.",
+    "Take down the orange marigold: P3–P4.",
+    "Take down these poles: P3, P4.",
+  ]
   expect shown_store(tab) == ["Orange marigold: 8 from day 2."]
 }
 
 test "the store is listed by day of delivery" {
   tab = open_sheet(rows_of_marigolds([(1, 1), (2, 1), (2, 3), (2, 5)], fresh_days: 30), 5)
   expect shown_store(tab) == ["Orange marigold: 8 from day 1, 16 from day 2."]
+}
+
+test "a garland that hangs on all five days is left up and remade by turns" {
+  var plan = rows_of_marigolds([(1, 1), (3, 1), (4, 1), (5, 1)])
+  hang(edit plan, 2, 1, 150, day: 1)
+  tab = open_sheet(plan, 1)
+  expect tab.count(css(".chores")) == 0
+  for day in [2, 4] {
+    tab.press("{day}")
+    expect shown_chores(tab) == ["Leave up the orange marigold: P1–P2."]
+    expect shown_uses(tab) == ["8 × 1.50 m, stays up 8 from day {day - 1}"]
+  }
+
+  for (day, name) in [(3, "P2–P1"), (5, "P1–P2")] {
+    tab.press("{day}")
+    expect shown_chores(tab) == [
+      "Throw out the 8 lengths of orange marigold that came on day {day - 2}: 8 in {name}, none in store.",
+      "Take down and remake the stale orange marigold: {name}.",
+    ]
+  }
+
+  tab.click("Flowers")
+  expect tab.texts(css(".cost"))
+    == ["₹480", "Nothing to deliver", "₹480", "Nothing to deliver", "₹480"]
+}
+
+test "only the stale lengths of a garland are thrown out" {
+  var plan = six_poles()
+  hang(edit plan, 1, 3, 50)
+  for day in [1, 2] { hang(edit plan, 1, 2, 150, day: day) }
+  tab = open_sheet(plan, 1)
+  expect tab.texts(css(".strands tbody tr")) == [
+    "P1–P3 Orange marigold 0.50 m 4.45 m 4.17 m 0.17 m at P1 0.16 m at P3 3 × 1.50 m, to be made 3 from day 1",
+  ]
+  tab.press("2")
+  expect shown_uses(tab) == ["8 × 1.50 m, to be made 3 from day 1 5 from day 2"]
+  tab.press("3")
+  expect shown_chores(tab) == [
+    "Throw out the 3 lengths of orange marigold that came on day 1: 3 in P1–P2, none in store.",
+    "Take down and remake the stale orange marigold: P1–P2.",
+  ]
+  expect shown_uses(tab) == ["8 × 1.50 m, to be made 5 from day 2 3 from day 3"]
+  tab.click("Flowers")
+  expect tab.texts(css(".totals"))[0].starts_with("11 stock lengths for ₹660.")
+}
+
+test "of two identical garlands the first stays up, unless the next day's sag differs" {
+  var plan = rows_of_marigolds([(1, 1), (1, 1), (2, 1)])
+  tab = open_sheet(plan, 1)
+  expect tab.texts(css(".strands tbody b")) == ["P1–P2 (no. 1)", "P1–P2 (no. 2)"]
+  tab.press("2")
+  expect shown_chores(tab) == [
+    "Leave up the orange marigold: P1–P2 (no. 1).",
+    "Take down the orange marigold: P1–P2 (no. 2).",
+  ]
+  expect shown_store(tab) == ["Orange marigold: 8 from day 1."]
+
+  plan.set_sag(3, 100)
+  other = open_sheet(plan, 2)
+  expect shown_chores(other) == ["Take down the orange marigold: P1–P2 (no. 1), P1–P2 (no. 2)."]
+  expect shown_uses(other) == ["7 × 1.50 m, to be made 7 from day 1"]
+  expect shown_store(other) == ["Orange marigold: 9 from day 1."]
 }
