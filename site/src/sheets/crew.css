@@ -13,9 +13,15 @@
 
 @media print {
   .layout { grid-template-columns: minmax(0, 1fr) max-content; font-size: 0.75rem; }
-  .layout :global(th) { white-space: nowrap; }
+  .layout :global(th), .strands :global(th) { white-space: nowrap; }
+  .strands { font-size: 0.75rem; }
+  .store { break-inside: avoid; }
 }
 
 @media screen and (max-width: 60rem) {
   .layout { grid-template-columns: minmax(0, 1fr); }
+}
+
+@media screen and (max-width: 26rem) {
+  .anchors :global(th), .anchors :global(td) { padding-inline: 0.15rem; }
 }

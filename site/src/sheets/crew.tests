@@ -1,7 +1,9 @@
 import test_tabs { BrowserTab, css, open_tab }
 import ../rules/catenary { Curve }
 import ../rules/example { example_plan }
-import ../rules/fixtures { Sketch, fairy_lights, hang, horse_route, marigold, six_poles, spot }
+import ../rules/fixtures {
+  Sketch, canopy, fairy_lights, hang, horse_route, marigold, six_poles, spot,
+}
 import ../rules/materials { Flower, Terms }
 import ../rules/plan { Plan, Strand, day_count }
 import ../rules/space { Point }
@@ -495,4 +497,23 @@ test "of two identical garlands the first stays up, unless the next day's sag di
   expect shown_chores(other) == ["Take down the orange marigold: P1–P2 (no. 1), P1–P2 (no. 2)."]
   expect shown_uses(other) == ["7 × 1.50 m, to be made 7 from day 1"]
   expect shown_store(other) == ["Orange marigold: 9 from day 1."]
+}
+
+test "a sheet with long names and large figures fits across A4, and on a phone" {
+  var plan = canopy(rows: 55)
+  for day in 0..day_count { plan.clear_day(day) }
+  plan.supplies.light_step = 4000
+  plan.supplies.flowers[:orange_marigold] = Terms { stock_length: 30, fresh_days: 2, price: 1 }
+  for day in [0, 1] {
+    hang(edit plan, 109, 110, 50 + day, day: day, material: :lights(:festoon))
+    for _ in 0..2 { hang(edit plan, 107, 108, 300 + day * 100, day: day) }
+  }
+
+  tab = open_sheet(plan, 2)
+  for (width, is_printing) in [(680, true), (360, false)] {
+    tab.resize(width, 1046)
+    tab.set_printing(is_printing)
+    boxes = tab.bounding_boxes(css(".sheet table, .sheet li, .sheet .lines"))
+    expect boxes.size == 9 and boxes.all(it => 0.0 <= it.x <= F64(width) - it.width)
+  }
 }
