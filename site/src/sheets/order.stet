@@ -25,7 +25,7 @@ pub view FlowerOrder() {
         <h2>"Flower order"</h2>
         <p class="totals">
           "{@ordered.with_noun("stock length", "stock lengths")} for {rupees(@lines.sum(line => line.cost))}. "
-          "Reusing fresh flowers saves {@reused} more."
+          "Reusing fresh flowers saves {@reused.with_noun("more length", "more lengths")}."
         </p>
       </hgroup>
       <button disabled={@ordered == 0} on.click={copy_order(order_message(studio.plan, @lines))}>

@@ -30,7 +30,7 @@ test "each day's delivery is what it needs, less what's still fresh" {
     "Day 5 Reception Nothing to deliver",
   ]
   expect tab.texts(css(".totals"))
-    == ["35 stock lengths for ₹3,420. Reusing fresh flowers saves 15 more."]
+    == ["35 stock lengths for ₹3,420. Reusing fresh flowers saves 15 more lengths."]
   expect tab.texts(css("tbody tr")) == [
     "Day 1, Haldi Orange marigold 10.58 m 8 none 8 ₹480",
     "Day 2, Mehndi Orange marigold 20.85 m 15 8 from day 1 7 ₹420",
@@ -50,7 +50,7 @@ test "the order follows the freshness, the stock length and the price that are e
   enter(tab, marigold_field("Price of each"), "20000")
   expect tab.texts(css(".delivery b")) == ["3 × 5.00 m", "3 × 5.00 m", "11 × 1.00 m"]
   expect tab.texts(css(".totals"))
-    == ["17 stock lengths for ₹1,21,980. Reusing fresh flowers saves 9 more."]
+    == ["17 stock lengths for ₹1,21,980. Reusing fresh flowers saves 9 more lengths."]
 }
 
 test "the freshness that's entered for one flower is that flower's alone" {
@@ -145,7 +145,8 @@ test "an allowance for roses or for lights adds no marigolds" {
 test "an allowance adds to the example's order, but not to its lengths or its problems" {
   tab = open_tab("/")
   tab.click("Flowers")
-  expect tab.texts(css(".totals"))[0].starts_with("246 stock lengths for ₹19,700.")
+  expect tab.texts(css(".totals"))
+    == ["246 stock lengths for ₹19,700. Reusing fresh flowers saves 85 more lengths."]
   for flower in Flower.all { enter(tab, allowance_field(flower), "0.25") }
   expect tab.texts(css(".totals"))[0].starts_with("267 stock lengths for ₹21,320.")
   tab.click("Design")
