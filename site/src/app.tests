@@ -32,6 +32,9 @@ test "a day with no route isn't called all clear, once its strands are fixed" {
   tab.click(css(".problem .small"))
   expect tab.texts(css(".verdict")) == ["All clear", "All clear", "All clear", "No route", "Bare"]
   expect tab.texts(css(".verdict.good")) == ["All clear", "All clear", "All clear"]
+  expect tab.count(css(".unchecked svg")) == 1 and tab.count(css(".all-clear svg")) == 0
+  tab.press("1")
+  expect tab.count(css(".unchecked svg")) == 0 and tab.count(css(".all-clear svg")) == 1
 }
 
 type Dressing = bare | sound | grounded

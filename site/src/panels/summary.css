@@ -12,8 +12,9 @@ p { margin: 0; }
 
 .problem .plain { display: grid; flex: 1; justify-content: start; gap: 0.1rem; text-align: start; }
 .problem strong { color: var(--bad); }
-.all-clear { display: flex; gap: 0.5rem; }
-.all-clear :global(svg) { flex: none; margin-top: 0.15rem; color: var(--good); }
+.all-clear, .unchecked { display: flex; gap: 0.5rem; }
+.all-clear :global(svg), .unchecked :global(svg) { flex: none; margin-top: 0.15rem; }
+.all-clear :global(svg) { color: var(--good); }
 
 details { margin: 0; padding: 0; border: 0; }
 summary { display: flex; align-items: center; gap: 0.5rem; padding: 0.3rem 0; font-weight: 400; }

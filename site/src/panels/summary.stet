@@ -14,7 +14,12 @@ pub view Checks() {
       <p class="muted">"Begin with some poles and hooks, for the strands to hang from."</p>
     } else if studio.today.strands.is_empty() {
       <p class="muted">"Nothing is hung yet. Pick String, and then two anchors."</p>
-    } else if studio.today.problems.is_empty() {
+    } else if studio.today.verdict() == :no_route {
+      <p class="unchecked">
+        <Icon name={icons.triangle_alert}/>
+        <span>"Nothing touches. This day has no route, so no headroom was checked."</span>
+      </p>
+    } else if studio.today.verdict() == :all_clear {
       <p class="all-clear"><Icon name={icons.circle_check}/><span>{all_clear()}</span></p>
     }
     <ul>
@@ -24,10 +29,6 @@ pub view Checks() {
 }
 
 fn all_clear() -> Text {
-  if studio.plan.routes_on(studio.day).is_empty() {
-    return "Nothing touches. This day has no route, so no headroom was checked."
-  }
-
   tightest = studio.today.clearances.map(it => it.height - it.needed).min()
     else return "Nothing touches, and no strand crosses a route."
   count = studio.today.clearances.size.with_noun("crossing", "crossings")
