@@ -91,6 +91,11 @@ pub view DaySettings() {
 }
 
 fn copy_from(source: Day) {
+  if not studio.plan.is_changed_by_copy(source, studio.day) {
+    toasts.show("Nothing changed. This day already has the strands of day {source + 1}.")
+    return
+  }
+
   message = if studio.plan.has_route(studio.day) {
     "This day now has the strands of day {source + 1}, and keeps its own routes. Undo brings its own strands back."
   } else if studio.plan.has_route(source) {

@@ -1,5 +1,6 @@
 import test_tabs { BrowserTab, css }
 import ../rules/example { example_plan }
+import ../rules/fixtures { hang, six_poles }
 import ../sample { gateway, open_with, saved }
 
 with test_tabs
@@ -71,4 +72,45 @@ test "a copy between two days with no route doesn't say that a route was kept or
   expect tab.is_visible(
     "This day now has the strands of day 1. Neither day has a route. Undo brings its own strands back."
   )
+}
+
+const unchanged = "Nothing changed. This day already has the strands of day 1."
+
+test "a copy that changes nothing says so, though it would give the strands other ids" {
+  var plan = gateway()
+  removed = hang(edit plan, 1, 3, 50, day: 4)
+  plan.copy_day(0, 1)
+  plan.remove_strand(removed)
+  tab = open_with(plan)
+  tab.press("2")
+  copy_haldi(tab)
+  expect tab.texts(css(".toast")) == ["{unchanged} ×"]
+  expect tab.is_disabled("Undo") and saved(tab) == plan
+}
+
+test "a copy that brings only a route is a change" {
+  var plan = gateway()
+  plan.copy_day(0, 1)
+  plan.remove_route(2)
+  tab = open_with(plan)
+  tab.press("2")
+  copy_haldi(tab)
+  expect saved(tab).has_route(1) and not tab.is_visible(unchanged)
+}
+
+test "a copy that changes only the order of stringing is saved, and can be undone" {
+  // The second day's strands have the ids 4 and 3, which is what their copies will get.
+  var plan = six_poles()
+  for west in [1, 3, 5] { hang(edit plan, west, west + 1, 150) }
+  hang(edit plan, 3, 4, 150, day: 1)
+  plan.remove_strand(3)
+  hang(edit plan, 1, 2, 150, day: 1)
+  tab = open_with(plan)
+  tab.press("2")
+  copy_haldi(tab)
+  expect saved(tab).strands.keys() == [1, 2, 3, 4]
+  tab.click("Crew sheet")
+  expect tab.texts(css(".strands tbody b")) == ["P1–P2", "P3–P4"]
+  tab.click("Undo")
+  expect tab.texts(css(".strands tbody b")) == ["P3–P4", "P1–P2"]
 }

@@ -175,6 +175,14 @@ pub fn Plan.clear_day(edit self, day: Day) {
   @processions.retain((_, procession) => procession.day != day)
 }
 
+// The order of a day's strands counts, since it decides which garland gets which lengths. Their ids
+// don't, since nobody sees those.
+pub fn Plan.is_changed_by_copy(self, source: Day, target: Day) -> Bool {
+  strands = @strands.values()
+  copies = strands.filter(it => it.day == source).map(it => Strand { ..it, day: target })
+  copies != strands.filter(it => it.day == target) or (@has_route(source) and not @has_route(target))
+}
+
 // Replaces one day's strands with another's. It takes the other's routes only if it has none.
 pub fn Plan.copy_day(edit self, source: Day, target: Day) {
   // No route of any day is removed or changed, and a day that has one gains none.

@@ -69,7 +69,8 @@ pub fn keep_draft() { save(@draft else return) }
 pub fn drop_draft() { @draft = none }
 
 fn save(next: Plan) {
-  if next != @store.value {
+  // `==` ignores the order of a Map, and the order in which strands were strung matters.
+  if next != @store.value or next.strands.keys() != @store.value.strands.keys() {
     @history.record(@store.value)
     @store.set(next)
   }
