@@ -32,7 +32,9 @@ expect rupees(10_203_040) == "₹1,02,03,040"
 
 pub fn bundle_text(bundle: Bundle) -> Text { "{bundle.count} × {meters(bundle.stock_length)}" }
 
-pub fn work_label(garland: Garland) -> Str { if garland.stays_up { "Stays up" } else { "To be made" } }
+pub fn work_label(garland: Garland) -> Str {
+  if garland.stays_up { "Stays up" } else { "To be made" }
+}
 
 // `counts` has a number of stock lengths for each day of delivery.
 pub fn origins(counts: [Size]) -> List<Text> {

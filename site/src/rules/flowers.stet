@@ -2,7 +2,7 @@
 //
 // A strand is tied together from whole stock lengths, which can be taken apart and used again on a
 // later day while they're fresh.
-import ./inventory { hanging, inventories }
+import ./inventory { Inventory, hanging, held, inventories, whole_garlands_add_up }
 import ./materials { Flower, FreshDays, StockLength, Terms, whole_lengths }
 import ./plan { Day, Plan, Strand, day_count }
 
@@ -63,19 +63,44 @@ pub fn sourcing(plan: Plan, flower: Flower) -> List<Sourcing> {
   spec terms = plan.supplies.terms(flower)
   claim result.size == day_count
   claim every day, today in result {
-    is_sound(today, lengths_needed(plan, flower, day), result[..day], terms.fresh_days)
+    if lengths_needed(plan, flower, day) returns needed {
+      is_sound(today, needed, result[..day], terms.fresh_days)
+    }
   }
 
   // The decorator never runs out with a strand half hung.
   claim every day, today in result {
-    (today.ordered + today.reused.sum()) * terms.stock_length >= hung_length(plan, flower, day)
+    if lengths_needed(plan, flower, day) returns _ {
+      (today.ordered + today.reused.sum()) * terms.stock_length >= hung_length(plan, flower, day)
+    }
   }
 
   days = inventories(plan, flower)
-  List.filled_by(day_count, day => Sourcing {
-    ordered: days[day + 1].delivered[day],
-    reused: List.filled_by(day, delivery => hanging(days[day + 1].garlands, delivery)),
-  })
+  var sources = List<Sourcing>()
+  for day in 0..day_count {
+    invariant every earlier, it in sources { it.ordered == days[day].delivered[earlier] }
+
+    sources.push(source(days[day + 1], day))
+  }
+
+  sources
+}
+
+// What's reused is whatever the day's garlands hold from earlier days.
+fn source(inventory: Inventory, day: Day) -> Sourcing {
+  proved require inventory.adds_up()
+    and inventory.is_made_up(day)
+    and inventory.thrown_out[day] == 0
+  proved require every later in day + 1..day_count { inventory.delivered[later] == 0 }
+  claim result.ordered == inventory.delivered[day] and result.reused.size == day
+  claim every delivery, count in result.reused { count == held(inventory.garlands, delivery) }
+  claim result.ordered + result.reused.sum() == inventory.garlands.keys().sum(place => place.needed)
+
+  proof whole_garlands_add_up(inventory.garlands)
+  Sourcing {
+    ordered: inventory.delivered[day],
+    reused: List.filled_by(day, delivery => hanging(inventory.garlands, delivery)),
+  }
 }
 
 // What the florist and the crew need to know about one flower on one day.

@@ -383,7 +383,7 @@ spec fn is_from(job: Job, plan: Plan) -> Bool {
     and strand.material == :lights(job.lamp)
     and (job.day, job.sag) == (strand.day, strand.sag)
     and job.length == plan.length(strand) + 2 * plan.supplies.light_allowance
-    and (job.ends == (strand.from, strand.to) or job.ends == (strand.to, strand.from))
+    and job.ends == (min(strand.from, strand.to), max(strand.from, strand.to))
 }
 
 // A day's strands of lights, with the longest first.

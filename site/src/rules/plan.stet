@@ -180,7 +180,8 @@ pub fn Plan.clear_day(edit self, day: Day) {
 pub fn Plan.is_changed_by_copy(self, source: Day, target: Day) -> Bool {
   strands = @strands.values()
   copies = strands.filter(it => it.day == source).map(it => Strand { ..it, day: target })
-  copies != strands.filter(it => it.day == target) or (@has_route(source) and not @has_route(target))
+  copies != strands.filter(it => it.day == target)
+    or (@has_route(source) and not @has_route(target))
 }
 
 // Replaces one day's strands with another's. It takes the other's routes only if it has none.
