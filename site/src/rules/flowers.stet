@@ -68,6 +68,13 @@ pub fn sourcing(plan: Plan, flower: Flower) -> List<Sourcing> {
     }
   }
 
+  // The order is what the garlands are made of.
+  claim every day, today in result {
+    hung = inventories(plan, flower)[day + 1]
+    today.ordered == hung.delivered[day]
+      and every delivery, count in today.reused { count == held(hung.garlands, delivery) }
+  }
+
   // The decorator never runs out with a strand half hung.
   claim every day, today in result {
     if lengths_needed(plan, flower, day) returns _ {
