@@ -78,6 +78,10 @@ test "a copy brings routes only to a day with none, and leaves every other day a
   (copied, target) = (each(0..3), each(0..day_count))
   var plan = copy before
   plan.copy_day(copied, target)
+  shown = [before, plan].map(
+    it => (it.strands.values().filter(strand => strand.day == target), routes_of(it, target))
+  )
+  expect before.is_changed_by_copy(copied, target) == (shown[0] != shown[1])
   for day in 0..day_count {
     source = if day == target { copied } else { day }
     expect plan.strands.values().filter(it => it.day == day)
