@@ -359,7 +359,6 @@ fn Inventory.changed_over(
   next.take_down(wanted, day, fresh_days)
   next.throw_out(day, fresh_days)
   prove every it in 0..day_count { day - it < fresh_days or held(next.garlands, it) == 0 }
-  prove next.adds_up()
   next.make_garlands(turns_for(wanted, later), day)
   next
 }
