@@ -19,10 +19,14 @@ It opens on an example wedding, with two mistakes left in the baraat.
 - **Design.** Place poles and hooks, string between them, and drag a strand to set its sag. Draw a
   route, and give it a width and a headroom. *Checks* lists what's wrong, *Fix* picks a nearby sag
   that works, and *Rehearse* walks the horse up to whatever is in its way.
-- **Flowers** has each day's delivery. Enter the florist's stock lengths, freshness and prices there.
-- **Lights** follows each string through the five days: new, staying up, reused or taken down.
-- **Crew sheet** is one day on paper, with the flowers to throw out first, and the garlands, lights
-  and poles to take down. A garland whose sag changes is taken down and hung again.
+- **Flowers** has each day's delivery. Enter the florist's stock lengths, freshness and prices there,
+  and each flower's allowance for tying.
+- **Lights** follows each string through the five days: new, staying up, reused or taken down. The
+  lights' allowance is entered there.
+- **Crew sheet** is one day on paper. It says where the stale flowers are, which garlands to leave up,
+  take down or remake, and which lights and poles to take down. Then it gives each strand's spares,
+  the days that each garland's lengths came on, and what's left in store. Garlands of one flower
+  between the same anchors are told apart by their sag, and identical ones as "no. 1" and "no. 2".
 
 The plan is saved in the browser as you work. The Plan menu saves it to a file, resizes the courtyard
 or starts afresh, and Help lists the keys. Backspace and Delete remove nothing while a menu is open.
@@ -108,19 +112,23 @@ the proofs say what's done with its answers. Each row says where its proof stops
 | A day is called clear only if none of its strands was found on the ground or against a pole that's up, and no such pole was found in a route. | Measuring those distances, and the thicknesses of strands. |
 | No problem is listed unless one of those checks found it, for a strand or a route of that day. | That a day with several problems lists them all, and the figures and words of each. |
 | A sag that Fix finds passes all of those checks for its strand, and it finds none only if no whole centimeter from 0.05 m to 6.00 m passes them. | That it's the nearest, and a step of 5 cm where one works. Also that both strands of a touch are tried. |
-| Each garland takes the fewest whole stock lengths of its own flower that reach its length. A day's new and reused lengths add up to exactly what its garlands take. | |
-| No length is reused after the last fresh day that was entered for its flower, and no more is reused than was delivered. The oldest are reused first, and nothing is ordered while fresh lengths lie unused. | |
-| The order has a line for each flower that a day needs, with those counts and their cost. A delivery is due to be thrown out on just the first morning that it's stale. | That no line is there twice, the order of the lines, and the totals. |
-| A garland of the day before that isn't listed to take down is in the day's design, with the same flower, anchors and sag. Only garlands of the day before are listed. A light string is due to come down exactly when it hung the day before and doesn't stay up. | That no garland that could stay is listed, the list of poles to take down, and turning all of these into the crew's lists. |
-| Every strand of lights gets a string to itself on its day, of the right kind and long enough. Each string is the fewest whole steps that reach its longest job, and every job is a strand of the plan. No more strings of a kind are bought than hang on its busiest day. A string is said to stay up exactly when it hung between the same anchors the day before. None comes down or moves while another of its kind goes up in its place. | That no sag is changed for nothing, since a string with a new sag counts as staying up. Also which spare string is chosen, and that no strand gets two. |
+| Each garland takes the fewest whole stock lengths of its own flower that reach its length and both allowances. A day's new and reused lengths add up to exactly what its garlands take. | |
+| A strand's length and its two spares add up to exactly what's supplied, and neither is less than the allowance. A garland's are halves, with any odd centimeter at the lower-numbered anchor. Lights have just the allowance there. | |
+| On each day, every length delivered so far is in one garland, in store or thrown out. None hangs or is kept after the last fresh day that was entered for its flower, and none is thrown out sooner. Each garland of the design is there once, with all of its lengths. | |
+| A garland stays up exactly when it's paired with one of the day before whose lengths are all fresh, and it keeps those lengths. The two have the same flower, anchors and sag. | That identical garlands do get paired, either way round and first with first. |
+| No garland is made of later lengths while older ones are left in store, and nothing is ordered while any are left there. | Which garland chooses first. This and the pairing are compared with a crew that handles each length by itself. |
+| The order has a line for each flower that a day needs, with its cost. Its reused counts are what that day's garlands hold. | That no line is there twice, the order of the lines, and the totals. |
+| Every garland of the day before is in just one list: to leave up, with the same lengths and a place in the day's design, to take down, or to remake. A delivery is thrown out on just the first morning that it's stale, and the lengths listed in its garlands and in store are all of it. A light string is due to come down exactly when it hung the day before and doesn't stay up. | The list of poles to take down, and putting all of these into the crew's words. |
+| Every strand of lights gets a string to itself on its day, of the right kind and long enough, with both allowances. Each string is the fewest whole steps that reach its longest job, and every job is a strand of the plan. No more strings of a kind are bought than hang on its busiest day. A string is said to stay up exactly when it hung between the same anchors the day before. None comes down or moves while another of its kind goes up in its place. | That no sag is changed for nothing, since a string with a new sag counts as staying up. Also which spare string is chosen, and that no strand gets two. |
 | Every strand has two different anchors that exist, every pole is inside the courtyard, and every hook is on a wall. A hook that's moved to a wall is on that one. Clearing a day removes all of its strands and routes, and none of another's. | That a damaged save or file is refused, which is checked as each is read. Also resizing and Undo. |
-| Copying a day removes or changes no route, and adds none if the day already has one. | That it copies the strands, and the routes for a day with none. |
+| Copying a day removes or changes no route, and adds none if the day already has one. | That it copies the strands, and the routes for a day with none. Also telling when it changes nothing. |
 | | Rehearse, including that nobody is walked into a low strand of a generated design. |
 
 Nothing that's drawn is proved, and nor is it proved that a screen asks the rules about the right day
 or flower. Page tests read back the figures, lists and main drawings, and try mistaken entries,
 interrupted drags, a second tab and full storage. Of printing, they check only that the example's
-tables fit across A4, and that a sheet still says when headroom wasn't checked.
+tables and one crew sheet with large figures fit across A4, and that a sheet still says when headroom
+wasn't checked.
 
 Each edit checks all five days again. With 120 strands on every day that takes about a second, and
 with 440 side by side about three.
@@ -129,7 +137,7 @@ with 440 side by side about three.
 
 | In site/src | |
 |-|-|
-| rules/ | The plan, the geometry and the ordering, with no vars or views |
+| rules/ | The plan, the geometry, the ordering and the changeover, with no vars or views |
 | state/ | The saved plan and Undo, the tools, the pointer, the view and the rehearsal |
 | scene/ | The picture of the courtyard, and the arithmetic of pointing at it |
 | panels/ | The controls round the picture |
