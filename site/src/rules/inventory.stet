@@ -145,6 +145,11 @@ spec fn have_same_strands(one: Garlands, other: Garlands) -> Bool {
     and every place: Place { one.get(place)?.strand == other.get(place)?.strand }
 }
 
+proof fn same_design(one: Garlands, other: Garlands, plan: Plan, flower: Flower, day: Int) {
+  require have_same_strands(one, other) and is_design(other, plan, flower, day)
+  claim is_design(one, plan, flower, day)
+}
+
 spec fn are_whole_or_empty(garlands: Garlands) -> Bool {
   every place, garland in garlands {
     if garland.stays_up {
@@ -193,8 +198,7 @@ fn design(plan: Plan, flower: Flower, day: Day) -> Garlands {
 
   var garlands: Garlands = Map()
 
-  // The plan has its strands in the order that they were strung. Their ids, which are reused,
-  // don't.
+  // The Map's order is that of stringing. The ids don't give it, since they're reused.
   for id, strand in plan.strands {
     invariant every place, it in garlands {
       is_place_of(place, it.strand, plan, flower, day) and not _rest.has(it.strand)
@@ -382,7 +386,12 @@ pub fn inventories(plan: Plan, flower: Flower) -> List<Inventory> {
   designs = List.filled_by(day_count, day => design(plan, flower, day))
   var days: List<Inventory> = [Inventory {}]
   for day in 0..day_count {
-    days.push(days[day].changed_over(designs[day], designs[day + 1..], day, fresh_days))
+    invariant days.size == day + 1
+    invariant every at, it in days { is_design(it.garlands, plan, flower, at - 1) }
+
+    next = days[day].changed_over(designs[day], designs[day + 1..], day, fresh_days)
+    proof same_design(next.garlands, designs[day], plan, flower, day)
+    days.push(next)
   }
 
   days
