@@ -79,6 +79,16 @@ The brief left some of this open. What was decided here is in italics.
     so nothing is ordered while fresh lengths lie in store. The one whose unbroken run of days in the
     design ends soonest chooses first, and on a tie, the one strung first. **This doesn't always
     remake the fewest garlands.** *A strand keeps its turn when its sag or material is changed.*
+14. **A light string with no job stays up, unlit,** if its next job is between the same two anchors
+    (either way round), and both are there anyway on every day of the wait. A hook always is, and a
+    pole is when that day's design uses it. It keeps its last sag, and waits for the whole gap or
+    else comes down on the gap's first day. It isn't part of those days' designs, so it isn't
+    totaled, copied or selected there. Rule 6 shares out the strings first, and a wait changes none
+    of that.
+15. *A string doesn't wait where it would be in the way. Rules 2 and 5 outrank rule 14, so it
+    comes down on the gap's first day if, on any day of the gap, it would be too low for a route,
+    on the ground, against a pole that's up, or touching a strand. Of two waiting strings that would
+    touch, the lower-numbered stays. So Checks never has an unlit string to report.*
 
 These must always hold:
 
@@ -88,6 +98,11 @@ These must always hold:
   and never both.
 - A strand's length and its two spares add up to exactly what's supplied, and neither spare is less
   than the allowance.
+- Leaving lights up changes neither the strings that are bought, the strand that each one gets, nor
+  the flower order.
+- Every light string that was hanging the day before is either still up between the same anchors or
+  listed to come down, and never both.
+- No unlit string hangs where that day's checks would find fault with it.
 
 ## Limits
 
