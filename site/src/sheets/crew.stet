@@ -247,7 +247,8 @@ fn lights_row(plan: Plan, hung: Hung, strings: [LightString]) -> StrandRow {
   day = hung.strand.day
   position = string_for(strings, day, hung.id)
   string = strings[position]
-  use = "{string_name(position)}, {string.step(day).label.lower_ascii()}"
+  work = string.step(day).label.lower_ascii()
+  use = "{string_name(position)}, {meters(string.length)}, {work}"
   row_for(plan, hung, light_spares(plan, string, day), [use])
 }
 

@@ -22,7 +22,7 @@ test "the sheet has the day's problems, its anchors in use and its strands" {
     == ["P1 5.00 m 5.00 m 7.00 m", "P2 5.00 m 15.00 m 7.00 m"]
   expect tab.texts(css(".strands tbody tr")) == [
     "P1–P2 Orange marigold 1.50 m 3.45 m 10.58 m 0.71 m at P1 0.71 m at P2 8 × 1.50 m, to be made 8 from day 1",
-    "P1–P2 Fairy lights 0.50 m 4.47 m 10.07 m 0.00 m at P1 4.93 m at P2 L1, new",
+    "P1–P2 Fairy lights 0.50 m 4.47 m 10.07 m 0.00 m at P1 4.93 m at P2 L1, 15.00 m, new",
   ]
 }
 
@@ -34,7 +34,7 @@ test "the crew is told to throw out flowers on the day after their last fresh on
   tab.click("Crew sheet")
   tab.click(css(".days strong", text: "Mehndi"))
   expect tab.texts(css(".chores li")) == ["Leave up the orange marigold: P1–P2."]
-  expect tab.texts(css(".strands tbody tr"))[1].ends_with("L1, stays up")
+  expect tab.texts(css(".strands tbody tr"))[1].ends_with("L1, 15.00 m, stays up")
   tab.click(css(".days strong", text: "Sangeet"))
   expect tab.texts(css(".chores li")) == [
     "Throw out the 8 lengths of orange marigold that came on day 1: 8 in P1–P2, none in store.",
@@ -61,6 +61,11 @@ test "the sheet gives the spare of the baraat's P10–P11, and says what to do w
   expect tab.texts(css(".hanging > p")) == [
     "The spare is what's supplied less the strand's length. Wind that much on each anchor, counting the knot. Don't let it hang, or the strand will be lower than was checked.",
   ]
+}
+
+test "the sheet gives the length of the string for the baraat's H3–H4" {
+  expect open_sheet(example_plan(), 4).texts(css(".strands tbody tr"))[0]
+    == "H3–H4 Fairy lights 0.40 m 5.74 m 5.06 m 0.00 m at H3 4.94 m at H4 L5, 10.00 m, stays up"
 }
 
 test "measuring where the sheet says to gives a strand's sag, however steep it is" {
@@ -196,9 +201,10 @@ test "each strand of lights is told its own string, on each day" {
   hang(edit plan, 1, 2, 40, day: 1, material: fairy_lights)
   tab = open_with(plan)
   tab.click("Crew sheet")
-  expect tab.texts(css(".strands tbody td:last-child")) == ["L2, new", "L1, new"]
+  expect tab.texts(css(".strands tbody td:last-child")) == ["L2, 5.00 m, new", "L1, 15.00 m, new"]
   tab.click(css(".days strong", text: "Mehndi"))
-  expect tab.texts(css(".strands tbody td:last-child")) == ["L2, stays up", "L1, reused"]
+  expect tab.texts(css(".strands tbody td:last-child"))
+    == ["L2, 5.00 m, stays up", "L1, 15.00 m, reused"]
 }
 
 test "a fresh garland that's in the next day's route is taken down, and so is a string that moves" {
@@ -291,7 +297,8 @@ test "lights that come from the store are in no list to take down" {
   expect tab.texts(css(".chores li", showing: "lights"))
     == ["Take down these lights, to hang elsewhere: L8, L14."]
   uses = tab.texts(css(".strands tbody td:last-child"))
-  for number in [1, 2, 3, 4, 10, 12] { expect uses.has("L{number}, reused") }
+  for number in 1..=4 { expect uses.has("L{number}, 10.00 m, reused") }
+  for number in [10, 12] { expect uses.has("L{number}, 15.00 m, reused") }
 }
 
 // With few spans and sags, much stays up, moves or comes back from the store.

@@ -58,8 +58,9 @@ test "one string does for a shallow strand and a deep one on the next day, and i
   tab.click("Crew sheet")
   tab.click(css(".days strong", text: "Mehndi"))
   expect tab.count(css(".chores")) == 0
-  expect tab.texts(css(".strands tbody tr"))
-    == ["P1–P2 Fairy lights 2.00 m 2.97 m 5.99 m 0.00 m at P1 4.01 m at P2 L1, stays up, new sag"]
+  expect tab.texts(css(".strands tbody tr")) == [
+    "P1–P2 Fairy lights 2.00 m 2.97 m 5.99 m 0.00 m at P1 4.01 m at P2 L1, 10.00 m, stays up, new sag",
+  ]
 }
 
 test "one string does for both with a bare day between them" {
