@@ -88,7 +88,7 @@ test "each day is drawn with its own routes and its own light" {
 test "a low strand is listed and flagged with its figures" {
   tab = open_with(gateway())
   expect tab.texts(css(".problem strong")) == ["Too low for the groom's horse"]
-  expect tab.texts(css(".problem span"))
+  expect tab.texts(css(".problem .plain > span"))
     == ["Orange marigold P1–P2 leaves 3.45 m, and the route needs 3.50 m."]
   expect tab.texts(css(".flag")) == ["0.05 m too low"]
 }
@@ -101,7 +101,7 @@ test "touches, strands on the ground and poles in the way are listed too" {
   hang(edit plan, pole, 3, 10)
   tab = open_with(plan)
   expect tab.texts(css(".flag")) == ["In the way", "On the ground", "Touching"]
-  expect tab.texts(css(".problem span"))[..2] == [
+  expect tab.texts(css(".problem .plain > span"))[..2] == [
     "P4 stands in the route of the groom's horse.",
     "Orange marigold P3–P1 sags all the way down.",
   ]
@@ -113,7 +113,7 @@ test "a strand that runs into a pole, and two that touch, are named" {
   plan.set_sag(1, 52)
   hang(edit plan, add_pole(edit plan, 700, 700, 700), 3, 10)
   tab = open_with(plan)
-  expect tab.texts(css(".problem span")) == [
+  expect tab.texts(css(".problem .plain > span")) == [
     "Orange marigold P1–P2 meets Fairy lights P1–P2, about 4.5 m up.",
     "Orange marigold P1–P2 runs into P4.",
     "Fairy lights P1–P2 runs into P4.",
@@ -217,6 +217,24 @@ test "no screen is wider than a phone" {
     tab.click(step)
     expect not tab.overflows_horizontally(css("html"))
       and not tab.overflows_horizontally(css("main"))
+  }
+}
+
+test "on a phone, no strand's name breaks at its dash" {
+  tab = open_tab("/")
+  tab.click(css(".problem strong", showing: "Too low"))
+  expect tab.texts(css(".inspector .ends, .problem .ends"))
+    == ["P12–P13", "P12–P13", "H6–P11", "H5–H7,"]
+  tab.click("Crew sheet")
+  for place in [".alert", ".chores", ".strands"] {
+    dashes = tab.texts(css(".sheet {place}")).sum(it => it.split_text("–").list().size - 1)
+    expect dashes > 0 and tab.count(css(".sheet {place} .ends")) == dashes
+  }
+
+  // One that's broken would be two lines high.
+  for width in 320..=420 by 10 {
+    tab.resize(width, 740)
+    expect tab.bounding_boxes(css(".ends")).all(it => it.height < 25.0)
   }
 }
 

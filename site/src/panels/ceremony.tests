@@ -38,7 +38,8 @@ test "the baraat keeps its horse when the haldi is copied onto it, and one Undo 
   expect saved(tab).processions == example_plan().processions
   expect saved(tab).strands.count((_, strand) => strand.day == 3) == 16
   expect tab.texts(css(".verdict"))[3] == "1 to fix"
-  expect tab.texts(css(".problem span")) == ["P9 stands in the route of the groom's horse."]
+  expect tab.texts(css(".problem .plain > span"))
+    == ["P9 stands in the route of the groom's horse."]
   expect tab.is_visible(
     "This day now has the strands of day 1, and keeps its own routes. Undo brings its own strands back."
   )

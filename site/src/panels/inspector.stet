@@ -15,6 +15,7 @@ import ../scene/profile { Profile }
 import ../state/studio
 import ../words { bundle_text, meters, origins, route_name, strand_name, work_label }
 import ./inputs { IconButton, MetersField }
+import ./phrase { Phrase }
 import ./toolbar { MaterialPicker }
 
 // The keys keep an entry that's half typed from landing on the next thing that's selected.
@@ -34,7 +35,7 @@ pub view Inspector() {
 view Card(title: Str, children: view()) {
   <section class="inspector" aria-label="Selection">
     <header>
-      <h2>{title}</h2>
+      <h2><Phrase text={title}/></h2>
       <IconButton label="Remove" class="ghost small" on.click={studio.remove_selection()}>
         <Icon name={icons.trash_2}/>
       </IconButton>

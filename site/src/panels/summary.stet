@@ -6,6 +6,7 @@ import ../rules/survey { Problem, mending_sag }
 import ../scene/strands { Swatch }
 import ../state/studio
 import ../words { describe, ends_name, meters, strand_name }
+import ./phrase { Phrase }
 
 pub view Checks() {
   <section class="checks" aria-label="Checks" tabindex="-1">
@@ -41,7 +42,7 @@ view ProblemRow(problem: Problem) {
   <li class="problem">
     <button class="plain" on.click={select_culprit(problem)}>
       <strong>{@words.0}</strong>
-      <span>{@words.1}</span>
+      <span><Phrase text={@words.1}/></span>
     </button>
     if not problem.strands().is_empty() {
       <button class="small" aria-label="Fix: {@words.1}" on.click={mend(problem)}>"Fix"</button>

@@ -3,6 +3,7 @@ import fields
 import icons { Icon }
 import extra/data_table
 import extra/gestures { Placement }
+import ../panels/phrase { Phrase }
 import ../rules/changeover { Changeover, Discard, Fate, changeover_for }
 import ../rules/flowers { bundle_for }
 import ../rules/hanging { Hung }
@@ -34,7 +35,7 @@ pub view CrewSheet() {
     </header>
     for index, problem in studio.today.problems key index {
       (title, detail) = describe(studio.plan, problem)
-      <p class="alert danger"><span><b>"{title}."</b>" {detail}"</span></p>
+      <p class="alert danger"><span><b>"{title}."</b>" "<Phrase text={detail}/></span></p>
     }
     if not studio.today.has_route and not studio.today.strands.is_empty() {
       <p class="alert warning">
@@ -128,7 +129,7 @@ view Preparations(changeovers: [Changeover], strings: [LightString]) {
     <section class="chores">
       <h3>"Before you start"</h3>
       <ul>
-        for chore in @chores { <li>{chore}</li> }
+        for chore in @chores { <li><Phrase text={chore}/></li> }
       </ul>
     </section>
   }
@@ -247,9 +248,11 @@ fn lights_row(plan: Plan, hung: Hung, strings: [LightString]) -> StrandRow {
   day = hung.strand.day
   position = string_for(strings, day, hung.id)
   string = strings[position]
-  work = string.step(day).label.lower_ascii()
-  use = "{string_name(position)}, {meters(string.length)}, {work}"
-  row_for(plan, hung, light_spares(plan, string, day), [use])
+  which = "{string_name(position)}, {meters(string.length)},"
+  row_for(plan, hung, light_spares(plan, string, day), [
+    which,
+    string.step(day).label.lower_ascii(),
+  ])
 }
 
 // There's a changeover for each flower, in their order.
@@ -286,7 +289,7 @@ view Strands(changeovers: [Changeover], strings: [LightString]) {
     >
       view cell(row, field) {
         match field {
-          "ends" => <b>{row.ends}</b>
+          "ends" => <b><Phrase text={row.ends}/></b>
           "sag" => "{meters(row.sag)}"
           "lowest" => "{meters(row.lowest)}"
           "length" => "{meters(row.length)}"

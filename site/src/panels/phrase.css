@@ -1,0 +1,1 @@
+.ends { white-space: nowrap; }
