@@ -61,50 +61,6 @@ fn LightString.is_already_right_for(self, job: Job) -> Bool {
     and (before.sag, before.ends, before.lamp) == (job.sag, job.ends, job.lamp)
 }
 
-// What the crew does with a string before a day's ceremony.
-pub table Step | label: Str {
-  new          | "New"
-  stays        | "Stays up"
-  resagged     | "Stays up, new sag"
-  reused       | "Reused"
-  taken_down   | "Take down"
-  idle         | "Not up"
-}
-
-pub fn LightString.step(self, day: Day) -> Step {
-  // It's left up exactly when it hung between the same anchors on the day before.
-  claim (result is :stays | :resagged)
-    == (day > 0
-      and @jobs[day] is some(job)
-      and @jobs[day - 1] is some(before)
-      and job.ends == before.ends)
-
-  // It's put away exactly when it's hanging and isn't wanted.
-  claim (result == :taken_down) == (day > 0 and @jobs[day - 1] is not none and @jobs[day] is none)
-
-  match (@job_before(day), @jobs[day]) {
-    (none, none) => :idle
-    (some(_), none) => :taken_down
-    (some(before), some(job)) if before.ends == job.ends => if before.sag == job.sag {
-      :stays
-    } else {
-      :resagged
-    }
-    else => if @jobs[..day].all(job => job is none) { :new } else { :reused }
-  }
-}
-
-// Whether it comes down from one place to go up in another, and isn't fetched from the store.
-pub fn LightString.moves_on(self, day: Day) -> Bool {
-  claim result
-    == (day > 0
-      and @jobs[day - 1] is some(before)
-      and @jobs[day] is some(job)
-      and job.ends != before.ends)
-
-  @step(day) == :reused and @job_before(day) is not none
-}
-
 spec fn is_booked(job: Job, strings: [LightString]) -> Bool {
   any string in strings { string.jobs[job.day] == job }
 }
@@ -349,8 +305,8 @@ fn book_in_place(
 fn displaced_for_nothing(strings: [LightString], day: Day) -> List<Id> {
   var displaced = List<Id>()
   for string in strings {
-    if string.step(day) != :resagged { continue }
-    deeper = string.jobs[day] else panic("a string with a new sag has a job")
+    deeper = string.jobs[day] else continue
+    if not string.is_already_up_for(deeper) or string.is_already_right_for(deeper) { continue }
     has_spare = strings.any(it => it.is_free_for(deeper) and it.reaches(deeper))
     for other in strings {
       job = other.jobs[day] else continue

@@ -1,4 +1,5 @@
 import ./fixtures { add_pole, empty_plan, fairy_lights, hang }
+import ./journey { light_journeys }
 import ./materials { Allowance }
 
 // Poles 1 to 4 stand in a row, at 0, 4, 10 and 20 m.
@@ -13,9 +14,9 @@ fn light(edit plan: Plan, day: Day, from: Id, to: Id, sag: Sag = 50) {
 }
 
 fn rota(plan: Plan) -> List<Text> {
-  light_strings(plan).map(string => {
-    steps = List.filled_by(day_count, day => string.step(day).name)
-    "{string.length}: {steps.join(" ")}"
+  light_journeys(plan).map(journey => {
+    steps = List.filled_by(day_count, day => journey.step(day).name)
+    "{journey.string.length}: {steps.join(" ")}"
   })
 }
 
@@ -259,13 +260,13 @@ fn plan_of(repeats: [Repeat]) -> Plan {
 test "between two anchors, as many stay up as the lesser of the two days' counts" (
   repeats: List<Repeat>,
 ) {
-  strings = light_strings(plan_of(repeats))
+  journeys = light_journeys(plan_of(repeats))
   for it in repeats {
     counts = [it.day - 1, it.day].map(
       day => repeats.count(other => (other.day, other.near, other.far) == (day, it.near, it.far))
     )
-    there = strings.filter(string => string.jobs[it.day]?.ends == (it.near, it.far))
-    expect there.count(string => string.step(it.day) is :stays | :resagged) == counts.min()
+    there = journeys.filter(journey => journey.string.jobs[it.day]?.ends == (it.near, it.far))
+    expect there.count(journey => journey.step(it.day) is :stays | :resagged) == counts.min()
   }
 }
 
@@ -277,10 +278,10 @@ fn length_before(string: LightString, day: Day) -> Int {
 test "a strand gets the shortest spare that reaches, or the longest, or else a new string" (
   repeats: List<Repeat>,
 ) {
-  strings = light_strings(plan_of(repeats))
+  journeys = light_journeys(plan_of(repeats))
   for day in 0..day_count {
     // Each choice is a strand's length and its string's length so far, which is 0 for a new one.
-    free = strings.filter(it => it.step(day) is not :stays | :resagged)
+    free = journeys.filter(it => it.step(day) is not :stays | :resagged).map(it => it.string)
     chosen = free.filter_map(it => (try it.jobs[day]?.length, length_before(it, day))).sorted()
 
     var spares = free.map(it => length_before(it, day)).filter(it => it > 0).sorted()
@@ -312,15 +313,15 @@ test "no string is given a new sag while one that could do that goes to its old 
 
   // With the short step nearly every sag takes a different length, so many are bought longer.
   plan.supplies.light_step = each(500, 30)
-  strings = light_strings(plan)
+  (strings, journeys) = (light_strings(plan), light_journeys(plan))
   for day in 1..day_count {
     for string in strings {
       (some(before), some(job)) = (string.jobs[day - 1], string.jobs[day]) else continue
       if job.sag == before.sag { continue }
       has_spare = strings.any(it => it.jobs[day] is none and it.length >= job.length)
-      for other in strings {
-        if other.jobs[day]?.sag != before.sag { continue }
-        if other.length >= job.length { expect other.step(day) == :stays }
+      for other in journeys {
+        if other.string.jobs[day]?.sag != before.sag { continue }
+        if other.string.length >= job.length { expect other.step(day) == :stays }
         if has_spare { expect other.step(day) is :stays | :resagged }
       }
     }

@@ -8,7 +8,8 @@ import ../rules/changeover { Changeover, Discard, Fate, changeover_for }
 import ../rules/flowers { bundle_for }
 import ../rules/hanging { Hung }
 import ../rules/inventory { Garlands, Place }
-import ../rules/lights { LightString, light_strings, string_for, string_name }
+import ../rules/journey { Journey, light_journeys }
+import ../rules/lights { string_for, string_name }
 import ../rules/materials { Flower }
 import ../rules/plan { Day, Plan }
 import ../rules/tying { Spares, garland_spares, light_spares }
@@ -22,7 +23,7 @@ import ../words {
 import ./paging { one_page }
 
 pub view CrewSheet() {
-  live strings = light_strings(studio.plan)
+  live journeys = light_journeys(studio.plan)
   live changeovers = Flower.all.map(flower => changeover_for(studio.plan, flower, studio.day))
 
   <article class="sheet">
@@ -43,8 +44,8 @@ pub view CrewSheet() {
       </p>
     }
     <div class="layout"><GroundPlan/><Anchors/></div>
-    <Preparations changeovers={@changeovers} strings={@strings}/>
-    <Strands changeovers={@changeovers} strings={@strings}/>
+    <Preparations changeovers={@changeovers} journeys={@journeys}/>
+    <Strands changeovers={@changeovers} journeys={@journeys}/>
     <Store changeovers={@changeovers}/>
   </article>
 }
@@ -117,12 +118,12 @@ view Anchors() {
 }
 
 // The checks look only at the day's own design, so they count on the rest being gone.
-view Preparations(changeovers: [Changeover], strings: [LightString]) {
+view Preparations(changeovers: [Changeover], journeys: [Journey]) {
   live chores = stale_flowers(studio.plan, changeovers)
     + Fate.all.flat_map(
       fate => changeovers.flat_map(change => old_garlands(studio.plan, change, fate))
     )
-    + spare_lights(strings, studio.day)
+    + spare_lights(journeys, studio.day)
     + spare_poles(studio.plan, studio.day)
 
   if not @chores.is_empty() {
@@ -197,11 +198,11 @@ fn take_down(things: Str, names: [Text]) -> List<Text> {
   if names.is_empty() { [] } else { ["Take down {things}: {names.join(", ")}."] }
 }
 
-fn spare_lights(strings: [LightString], day: Day) -> List<Text> {
+fn spare_lights(journeys: [Journey], day: Day) -> List<Text> {
   var stored = List<Text>(), moved = List<Text>()
-  for position, string in strings {
-    if string.step(day) == :taken_down { stored.push(string_name(position)) }
-    if string.moves_on(day) { moved.push(string_name(position)) }
+  for position, journey in journeys {
+    if journey.step(day) == :taken_down { stored.push(string_name(position)) }
+    if journey.moves_on(day) { moved.push(string_name(position)) }
   }
 
   take_down("these lights", stored) + take_down("these lights, to hang elsewhere", moved)
@@ -244,23 +245,23 @@ fn garland_row(plan: Plan, hung: Hung, change: Changeover) -> StrandRow {
   StrandRow { ..row, ends: "{row.ends} ({number})" }
 }
 
-fn lights_row(plan: Plan, hung: Hung, strings: [LightString]) -> StrandRow {
+fn lights_row(plan: Plan, hung: Hung, position: Size, journey: Journey) -> StrandRow {
   day = hung.strand.day
-  position = string_for(strings, day, hung.id)
-  string = strings[position]
-  which = "{string_name(position)}, {meters(string.length)},"
-  row_for(plan, hung, light_spares(plan, string, day), [
-    which,
-    string.step(day).label.lower_ascii(),
-  ])
+  which = "{string_name(position)}, {meters(journey.string.length)},"
+  work = journey.step(day).label.lower_ascii()
+  row_for(plan, hung, light_spares(plan, journey.string, day), [which, work])
 }
 
 // There's a changeover for each flower, in their order.
-view Strands(changeovers: [Changeover], strings: [LightString]) {
+view Strands(changeovers: [Changeover], journeys: [Journey]) {
   var query = one_page
+  live strings = journeys.map(journey => journey.string)
   live rows = studio.today.strands.map(hung => match hung.strand.material {
     :garland(flower) => garland_row(studio.plan, hung, changeovers[Int(flower)])
-    :lights(_) => lights_row(studio.plan, hung, strings)
+    :lights(_) => {
+      position = string_for(@strings, studio.day, hung.id)
+      lights_row(studio.plan, hung, position, journeys[position])
+    }
   })
 
   live columns = [

@@ -4,6 +4,7 @@ import ../rules/example { example_plan }
 import ../rules/fixtures {
   Sketch, canopy, fairy_lights, hang, horse_route, marigold, six_poles, spot,
 }
+import ../rules/lights { light_strings }
 import ../rules/materials { Flower, Terms }
 import ../rules/plan { Plan, Strand, day_count }
 import ../rules/space { Point }
@@ -337,7 +338,7 @@ test "on every day, the crew takes down just what's hanging and has no place" (s
       }
     }
 
-    expect spare_lights(strings, day)
+    expect spare_lights(light_journeys(plan), day)
       == listing("Take down these lights", stored)
         + listing("Take down these lights, to hang elsewhere", moved)
 

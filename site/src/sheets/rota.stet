@@ -3,16 +3,18 @@ import fields
 import icons { Icon }
 import extra/data_table
 import ../panels/inputs { MetersField }
-import ../rules/lights { LightString, Step, light_strings, string_name }
+import ../rules/journey { Journey, Step, light_journeys }
+import ../rules/lights { LightString, string_name }
 import ../rules/materials { Lamp, longest_stock, most_allowance, shortest_stock }
 import ../rules/plan { Day, day_count }
 import ../scene/strands { Swatch }
 import ../state/studio
-import ../words { day_name, meters }
+import ../words { day_name, ends_name, meters }
 import ./paging { one_page }
 
 pub view LightRota() {
-  live strings = light_strings(studio.plan)
+  live journeys = light_journeys(studio.plan)
+  live strings = @journeys.map(journey => journey.string)
   live jobs = @strings.sum(string => string.jobs.count(job => job is not none))
 
   <article class="sheet">
@@ -26,7 +28,7 @@ pub view LightRota() {
       <button on.click={Window.print()}><Icon name={icons.printer}/>"Print"</button>
     </header>
     <div class="day-cards">
-      for day in 0..day_count { <Changeover day={day} strings={@strings}/> }
+      for day in 0..day_count { <Changeover day={day} journeys={@journeys}/> }
     </div>
     <section class="kit">
       <div>
@@ -62,7 +64,7 @@ pub view LightRota() {
         "A string stays up if the next day has the same lights between the same anchors. "
         "Otherwise it can move to another span. Each is bought long enough for all of its jobs."
       </p>
-      <Journeys strings={@strings}/>
+      <Journeys journeys={@journeys}/>
     </section>
   </article>
 }
@@ -76,8 +78,8 @@ fn packing_list(strings: [LightString], lamp: Lamp) -> Text {
   counts.map((length, count) => "{count} × {meters(length)}").join(", ")
 }
 
-view Changeover(day: Day, strings: [LightString]) {
-  live steps = strings.map(string => string.step(day))
+view Changeover(day: Day, journeys: [Journey]) {
+  live steps = journeys.map(journey => journey.step(day))
 
   <section class="card changeover">
     <h3><small>"Day {day + 1}"</small>" {day_name(studio.plan, day)}"</h3>
@@ -95,12 +97,12 @@ view Changeover(day: Day, strings: [LightString]) {
 data Row { position: Size, kind: Text, length: Int }
 Row is fields.Fields
 
-view Journeys(strings: List<LightString>) {
+view Journeys(journeys: List<Journey>) {
   var query = one_page
-  live rows = List.filled_by(strings.size, position => Row {
+  live rows = List.filled_by(journeys.size, position => Row {
     position,
-    kind: strings[position].lamp.label,
-    length: strings[position].length,
+    kind: journeys[position].string.lamp.label,
+    length: journeys[position].string.length,
   })
 
   live day_columns = List.filled_by(
@@ -126,22 +128,22 @@ view Journeys(strings: List<LightString>) {
         "name" => <b>{string_name(row.position)}</b>
         "kind" => "{row.kind}"
         "length" => "{meters(row.length)}"
-        else => if strings.get(row.position) is some(string) and field.to_int() is some(day) {
-          <StepCell string={string} day={day}/>
+        else => if journeys.get(row.position) is some(journey) and field.to_int() is some(day) {
+          <StepCell journey={journey} day={day}/>
         }
       }
     }
   </data_table.Table>
 }
 
-view StepCell(string: LightString, day: Day) {
-  live step = string.step(day)
+view StepCell(journey: Journey, day: Day) {
+  live step = journey.step(day)
 
   <div class="step step-{@step.name}">
     {@step.label}
-    if string.jobs[day] is some(job) {
+    if journey.hanging(day) is some(strand) {
       " "
-      <small>"{studio.plan.anchor_name(job.ends.0)}–{studio.plan.anchor_name(job.ends.1)}"</small>
+      <small>{ends_name(studio.plan, strand)}</small>
     }
   </div>
 }
