@@ -46,6 +46,28 @@ pub fn ten_meters_of_lights() -> Plan {
   plan
 }
 
+// H1–H2 on the north wall and P5–P6 are each 9 m across, and H3–H4 spans the courtyard between
+// them. All are 5 m high.
+pub fn hooks_and_poles() -> Plan {
+  var plan = empty_plan()
+  for (x, y) in [(500, 0), (1400, 0), (0, 700), (2000, 700)] {
+    _ = plan.add_anchor(Anchor { kind: :hook, spot: spot(x, y), height: 500 })
+  }
+
+  for x in [500, 1400] { _ = add_pole(edit plan, x, 1100, 500) }
+  plan
+}
+
+// That courtyard with fairy lights. Each has its day, from 1, its two anchors and its sag.
+pub fn lit_on(lights: [(Int, Id, Id, Sag)]) -> Plan {
+  var plan = hooks_and_poles()
+  for (day, from, to, sag) in lights {
+    hang(edit plan, from, to, sag, day: day - 1, material: fairy_lights)
+  }
+
+  plan
+}
+
 // The horse goes straight from north to south, with a width of 2 m and a headroom of 3.5 m.
 pub fn horse_route(x: Offset) -> Route { Route(:horse, spot(x, 0), spot(x, 1400)) }
 

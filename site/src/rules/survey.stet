@@ -316,7 +316,7 @@ pub fn mending_sag(plan: Plan, id: Id) -> Sag? {
   none
 }
 
-fn fits_among(plan: Plan, hung: Hung, strands: [Hung]) -> Bool {
+pub fn fits_among(plan: Plan, hung: Hung, strands: [Hung]) -> Bool {
   proved require identical(hung.curve, plan.curve(hung.strand))
   proved require are_hung(plan, hung.strand.day, strands)
   claim result == is_faultless(plan, hung.id, hung.strand)

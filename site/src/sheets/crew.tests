@@ -298,7 +298,7 @@ test "lights that come from the store are in no list to take down" {
   expect tab.texts(css(".chores li", showing: "lights"))
     == ["Take down these lights, to hang elsewhere: L8, L14."]
   uses = tab.texts(css(".strands tbody td:last-child"))
-  for number in 1..=4 { expect uses.has("L{number}, 10.00 m, reused") }
+  for number in 1..=4 { expect uses.has("L{number}, 10.00 m, stays up") }
   for number in [10, 12] { expect uses.has("L{number}, 15.00 m, reused") }
 }
 
@@ -326,19 +326,19 @@ test "on every day, the crew takes down just what's hanging and has no place" (s
     )
   }
 
-  strings = light_strings(plan)
+  journeys = light_journeys(plan)
   for day in 0..day_count {
     var stored = List<Text>(), moved = List<Text>()
-    for position, string in strings {
-      before = (if day > 0 { string.jobs[day - 1] } else { none }) else continue
-      if string.jobs[day] is none {
+    for position, journey in journeys {
+      before = (if day > 0 { journey.hanging(day - 1) } else { none }) else continue
+      if journey.hanging(day) is none {
         stored.push("L{position + 1}")
-      } else if string.jobs[day]?.ends != before.ends {
+      } else if journey.hanging(day)?.ends() != before.ends() {
         moved.push("L{position + 1}")
       }
     }
 
-    expect spare_lights(light_journeys(plan), day)
+    expect spare_lights(journeys, day)
       == listing("Take down these lights", stored)
         + listing("Take down these lights, to hang elsewhere", moved)
 

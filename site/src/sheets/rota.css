@@ -16,6 +16,7 @@
 .step small, .step-idle { white-space: nowrap; }
 .step-new { --tone: #f08c00; }
 .step-stays, .step-resagged { --tone: #2f9e5b; }
+.step-unlit { --tone: #7a6bb0; }
 .step-reused { --tone: #1c8fb3; }
 .step-taken_down { --tone: #9a8f88; background: none; color: var(--muted-foreground); }
 .step-idle { --tone: transparent; color: var(--muted-foreground); }

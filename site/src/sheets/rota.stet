@@ -62,7 +62,9 @@ pub view LightRota() {
       <h3>"Where each string goes"</h3>
       <p class="muted">
         "A string stays up if the next day has the same lights between the same anchors. "
-        "Otherwise it can move to another span. Each is bought long enough for all of its jobs."
+        "Otherwise it can move to another span. Each is bought long enough for all of its jobs. "
+        "Between two jobs on the same anchors it stays up, unlit, unless one of its poles comes "
+        "down, or it would be too low or touch something."
       </p>
       <Journeys journeys={@journeys}/>
     </section>

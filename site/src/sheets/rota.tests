@@ -1,5 +1,5 @@
 import test_tabs { BrowserTab, css, open_tab }
-import ../rules/fixtures { add_pole, empty_plan, fairy_lights, hang, ten_meters_of_lights }
+import ../rules/fixtures { add_pole, empty_plan, fairy_lights, hang, lit_on, ten_meters_of_lights }
 import ../rules/plan { Day }
 import ../sample { enter, gateway, open_with, saved }
 
@@ -77,10 +77,10 @@ test "the example needs 7 fairy strings, 6 festoon and 4 colored" {
     "Colored bulbs: 1 × 10.00 m, 3 × 15.00 m",
   ]
   expect tab.texts(css("tbody tr")) == [
-    "L1 Fairy lights 10.00 m Not up New H2–H3 Stays up H2–H3 Take down Reused H2–H3",
-    "L2 Fairy lights 10.00 m Not up New H6–H7 Stays up H6–H7 Take down Reused H6–H7",
-    "L3 Fairy lights 10.00 m Not up New H1–H2 Stays up H1–H2 Take down Reused H1–H2",
-    "L4 Fairy lights 10.00 m Not up New H7–H8 Stays up H7–H8 Take down Reused H7–H8",
+    "L1 Fairy lights 10.00 m Not up New H2–H3 Stays up H2–H3 Stays up, unlit H2–H3 Stays up H2–H3",
+    "L2 Fairy lights 10.00 m Not up New H6–H7 Stays up H6–H7 Stays up, unlit H6–H7 Stays up H6–H7",
+    "L3 Fairy lights 10.00 m Not up New H1–H2 Stays up H1–H2 Stays up, unlit H1–H2 Stays up H1–H2",
+    "L4 Fairy lights 10.00 m Not up New H7–H8 Stays up H7–H8 Stays up, unlit H7–H8 Stays up H7–H8",
     "L5 Fairy lights 10.00 m Not up New H3–H4 Stays up H3–H4 Stays up H3–H4 Stays up H3–H4",
     "L6 Fairy lights 10.00 m Not up New H5–H6 Stays up H5–H6 Stays up H5–H6 Stays up H5–H6",
     "L7 Fairy lights 5.00 m Not up New H4–H5 Stays up H4–H5 Stays up H4–H5 Stays up H4–H5",
@@ -95,6 +95,36 @@ test "the example needs 7 fairy strings, 6 festoon and 4 colored" {
     "L16 Festoon bulbs 10.00 m Not up Not up Not up Not up New H4–P10",
     "L17 Festoon bulbs 10.00 m Not up Not up Not up Not up New H5–P11",
   ]
+}
+
+test "the baraat's card counts the four strings that stay up, unlit" {
+  tab = open_tab("/")
+  tab.click("Lights")
+  expect tab.texts(css(".changeover"))[3..] == [
+    "Day 4 Baraat Stays up 3 Stays up, unlit 4 Reused 2 Take down 6",
+    "Day 5 Reception New 2 Stays up 7 Reused 4",
+  ]
+  expect tab.texts(css(".totals")) == ["17 strings for 40 strands over the five days."]
+}
+
+test "a string waits for a later strand until that's removed, and Undo brings the wait back" {
+  waiting: List<Text> = [
+    "L1 Fairy lights 10.00 m New H1–H2 Stays up, unlit H1–H2 Stays up, unlit H1–H2 Stays up H1–H2 Take down",
+  ]
+  tab = open_with(lit_on([(1, 1, 2, 50), (4, 2, 1, 50)]))
+  tab.click("Lights")
+  expect tab.texts(css("tbody tr")) == waiting
+  expect tab.texts(css(".changeover"))[1] == "Day 2 Mehndi Stays up, unlit 1"
+  tab.click("Design")
+  tab.press("4")
+  tab.click(css(".lengths summary"))
+  tab.click(css(".strand-row"))
+  tab.click("Remove")
+  tab.click("Lights")
+  expect tab.texts(css("tbody tr"))
+    == ["L1 Fairy lights 10.00 m New H1–H2 Take down Not up Not up Not up"]
+  tab.click("Undo")
+  expect tab.texts(css("tbody tr")) == waiting
 }
 
 test "every string is listed, however many there are" {
