@@ -117,12 +117,13 @@ view Anchors() {
   </data_table.Table>
 }
 
-// The checks look only at the day's own design, so they count on the rest being gone.
+// The checks count on everything being gone but the day's own design and its unlit strings.
 view Preparations(changeovers: [Changeover], journeys: [Journey]) {
   live chores = stale_flowers(studio.plan, changeovers)
     + Fate.all.flat_map(
       fate => changeovers.flat_map(change => old_garlands(studio.plan, change, fate))
     )
+    + unlit_lights(studio.plan, journeys, studio.day)
     + spare_lights(journeys, studio.day)
     + spare_poles(studio.plan, studio.day)
 
@@ -196,6 +197,16 @@ fn spare_poles(plan: Plan, day: Day) -> List<Text> {
 
 fn take_down(things: Str, names: [Text]) -> List<Text> {
   if names.is_empty() { [] } else { ["Take down {things}: {names.join(", ")}."] }
+}
+
+fn unlit_lights(plan: Plan, journeys: [Journey], day: Day) -> List<Text> {
+  var names = List<Text>()
+  for position, journey in journeys {
+    hung = journey.unlit[day] else continue
+    names.push("{string_name(position)} at {ends_name(plan, hung.strand)}")
+  }
+
+  if names.is_empty() { [] } else { ["Leave up these lights, unlit: {names.join(", ")}."] }
 }
 
 fn spare_lights(journeys: [Journey], day: Day) -> List<Text> {

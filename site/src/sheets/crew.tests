@@ -2,7 +2,7 @@ import test_tabs { BrowserTab, css, open_tab }
 import ../rules/catenary { Curve }
 import ../rules/example { example_plan }
 import ../rules/fixtures {
-  Sketch, canopy, fairy_lights, hang, horse_route, marigold, six_poles, spot,
+  Sketch, canopy, fairy_lights, hang, horse_route, lit_on, marigold, six_poles, spot,
 }
 import ../rules/lights { light_strings }
 import ../rules/materials { Flower, Terms }
@@ -505,6 +505,49 @@ test "of two identical garlands the first stays up, unless the next day's sag di
   expect shown_chores(other) == ["Take down the orange marigold: P1–P2 (no. 1), P1–P2 (no. 2)."]
   expect shown_uses(other) == ["7 × 1.50 m, to be made 7 from day 1"]
   expect shown_store(other) == ["Orange marigold: 9 from day 1."]
+}
+
+test "the baraat's sheet leaves four strings up, unlit, and doesn't hang or total them" {
+  tab = open_sheet(example_plan(), 4)
+  expect tab.texts(css(".chores li", showing: "lights")) == [
+    "Leave up these lights, unlit: L1 at H2–H3, L2 at H6–H7, L3 at H1–H2, L4 at H7–H8.",
+    "Take down these lights: L9, L10, L11, L12, L13, L15.",
+    "Take down these lights, to hang elsewhere: L8, L14.",
+  ]
+  expect shown_uses(tab).filter(it => it.starts_with("L")).map(it => Text(it.cut(',').0))
+    == ["L5", "L7", "L6", "L8", "L14"]
+  tab.click("Design")
+  expect tab.texts(css(".lengths .total")) == ["In all 147.76 m"]
+}
+
+test "each day of a wait lists the string to leave up, and has nothing to hang" {
+  tab = open_sheet(lit_on([(1, 1, 2, 50), (4, 2, 1, 50)]), 1)
+  for day in [2, 3] {
+    tab.press("{day}")
+    expect shown_chores(tab) == ["Leave up these lights, unlit: L1 at H1–H2."]
+    expect tab.is_visible("Nothing is hung on this day.")
+  }
+
+  tab.press("4")
+  expect shown_chores(tab) == [] and shown_uses(tab) == ["L1, 10.00 m, stays up"]
+  tab.press("5")
+  expect shown_chores(tab) == ["Take down these lights: L1."]
+}
+
+test "a string that waited is given its new sag, and its new spares" {
+  expect open_sheet(lit_on([(1, 1, 2, 50), (3, 1, 2, 100)]), 3).texts(css(".strands tbody tr")) == [
+    "H1–H2 Fairy lights 1.00 m 3.97 m 9.29 m 0.00 m at H1 0.71 m at H2 L1, 10.00 m, stays up, new sag",
+  ]
+}
+
+test "a string that would hang in the horse's way is taken down, so the day is still clear" {
+  var plan = lit_on([(1, 3, 4, 200), (3, 3, 4, 200)])
+  hang(edit plan, 1, 2, 50, day: 1)
+  expect shown_chores(open_sheet(plan, 2)) == ["Leave up these lights, unlit: L1 at H3–H4."]
+  _ = plan.add_route(1, horse_route(1000))
+  tab = open_sheet(plan, 2)
+  expect shown_chores(tab) == ["Take down these lights: L1."]
+  expect tab.texts(css(".verdict"))[1] == "All clear"
 }
 
 test "a sheet with long names and large figures fits across A4, and on a phone" {
