@@ -63,6 +63,10 @@ fn strand_for(job: Job, day: Day) -> Strand {
   Strand { day, from: job.ends.0, to: job.ends.1, material: :lights(job.lamp), sag: job.sag }
 }
 
+pub fn unlit_on(journeys: [Journey], day: Day) -> List<Hung> {
+  journeys.filter_map(journey => journey.unlit[day])
+}
+
 // How it hangs on this day, if it's up.
 pub fn Journey.hanging(self, day: Day) -> Strand? {
   if @string.jobs[day] is some(job) { strand_for(job, day) } else { @unlit[day]?.strand }

@@ -8,6 +8,7 @@
 
 .shadow { stroke: var(--cast-shadow); stroke-width: 3; stroke-linecap: round; }
 .spare { opacity: 0.2; }
+.unlit { --glow: none; opacity: 0.5; }
 .pot { fill: #b8862d; stroke: #7a5415; }
 .pole { stroke: #7d3b22; stroke-linecap: round; }
 .ribbon { stroke: #eebd52; }

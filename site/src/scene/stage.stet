@@ -31,7 +31,13 @@ pub view Stage() {
       on.pointerleave={hand.leave()}
       on.wheel={hand.wheel(event)}
     >
-      <Decor camera={@camera} plan={studio.plan} day={studio.day} strands={studio.today.strands}>
+      <Decor
+        camera={@camera}
+        plan={studio.plan}
+        day={studio.day}
+        strands={studio.today.strands}
+        unlit={studio.unlit}
+      >
         for id in studio.plan.routes_on(studio.day) {
           if studio.plan.route(id) is some(route) {
             <Travelers camera={@camera} id={id} route={route}/>

@@ -1,7 +1,9 @@
-import test_tabs { BrowserTab, css }
+import json
+import test_tabs { BrowserTab, css, open_tab }
 import extra/gestures { Placement }
-import ../rules/fixtures { spot }
+import ../rules/fixtures { empty_plan, fairy_lights, hang, lit_on, spot }
 import ../rules/space { Point }
+import ../rules/yard { Anchor }
 import ../sample { gateway, open_with, point_to, saved }
 import ./camera { Camera, from_above, from_the_roof }
 
@@ -110,4 +112,75 @@ test "a drag follows the pointer when the picture is zoomed in" {
   tab.point_at(css("#courtyard"), to.x, to.y)
   tab.pointer_up()
   expect saved(tab).strands.get(1)?.sag == 200
+}
+
+const lights_middle = Point { x: 950.0, y: 0.0, z: 450.0 }
+
+// The lights H1–H2 sag 0.5 m on the first day and 1 m on the third, and the second is showing.
+fn open_wait() -> BrowserTab {
+  tab = open_with(lit_on([(1, 1, 2, 50), (3, 1, 2, 100)]))
+  tab.press("2")
+  tab
+}
+
+// The ends and the middle of the unlit string.
+fn unlit_dots(tab: BrowserTab) -> Text {
+  drawn = tab.attribute(css(".unlit .beads:first-child"), "d") else panic("none is drawn")
+  dots = drawn[1..].split('L').list()
+  "M{dots[0]}L{dots[14]}L{dots[28]}"
+}
+
+test "an unlit string is drawn with its last sag, on just the days of its wait" {
+  tab = open_wait()
+  points = [500.0, 1400.0].map(x => Point { x, y: 0.0, z: 500.0 })
+  for (screen, angle) in [("Design", from_the_roof), ("Crew sheet", from_above)] {
+    tab.click(screen)
+    for day in 1..=5 {
+      tab.press("{day}")
+      expect tab.count(css(".unlit")) == Int(day == 2)
+    }
+
+    tab.press("2")
+    expect unlit_dots(tab)
+      == Camera(empty_plan().yard, angle, Placement {}).path([points[0], lights_middle, points[1]])
+  }
+}
+
+test "an unlit string can't be selected, and isn't totaled or copied with its day" {
+  tab = open_wait()
+  point_to(tab, lights_middle)
+  tab.pointer_down()
+  tab.pointer_up()
+  expect tab.count(css(".inspector, .strand-handle, .lengths")) == 0
+  tab.press("5")
+  tab.click("Copy another day")
+  tab.click("Day 2, Mehndi")
+  expect saved(tab).strands.values().map(it => it.day) == [0, 2]
+
+  // The same place selects it on the day when it's lit.
+  tab.press("1")
+  point_to(tab, lights_middle)
+  tab.pointer_down()
+  tab.pointer_up()
+  expect tab.texts(css(".inspector h2")) == ["Fairy lights H1–H2"]
+}
+
+test "an unlit string follows a hook that's dragged, until another tab saves a different plan" {
+  tab = open_wait()
+  tab.click("From above")
+  point_to(tab, Point { x: 1400.0, y: 0.0 }, angle: from_above)
+  tab.pointer_down()
+  point_to(tab, Point { x: 1700.0, y: 0.0 }, angle: from_above)
+  camera = Camera(empty_plan().yard, from_above, Placement {})
+  expect unlit_dots(tab) == camera.path([500.0, 1100.0, 1700.0].map(x => Point { x, y: 0.0 }))
+
+  // Its string hangs from a hook that the dragged plan doesn't have.
+  var plan = lit_on([])
+  hook = plan.add_anchor(Anchor { kind: :hook, spot: spot(100, 0), height: 500 })
+  for day in [0, 2] {
+    hang(edit plan, 1, hook, 50, day: day, material: fairy_lights)
+  }
+
+  open_tab("/").store(:local, "wedding", json.encode(plan))
+  expect unlit_dots(tab) == camera.path([500.0, 300.0, 100.0].map(x => Point { x, y: 0.0 }))
 }

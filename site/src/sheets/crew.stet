@@ -8,7 +8,7 @@ import ../rules/changeover { Changeover, Discard, Fate, changeover_for }
 import ../rules/flowers { bundle_for }
 import ../rules/hanging { Hung }
 import ../rules/inventory { Garlands, Place }
-import ../rules/journey { Journey, light_journeys }
+import ../rules/journey { Journey, light_journeys, unlit_on }
 import ../rules/lights { string_for, string_name }
 import ../rules/materials { Flower }
 import ../rules/plan { Day, Plan }
@@ -43,14 +43,14 @@ pub view CrewSheet() {
         <span><b>"Headroom wasn't checked."</b>" This day has no route."</span>
       </p>
     }
-    <div class="layout"><GroundPlan/><Anchors/></div>
+    <div class="layout"><GroundPlan unlit={unlit_on(@journeys, studio.day)}/><Anchors/></div>
     <Preparations changeovers={@changeovers} journeys={@journeys}/>
     <Strands changeovers={@changeovers} journeys={@journeys}/>
     <Store changeovers={@changeovers}/>
   </article>
 }
 
-view GroundPlan() {
+view GroundPlan(unlit: [Hung]) {
   live lens = Camera(studio.plan.yard, from_above, Placement {})
 
   <svg
@@ -59,12 +59,18 @@ view GroundPlan() {
     role="img"
     aria-label="The courtyard from above, with north at the top"
   >
-    <Decor camera={@lens} plan={studio.plan} day={studio.day} strands={studio.today.strands}>
+    <Decor
+      camera={@lens}
+      plan={studio.plan}
+      day={studio.day}
+      strands={studio.today.strands}
+      unlit={unlit}
+    >
       <text class="north" x={camera.width - 8.0} y="22">"↑ N"</text>
     </Decor>
     <Warnings camera={@lens} plan={studio.plan} problems={studio.today.problems}/>
     for id, anchor in studio.plan.anchors key id {
-      if studio.plan.is_in_use(id, studio.day) {
+      if studio.plan.is_in_use(id, studio.day) or unlit.any(it => it.strand.is_tied_to(id)) {
         <g class="tag" transform={@lens.dot(anchor.tip()).translation()}>
           <circle r="20"/>
           <text y="6">{studio.plan.anchor_name(id)}</text>

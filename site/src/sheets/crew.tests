@@ -526,6 +526,7 @@ test "each day of a wait lists the string to leave up, and has nothing to hang" 
     tab.press("{day}")
     expect shown_chores(tab) == ["Leave up these lights, unlit: L1 at H1–H2."]
     expect tab.is_visible("Nothing is hung on this day.")
+    expect tab.texts(css(".tag")) == ["H1", "H2"]
   }
 
   tab.press("4")

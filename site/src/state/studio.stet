@@ -3,6 +3,8 @@ import storage
 import extra/undo
 import widgets/toasts
 import ../rules/example { example_plan }
+import ../rules/hanging { hang }
+import ../rules/journey { light_journeys, unlit_on }
 import ../rules/plan { Day, Id, Plan, day_count }
 import ../rules/survey { survey }
 
@@ -28,6 +30,11 @@ pub var day = Day(@surveys.find_where(it => not it.problems.is_empty()) else 0)
 
 pub live ceremony = @plan.ceremonies[@day]
 pub live today = survey(@plan, @day)
+
+// Which strings wait depends on all five days, so like `surveys`, it's settled when a drag ends.
+// Until then they just follow their anchors.
+live journeys = light_journeys(@store.value)
+pub live unlit = unlit_on(@journeys, @day).map(it => hang(@plan, it.id, it.strand))
 
 // Undo or another tab can take away what was chosen.
 pub live selection: Item? = match @chosen {
