@@ -88,7 +88,8 @@ The brief left some of this open. What was decided here is in italics.
 15. *A string doesn't wait where it would be in the way. Rules 2 and 5 outrank rule 14, so it
     comes down on the gap's first day if, on any day of the gap, it would be too low for a route,
     on the ground, against a pole that's up, or touching a strand. Of two waiting strings that would
-    touch, the lower-numbered stays. So Checks never has an unlit string to report.*
+    touch, the lower-numbered stays. So Checks never has an unlit string to report. It does count one
+    in the headroom to spare, and with no route the crew sheet says that headroom wasn't checked.*
 
 These must always hold:
 

@@ -1,7 +1,7 @@
 import json
 import test_tabs { css, open_tab }
 import ./rules/example { example_plan }
-import ./rules/fixtures { add_pole, empty_plan, fairy_lights, hang, horse_route, spot }
+import ./rules/fixtures { add_pole, empty_plan, fairy_lights, hang, horse_route, lit_on, spot }
 import ./rules/plan { Id }
 import ./rules/route { Route }
 import ./rules/yard { Anchor }
@@ -276,4 +276,15 @@ test "the room to spare is that of the tightest crossing" {
   _ = plan.add_route(0, horse_route(1000).taken_by(:guests))
   expect open_with(plan).texts(css(".all-clear"))
     == ["Nothing touches. Headroom is checked at 4 crossings, with at least 0.45 m to spare."]
+}
+
+test "the room to spare counts a string that's left up, unlit" {
+  // The second day's own garland is well away from the horse.
+  var plan = lit_on([(1, 3, 4, 140), (3, 3, 4, 140)])
+  hang(edit plan, 1, 5, 20, day: 1)
+  _ = plan.add_route(1, horse_route(1000))
+  tab = open_with(plan)
+  tab.press("2")
+  expect tab.texts(css(".all-clear"))
+    == ["Nothing touches. Headroom is checked at 1 crossing, with at least 0.07 m to spare."]
 }

@@ -1,6 +1,7 @@
 // What the day's design comes to: what's wrong with it, and how much of each material it takes.
 import icons { Icon }
 import widgets/toasts
+import ../rules/headroom { clearances_of }
 import ../rules/materials { Material, all_materials }
 import ../rules/survey { Problem, mending_sag }
 import ../scene/strands { Swatch }
@@ -30,9 +31,12 @@ pub view Checks() {
 }
 
 fn all_clear() -> Text {
-  tightest = studio.today.clearances.map(it => it.height - it.needed).min()
+  // An unlit string that a drag has made too low comes down when the drag ends.
+  unlit = studio.unlit.flat_map(it => clearances_of(studio.plan, it)).filter(it => it.is_enough())
+  clearances = studio.today.clearances + unlit
+  tightest = clearances.map(it => it.height - it.needed).min()
     else return "Nothing touches, and no strand crosses a route."
-  count = studio.today.clearances.size.with_noun("crossing", "crossings")
+  count = clearances.size.with_noun("crossing", "crossings")
   "Nothing touches. Headroom is checked at {count}, with at least {meters(tightest)} to spare."
 }
 

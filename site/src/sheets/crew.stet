@@ -24,6 +24,7 @@ import ./paging { one_page }
 
 pub view CrewSheet() {
   live journeys = light_journeys(studio.plan)
+  live unlit = unlit_on(@journeys, studio.day)
   live changeovers = Flower.all.map(flower => changeover_for(studio.plan, flower, studio.day))
 
   <article class="sheet">
@@ -38,12 +39,12 @@ pub view CrewSheet() {
       (title, detail) = describe(studio.plan, problem)
       <p class="alert danger"><span><b>"{title}."</b>" "<Phrase text={detail}/></span></p>
     }
-    if not studio.today.has_route and not studio.today.strands.is_empty() {
+    if not studio.today.has_route and not (studio.today.strands.is_empty() and @unlit.is_empty()) {
       <p class="alert warning">
         <span><b>"Headroom wasn't checked."</b>" This day has no route."</span>
       </p>
     }
-    <div class="layout"><GroundPlan unlit={unlit_on(@journeys, studio.day)}/><Anchors/></div>
+    <div class="layout"><GroundPlan unlit={@unlit}/><Anchors/></div>
     <Preparations changeovers={@changeovers} journeys={@journeys}/>
     <Strands changeovers={@changeovers} journeys={@journeys}/>
     <Store changeovers={@changeovers}/>

@@ -526,13 +526,14 @@ test "each day of a wait lists the string to leave up, and has nothing to hang" 
     tab.press("{day}")
     expect shown_chores(tab) == ["Leave up these lights, unlit: L1 at H1–H2."]
     expect tab.is_visible("Nothing is hung on this day.")
+    expect tab.texts(css(".sheet .alert")) == [unchecked]
     expect tab.texts(css(".tag")) == ["H1", "H2"]
   }
 
   tab.press("4")
   expect shown_chores(tab) == [] and shown_uses(tab) == ["L1, 10.00 m, stays up"]
   tab.press("5")
-  expect shown_chores(tab) == ["Take down these lights: L1."]
+  expect shown_chores(tab) == ["Take down these lights: L1."] and not tab.is_visible(unchecked)
 }
 
 test "a string that waited is given its new sag, and its new spares" {
