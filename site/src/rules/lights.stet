@@ -334,7 +334,7 @@ fn job_for(plan: Plan, id: Id, strand: Strand, lamp: Lamp) -> Job {
   Job { strand: id, day: strand.day, lamp, ends: strand.ends(), sag: strand.sag, length }
 }
 
-spec fn is_from(job: Job, plan: Plan) -> Bool {
+pub spec fn is_from(job: Job, plan: Plan) -> Bool {
   plan.strands.get(job.strand) is some(strand)
     and strand.material == :lights(job.lamp)
     and (job.day, job.sag) == (strand.day, strand.sag)

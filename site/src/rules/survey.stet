@@ -113,7 +113,7 @@ pub fn survey(plan: Plan, day: Day) -> Survey {
 }
 
 // Each strand counts with its own thickness.
-spec fn runs_into(plan: Plan, one: Strand, other: Strand) -> Bool {
+pub spec fn runs_into(plan: Plan, one: Strand, other: Strand) -> Bool {
   reach = F64(thickness(one.material)) + F64(thickness(other.material))
   touch_point(plan.curve(one), plan.curve(other), reach) is not none
 }
@@ -131,7 +131,7 @@ spec fn is_off_the_ground(plan: Plan, strand: Strand) -> Bool {
   height_of(plan.curve(strand).lowest()) > thickness(strand.material)
 }
 
-spec fn is_up(plan: Plan, day: Day, pole: Id) -> Bool {
+pub spec fn is_up(plan: Plan, day: Day, pole: Id) -> Bool {
   plan.anchors.get(pole)?.kind == :pole and any _, strand in plan.strands {
     strand.day == day and (strand.from == pole or strand.to == pole)
   }
@@ -331,7 +331,7 @@ pub fn fits_among(plan: Plan, hung: Hung, strands: [Hung]) -> Bool {
 }
 
 // Whether this strand could take the place of the one that has this number.
-spec fn is_faultless(plan: Plan, id: Id, strand: Strand) -> Bool {
+pub spec fn is_faultless(plan: Plan, id: Id, strand: Strand) -> Bool {
   is_off_the_ground(plan, strand)
     and (every pole, _ in plan.anchors { not is_snagged(plan, strand, pole) })
     and (every _, procession in plan.processions {

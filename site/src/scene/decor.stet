@@ -10,7 +10,14 @@ import ./strands { Beads }
 const pieces_in_a_strand = 28
 
 // The children are drawn over the floor, and behind the poles and the strands.
-pub view Decor(camera: Camera, plan: Plan, day: Day, strands: [Hung], unlit: [Hung], children: view()) {
+pub view Decor(
+  camera: Camera,
+  plan: Plan,
+  day: Day,
+  strands: [Hung],
+  unlit: [Hung],
+  children: view(),
+) {
   <Haveli camera={camera} yard={plan.yard}>
     for id, procession in plan.processions key id {
       if procession.day == day { <Carpet route={procession.route}/> }
@@ -29,7 +36,11 @@ pub view Decor(camera: Camera, plan: Plan, day: Day, strands: [Hung], unlit: [Hu
     }
     for hung in (strands + unlit).sorted_by(it => camera.nearness(it.curve.point_across(0.5))) {
       <g class.unlit={unlit.any(it => it.id == hung.id)}>
-        <Beads path={strand_path(camera, hung)} material={hung.strand.material} scale={camera.scale}/>
+        <Beads
+          path={strand_path(camera, hung)}
+          material={hung.strand.material}
+          scale={camera.scale}
+        />
       </g>
     }
   </g>
