@@ -118,6 +118,10 @@ pub fn light_journeys(plan: Plan) -> List<Journey> {
     prove every it in earlier { it.waits_when_it_can(plan, journeys) } by {
       more_strings_excuse_more(it, plan, earlier, journeys)
     }
+
+    prove every it in journeys {
+      identical(it, journey) or any old_one in earlier { identical(it, old_one) }
+    }
   }
 
   journeys
