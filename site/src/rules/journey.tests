@@ -1,4 +1,5 @@
-import ./fixtures { add_pole, horse_route, lit_on }
+import ./fixtures { add_pole, fairy_lights, hooks_and_poles, horse_route, lit_on, marigold }
+import ./survey { survey }
 
 fn rota(plan: Plan) -> List<Text> {
   light_journeys(plan).map(it => List.filled_by(day_count, day => it.step(day).name).join(" "))
@@ -71,4 +72,64 @@ test "a string isn't left on the ground, or touching another that waits" {
   expect rota(lit_on([(1, 3, 4, 550), (3, 3, 4, 50)])) == ["new taken_down reused taken_down idle"]
   expect rota(lit_on([(1, 1, 2, 50), (1, 1, 2, 50), (3, 1, 2, 50), (3, 1, 2, 120)]))
     == ["new unlit resagged taken_down idle", "new taken_down reused taken_down idle"]
+}
+
+// With few spans and sags, many strings are wanted again, and many are in each other's way.
+type Span = Int where 0 <= it <= 4
+type Depth = Int where 0 <= it <= 2
+data Swag { days: [Bool; day_count], span: Span, depth: Depth, is_lit: Bool }
+type Swags = List<Swag> where 2 <= it.size <= 6
+
+fn plan_of(swags: [Swag], horse_day: Day) -> Plan {
+  var plan = hooks_and_poles()
+  for it in swags {
+    (from, to) = [(1, 2), (4, 3), (5, 6), (1, 6), (5, 2)][it.span]
+    material = if it.is_lit { fairy_lights } else { marigold }
+    for day, is_hung in it.days {
+      if is_hung {
+        fixtures.hang(edit plan, from, to, 50 + it.depth * 70, day: day, material: material)
+      }
+    }
+  }
+
+  _ = plan.add_route(horse_day, horse_route(1000))
+  plan
+}
+
+// The model hangs each waiting string as a strand of the design, and asks Checks about it.
+test "a string waits for just the gaps that it could hang through as a strand" (
+  swags: Swags,
+  horse_day: Day,
+) {
+  plan = plan_of(swags, horse_day)
+  var hanging = copy plan
+  (strings, journeys) = (light_strings(plan), light_journeys(plan))
+  expect journeys.map(it => it.string) == strings
+  for position, string in strings {
+    var expected: [Strand?; day_count] = [none; day_count]
+    jobs = string.jobs.filter_map(job => plan.strands.get(try job?.strand))
+    for at in 1..jobs.size {
+      (last, next) = (jobs[at - 1], jobs[at])
+      (from, to) = last.ends()
+      var trial = copy hanging, is_fine = next.is_tied_to(from) and next.is_tied_to(to)
+      for day in last.day + 1..next.day {
+        // Anchors 1 to 4 are the hooks.
+        if [from, to].any(it => it > 4 and not plan.is_in_use(it, day)) { is_fine = false }
+        id = fixtures.hang(edit trial, from, to, last.sag, day: day, material: last.material)
+        if survey(trial, day).problems.any(it => it.strands().has(id)) { is_fine = false }
+      }
+
+      if not is_fine { continue }
+      hanging = trial
+      for day in last.day + 1..next.day { expected[day] = Strand { ..last, day, from, to } }
+    }
+
+    for day in 0..day_count {
+      expect journeys[position].unlit[day]?.strand == expected[day]
+    }
+  }
+
+  for day in 0..day_count {
+    expect survey(hanging, day).problems.size == survey(plan, day).problems.size
+  }
 }
