@@ -92,6 +92,10 @@ spec fn Journey.waits_when_it_can(self, plan: Plan, others: [Journey]) -> Bool {
   }
 }
 
+spec fn all_wait_when_they_can(plan: Plan, journeys: [Journey]) -> Bool {
+  every journey in journeys { journey.waits_when_it_can(plan, journeys) }
+}
+
 // There's one for each of the plan's strings, in their order.
 pub fn light_journeys(plan: Plan) -> List<Journey> {
   // The strings that are bought, and the strand that each one gets, are just as they were booked.
@@ -102,29 +106,35 @@ pub fn light_journeys(plan: Plan) -> List<Journey> {
   claim are_apart(plan, result)
 
   // None is taken down and put back in the same place without one of those reasons.
-  claim every journey in result { journey.waits_when_it_can(plan, result) }
+  claim all_wait_when_they_can(plan, result)
 
   designs = List.filled_by(day_count, day => hang_all(plan, day))
   var journeys = List<Journey>()
   for string in light_strings(plan) {
     invariant every it in journeys { it.does_no_harm(plan) }
-    invariant every it in journeys { it.waits_when_it_can(plan, journeys) }
+    invariant all_wait_when_they_can(plan, journeys)
     invariant are_apart(plan, journeys)
 
     spec earlier = journeys
-    journey = follow(string, plan, designs, journeys)
-    journeys.push(journey)
-    proof more_strings_excuse_more(journey, plan, earlier, journeys)
-    prove every it in earlier { it.waits_when_it_can(plan, journeys) } by {
-      more_strings_excuse_more(it, plan, earlier, journeys)
-    }
-
-    prove every it in journeys {
-      identical(it, journey) or any old_one in earlier { identical(it, old_one) }
-    }
+    journeys.push(follow(string, plan, designs, journeys))
+    proof none_is_owed_a_wait(plan, earlier, journeys)
   }
 
   journeys
+}
+
+// One more string can only be one more reason to come down.
+proof fn none_is_owed_a_wait(plan: Plan, earlier: [Journey], journeys: [Journey]) {
+  require journeys.size == earlier.size + 1
+    and every at in 0..earlier.size { identical(journeys[at], earlier[at]) }
+  require all_wait_when_they_can(plan, earlier)
+    and journeys[earlier.size].waits_when_it_can(plan, earlier)
+  claim all_wait_when_they_can(plan, journeys)
+
+  proof more_strings_excuse_more(journeys[earlier.size], plan, earlier, journeys)
+  prove every at in 0..earlier.size { journeys[at].waits_when_it_can(plan, journeys) } by {
+    more_strings_excuse_more(earlier[at], plan, earlier, journeys)
+  }
 }
 
 proof fn more_strings_excuse_more(journey: Journey, plan: Plan, fewer: [Journey], more: [Journey]) {
