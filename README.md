@@ -21,12 +21,13 @@ It opens on an example wedding, with two mistakes left in the baraat.
   that works, and *Rehearse* walks the horse up to whatever is in its way.
 - **Flowers** has each day's delivery. Enter the florist's stock lengths, freshness and prices there,
   and each flower's allowance for tying.
-- **Lights** follows each string through the five days: new, staying up, reused or taken down. The
-  lights' allowance is entered there.
+- **Lights** follows each string through the five days: new, staying up (lit or unlit), reused or
+  taken down. The lights' allowance is entered there.
 - **Crew sheet** is one day on paper. It says where the stale flowers are, which garlands to leave up,
-  take down or remake, and which lights and poles to take down. Then it gives each strand's spares,
-  the days that each garland's lengths came on, and what's left in store. Garlands of one flower
-  between the same anchors are told apart by their sag, and identical ones as "no. 1" and "no. 2".
+  take down or remake, which lights to leave up unlit, and which lights and poles to take down. Then
+  it gives each strand's spares, each light string's length, the days that each garland's lengths
+  came on, and what's left in store. Garlands of one flower between the same anchors are told apart
+  by their sag, and identical ones as "no. 1" and "no. 2".
 
 The plan is saved in the browser as you work. The Plan menu saves it to a file, resizes the courtyard
 or starts afresh, and Help lists the keys. Backspace and Delete remove nothing while a menu is open.
@@ -82,9 +83,10 @@ The brief left some of this open. What was decided here is in italics.
 14. **A light string with no job stays up, unlit,** if its next job is between the same two anchors
     (either way round), and both are there anyway on every day of the wait. A hook always is, and a
     pole is when that day's design uses it. It keeps its last sag, and waits for the whole gap or
-    else comes down on the gap's first day. It isn't part of those days' designs, so it isn't
-    totaled, copied or selected there. Rule 6 shares out the strings first, and a wait changes none
-    of that.
+    else comes down on the gap's first day. It's drawn faintly, but isn't part of those days'
+    designs, so it isn't totaled, copied or selected there. Rule 6 shares out the strings first, and
+    a wait changes none of that. *During a drag it follows its anchors, and whether it still waits is
+    settled when the drag ends.*
 15. *A string doesn't wait where it would be in the way. Rules 2 and 5 outrank rule 14, so it
     comes down on the gap's first day if, on any day of the gap, it would be too low for a route,
     on the ground, against a pole that's up, or touching a strand. Of two waiting strings that would
@@ -109,6 +111,8 @@ These must always hold:
 
 - **A short strand can hide in a tie.** A meter is let off at a shared anchor, so a 70 cm strand can
   lie against a longer one for its whole length and not be reported.
+- **Strings are shared out with no thought of waiting.** After a gap, a span may get a different
+  string from the one that could have waited there, and two that waited together may swap sags.
 - **A pole has ties at one height.** A second pole in the same place is reported, since its strands
   run into the taller one.
 - **A damaged save can't be got back from the page.** It warns and shows the example. At the next
@@ -134,8 +138,10 @@ the proofs say what's done with its answers. Each row says where its proof stops
 | A garland stays up exactly when it's paired with one of the day before whose lengths are all fresh, and it keeps those lengths. The two have the same flower, anchors and sag. | That identical garlands do get paired, either way round and first with first. |
 | No garland is made of later lengths while older ones are left in store, and nothing is ordered while any are left there. | Which garland chooses first. This and the pairing are compared with a crew that handles each length by itself. |
 | The order has a line for each flower that a day needs, with its cost. Its reused counts are what that day's garlands hold. | That no line is there twice, the order of the lines, and the totals. |
-| Every garland of the day before is in just one list: to leave up, with the same lengths and a place in the day's design, to take down, or to remake. A delivery is thrown out on just the first morning that it's stale, and the lengths listed in its garlands and in store are all of it. A light string is due to come down exactly when it hung the day before and doesn't stay up. | The list of poles to take down, and putting all of these into the crew's words. |
-| Every strand of lights gets a string to itself on its day, of the right kind and long enough, with both allowances. Each string is the fewest whole steps that reach its longest job, and every job is a strand of the plan. No more strings of a kind are bought than hang on its busiest day. A string is said to stay up exactly when it hung between the same anchors the day before. None comes down or moves while another of its kind goes up in its place. | That no sag is changed for nothing, since a string with a new sag counts as staying up. Also which spare string is chosen, and that no strand gets two. |
+| Every garland of the day before is in just one list: to leave up, with the same lengths and a place in the day's design, to take down, or to remake. A delivery is thrown out on just the first morning that it's stale, and the lengths listed in its garlands and in store are all of it. Every light string that hung the day before, lit or not, is either still up between the same anchors or due to come down, and never both. | The list of poles to take down, and putting all of these into the crew's words. |
+| Every strand of lights gets a string to itself on its day, of the right kind and long enough, with both allowances. Each string is the fewest whole steps that reach its longest job, and every job is a strand of the plan. No more strings of a kind are bought than hang on its busiest day. None comes down or moves while another of its kind goes up in its place. | That no sag is changed for nothing from one day's job to the next day's. Also which spare string is chosen, and that no strand gets two. |
+| Waiting changes no string and no job. A string is said to stay up exactly when it hung between the same anchors the day before, lit or not, and to have a new sag exactly when that differs. It's unlit only for a whole gap between two jobs on the same anchors, with its last sag. | That an unlit string is left out of totals and copies, and can't be selected. |
+| On each day of a wait both anchors are there anyway, and the string passes that day's checks: headroom, the ground, poles, the day's strands and the other unlit strings. A string that meets all of that for a whole gap does wait. | The geometry of those checks, as above, and which of two that would touch stays. The waits are compared with hanging each string as a strand and asking Checks. |
 | Every strand has two different anchors that exist, every pole is inside the courtyard, and every hook is on a wall. A hook that's moved to a wall is on that one. Clearing a day removes all of its strands and routes, and none of another's. | That a damaged save or file is refused, which is checked as each is read. Also resizing and Undo. |
 | Copying a day removes or changes no route, and adds none if the day already has one. | That it copies the strands, and the routes for a day with none. Also telling when it changes nothing. |
 | | Rehearse, including that nobody is walked into a low strand of a generated design. |
@@ -153,7 +159,7 @@ with 440 side by side about three.
 
 | In site/src | |
 |-|-|
-| rules/ | The plan, the geometry, the ordering and the changeover, with no vars or views |
+| rules/ | The plan, the geometry, the ordering, the changeover and the waits, with no vars or views |
 | state/ | The saved plan and Undo, the tools, the pointer, the view and the rehearsal |
 | scene/ | The picture of the courtyard, and the arithmetic of pointing at it |
 | panels/ | The controls round the picture |
