@@ -1,5 +1,5 @@
 import ./fixtures { add_pole, empty_plan, fairy_lights, hang }
-import ./journey { light_journeys }
+import ./journey { Journey, light_journeys }
 import ./materials { Allowance }
 
 // Poles 1 to 4 stand in a row, at 0, 4, 10 and 20 m.
@@ -257,6 +257,13 @@ fn plan_of(repeats: [Repeat]) -> Plan {
   plan
 }
 
+// A string that's back from a wait stays up too, but it was given its job as a spare.
+fn has_waited(journey: Journey, day: Day) -> Bool { day > 0 and journey.step(day - 1) == :unlit }
+
+fn is_kept(journey: Journey, day: Day) -> Bool {
+  journey.step(day) is :stays | :resagged and not has_waited(journey, day)
+}
+
 test "between two anchors, as many stay up as the lesser of the two days' counts" (
   repeats: List<Repeat>,
 ) {
@@ -266,8 +273,18 @@ test "between two anchors, as many stay up as the lesser of the two days' counts
       day => repeats.count(other => (other.day, other.near, other.far) == (day, it.near, it.far))
     )
     there = journeys.filter(journey => journey.string.jobs[it.day]?.ends == (it.near, it.far))
-    expect there.count(journey => journey.step(it.day) is :stays | :resagged) == counts.min()
+    expect there.count(journey => is_kept(journey, it.day)) == counts.min()
   }
+}
+
+test "a string that's back from a wait stays up beside one that was lit the day before" {
+  var plan = four_poles()
+  for (day, sag) in [(0, 50), (0, 120), (1, 120), (2, 50), (2, 120)] {
+    light(edit plan, day, 1, 3, sag: sag)
+  }
+
+  expect rota(plan)
+    == ["1500: new stays stays taken_down idle", "1500: new unlit stays taken_down idle"]
 }
 
 // What a string would be bought as if the wedding ended before this day, in steps of 5 m.
@@ -281,7 +298,7 @@ test "a strand gets the shortest spare that reaches, or the longest, or else a n
   journeys = light_journeys(plan_of(repeats))
   for day in 0..day_count {
     // Each choice is a strand's length and its string's length so far, which is 0 for a new one.
-    free = journeys.filter(it => it.step(day) is not :stays | :resagged).map(it => it.string)
+    free = journeys.filter(it => not is_kept(it, day)).map(it => it.string)
     chosen = free.filter_map(it => (try it.jobs[day]?.length, length_before(it, day))).sorted()
 
     var spares = free.map(it => length_before(it, day)).filter(it => it > 0).sorted()
@@ -321,8 +338,11 @@ test "no string is given a new sag while one that could do that goes to its old 
       has_spare = strings.any(it => it.jobs[day] is none and it.length >= job.length)
       for other in journeys {
         if other.string.jobs[day]?.sag != before.sag { continue }
-        if other.string.length >= job.length { expect other.step(day) == :stays }
-        if has_spare { expect other.step(day) is :stays | :resagged }
+        if other.string.length >= job.length {
+          expect is_kept(other, day) and other.step(day) == :stays
+        }
+
+        if has_spare { expect is_kept(other, day) }
       }
     }
   }
