@@ -121,39 +121,72 @@ These must always hold:
 
 ## What's proved, and what's only tested
 
-The claims are in site/src/rules, and are about calls that return. The geometry is only tested, so
-the proofs say what's done with its answers. Each row says where its proof stops.
+What's proved holds for every plan, and what's tested holds for the plans that were tried. The claims
+are in site/src/rules. They say that an answer is right, and don't rule out a crash or a long wait.
+Two gaps apply to all of them:
+
+- **The geometry is only tested:** the shape and length of a curve, how thick a strand is, and where
+  it crosses a route or meets a strand, a pole or the ground. Tests compare these with textbook values
+  and with measuring along generated strands. The proofs take those measurements on trust.
+- **What the page shows is only tested,** including its drawings, its words, and that each screen
+  asks about the right day and flower.
+
+### The checks
 
 | Proved | Only tested |
 |-|-|
-| A strand's length is its curve's, rounded up to a centimeter. | The curve, its sag, its length and its lowest point, which are compared with textbook values and with measuring along generated curves. Also the totals by material. |
-| A day is called clear only if it has a route, and every crossing that was found, of each of its strands with each of its routes, has that route's headroom. No leg of a route is skipped, and no height is rounded up, beyond 0.0001 mm. | Finding where a strand is over a leg, and its height there. That's compared with a walk along generated strands, over routes of any width with up to 12 stops. |
-| A day is called clear only if every two of its strands were searched for a touch, each with its own thickness, and none was found. It makes no difference which of the two is taken first. No more than a meter is marked off as a tie, and only at a shared end. | The search, and that it skips just the part that's marked off and pairs that are too far apart. It's compared with measuring between points along both strands. |
-| A day is called clear only if none of its strands was found on the ground or against a pole that's up, and no such pole was found in a route. | Measuring those distances, and the thicknesses of strands. |
-| No problem is listed unless one of those checks found it, for a strand or a route of that day. | That a day with several problems lists them all, and the figures and words of each. |
-| A sag that Fix finds passes all of those checks for its strand, and it finds none only if no whole centimeter from 0.05 m to 6.00 m passes them. | That it's the nearest, and a step of 5 cm where one works. Also that both strands of a touch are tried. |
+| A strand's length is its curve's, rounded up to a centimeter. | The totals by material. |
+| A day is "All clear" only if it has a route, and each strand has the headroom wherever it crosses each of the day's routes. No part of a route is skipped, and no height is rounded up by more than 0.0001 mm. Any route counts, even one that's a single spot. | |
+| A day is "All clear" only if every two of its strands were checked, and don't touch. No more than a meter is let off for a tie, and only at an end that they share. | That the search for a touch skips nothing else. |
+| A day is "All clear" only if no strand is on the ground or against a pole that's up, and no such pole is in a route. | |
+| Every problem that's listed comes from one of those checks, on that day. | That a day with several problems lists them all, and the figures of each. |
+| A sag that Fix finds passes all of those checks for its strand. It finds none only if no whole centimeter from 0.05 m to 6.00 m would pass. | That it's the nearest, and a step of 5 cm where one works. That both strands of a touch are tried. |
+| | That Rehearse stops before a low strand. |
+
+### Flowers
+
+| Proved | Only tested |
+|-|-|
 | Each garland takes the fewest whole stock lengths of its own flower that reach its length and both allowances. A day's new and reused lengths add up to exactly what its garlands take. | |
-| A strand's length and its two spares add up to exactly what's supplied, and neither is less than the allowance. A garland's are halves, with any odd centimeter at the lower-numbered anchor. Lights have just the allowance there. | |
-| On each day, every length delivered so far is in one garland, in store or thrown out. None hangs or is kept after the last fresh day that was entered for its flower, and none is thrown out sooner. Each garland of the design is there once, with all of its lengths. | |
-| A garland stays up exactly when it's paired with one of the day before whose lengths are all fresh, and it keeps those lengths. The two have the same flower, anchors and sag. | That identical garlands do get paired, either way round and first with first. |
-| No garland is made of later lengths while older ones are left in store, and nothing is ordered while any are left there. | Which garland chooses first. This and the pairing are compared with a crew that handles each length by itself. |
+| A garland's length and its two spares add up to exactly what's supplied, and neither spare is less than the allowance. They're halves, with any odd centimeter at the lower-numbered anchor. | |
+| On each day, every stock length delivered so far is in one garland, in store or thrown out. None hangs or is kept after its last fresh day, and none is thrown out sooner. Each garland of the design has all of its lengths. | |
+| A garland stays up only if the day before had one with the same flower, anchors and sag, whose lengths are all still fresh. It keeps those lengths. | That every garland which could stay up is matched with its like from the day before, either way round and in the order strung. Once it's matched, staying up is proved. |
+| No garland is made of newer lengths while older ones are left in store, and nothing is ordered while any are left there. | Which garland chooses first. |
 | The order has a line for each flower that a day needs, with its cost. Its reused counts are what that day's garlands hold. | That no line is there twice, the order of the lines, and the totals. |
-| Every garland of the day before is in just one list: to leave up, with the same lengths and a place in the day's design, to take down, or to remake. A delivery is thrown out on just the first morning that it's stale, and the lengths listed in its garlands and in store are all of it. Every light string that hung the day before, lit or not, is either still up between the same anchors or due to come down, and never both. | The list of poles to take down, and putting all of these into the crew's words. |
-| Every strand of lights gets a string to itself on its day, of the right kind and long enough, with both allowances. Each string is the fewest whole steps that reach its longest job, and every job is a strand of the plan. No more strings of a kind are bought than hang on its busiest day. None comes down or moves while another of its kind goes up in its place. | That no sag is changed for nothing from one day's job to the next day's. Also which spare string is chosen, and that no strand gets two. |
-| Waiting changes no string and no job. A string is said to stay up exactly when it hung between the same anchors the day before, lit or not, and to have a new sag exactly when that differs. It's unlit only for a whole gap between two jobs on the same anchors, with its last sag. | That an unlit string is left out of totals and copies, and can't be selected. |
-| On each day of a wait both anchors are there anyway, and the string passes that day's checks: headroom, the ground, poles, the day's strands and the other unlit strings. A string that meets all of that for a whole gap does wait. | The geometry of those checks, as above, and which of two that would touch stays. The waits are compared with hanging each string as a strand and asking Checks. |
-| Every strand has two different anchors that exist, every pole is inside the courtyard, and every hook is on a wall. A hook that's moved to a wall is on that one. Clearing a day removes all of its strands and routes, and none of another's. | That a damaged save or file is refused, which is checked as each is read. Also resizing and Undo. |
-| Copying a day removes or changes no route, and adds none if the day already has one. | That it copies the strands, and the routes for a day with none. Also telling when it changes nothing. |
-| | Rehearse, including that nobody is walked into a low strand of a generated design. |
+| Every garland of the day before is in just one list: to leave up, to take down, or to remake. | The list of poles to take down. |
+| A delivery is thrown out on the first morning that it's stale, and the list of where to find it accounts for every length. | |
 
-Nothing that's drawn is proved, and nor is it proved that a screen asks the rules about the right day
-or flower. Page tests read back the figures, lists and main drawings, and try mistaken entries,
-interrupted drags, a second tab and full storage. Of printing, they check only that the example's
-tables and one crew sheet with large figures fit across A4, and that a sheet still says when headroom
-wasn't checked.
+### Lights
 
-Each edit checks all five days again. With 120 strands on every day that takes about a second, and
-with 440 side by side about three.
+A string's *jobs* are the strands that it's hung as, one a day at most.
+
+| Proved | Only tested |
+|-|-|
+| Every strand of lights gets a string to itself on its day, of the right kind, and long enough with both allowances. | Which spare string is chosen, and that no strand gets two. |
+| Each string is the fewest whole steps that reach its longest job. No more of a kind are bought than hang on that kind's busiest day. | |
+| A strand's length and its two spares add up to exactly its string's length. The lower-numbered anchor has just the allowance, and the other has at least that. | |
+| No string comes down or moves on the same day that another of its kind goes up in its place. This says nothing about a later day (see Limits). | That no sag is changed for nothing from one day's job to the next day's. **This fails in some plans,** as REVIEWS.md shows. |
+| A string reads "Stays up" exactly when it hung between the same anchors the day before, lit or not, and "new sag" exactly when its sag changes. | Whether a string that's put up reads "New" or "Reused". |
+| Every string that hung the day before, lit or not, is either still up between the same anchors or due to come down, and never both. | |
+| A string is left up unlit only for the whole gap between two of its jobs on the same anchors, and keeps its last sag. That changes no string's length or jobs. | That an unlit string is left out of totals and copies, and can't be selected. |
+| On each day that a string is unlit, both anchors are there anyway. It passes that day's checks, and touches no other unlit string. | Which stays, of two that would touch. |
+| A string does stay up unlit if its own next job is on the same anchors, and it would meet the row above on every day between. Its next job may be elsewhere, even when those anchors get the same lights again (see Limits). | |
+
+### The plan
+
+| Proved | Only tested |
+|-|-|
+| Every strand has two different anchors that exist, every pole is inside the courtyard, and every hook is on a wall. A hook that's moved to a wall is on that one. | Resizing and Undo. That a damaged save or file is refused, which is checked as each is read. |
+| Clearing a day removes all of its strands and routes, and none of another day's. | |
+| Copying a day removes or changes no route, and adds none if the day already has one. | That it copies the strands, and the routes for a day with none. Telling when it changes nothing. |
+
+Page tests read back the figures, lists and main drawings, and try mistaken entries, interrupted
+drags, a second tab and full storage. Of printing, they check only that the example's tables and one
+crew sheet with large figures fit across A4, and that a sheet still says when headroom wasn't checked.
+
+Each edit checks all five days again. With 120 strands side by side on every day that takes about a
+second, and with 440 about three. Strands close above one another are slower: 60 of them, 8 cm apart,
+take five seconds or more.
 
 ## The code
 
