@@ -71,3 +71,76 @@ Each of these was seen, and may be what you want.
 
 Three limits that you've accepted were tried too, and are as README.md says: a short strand in a
 tie, a second pole in the same place, and a damaged save.
+
+## 2027-01-09, a second review, of 3e7d119
+
+Two more bugs were found, both small. Neither gives a wrong order, length or headroom. The code hasn't
+changed since the review above, so its bugs and questions are still open.
+
+**What was tried,** on the released site in Chromium, where the first review hadn't looked:
+
+- 750 generated days of awkward geometry, such as anchors in corners, in one spot or above one
+  another, in courtyards of 8 m to 40 m. Their lengths and problems were compared with a separate
+  model that measures each centimeter of each strand. None differed.
+- 1,680 random clicks, drags and keys. Undo and Redo retraced the saved plans exactly, and after every
+  twelfth action the checks and sheets matched a fresh load of the save.
+- A finger leaving a half-typed field, a pinch in a drag, a scroll that starts on the slider, double
+  clicks, and the Back button after another tab's edit.
+- Sorting the tables, printing in dark mode, a phone on its side, changing a later day, and a long run
+  of edits after replacing a plan.
+
+Below, the courtyard is 20 m by 14 m, and places are meters from the west, then the north. The horse
+goes from (10, 0) to (10, 14), and needs 3.50 m.
+
+### Bugs
+
+**1. A replaced plan is lost after 200 edits, though the page promised that Undo would bring it back.**
+
+- *Input.* In the example, name day 4 "Pheras". Choose "Start with the example", and Replace. On day
+  4, select the marigold that's too low, and move its slider back and forth with 200 presses of the
+  arrow keys. Other edits count the same. Press Undo until it's grayed out.
+- *Right answer.* The plan with "Pheras" comes back. The question says "Undo brings them back, until
+  you close or reload the page", and neither the page nor README.md gives another limit.
+- *What it did.* Undo stops at the fresh example, and the old plan is nowhere in the browser. After
+  199 presses it does come back.
+
+**2. The crew sheet's picture names the wrong hook when one is above another.**
+
+- *Input.* Hooks H1 (5, 0) and H3 (5, 14) are 6.50 m high, and H2 (5, 0) and H4 (15, 14) are 4.00 m
+  high, as on two floors of balconies. String fairy lights H1–H3 and a marigold H2–H4, each with a sag
+  of 0.50 m, and open the crew sheet.
+- *Right answer.* The picture names both H1 and H2, since the crew ties to both.
+- *What it did.* On screen and on paper there's no H1, and the lights seem to run from H2, which is
+  2.50 m lower. The tables are right. Of two poles 0.40 m apart, one's number is hidden too.
+
+### For the owner to decide
+
+Each of these was seen, and may be what you want.
+
+1. **Changing tomorrow's design rewrites what was hung today, so stale flowers can be left up.** Poles
+   5 m high stand at P1 (5, 3), P2 (15, 3), P3 (5, 7), P4 (15, 7), P5 (5, 11) and P6 (15, 11). Orange
+   marigolds sag 1.50 m. Day 1 has P1–P2, day 2 has P3–P4 and P5–P6, and day 3 has P3–P4. Day 2's
+   sheet makes P5–P6 from day 1's flowers. Once that's hung, give day 3 P5–P6 instead. Its sheet says
+   to leave up P5–P6, whose flowers are now stale, and to throw out P3–P4's, which are fresh. Nothing
+   says that day 2's sheet has changed. Will the plan be edited during the wedding?
+2. **A taut strand that's hung by its spares is lower than was checked.** Hang a marigold over the
+   horse, from hooks 3.65 m high at (0, 7) and (20, 7). Fix gives it a sag of 0.10 m, and the day is
+   "All clear". The sheet rounds its length up to 20.01 m, and says to wind the rest on the anchors.
+   By calculation, that length sags 0.27 m, and leaves the horse about 3.33 m. Should the sheet say
+   that the sag, which it also gives, is the figure to go by?
+3. **Changing "Who takes it" forgets a headroom that was typed.** In the example, fix both problems,
+   and give the horse 4.20 m. The day reads "2 to fix". In "Who takes it", press Down and then Up.
+   It's the horse's route again, but needs 3.50 m, and the day is "All clear" with no message.
+4. **For a touch, Fix moves the strand that was strung later, however far it must go.** String fairy
+   lights from hooks 5.50 m high at (1, 0) and (1, 14), with a sag of 0.60 m. Then string a marigold
+   from hooks 5 m high at (0, 7) and (20, 7), with 0.30 m. Fix pulls those 20 m of garland to a sag of
+   0.05 m. Strung in the other order, it just lets the lights down by 5 cm.
+5. **A long garland can hide in a tie too.** README's Limits gives only a short one. Hooks 5 m high are
+   at H1 (5, 0), H2 (5.80, 0) and H3 (14, 0). A marigold H1–H2 with a sag of 2.00 m is 4.22 m long.
+   Its far end climbs through the first meter of lights H1–H3, with a sag of 0.90 m, and Checks says
+   "Nothing touches".
+6. **Undo doesn't show a change that's out of sight.** In the example, fix both problems, and change a
+   price in Flowers. Click off the field, and press Ctrl+Z once too often. The baraat has a problem
+   again, and nothing on that screen says so.
+7. **Only the first printed page of a crew sheet names its day.** In the example, 20 of the baraat's
+   23 strands are on page 2, which could be taken for another day's.
