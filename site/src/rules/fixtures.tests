@@ -16,6 +16,16 @@ pub fn add_pole(edit plan: Plan, x: Offset, y: Offset, height: Height) -> Id {
   plan.add_anchor(Anchor { kind: :pole, spot: spot(x, y), height })
 }
 
+// Each has its distance from the west and from the north, and its height.
+pub fn hooks_at(places: [(Offset, Offset, Height)]) -> Plan {
+  var plan = empty_plan()
+  for (x, y, height) in places {
+    _ = plan.add_anchor(Anchor { kind: :hook, spot: spot(x, y), height })
+  }
+
+  plan
+}
+
 pub fn hang(
   edit plan: Plan,
   from: Id,

@@ -1,5 +1,5 @@
 import test_tabs { BrowserTab, css }
-import ../rules/fixtures { empty_plan, spot }
+import ../rules/fixtures { empty_plan, hang, hooks_at, spot }
 import ../rules/space { Point }
 import ../sample { gateway, open_with, point_to, saved }
 
@@ -91,4 +91,50 @@ test "undoing the anchor that a strand was to start from ends the chain" {
   tab.click("Undo")
   tab.press_in("Pole P1", "enter")
   expect saved(tab) == gateway()
+}
+
+const unchecked = "Headroom wasn't checked. This day has no route."
+
+// The first day's verdict, and the alerts on its crew sheet.
+fn reports(tab: BrowserTab) -> List<Text> {
+  tab.click("Crew sheet")
+  found = tab.texts(css(".verdict"))[..1] + tab.texts(css(".sheet .alert"))
+  tab.click("Design")
+  found
+}
+
+// The garland is 1.95 m off the ground, and each of these places is clicked with the Route tool.
+fn open_low_garland(clicks: [(F64, F64)]) -> BrowserTab {
+  var plan = hooks_at([(0, 700, 500), (2000, 700, 500)])
+  hang(edit plan, 1, 2, 300)
+  tab = open_with(plan)
+  tab.click("Route")
+  for (x, y) in clicks { click_at(tab, x, y) }
+  tab.click("Done")
+  tab
+}
+
+test "one stray click with the Route tool doesn't make a day all clear" {
+  tab = open_low_garland([(350.0, 1185.0)])
+  expect saved(tab).route(1)?.stops == [spot(350, 1185), spot(350, 1185)]
+  for _ in 0..2 {
+    expect reports(tab) == ["No route", unchecked]
+    expect tab.texts(css(".route .plain"))
+      == ["Groom's horse 2.00 m wide, needs 3.50 m Goes nowhere: all its stops are in one spot."]
+    tab.reload()
+  }
+}
+
+test "a second stop makes it a route that goes somewhere" {
+  tab = open_low_garland([(350.0, 1185.0), (350.0, 1300.0)])
+  expect reports(tab) == ["All clear"]
+  expect tab.texts(css(".route .plain")) == ["Groom's horse 2.00 m wide, needs 3.50 m"]
+}
+
+test "a route that goes nowhere is still checked" {
+  expect reports(open_low_garland([(1000.0, 700.0)])) == [
+    "1 to fix",
+    "Too low for the groom's horse. Orange marigold H1–H2 leaves 1.95 m, and the route needs 3.50 m.",
+    unchecked,
+  ]
 }
