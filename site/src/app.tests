@@ -4,7 +4,7 @@ import ./rules/example { example_plan }
 import ./rules/fixtures { add_pole, empty_plan, fairy_lights, hang, horse_route, lit_on, spot }
 import ./rules/plan { Id }
 import ./rules/route { Route }
-import ./rules/yard { Anchor }
+import ./rules/yard { Anchor, Offset }
 import ./sample { gateway, open_with, saved }
 
 with test_tabs
@@ -38,19 +38,25 @@ test "a day with no route isn't called all clear, once its strands are fixed" {
 }
 
 type Dressing = bare | sound | grounded
-data Outline { dressing: Dressing, has_route: Bool }
+
+// Each has the stops of a day's routes, as distances from the north wall.
+table Routing | routes: List<List<Offset>> | goes_somewhere: Bool {
+  no_route    | []                         | false
+  straight    | [[0, 1400]]                | true
+  only_spots  | [[0, 0], [900, 900, 900]]  | false
+  round_trip  | [[0, 0], [9, 9, 10, 9]]    | true
+}
+
+data Outline { dressing: Dressing, routing: Routing }
 
 test "each day's tab and crew sheet claim no more than was checked" {
-  // Each of the six kinds of day takes its turn on each of the five days.
-  kinds = Dressing.all.flat_map(dressing => [true, false].map(has_route => Outline {
-    dressing,
-    has_route,
-  }))
-
+  // Each of the twelve kinds of day takes its turn on each of the five days.
+  kinds =
+    Dressing.all.flat_map(dressing => Routing.all.map(routing => Outline { dressing, routing }))
   turn = each(0..kinds.size)
   days = List.filled_by(5, day => kinds[(day + turn) % kinds.size])
 
-  // The route is well away from the strand, so it adds no problem of its own.
+  // The routes are well away from the strand, so they add no problem of their own.
   var plan = gateway()
   plan.clear_day(0)
   for day, it in days {
@@ -58,7 +64,9 @@ test "each day's tab and crew sheet claim no more than was checked" {
       hang(edit plan, 1, 2, if it.dressing == :sound { 50 } else { 550 }, day: day)
     }
 
-    if it.has_route { _ = plan.add_route(day, horse_route(1800)) }
+    for stops in it.routing.routes {
+      _ = plan.add_route(day, Route { ..horse_route(1800), stops: stops.map(y => spot(1800, y)) })
+    }
   }
 
   tab = open_with(plan)
@@ -67,15 +75,16 @@ test "each day's tab and crew sheet claim no more than was checked" {
     expect tab.texts(css(".verdict"))[day] == match it.dressing {
       :bare => "Bare"
       :grounded => "1 to fix"
-      :sound => if it.has_route { "All clear" } else { "No route" }
+      :sound => if it.routing.goes_somewhere { "All clear" } else { "No route" }
     }
 
     tab.press("{day + 1}")
     expect tab.has_text(css(".sheet"), "Headroom wasn't checked")
-      == (it.dressing != :bare and not it.has_route)
+      == (it.dressing != :bare and not it.routing.goes_somewhere)
   }
 
-  expect tab.count(css(".verdict.good")) == days.count(it => it.dressing == :sound and it.has_route)
+  expect tab.count(css(".verdict.good"))
+    == days.count(it => it.dressing == :sound and it.routing.goes_somewhere)
 }
 
 test "each day is drawn with its own routes and its own light" {

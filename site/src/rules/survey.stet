@@ -36,8 +36,13 @@ pub fn Survey.verdict(self) -> Verdict {
 pub fn survey(plan: Plan, day: Day) -> Survey {
   claim are_hung(plan, day, result.strands)
 
-  // A day isn't called clear unless it has a route, since no headroom was checked.
-  claim result.has_route == any _, procession in plan.processions { procession.day == day }
+  // A day isn't called clear unless a route of it leads from one spot to another, since no headroom
+  // was checked on anyone's way.
+  claim result.has_route == any _, procession in plan.processions {
+    procession.day == day and any from in procession.route.stops {
+      any to in procession.route.stops { from != to }
+    }
+  }
 
   // Nor while any of its strands hangs into any of its routes.
   claim if result.problems.is_empty() {
