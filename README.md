@@ -42,7 +42,9 @@ The brief left some of this open. What was decided here is in italics.
 2. **Headroom is checked wherever a strand crosses a route** of its day. *That means the route's
    whole width, to the strand's underside. A garland counts as 10 cm thick, and lights as 6 cm.*
    A day with strands and no route is never "All clear". With no problems it reads "No route", and
-   with or without them its crew sheet says that headroom wasn't checked.
+   with or without them its crew sheet says that headroom wasn't checked. A route whose stops are
+   all in one spot goes nowhere, and its row under Routes says so. It's kept, copied and checked like
+   any other, but a day with only such routes reads, and is warned about, as a day with none.
 3. **Garlands are ordered in whole stock lengths, rounded up.** *Each strand is rounded up by itself,
    so no length is cut and shared.*
 4. **Flowers are never reused beyond their days of freshness.** *The day of delivery is the first of
@@ -95,6 +97,7 @@ The brief left some of this open. What was decided here is in italics.
 
 These must always hold:
 
+- A day is "All clear" only if it has a route that goes somewhere, and passes every check.
 - On each day, every length delivered so far is in exactly one place: one garland, the store, or
   thrown out. None hangs or is kept past its freshness.
 - Every garland of the day before is either left up, with the same lengths, or listed to come down,
@@ -136,7 +139,7 @@ Two gaps apply to all of them:
 | Proved | Only tested |
 |-|-|
 | A strand's length is its curve's, rounded up to a centimeter. | The totals by material. |
-| A day is "All clear" only if it has a route, and each strand has the headroom wherever it crosses each of the day's routes. No part of a route is skipped, and no height is rounded up by more than 0.0001 mm. Any route counts, even one that's a single spot. | |
+| A day is "All clear" only if it has a route that goes somewhere, and each strand has the headroom wherever it crosses each of the day's routes. No part of a route is skipped, and no height is rounded up by more than 0.0001 mm. | |
 | A day is "All clear" only if every two of its strands were checked, and don't touch. No more than a meter is let off for a tie, and only at an end that they share. | That the search for a touch skips nothing else. |
 | A day is "All clear" only if no strand is on the ground or against a pole that's up, and no such pole is in a route. | |
 | Every problem that's listed comes from one of those checks, on that day. | That a day with several problems lists them all, and the figures of each. |

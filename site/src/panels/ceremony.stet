@@ -31,6 +31,9 @@ view RouteRow(id: Id, route: Route) {
     <button class="plain" on.click={studio.select(:route(id))}>
       <strong>{route.traveler.label}</strong>
       <small>"{meters(route.width)} wide, needs {meters(route.headroom)}"</small>
+      if not route.goes_somewhere() {
+        <small class="nowhere">"Goes nowhere: all its stops are in one spot."</small>
+      }
     </button>
     if parade.route_id == id {
       <button class="small" on.click={parade.stop()}><Icon name={icons.square}/>"Stop"</button>

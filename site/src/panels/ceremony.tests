@@ -1,6 +1,6 @@
 import test_tabs { BrowserTab, css }
 import ../rules/example { example_plan }
-import ../rules/fixtures { hang, six_poles }
+import ../rules/fixtures { hang, six_poles, spot }
 import ../sample { gateway, open_with, saved }
 
 with test_tabs
@@ -62,6 +62,20 @@ test "a day with no route takes the routes of the day that's copied" {
   )
   tab.click("Undo")
   expect saved(tab) == cleared
+}
+
+test "a route that goes nowhere is copied, and kept, like any other" {
+  var plan = gateway()
+  nowhere = Route(:guests, spot(350, 1185), spot(350, 1185))
+  plan.set_route(1, nowhere)
+  _ = plan.add_route(2, Route(:horse, spot(100, 100), spot(100, 100)))
+  tab = open_with(plan)
+  for (day, traveler) in [("2", "Guests"), ("3", "Groom's horse")] {
+    tab.press(day)
+    copy_haldi(tab)
+    expect tab.texts(css(".route strong")) == [Text(traveler)] and tab.count(css(".nowhere")) == 1
+    expect tab.is_visible("Nothing touches. This day has no route, so no headroom was checked.")
+  }
 }
 
 test "a copy between two days with no route doesn't say that a route was kept or taken" {

@@ -87,6 +87,8 @@ pub fn Route.legs(self) -> List<Leg> {
 
 pub fn Route.length(self) -> F64 { @legs().sum(leg => leg.length()) }
 
+pub fn Route.goes_somewhere(self) -> Bool { @stops.any(stop => stop != @stops[0]) }
+
 // Whether something that reaches `margin` from this point is over any part of the route.
 pub fn Route.is_under(self, point: Point, margin: F64) -> Bool {
   @legs().any(leg => leg.distance_from(point) <= F64(@width) / 2.0 + margin)

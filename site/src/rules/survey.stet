@@ -18,7 +18,8 @@ pub type Problem =
 
 pub data Survey {
   strands: List<Hung>,
-  has_route: Bool,
+  // A route that goes nowhere is checked like any other, but doesn't count here.
+  has_real_route: Bool,
   clearances: List<Clearance>,
   problems: List<Problem>,
 }
@@ -26,11 +27,11 @@ pub data Survey {
 pub type Verdict = to_fix(count: Int) | bare | no_route | all_clear
 
 pub fn Survey.verdict(self) -> Verdict {
-  claim (result == :all_clear) == (@problems.is_empty() and @has_route and @strands.size > 0)
+  claim (result == :all_clear) == (@problems.is_empty() and @has_real_route and @strands.size > 0)
 
   if not @problems.is_empty() { return :to_fix(@problems.size) }
   if @strands.is_empty() { return :bare }
-  if @has_route { :all_clear } else { :no_route }
+  if @has_real_route { :all_clear } else { :no_route }
 }
 
 pub fn survey(plan: Plan, day: Day) -> Survey {
@@ -38,7 +39,7 @@ pub fn survey(plan: Plan, day: Day) -> Survey {
 
   // A day isn't called clear unless a route of it leads from one spot to another, since no headroom
   // was checked on anyone's way.
-  claim result.has_route == any _, procession in plan.processions {
+  claim result.has_real_route == any _, procession in plan.processions {
     procession.day == day and any from in procession.route.stops {
       any to in procession.route.stops { from != to }
     }
@@ -114,7 +115,8 @@ pub fn survey(plan: Plan, day: Day) -> Survey {
     }
   }
 
-  Survey { strands, has_route: plan.has_route(day), clearances, problems }
+  has_real_route = plan.processions.any((_, it) => it.day == day and it.route.goes_somewhere())
+  Survey { strands, has_real_route, clearances, problems }
 }
 
 // Each strand counts with its own thickness.
