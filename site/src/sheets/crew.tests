@@ -2,7 +2,7 @@ import test_tabs { BrowserTab, css, open_tab }
 import ../rules/catenary { Curve }
 import ../rules/example { example_plan }
 import ../rules/fixtures {
-  Sketch, canopy, fairy_lights, hang, horse_route, lit_on, marigold, six_poles, spot,
+  Sketch, canopy, fairy_lights, hang, hooks_at, horse_route, lit_on, marigold, six_poles, spot,
 }
 import ../rules/lights { light_strings }
 import ../rules/materials { Flower, Terms }
@@ -54,14 +54,31 @@ test "the sheet says that sag is measured halfway across" {
     == ["Sag is measured halfway across, down from a straight line between the two anchors."]
 }
 
+const how_to_tie = "Go by the sag. The spare is what's supplied less the strand's length. Start by "
+  + "winding that much on each anchor, counting the knot, and then take up more until the sag is "
+  + "right. With just the spares wound, a taut strand can hang lower than was checked."
+
 test "the sheet gives the spare of the baraat's P10–P11, and says what to do with it" {
   tab = open_tab("/")
   tab.click("Crew sheet")
   expect tab.texts(css(".strands tbody tr", showing: "P10–P11"))[0]
     .contains(" 6.35 m 0.58 m at P10 0.57 m at P11 5 × 1.50 m")
-  expect tab.texts(css(".hanging > p")) == [
-    "The spare is what's supplied less the strand's length. Wind that much on each anchor, counting the knot. Don't let it hang, or the strand will be lower than was checked.",
-  ]
+  expect tab.texts(css(".hanging > p")) == [how_to_tie]
+}
+
+test "for a taut garland over the horse, the sheet says to go by the sag, on paper too" {
+  var plan = hooks_at([(0, 700, 365), (2000, 700, 365)])
+  hang(edit plan, 1, 2, 10)
+  _ = plan.add_route(0, horse_route(1000))
+  tab = open_sheet(plan, 1)
+  expect tab.texts(css(".verdict"))[0] == "All clear"
+  for is_printing in [false, true] {
+    tab.set_printing(is_printing)
+    expect tab.texts(css(".strands tbody tr")) == [
+      "H1–H2 Orange marigold 0.10 m 3.50 m 20.01 m 0.50 m at H1 0.49 m at H2 14 × 1.50 m, to be made 14 from day 1",
+    ]
+    expect tab.is_visible(how_to_tie)
+  }
 }
 
 test "the sheet gives the length of the string for the baraat's H3–H4" {
