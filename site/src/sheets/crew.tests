@@ -10,6 +10,7 @@ import ../rules/plan { Plan, Strand, day_count }
 import ../rules/space { Point }
 import ../rules/yard { Anchor }
 import ../sample { gateway, open_with }
+import ../words { Meters }
 
 with test_tabs
 
@@ -106,6 +107,39 @@ test "measuring where the sheet says to gives a strand's sag, however steep it i
       line_height = 100.0 + F64(rise) * point.x / 400.0
       expect (line_height - point.z).is_near(sag, 0.5)
     }
+  }
+}
+
+// One column of What to hang, in centimeters.
+fn figures_under(tab: BrowserTab, column: Int) -> List<Int> {
+  tab.texts(css(".strands tbody tr > :nth-child({column})"))
+    .map(cell => Meters.read(cell.cut(' ').0)?.units else panic("it's not a figure"))
+}
+
+// The greatest whole sag that a strand of this length can hang with.
+fn sag_with(plan: Plan, strand: Strand, length: Int) -> Int {
+  (from, to) = (plan.anchor(strand.from).tip(), plan.anchor(strand.to).tip())
+  var sag = 0
+  while Curve(from, to, F64(sag + 1)).length <= F64(length) { sag += 1 }
+  sag
+}
+
+test "a crew that does as the sheet says hangs each strand with the sag that was checked" {
+  // The spans are short and long, level and steep, and each is hung from taut to deep.
+  var plan = hooks_at([(0, 700, 700), (0, 900, 700), (2000, 700, 700), (600, 0, 400)])
+  for to in 2..=4 {
+    for sag in [5, 10, 40, 300] {
+      for material in [marigold, fairy_lights] { hang(edit plan, 1, to, sag, material: material) }
+    }
+  }
+
+  tab = open_sheet(plan, 1)
+  takes_up_more = tab.has_text(css(".hanging > p"), "take up more until the sag is right")
+  (sags, lengths) = (figures_under(tab, 3), figures_under(tab, 5))
+  for at, strand in plan.strands.values() {
+    // Winding the spares leaves the listed length. More can be taken up, but none is let out.
+    wound = sag_with(plan, strand, lengths[at])
+    expect (if takes_up_more { min(wound, sags[at]) } else { wound }) == strand.sag
   }
 }
 
