@@ -73,7 +73,9 @@ The brief left some of this open. What was decided here is in italics.
     the allowances.*
 11. **The spare is what's supplied less the strand's length,** and is wound on the anchors. A
     garland's is halved, with any odd centimeter at the lower-numbered anchor. Lights leave just the
-    allowance there, and the rest at the other.
+    allowance there, and the rest at the other. The sag is the figure to go by, since a taut strand
+    hangs much lower for the part of a centimeter that its length is rounded up by. So the crew sheet
+    says to start from the spares, and take up more until the sag is right.
 12. **A garland stays up** exactly when the next day has the same flower, anchors (either way round)
     and sag, and all of its lengths are still fresh then. It keeps those lengths. Identical garlands
     pair off from day to day in the order that they were strung. Every other garland comes down: its

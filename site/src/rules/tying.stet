@@ -10,7 +10,8 @@ pub data Spare { key anchor: Id, length: Size }
 // The lower-numbered anchor's is first.
 pub type Spares = [Spare; 2]
 
-// Nothing is left to hang lower than was checked, and each end has enough to tie with.
+// Just the strand's length is left to hang, and each end has enough to tie with. That length is
+// rounded up, so the crew may have to take up a little more to get the sag that was checked.
 spec fn ties(spares: Spares, plan: Plan, strand: Strand, supplied: Int, allowance: Int) -> Bool {
   spares[0].anchor == min(strand.from, strand.to)
     and spares[1].anchor == max(strand.from, strand.to)

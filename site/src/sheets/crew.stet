@@ -298,8 +298,10 @@ view Strands(changeovers: [Changeover], journeys: [Journey]) {
   <section class="hanging">
     <h3>"What to hang"</h3>
     <p class="muted">
-      "The spare is what's supplied less the strand's length. Wind that much on each anchor, "
-      "counting the knot. Don't let it hang, or the strand will be lower than was checked."
+      <b>"Go by the sag."</b>
+      " The spare is what's supplied less the strand's length. Start by winding that much on each "
+      "anchor, counting the knot, and then take up more until the sag is right. With just the "
+      "spares wound, a taut strand can hang lower than was checked."
     </p>
     <data_table.Table
       table={@table}
