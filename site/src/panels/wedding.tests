@@ -1,7 +1,7 @@
-import test_tabs { BrowserTab, css }
+import test_tabs { BrowserTab, css, open_tab }
 import ../rules/fixtures { canopy, empty_plan, spot }
 import ../rules/materials { Terms }
-import ../sample { gateway, open_with, saved }
+import ../sample { enter, gateway, open_with, saved }
 
 with test_tabs
 
@@ -70,6 +70,49 @@ test "starting again can be declined, and undone" {
   expect saved(tab) == example_plan()
   tab.click("Undo")
   expect saved(tab) == gateway()
+}
+
+type Replacement = example | empty | file
+
+fn replace_by(tab: BrowserTab, replacement: Replacement) {
+  match replacement {
+    :example => choose(tab, "Start with the example")
+    :empty => choose(tab, "Start with an empty courtyard")
+    :file => return drop_file(tab, json.encode(gateway()).bytes)
+  }
+
+  tab.click("Replace")
+}
+
+// Presses Undo until it's grayed out, and says whether that showed the plan on the way.
+fn is_brought_back(tab: BrowserTab, plan: Plan) -> Bool {
+  var was_seen = false
+  while not tab.is_disabled("Undo") {
+    tab.click("Undo")
+    was_seen = was_seen or saved(tab) == plan
+  }
+
+  was_seen
+}
+
+test "Undo brings back a replaced plan after hundreds of edits" {
+  set_time_limit(240s)
+  (replacement, edits) = each((Replacement.example, 200), (:empty, 1000), (:file, 200))
+  tab = open_tab("/")
+  enter(tab, "Ceremony", "Pheras")
+  wedding = saved(tab)
+  replace_by(tab, replacement)
+  for _ in 0..edits { tab.click("After dark") }
+  expect wedding.ceremonies[3].name == "Pheras" and is_brought_back(tab, wedding)
+}
+
+test "before a plan is replaced, the page says that an edit in another tab loses it" {
+  tab = open_with(gateway())
+  choose(tab, each("Start with the example", "Start with an empty courtyard", "Open a file…"))
+  expect tab.has_text(
+    css("dialog"),
+    "Undo brings them back, until you close or reload the page, or edit the plan in another tab.",
+  )
 }
 
 test "the courtyard is resized only when both sides make sense" {
