@@ -1,9 +1,9 @@
 // The plan that's being worked on, the day of it that's showing, and what's selected there.
 import storage
-import extra/undo
 import widgets/toasts
 import ../rules/example { example_plan }
 import ../rules/hanging { hang }
+import ../rules/history { History }
 import ../rules/journey { light_journeys, unlit_on }
 import ../rules/plan { Day, Id, Plan, day_count }
 import ../rules/survey { survey }
@@ -12,7 +12,7 @@ pub type Item = anchor(Id) | strand(Id) | route(Id)
 
 live store = storage.slot("wedding", example_plan(), on.outside_change: forget_history())
 
-var history = undo.History<Plan>.new(max_steps: 200)
+var history = History<Plan>.new(recent_steps: 200)
 var chosen: Item? = none
 
 // The plan as a drag has it for now. It's saved only when the drag ends.
@@ -60,6 +60,7 @@ pub fn change<R: Owned>(make_change: fn(edit Plan) -> R) -> R {
 }
 
 pub fn replace_plan(next: Plan) {
+  @history.keep_present()
   save(next)
   show_day(0)
 }
