@@ -96,10 +96,16 @@ The brief left some of this open. What was decided here is in italics.
     on the ground, against a pole that's up, or touching a strand. Of two waiting strings that would
     touch, the lower-numbered stays. So Checks never has an unlit string to report. It does count one
     in the headroom to spare, and with no route the crew sheet says that headroom wasn't checked.*
+16. **Undo takes back the last 200 edits one by one,** and beyond them it goes to each plan that was
+    replaced, by the example, an empty courtyard or a file. The page says how long that lasts before
+    it replaces one. *If you undo past a replaced plan and then edit, which ends Redo, that plan
+    becomes the last that Undo reaches.*
 
 These must always hold:
 
 - A day is "All clear" only if it has a route that goes somewhere, and passes every check.
+- Until the page is closed or reloaded, or another tab edits the plan, Undo can bring back a plan
+  that was replaced.
 - On each day, every length delivered so far is in exactly one place: one garland, the store, or
   thrown out. None hangs or is kept past its freshness.
 - Every garland of the day before is either left up, with the same lengths, or listed to come down,
@@ -181,7 +187,8 @@ A string's *jobs* are the strands that it's hung as, one a day at most.
 
 | Proved | Only tested |
 |-|-|
-| Every strand has two different anchors that exist, every pole is inside the courtyard, and every hook is on a wall. A hook that's moved to a wall is on that one. | Resizing and Undo. That a damaged save or file is refused, which is checked as each is read. |
+| Every strand has two different anchors that exist, every pole is inside the courtyard, and every hook is on a wall. A hook that's moved to a wall is on that one. | Resizing. That a damaged save or file is refused, which is checked as each is read. |
+| No run of edits, Undos and Redos forgets a plan that's marked as replaced, and after any edit it's among Undo's steps. | That each way of replacing a plan marks it, and the order of the steps. |
 | Clearing a day removes all of its strands and routes, and none of another day's. | |
 | Copying a day removes or changes no route, and adds none if the day already has one. | That it copies the strands, and the routes for a day with none. Telling when it changes nothing. |
 
@@ -197,16 +204,18 @@ take five seconds or more.
 
 | In site/src | |
 |-|-|
-| rules/ | The plan, the geometry, the ordering, the changeover and the waits, with no vars or views |
+| rules/ | The plan, the geometry, the ordering, the changeover, the waits and Undo's steps, with no vars or views |
 | state/ | The saved plan and Undo, the tools, the pointer, the view and the rehearsal |
 | scene/ | The picture of the courtyard, and the arithmetic of pointing at it |
 | panels/ | The controls round the picture |
 | sheets/ | The flower order, the light rota and the crew sheet |
 
-It uses Stet's look, data tables, gestures, undo, icons, uploads, tabs, menus, dialogs, toasts,
+It uses Stet's look, data tables, gestures, icons, uploads, tabs, menus, dialogs, toasts,
 tooltips and shortcuts. These parts were left:
 
 - **extra/zoomable's frame** pans at every drag, and here a drag moves an anchor or turns the
   courtyard. The page uses its buttons, and extra/gestures, which lies under it.
+- **extra/undo** forgets its oldest step, even if that's a replaced plan, and with no limit it would
+  keep a whole plan for every edit.
 - **extra/panes**, since the sidebar gains nothing from being wider, and goes under the picture on a
   phone.

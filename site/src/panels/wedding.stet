@@ -15,6 +15,9 @@ import ../words { Meters, meters }
 // This is twice what a browser will store for the page, so a larger file isn't a plan.
 const largest_file = 10 * 1024 * 1024
 
+const way_back =
+  "Undo brings them back, until you close or reload the page, or edit the plan in another tab."
+
 type Question = size | file
 
 pub view WeddingMenu() {
@@ -54,8 +57,7 @@ fn empty_like(plan: Plan) -> Plan {
 action start_over(fresh: Plan, name: Text) {
   skip if running
 
-  detail =
-    "All five days will be replaced. Undo brings them back, until you close or reload the page."
+  detail = "All five days will be replaced. {way_back}"
   if await dialog.confirm("Start with {name}?", detail: detail, accept: "Replace") {
     studio.replace_plan(fresh)
   }
@@ -119,7 +121,7 @@ view FileDialog(on.close) {
   <dialog.Dialog aria-label="Open a file" on.close={on.close()}>
     <h2>"Open a file"</h2>
     <uploads.DropZone class="empty" on.files={for file in value { open(file) }}>
-      <p>"Drop a plan that you saved from this page. It replaces all five days."</p>
+      <p>"Drop a plan that you saved from this page. It replaces all five days. {way_back}"</p>
       <uploads.FileButton
         accept=".json"
         multiple={false}

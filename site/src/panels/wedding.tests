@@ -106,6 +106,17 @@ test "Undo brings back a replaced plan after hundreds of edits" {
   expect wedding.ceremonies[3].name == "Pheras" and is_brought_back(tab, wedding)
 }
 
+test "a replaced plan isn't lost by undoing past it, and then editing" {
+  tab = open_with(gateway())
+  enter(tab, "Ceremony", "Pheras")
+  wedding = saved(tab)
+  replace_by(tab, :empty)
+  for _ in 0..2 { tab.click("Undo") }
+  tab.click("After dark")
+  tab.click("Undo")
+  expect saved(tab) == gateway() and is_brought_back(tab, wedding)
+}
+
 test "before a plan is replaced, the page says that an edit in another tab loses it" {
   tab = open_with(gateway())
   choose(tab, each("Start with the example", "Start with an empty courtyard", "Open a file…"))
