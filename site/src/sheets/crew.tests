@@ -1,8 +1,9 @@
-import test_tabs { BrowserTab, css, open_tab }
+import test_tabs { BoundingBox, BrowserTab, css, open_tab }
 import ../rules/catenary { Curve }
 import ../rules/example { example_plan }
 import ../rules/fixtures {
-  Sketch, canopy, fairy_lights, hang, hooks_at, horse_route, lit_on, marigold, six_poles, spot,
+  Sketch, add_pole, canopy, empty_plan, fairy_lights, hang, hooks_at, horse_route, lit_on, marigold,
+  six_poles, spot,
 }
 import ../rules/lights { light_strings }
 import ../rules/materials { Flower, Terms }
@@ -620,4 +621,43 @@ test "a sheet with long names and large figures fits across A4, and on a phone" 
     boxes = tab.bounding_boxes(css(".sheet table, .sheet li, .sheet .lines"))
     expect boxes.size == 9 and boxes.all(it => 0.0 <= it.x <= F64(width) - it.width)
   }
+}
+
+fn is_inside(inner: BoundingBox, outer: BoundingBox) -> Bool {
+  outer.x <= inner.x <= outer.x + outer.width - inner.width
+    and outer.y <= inner.y <= outer.y + outer.height - inner.height
+}
+
+// The names that are whole in the picture, each on one label, with nothing of another over it.
+fn readable_names(tab: BrowserTab) -> List<Text> {
+  picture = tab.bounding_box(css(".layout > svg"))
+  (labels, boxes) = (tab.bounding_boxes(css(".tag")), tab.bounding_boxes(css(".tag text")))
+  var found = List<Text>()
+  for at, name in tab.texts(css(".tag text")) {
+    if is_inside(boxes[at], picture)
+        and labels.count(it => it.overlaps(boxes[at])) == 1
+        and boxes.count(it => it.overlaps(boxes[at])) == 1 {
+      found.push(name)
+    }
+  }
+
+  found.sorted()
+}
+
+test "the picture names both hooks when one is above the other, on paper too" {
+  var plan = hooks_at([(500, 0, 650), (500, 0, 400), (500, 1400, 650), (1500, 1400, 400)])
+  hang(edit plan, 1, 3, 50, material: fairy_lights)
+  hang(edit plan, 2, 4, 50)
+  tab = open_sheet(plan, 1)
+  for is_printing in [false, true] {
+    tab.set_printing(is_printing)
+    expect readable_names(tab) == ["H1", "H2", "H3", "H4"]
+  }
+}
+
+test "the picture names both of two poles that stand close together" {
+  var plan = empty_plan()
+  for x in [500, 540] { _ = add_pole(edit plan, x, 700, 500) }
+  hang(edit plan, 1, 2, 50)
+  expect readable_names(open_sheet(plan, 1)) == ["P1", "P2"]
 }
