@@ -1,3 +1,4 @@
+import random
 import test_tabs { BoundingBox, BrowserTab, css, open_tab }
 import ../rules/catenary { Curve }
 import ../rules/example { example_plan }
@@ -9,7 +10,7 @@ import ../rules/lights { light_strings }
 import ../rules/materials { Flower, Terms }
 import ../rules/plan { Plan, Strand, day_count }
 import ../rules/space { Point }
-import ../rules/yard { Anchor }
+import ../rules/yard { Anchor, AnchorKind, Yard }
 import ../sample { gateway, open_with }
 import ../words { Meters }
 
@@ -660,4 +661,53 @@ test "the picture names both of two poles that stand close together" {
   for x in [500, 540] { _ = add_pole(edit plan, x, 700, 500) }
   hang(edit plan, 1, 2, 50)
   expect readable_names(open_sheet(plan, 1)) == ["P1", "P2"]
+}
+
+// Pairs of anchors with a garland on each. Most are a few steps from the last, or in the same spot,
+// so they make heaps and chains, which run along walls and into corners.
+fn crowd(yard: Yard, pairs: Int) -> Plan {
+  var plan = Plan(yard), rng = random.new(u64(pairs)), place = spot(yard.width, 0)
+  for id in 1..=pairs * 2 {
+    step = if rng.below(6) == 0 { 600 } else { 40 }
+    place =
+      yard.nearest_spot(place.x + step * (rng.below(5) - 2), place.y + step * (rng.below(5) - 2))
+    kind = AnchorKind.all[rng.below(2)]
+    _ = plan.add_anchor(Anchor { kind, spot: place, height: 100 + rng.below(700) })
+    if id % 2 == 0 { hang(edit plan, id - 1, id, 20) }
+  }
+
+  plan
+}
+
+fn expect_each_anchor_is_named(plan: Plan) {
+  tab = open_sheet(plan, 1)
+  lens = Camera(plan.yard, from_above, Placement {})
+  for (width, is_printing) in [(1280, false), (680, true)] {
+    tab.resize(width, 1046)
+    tab.set_printing(is_printing)
+    expect readable_names(tab) == plan.anchors.keys().map(id => plan.anchor_name(id)).sorted()
+
+    // A strand's end is under just one label, which has the name of its anchor.
+    picture = tab.bounding_box(css(".layout > svg"))
+    (labels, boxes) = (tab.bounding_boxes(css(".tag")), tab.bounding_boxes(css(".tag text")))
+    names = tab.texts(css(".tag text"))
+    for id, anchor in plan.anchors {
+      (dot, scale) = (lens.dot(anchor.tip()), picture.width / camera.width)
+      end = BoundingBox {
+        x: picture.x + dot.x * scale,
+        y: picture.y + dot.y * scale,
+        width: 0.0,
+        height: 0.0,
+      }
+
+      [label] = labels.filter(it => is_inside(end, it)) else panic("it's not under one label")
+      expect is_inside(boxes[names.find(plan.anchor_name(id)) else panic("no name")], label)
+    }
+  }
+}
+
+test "however the anchors crowd together, each one's name can be read where it is" {
+  set_time_limit(120s)
+  (width, depth) = each((800, 800), (2000, 1400), (4000, 800), (4000, 4000))
+  expect_each_anchor_is_named(crowd(Yard { width, depth }, pairs: each(3, 12, 55)))
 }
