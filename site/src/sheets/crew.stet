@@ -15,6 +15,7 @@ import ../rules/plan { Day, Plan }
 import ../rules/tying { Spares, garland_spares, light_spares }
 import ../scene/camera { Camera, from_above }
 import ../scene/decor { Decor }
+import ../scene/labels { Name, labels_for }
 import ../scene/warnings { Warnings }
 import ../state/studio
 import ../words {
@@ -54,10 +55,23 @@ pub view CrewSheet() {
 
 view GroundPlan(unlit: [Hung]) {
   live lens = Camera(studio.plan.yard, from_above, Placement {})
+  live tags = labels_for(
+    studio.plan.anchors.keys()
+      .filter(
+        id => studio.plan.is_in_use(id, studio.day) or unlit.any(it => it.strand.is_tied_to(id))
+      )
+      .map(id => Name {
+        text: studio.plan.anchor_name(id),
+        at: @lens.dot(studio.plan.anchor(id).tip()),
+      })
+  )
+
+  // With hundreds of names, a label can be taller than the courtyard.
+  live bottom = max(camera.height, @tags.map(tag => tag.corner.y + tag.height).max() else 0.0)
 
   <svg
     class="scene"
-    viewBox="0 0 {camera.width} {camera.height}"
+    viewBox="0 0 {camera.width} {@bottom}"
     role="img"
     aria-label="The courtyard from above, with north at the top"
   >
@@ -71,13 +85,13 @@ view GroundPlan(unlit: [Hung]) {
       <text class="north" x={camera.width - 8.0} y="22">"↑ N"</text>
     </Decor>
     <Warnings camera={@lens} plan={studio.plan} problems={studio.today.problems}/>
-    for id, anchor in studio.plan.anchors key id {
-      if studio.plan.is_in_use(id, studio.day) or unlit.any(it => it.strand.is_tied_to(id)) {
-        <g class="tag" transform={@lens.dot(anchor.tip()).translation()}>
-          <circle r="20"/>
-          <text y="6">{studio.plan.anchor_name(id)}</text>
-        </g>
-      }
+    for index, tag in @tags key index {
+      <g class="tag">
+        <rect x={tag.corner.x} y={tag.corner.y} width={tag.width} height={tag.height} rx="20"/>
+        for name in tag.names {
+          <text x={name.at.x} y={name.at.y + 6.0}>{name.text}</text>
+        }
+      </g>
     }
   </svg>
 }

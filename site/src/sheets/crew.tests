@@ -711,3 +711,17 @@ test "however the anchors crowd together, each one's name can be read where it i
   (width, depth) = each((800, 800), (2000, 1400), (4000, 800), (4000, 4000))
   expect_each_anchor_is_named(crowd(Yard { width, depth }, pairs: each(3, 12, 55)))
 }
+
+test "every name can be read in a ceiling of hundreds of hooks" {
+  set_time_limit(120s)
+
+  // Their names need more room than the courtyard has.
+  var plan = canopy(rows: 330)
+  for day in 1..day_count { plan.clear_day(day) }
+  expect_each_anchor_is_named(plan)
+}
+
+test "in the example, each anchor has a label to itself" {
+  tab = open_sheet(example_plan(), 4)
+  expect tab.count(css(".tag")) == 12 and readable_names(tab).size == 12
+}
