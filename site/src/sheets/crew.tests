@@ -8,7 +8,7 @@ import ../rules/fixtures {
 }
 import ../rules/lights { light_strings }
 import ../rules/materials { Flower, Terms }
-import ../rules/plan { Plan, Strand, day_count }
+import ../rules/plan { Plan, Sag, Strand, day_count }
 import ../rules/space { Point }
 import ../rules/yard { Anchor, AnchorKind, Yard }
 import ../sample { gateway, open_with }
@@ -724,4 +724,25 @@ test "every name can be read in a ceiling of hundreds of hooks" {
 test "in the example, each anchor has a label to itself" {
   tab = open_sheet(example_plan(), 4)
   expect tab.count(css(".tag")) == 12 and readable_names(tab).size == 12
+}
+
+// On day 3, H1–H2 has fairy lights with each of these sags. L2 is there already, at 0.30 m.
+fn tiers_on_day_3(sags: [Sag]) -> Plan {
+  var plan = hooks_at([(500, 0, 500), (900, 0, 500), (0, 1400, 500), (1400, 1400, 500)])
+  hang(edit plan, 1, 2, 200, material: fairy_lights)
+  hang(edit plan, 3, 4, 50, material: fairy_lights)
+  hang(edit plan, 1, 2, 30, day: 1, material: fairy_lights)
+  for sag in sags { hang(edit plan, 1, 2, sag, day: 2, material: fairy_lights) }
+  plan
+}
+
+test "a string that has the right sag is left alone, with one deeper strand or two" {
+  rows: List<Text> = [
+    "H1–H2 Fairy lights 0.30 m 4.67 m 4.06 m 0.00 m at H1 5.94 m at H2 L2, 10.00 m, stays up",
+    "H1–H2 Fairy lights 0.90 m 4.07 m 4.50 m 0.00 m at H1 0.50 m at H2 L3, 5.00 m, new",
+    "H1–H2 Fairy lights 2.00 m 2.97 m 5.99 m 0.00 m at H1 9.01 m at H2 L1, 15.00 m, reused",
+  ]
+  expect open_sheet(tiers_on_day_3([30, 200]), 3).texts(css(".strands tbody tr"))
+    == [rows[0], rows[2]]
+  expect open_sheet(tiers_on_day_3([30, 90, 200]), 3).texts(css(".strands tbody tr")) == rows
 }
