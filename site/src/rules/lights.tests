@@ -1,3 +1,4 @@
+import random
 import ./fixtures { add_pole, empty_plan, fairy_lights, hang }
 import ./journey { Journey, light_journeys }
 import ./materials { Allowance }
@@ -343,6 +344,58 @@ test "no string is given a new sag while one that could do that goes to its old 
         }
 
         if has_spare { expect is_kept(other, day) }
+      }
+    }
+  }
+}
+
+// Whether it hung just so on the day before.
+fn hangs_as(string: LightString, job: Job) -> Bool {
+  string.jobs[job.day - 1] is some(before) and (before.ends, before.sag) == (job.ends, job.sag)
+}
+
+fn hangs_there(string: LightString, job: Job) -> Bool { string.jobs[job.day - 1]?.ends == job.ends }
+
+// Tries every way to give the rest of a day's jobs a string each, from those that are `free`. Each
+// job comes with whether its string has to be left alone, and `staying` have to stay up.
+fn can_share(jobs: [(Job, Bool)], free: [LightString], staying: Int) -> Bool {
+  if staying > jobs.size { return false }
+  (job, is_left_alone) = jobs.first() else return true
+  for at, string in free {
+    if string.length < job.length or (is_left_alone and not hangs_as(string, job)) { continue }
+    if can_share(jobs[1..], free[..at] + free[at + 1..], staying - Int(hangs_there(string, job))) {
+      return true
+    }
+  }
+
+  false
+}
+
+// Most strands are on the two short spans, where a deep one takes a longer string.
+fn tiered_plan(edit rng: random.Rng) -> Plan {
+  var plan = four_poles()
+  plan.supplies.light_step = [500, 200, 30][rng.below(3)]
+  for day in 0..day_count {
+    for _ in 0..rng.below(7) {
+      (from, to) = [(1, 2), (1, 2), (1, 2), (2, 3), (2, 3), (1, 3)][rng.below(6)]
+      light(edit plan, day, from, to, sag: [30, 30, 90, 150, 200, 450][rng.below(6)])
+    }
+  }
+
+  plan
+}
+
+test "no other way to share out a day's strings leaves one more of them alone" (seed: u64) {
+  var rng = random.new(seed)
+  for _ in 0..10 {
+    strings = light_strings(tiered_plan(edit rng))
+    for day in 1..day_count {
+      jobs = strings.filter_map(it => it.jobs[day].map(job => (job, hangs_as(it, job))))
+      staying = strings.count(it => it.jobs[day] is some(job) and hangs_there(it, job))
+      expect can_share(jobs, strings, staying)
+      for at, (job, is_left_alone) in jobs {
+        if is_left_alone { continue }
+        expect not can_share([(job, true)] + jobs[..at] + jobs[at + 1..], strings, staying)
       }
     }
   }
