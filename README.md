@@ -60,7 +60,8 @@ The brief left some of this open. What was decided here is in italics.
    added only when none of its kind is spare. *Strings aren't cut or joined. The longest strand
    chooses first, but a string in place that's too short for all of those left goes to the shortest.
    One that already has the right sag is left alone, unless a deeper strand between the same anchors
-   needs its length, because no other string that it could have would reach.*
+   needs its length, because no other string that it could have would reach. It could have another
+   strand's string, if the day's strings can then be shared out so that all of them reach.*
 7. *Anchors are shared by all five days, and a pole that holds nothing on a day isn't put up that day.*
 8. **Copying a day replaces only the strands.** A day that has any route keeps its routes exactly,
    and gains none. A day with none takes the other day's. A copy that changes nothing says so.
@@ -177,7 +178,7 @@ A string's *jobs* are the strands that it's hung as, one a day at most.
 | Every strand of lights gets a string to itself on its day, of the right kind, and long enough with both allowances. | Which spare string is chosen, and that no strand gets two. |
 | Each string is the fewest whole steps that reach its longest job. No more of a kind are bought than hang on that kind's busiest day. | |
 | A strand's length and its two spares add up to exactly its string's length. The lower-numbered anchor has just the allowance, and the other has at least that. | |
-| No string comes down or moves on the same day that another of its kind goes up in its place. This says nothing about a later day (see Limits). | That no sag is changed for nothing from one day's job to the next day's. **This fails in some plans,** as REVIEWS.md shows. |
+| No string comes down or moves on the same day that another of its kind goes up in its place. This says nothing about a later day (see Limits). | That no sag is changed for nothing from one day's job to the next day's, which is compared with every other way to share out that day's strings. |
 | A string reads "Stays up" exactly when it hung between the same anchors the day before, lit or not, and "new sag" exactly when its sag changes. | Whether a string that's put up reads "New" or "Reused". |
 | Every string that hung the day before, lit or not, is either still up between the same anchors or due to come down, and never both. | |
 | A string is left up unlit only for the whole gap between two of its jobs on the same anchors, and keeps its last sag. That changes no string's length or jobs. | That an unlit string is left out of totals and copies, and can't be selected. |

@@ -322,6 +322,68 @@ fn displaced_for_nothing(strings: [LightString], day: Day) -> List<Id> {
   displaced
 }
 
+// The strands whose string was already right, and could be left alone with no string made longer,
+// however many other strands had to change strings for that.
+fn displaced_despite_sharing(strings: [LightString], day: Day) -> List<Id> {
+  // A strand that's left alone already keeps the shortest string that's right for it.
+  var free = strings.sorted_by(it => it.length), jobs = List<Job>()
+  for string in strings {
+    job = string.jobs[day] else continue
+    if string.is_already_right_for(job) {
+      at = free.find_where(it => it.is_already_right_for(job)) else panic("it has such a string")
+      _ = free.remove(at)
+    } else {
+      jobs.push(job)
+    }
+  }
+
+  // Each string that can be left alone is set aside, so that no other is counted on twice.
+  var displaced = Set<Id>()
+  jobs.sort_by(job => -job.length)
+  for job in jobs {
+    at = free.find_where(it => it.is_already_right_for(job)) else continue
+    string = free.remove(at)
+    others = jobs.filter(it => it.strand != job.strand and not displaced.has(it.strand))
+    if could_do(free, others, job.lamp, day) {
+      displaced.add(job.strand)
+    } else {
+      free.insert(at, string)
+    }
+  }
+
+  displaced.keys()
+}
+
+// Whether the strings of this kind could do its jobs with none made longer, and with all that can
+// stay up doing so. `strings` has the shortest first, and `jobs` the longest.
+fn could_do(strings: [LightString], jobs: [Job], lamp: Lamp, day: Day) -> Bool {
+  var lengths_at = Map<(Id, Id)?, List<Size>>()
+  for string in strings {
+    if string.lamp == lamp {
+      lengths_at.get_or_insert(string.job_before(day)?.ends, []).push(string.length)
+    }
+  }
+
+  var waiting = List<Job>()
+  for job in jobs {
+    if job.lamp != lamp { continue }
+    edit in_place = lengths_at.get_or_insert(job.ends, [])
+    if in_place.find_where(it => it >= job.length) is some(at) {
+      _ = in_place.remove(at)
+    } else {
+      waiting.push(job)
+    }
+  }
+
+  spares = lengths_at.values().flat_map(it => it).sorted_by(it => -it)
+  for at, job in waiting {
+    // One that's still in place would have to stay up for this job, and is too short.
+    if lengths_at.get(job.ends)?.size != 0 or spares[at] < job.length { return false }
+  }
+
+  true
+}
+
 fn job_for(plan: Plan, id: Id, strand: Strand, lamp: Lamp) -> Job {
   // The claims below know a strand only by its job, so the job has to describe it truly.
   claim result.strand == id and result.day == strand.day and result.lamp == lamp
@@ -417,6 +479,12 @@ pub fn light_strings(plan: Plan) -> List<LightString> {
     favored_before = favored.size
     for day in 1..day_count {
       for id in displaced_for_nothing(strings, day) { favored.add(id) }
+    }
+
+    // The simple trades come first, since they may be all that's needed.
+    if favored.size > favored_before { continue }
+    for day in 1..day_count {
+      for id in displaced_despite_sharing(strings, day) { favored.add(id) }
     }
 
     if favored.size == favored_before { return strings }

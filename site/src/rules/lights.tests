@@ -167,6 +167,46 @@ test "it's left alone if a spare string reaches the deeper strand" {
   ]
 }
 
+// Its L1 is 15 m long, and is in store when the deeper strand joins L2.
+fn deeper_joins_with_a_spare() -> Plan {
+  var plan = deeper_joins()
+  light(edit plan, 0, 1, 3)
+  plan
+}
+
+fn third_day(plan: Plan) -> List<Text> {
+  light_journeys(plan).map(it => "{it.string.length} {it.step(2).name}")
+}
+
+test "it's left alone if the spare went to a strand that a short string would do for" {
+  var plan = deeper_joins_with_a_spare()
+  light(edit plan, 2, 1, each(2, add_pole(edit plan, 0, 400, 600)), sag: 90)
+  expect third_day(plan) == ["1500 reused", "1000 stays", "500 new"]
+}
+
+test "it's let down if another strand needs the spare's length too" {
+  // That strand is 5.24 m long.
+  var plan = deeper_joins_with_a_spare()
+  light(edit plan, 2, 1, each(2, add_pole(edit plan, 0, 400, 600)), sag: 150)
+  expect third_day(plan) == ["1500 reused", "1000 resagged", "500 new"]
+}
+
+test "a spare of another kind is no help to the deeper strand" {
+  var plan = deeper_joins()
+  hang(edit plan, 1, 3, 50, material: :lights(:festoon))
+  expect third_day(plan) == ["1500 idle", "1000 resagged", "500 new"]
+}
+
+test "one spare frees only one of two strings that have the right sag" {
+  var plan = deeper_joins_with_a_spare()
+  pole = add_pole(edit plan, 0, 400, 600)
+  for (day, sag) in [(0, 200), (1, 30), (2, 30), (2, 90), (2, 200)] {
+    light(edit plan, day, 1, pole, sag: sag)
+  }
+
+  expect third_day(plan) == ["1500 reused", "1000 stays", "1000 resagged", "500 new", "500 new"]
+}
+
 test "the longest strand chooses first, so that any new string is a short one" {
   var plan = four_poles()
   light(edit plan, 0, 1, 4)
