@@ -1,7 +1,9 @@
 import json
-import test_tabs { css, open_tab }
+import test_tabs { BrowserTab, css, open_tab }
 import ./rules/example { example_plan }
-import ./rules/fixtures { add_pole, empty_plan, fairy_lights, hang, horse_route, lit_on, spot }
+import ./rules/fixtures {
+  add_pole, empty_plan, fairy_lights, hang, hooks_at, horse_route, lit_on, spot,
+}
 import ./rules/plan { Id }
 import ./rules/route { Route }
 import ./rules/yard { Anchor, Offset }
@@ -296,4 +298,26 @@ test "the room to spare counts a string that's left up, unlit" {
   tab.press("2")
   expect tab.texts(css(".all-clear"))
     == ["Nothing touches. Headroom is checked at 1 crossing, with at least 0.07 m to spare."]
+}
+
+fn checks(tab: BrowserTab) -> List<Text> { tab.texts(css(".checks > p")) }
+
+test "on a day with only an unlit string, Checks says so, and gives its headroom" {
+  var plan = hooks_at([(0, 700, 500), (2000, 700, 500)])
+  for day in [0, 2] { hang(edit plan, 1, 2, 140, day: day, material: fairy_lights) }
+  _ = plan.add_route(1, Route(:horse, spot(1000, 200), spot(1000, 900)))
+  tab = open_with(plan)
+  tab.press("2")
+  expect checks(tab) == [
+    "Only unlit lights are up. Nothing touches. Headroom is checked at 1 crossing, with at least 0.07 m to spare.",
+  ]
+  expect tab.texts(css(".verdict"))[1] == "Bare"
+  tab.click(css(".route .plain"))
+  tab.click("Remove")
+  expect checks(tab) == [
+    "Only unlit lights are up. Nothing touches. This day has no route, so no headroom was checked.",
+  ]
+  expect tab.texts(css(".verdict"))[1] == "Bare"
+  tab.press("4")
+  expect checks(tab) == ["Nothing is hung yet. Pick String, and then two anchors."]
 }
