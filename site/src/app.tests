@@ -321,3 +321,24 @@ test "on a day with only an unlit string, Checks says so, and gives its headroom
   tab.press("4")
   expect checks(tab) == ["Nothing is hung yet. Pick String, and then two anchors."]
 }
+
+test "Checks speaks of an unlit string's headroom as it would if the string were lit" {
+  // The routes pass under the string, stop short of it, or go nowhere.
+  var plan = lit_on([(1, 3, 4, 100), (3, 3, 4, 100)])
+  for stops in each(Routing.straight.routes, Routing.round_trip.routes, [[700, 700]], []) {
+    _ = plan.add_route(1, Route { ..horse_route(1000), stops: stops.map(y => spot(1000, y)) })
+  }
+
+  is_alone = each(true, false)
+  if not is_alone { hang(edit plan, 1, 2, 20, day: 1) }
+  tab = open_with(plan)
+  tab.press("2")
+  expect tab.count(css("#courtyard .unlit")) == 1
+  unlit = checks(tab)
+
+  hang(edit plan, 3, 4, 100, day: 1, material: fairy_lights)
+  other = open_with(plan)
+  other.press("2")
+  opening = if is_alone { "Only unlit lights are up. " } else { "" }
+  expect unlit.size == 1 and unlit == checks(other).map(it => "{opening}{it}")
+}
