@@ -98,6 +98,8 @@ The brief left some of this open. What was decided here is in italics.
     on the ground, against a pole that's up, or touching a strand. Of two waiting strings that would
     touch, the lower-numbered stays. So Checks never has an unlit string to report. It does count one
     in the headroom to spare, and with no route the crew sheet says that headroom wasn't checked.*
+    On a day with only unlit lights, Checks says so, and then speaks of headroom as on any other day.
+    The day's tab reads "Bare".
 16. **Undo takes back the last 200 edits one by one,** and beyond them it goes to each plan that was
     replaced, by the example, an empty courtyard or a file. The page says how long that lasts before
     it replaces one. *If you undo past a replaced plan and then edit, which ends Redo, that plan

@@ -10,19 +10,24 @@ import ../words { describe, ends_name, meters, strand_name }
 import ./phrase { Phrase }
 
 pub view Checks() {
+  live is_bare = studio.today.verdict() == :bare
+  live opening = if @is_bare { "Only unlit lights are up. " } else { "" }
+
   <section class="checks" aria-label="Checks" tabindex="-1">
     <h2>"Checks"</h2>
     if studio.plan.anchors.size < 2 {
       <p class="muted">"Begin with some poles and hooks, for the strands to hang from."</p>
-    } else if studio.today.strands.is_empty() {
+    } else if @is_bare and studio.unlit.is_empty() {
       <p class="muted">"Nothing is hung yet. Pick String, and then two anchors."</p>
-    } else if studio.today.verdict() == :no_route {
+    } else if studio.today.problems.is_empty() and not studio.today.has_real_route {
       <p class="unchecked">
         <Icon name={icons.triangle_alert}/>
-        <span>"Nothing touches. This day has no route, so no headroom was checked."</span>
+        <span>"{@opening}Nothing touches. This day has no route, so no headroom was checked."</span>
       </p>
-    } else if studio.today.verdict() == :all_clear {
-      <p class="all-clear"><Icon name={icons.circle_check}/><span>{all_clear()}</span></p>
+    } else if studio.today.problems.is_empty() {
+      <p class="all-clear">
+        <Icon name={icons.circle_check}/><span>"{@opening}{all_clear()}"</span>
+      </p>
     }
     <ul>
       for index, problem in studio.today.problems key index { <ProblemRow problem={problem}/> }
