@@ -124,10 +124,19 @@ These must always hold:
 
 ## Limits
 
+- **Editing a later day can change an earlier day's sheet,** and nothing says so. Once flowers are
+  hung, the crew goes by their tags.
+- **Changing who takes a route resets its headroom and width** to that traveler's usual ones.
+- **For a touch, Fix tries the later strand first,** even if the other would have to move far less.
 - **A short strand can hide in a tie.** A meter is let off at a shared anchor, so a 70 cm strand can
-  lie against a longer one for its whole length and not be reported.
+  lie against a longer one for its whole length and not be reported. **A long garland can hide in a
+  tie too,** where its far end crosses the first meter of a strand that shares its anchor.
 - **Strings are shared out with no thought of waiting.** After a gap, a span may get a different
   string from the one that could have waited there, and two that waited together may swap sags.
+- **Lights doesn't say why a string couldn't wait.**
+- **Undo doesn't show a change that's out of sight,** on another day or another screen.
+- **On paper, a long word in a ceremony's name can hide that day's counts of lights,** and only a
+  crew sheet's first page names its day.
 - **A pole has ties at one height.** A second pole in the same place is reported, since its strands
   run into the taller one.
 - **A damaged save can't be got back from the page.** It warns and shows the example. At the next
@@ -137,8 +146,8 @@ These must always hold:
 ## What's proved, and what's only tested
 
 What's proved holds for every plan, and what's tested holds for the plans that were tried. The claims
-are in site/src/rules. They say that an answer is right, and don't rule out a crash or a long wait.
-Two gaps apply to all of them:
+are in site/src/rules, but for one in scene/labels.stet. They say that an answer is right, and don't
+rule out a crash or a long wait. Two gaps apply to all of them:
 
 - **The geometry is only tested:** the shape and length of a curve, how thick a strand is, and where
   it crosses a route or meets a strand, a pole or the ground. Tests compare these with textbook values
@@ -200,7 +209,7 @@ Page tests read back the figures, lists and main drawings, and try mistaken entr
 drags, a second tab and full storage. Of printing, they check only that the example's tables and one
 crew sheet with large figures fit across A4, that a sheet still says when headroom wasn't checked and
 to go by the sag, and that its picture's names can be read. It's proved that no two of that picture's
-labels overlap. That each anchor's name is on one, and fits it, is only tested.
+labels are laid out to overlap. That each anchor's name is on one, and fits it, is only tested.
 
 Each edit checks all five days again. With 120 strands side by side on every day that takes about a
 second, and with 440 about three. Strands close above one another are slower: 60 of them, 8 cm apart,
