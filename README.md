@@ -28,7 +28,7 @@ It opens on an example wedding, with two mistakes left in the baraat.
   it gives each strand's spares, each light string's length, the days that each garland's lengths
   came on, and what's left in store. Garlands of one flower between the same anchors are told apart
   by their sag, and identical ones as "no. 1" and "no. 2". In its picture, anchors that are too
-  close to label apart share a label that names them all.
+  close to label apart share a label that names them all, with a line to any that it doesn't cover.
 
 The plan is saved in the browser as you work. The Plan menu saves it to a file, resizes the courtyard
 or starts afresh, and Help lists the keys. Backspace and Delete remove nothing while a menu is open.
@@ -209,7 +209,8 @@ Page tests read back the figures, lists and main drawings, and try mistaken entr
 drags, a second tab and full storage. Of printing, they check only that the example's tables and one
 crew sheet with large figures fit across A4, that a sheet still says when headroom wasn't checked and
 to go by the sag, and that its picture's names can be read. It's proved that no two of that picture's
-labels are laid out to overlap. That each anchor's name is on one, and fits it, is only tested.
+labels are laid out to overlap, or one over another's anchor. That each anchor's name is on one, and
+fits it, is only tested.
 
 Each edit checks all five days again. With 120 strands side by side on every day that takes about a
 second, and with 440 about three. Strands close above one another are slower: 60 of them, 8 cm apart,

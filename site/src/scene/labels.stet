@@ -2,19 +2,16 @@
 // to label apart share a label. Sizes are in the picture's units, and suit a bold font of 17.
 import ./camera { Dot }
 
-const letter_width = 12.0
 const line_height = 22.0
+const letter_width = 12.0
+const word_space = 9.0
 const least_size = 40.0
 
-// This is left between two names, and round the anchors, which a label covers.
-const margin = 9.0
+// It's written `at` one place, which on a shared label may be some way from its anchor.
+pub data Name { key text: Text, anchor: Dot, at: Dot }
 
-pub data Name { key text: Text, at: Dot }
-
-// `corner` is the top left one, and each name is where it's written.
+// `corner` is the top left one.
 pub data Label { corner: Dot, width: F64, height: F64, names: List<Name> }
-
-data Group { anchors: List<Name>, label: Label }
 
 fn Label.overlaps(self, other: Label) -> Bool {
   @corner.x < other.corner.x + other.width
@@ -23,59 +20,67 @@ fn Label.overlaps(self, other: Label) -> Bool {
     and other.corner.y < @corner.y + @height
 }
 
-// Each name comes at its anchor's place.
-pub fn labels_for(anchors: [Name]) -> List<Label> {
+// A strand would then seem to run from one of this label's anchors, and not from its own.
+fn Label.hides_an_anchor_of(self, other: Label) -> Bool {
+  other.names.any(
+    it => 0.0 <= it.anchor.x - @corner.x <= @width and 0.0 <= it.anchor.y - @corner.y <= @height
+  )
+}
+
+fn Label.clashes_with(self, other: Label) -> Bool {
+  @overlaps(other) or @hides_an_anchor_of(other) or other.hides_an_anchor_of(self)
+}
+
+pub fn labels_for(anchors: [(Text, Dot)]) -> List<Label> {
   claim every later, label in result {
-    every earlier in 0..later { not result[earlier].overlaps(label) }
+    every earlier in 0..later { not result[earlier].clashes_with(label) }
   }
 
-  var placed = List<Group>()
-  for anchor in anchors {
-    invariant every later, it in placed {
-      every earlier in 0..later { not placed[earlier].label.overlaps(it.label) }
+  var labels = List<Label>()
+  for (text, anchor) in anchors {
+    invariant every later, it in labels {
+      every earlier in 0..later { not labels[earlier].clashes_with(it) }
     }
 
     // A shared label is larger, so it may reach others in its turn.
-    var group = group_of([anchor])
-    while placed.find_where(it => it.label.overlaps(group.label)) is some(at) {
-      group = group_of(placed.remove(at).anchors + group.anchors)
+    var label = label_of([Name { text, anchor, at: anchor }])
+    while labels.find_where(it => it.clashes_with(label)) is some(at) {
+      label = label_of(labels.remove(at).names + label.names)
     }
 
-    placed.push(group)
+    labels.push(label)
   }
 
-  placed.map(group => group.label)
-}
-
-// The middle of some places along one side of the picture, and the room that covers them all.
-fn extent(places: [F64]) -> (F64, F64) {
-  (some(least), some(most)) = (places.min(), places.max()) else panic("a label has an anchor")
-  ((least + most) / 2.0, most - least + 2.0 * margin)
+  labels
 }
 
 // The names are written in a grid, which is this large with its margins.
 data Grid { columns: Int, rows: Int, column_width: F64, width: F64, height: F64 }
 
-// The most compact grid for these names that's at least this large. A low one is preferred, since a
-// problem's flag hangs just under its place.
-fn grid_for(anchors: [Name], across: F64, down: F64) -> Grid {
-  letters = anchors.map(it => it.text.size).max() else panic("a label has an anchor")
-  column_width = F64(letters) * letter_width + margin
-  grids = List.filled_by(anchors.size, index => {
-    (columns, rows) = (index + 1, anchors.size.ceil_div(index + 1))
-    width = max(across, max(F64(columns) * column_width, least_size))
-    height = max(down, F64(rows - 1) * line_height + least_size)
-    Grid { columns, rows, column_width, width, height }
+// The most compact one. A low one is preferred, since a problem's flag hangs just under its place.
+fn grid_for(names: [Name]) -> Grid {
+  letters = names.map(it => it.text.size).max() else panic("a label has a name")
+  column_width = F64(letters) * letter_width + word_space
+  grids = List.filled_by(names.size, index => {
+    (columns, rows) = (index + 1, names.size.ceil_div(index + 1))
+    width = max(F64(columns) * column_width, least_size)
+    Grid { columns, rows, column_width, width, height: F64(rows - 1) * line_height + least_size }
   })
 
   grids.min_by(it => (it.width > camera.width, it.width + 3.0 * it.height))
-    else panic("a label has an anchor")
+    else panic("a label has a name")
 }
 
-fn group_of(anchors: [Name]) -> Group {
-  (x, across) = extent(anchors.map(it => it.at.x))
-  (y, down) = extent(anchors.map(it => it.at.y))
-  Grid { columns, rows, column_width, width, height } = grid_for(anchors, across, down)
+// The middle of some places along one side of the picture, and how far they're spread.
+fn extent(places: [F64]) -> (F64, F64) {
+  (some(least), some(most)) = (places.min(), places.max()) else panic("a label has a name")
+  ((least + most) / 2.0, most - least)
+}
+
+fn label_of(take names: List<Name>) -> Label {
+  (x, across) = extent(names.map(it => it.anchor.x))
+  (y, down) = extent(names.map(it => it.anchor.y))
+  Grid { columns, rows, column_width, width, height } = grid_for(names)
 
   // It's kept inside the picture, unless it's too tall, and then it runs over the bottom.
   corner = Dot {
@@ -85,7 +90,7 @@ fn group_of(anchors: [Name]) -> Group {
 
   // The names run the way that their anchors do, so that each is near its own.
   runs_east = across > down
-  var names = anchors.sorted_by(it => if runs_east { it.at.x } else { it.at.y })
+  names.sort_by(it => if runs_east { it.anchor.x } else { it.anchor.y })
   for index, edit name in names {
     (column, row) = if runs_east {
       (index / rows, index % rows)
@@ -99,7 +104,7 @@ fn group_of(anchors: [Name]) -> Group {
     }
   }
 
-  Group { anchors, label: Label { corner, width, height, names } }
+  Label { corner, width, height, names }
 }
 
 // How many places this one is from the middle of them all.

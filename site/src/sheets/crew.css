@@ -1,7 +1,7 @@
 .layout { display: grid; grid-template-columns: minmax(0, 3fr) minmax(0, 2fr); align-items: start; gap: 1.5rem; }
 .layout svg { width: 100%; }
 .north { fill: var(--muted-foreground); font-size: 20px; text-anchor: end; }
-.tag rect { fill: white; stroke: #7d3b22; stroke-width: 2; }
+.tag rect, .leader { fill: white; stroke: #7d3b22; stroke-width: 2; }
 .tag text { fill: #3c1c10; font-size: 17px; font-weight: 700; text-anchor: middle; }
 .chores ul, .store ul { margin: 0.4rem 0 0; }
 .anchors :global(td), .strands :global(td) { height: auto; padding-block: 0.35rem; }

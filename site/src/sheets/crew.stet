@@ -15,7 +15,7 @@ import ../rules/plan { Day, Plan }
 import ../rules/tying { Spares, garland_spares, light_spares }
 import ../scene/camera { Camera, from_above }
 import ../scene/decor { Decor }
-import ../scene/labels { Name, labels_for }
+import ../scene/labels { labels_for }
 import ../scene/warnings { Warnings }
 import ../state/studio
 import ../words {
@@ -60,10 +60,7 @@ view GroundPlan(unlit: [Hung]) {
       .filter(
         id => studio.plan.is_in_use(id, studio.day) or unlit.any(it => it.strand.is_tied_to(id))
       )
-      .map(id => Name {
-        text: studio.plan.anchor_name(id),
-        at: @lens.dot(studio.plan.anchor(id).tip()),
-      })
+      .map(id => (studio.plan.anchor_name(id), @lens.dot(studio.plan.anchor(id).tip())))
   )
 
   // With hundreds of names, a label can be taller than the courtyard.
@@ -85,6 +82,14 @@ view GroundPlan(unlit: [Hung]) {
       <text class="north" x={camera.width - 8.0} y="22">"↑ N"</text>
     </Decor>
     <Warnings camera={@lens} plan={studio.plan} problems={studio.today.problems}/>
+
+    // These show only where a shared label doesn't reach its anchor.
+    for name in @tags.flat_map(tag => tag.names) {
+      <g class="leader">
+        <path d={camera.path_through([name.at, name.anchor])}/>
+        <circle cx={name.anchor.x} cy={name.anchor.y} r="4"/>
+      </g>
+    }
     for index, tag in @tags key index {
       <g class="tag">
         <rect x={tag.corner.x} y={tag.corner.y} width={tag.width} height={tag.height} rx="20"/>

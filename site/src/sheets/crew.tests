@@ -10,7 +10,7 @@ import ../rules/lights { light_strings }
 import ../rules/materials { Flower, Terms }
 import ../rules/plan { Plan, Sag, Strand, day_count }
 import ../rules/space { Point }
-import ../rules/yard { Anchor, AnchorKind, Yard }
+import ../rules/yard { Anchor, AnchorKind, Compass, Yard }
 import ../sample { gateway, open_with }
 import ../words { Meters }
 
@@ -687,10 +687,10 @@ fn expect_each_anchor_is_named(plan: Plan) {
     tab.set_printing(is_printing)
     expect readable_names(tab) == plan.anchors.keys().map(id => plan.anchor_name(id)).sorted()
 
-    // A strand's end is under just one label, which has the name of its anchor.
+    // A strand's end is joined to the label that names its anchor, and is under no other.
     picture = tab.bounding_box(css(".layout > svg"))
     (labels, boxes) = (tab.bounding_boxes(css(".tag")), tab.bounding_boxes(css(".tag text")))
-    names = tab.texts(css(".tag text"))
+    (names, leaders) = (tab.texts(css(".tag text")), tab.bounding_boxes(css(".leader")))
     for id, anchor in plan.anchors {
       (dot, scale) = (lens.dot(anchor.tip()), picture.width / camera.width)
       end = BoundingBox {
@@ -700,9 +700,13 @@ fn expect_each_anchor_is_named(plan: Plan) {
         height: 0.0,
       }
 
-      [label] = labels.filter(it => is_inside(end, it)) else panic("it's not under one label")
-      expect is_inside(boxes[names.find(plan.anchor_name(id)) else panic("no name")], label)
+      at = names.find(plan.anchor_name(id)) else panic("it has no name")
+      expect is_inside(end, leaders[at]) and leaders[at].overlaps(boxes[at])
+      expect labels.all(it => is_inside(boxes[at], it) or not is_inside(end, it))
     }
+
+    // The labels hide little more of the courtyard than their names need.
+    expect labels.sum(it => it.width * it.height) < 5.0 * boxes.sum(it => it.width * it.height)
   }
 }
 
@@ -745,4 +749,28 @@ test "a string that has the right sag is left alone, with one deeper strand or t
   expect open_sheet(tiers_on_day_3([30, 200]), 3).texts(css(".strands tbody tr"))
     == [rows[0], rows[2]]
   expect open_sheet(tiers_on_day_3([30, 90, 200]), 3).texts(css(".strands tbody tr")) == rows
+}
+
+// A hook every 1.5 m round the walls of the largest courtyard, with a garland from each to the
+// next.
+fn fringe() -> Plan {
+  var plan = Plan(Yard { width: 4000, depth: 4000 })
+  for wall in Compass.all {
+    for along in 100..4000 by 150 {
+      id = plan.add_anchor(Anchor {
+        kind: :hook,
+        spot: plan.yard.spot_on(wall, along),
+        height: 500,
+      })
+
+      if along > 100 { hang(edit plan, id - 1, id, 50) }
+    }
+  }
+
+  plan
+}
+
+test "labels along the walls leave the courtyard to be seen" {
+  set_time_limit(120s)
+  expect_each_anchor_is_named(fringe())
 }
