@@ -134,6 +134,9 @@ These must always hold:
 - **Strings are shared out with no thought of waiting.** After a gap, a span may get a different
   string from the one that could have waited there, and two that waited together may swap sags.
 - **Lights doesn't say why a string couldn't wait.**
+- **A crew sheet's two tables leave out unlit strings and their anchors.** Its picture and its list
+  of chores have them.
+- **In Design, one anchor's handle can cover another's.**
 - **Undo doesn't show a change that's out of sight,** on another day or another screen.
 - **On paper, a long word in a ceremony's name can hide that day's counts of lights,** and only a
   crew sheet's first page names its day.
