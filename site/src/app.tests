@@ -11,6 +11,28 @@ import ./sample { gateway, open_with, saved }
 
 with test_tabs
 
+// README.md walks a newcomer through these steps.
+test "the example goes from the baraat's two mistakes to a flower order and a crew sheet" {
+  tab = open_tab("/")
+  expect tab.texts(css(".problem strong")) == ["Too low for the groom's horse", "Strands touch"]
+  tab.click(css(".problem:first-child .small"))
+  expect tab.is_visible("Orange marigold P12–P13 now sags 1.45\u{a0}m.")
+  tab.click(css(".problem .small"))
+  expect tab.is_visible("Festoon bulbs H5–H7 now sags 1.00\u{a0}m.")
+  expect tab.texts(css(".verdict")) == List.filled(5, Text("All clear"))
+  expect tab.texts(css(".checks > p"))
+    == ["Nothing touches. Headroom is checked at 5 crossings, with at least 0.00 m to spare."]
+
+  tab.click("Flowers")
+  expect tab.texts(css(".totals"))[0].starts_with("246 stock lengths for ₹19,700.")
+  tab.click("Lights")
+  expect tab.texts(css(".totals")) == ["17 strings for 40 strands over the five days."]
+  tab.click("Crew sheet")
+  expect tab.texts(css(".sheet h2")) == ["Day 4, Baraat"] and tab.count(css(".sheet .alert")) == 0
+  expect tab.texts(css(".strands tbody tr", showing: "P12–P13"))[1]
+    == "P12–P13 Orange marigold 1.45 m 3.50 m 6.86 m 0.32 m at P12 0.32 m at P13 5 × 1.50 m, to be made 5 from day 4"
+}
+
 test "the five days say which of them need attention" {
   tab = open_tab("/")
   expect tab.texts(css(".days strong")) == ["Haldi", "Mehndi", "Sangeet", "Baraat", "Reception"]

@@ -1,5 +1,5 @@
 import json
-import test_tabs { BrowserTab, css }
+import test_tabs { BrowserTab, css, open_tab }
 import ../rules/fixtures { hang, horse_route, six_poles, spot, ten_meters_of_lights }
 import ../sample { enter, gateway, open_with, saved }
 
@@ -137,6 +137,20 @@ test "a slide that ends where it began saves the sag that it shows" {
   slide(tab, 145, [30, 0])
   expect tab.value("Sag") == "1.45" and tab.count(css(".problem")) == 0
   expect saved(tab).strands.get(1)?.sag == 145
+}
+
+test "a light string's length and spares follow a slide, before it's let go" {
+  tab = open_tab("/")
+  tab.click(css(".lengths summary", showing: "Fairy lights"))
+  tab.click(css("details[open] .strand-row", showing: "H4–H5"))
+  expect tab.texts(css(".figures div"))[..4]
+    == ["Length 4.50 m", "Light string L7, 5.00 m", "Spare at H4 0.00 m", "Spare at H5 0.50 m"]
+  tab.point_at("Sag in centimeters", thumb_at(tab, 40), 8.0)
+  tab.pointer_down()
+  tab.point_at("Sag in centimeters", thumb_at(tab, 225), 8.0)
+  expect tab.value("Sag") == "2.25" and tab.is_disabled("Undo")
+  expect tab.texts(css(".figures div"))[..4]
+    == ["Length 6.67 m", "Light string L7, 10.00 m", "Spare at H4 0.00 m", "Spare at H5 3.33 m"]
 }
 
 type Ending = mouse_up | finger_up | interruption

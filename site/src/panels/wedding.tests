@@ -106,6 +106,19 @@ test "Undo brings back a replaced plan after hundreds of edits" {
   expect wedding.ceremonies[3].name == "Pheras" and is_brought_back(tab, wedding)
 }
 
+test "Undo takes back just the last 200 edits" {
+  set_time_limit(240s)
+  tab = open_tab("/")
+  expect tab.value("Ceremony") == "Baraat" and not tab.is_checked("After dark")
+  for _ in 0..201 { tab.click("After dark") }
+  for _ in 0..200 {
+    expect not tab.is_disabled("Undo")
+    tab.click("Undo")
+  }
+
+  expect tab.is_disabled("Undo") and tab.is_checked("After dark")
+}
+
 test "a replaced plan isn't lost by undoing past it, and then editing" {
   tab = open_with(gateway())
   enter(tab, "Ceremony", "Pheras")

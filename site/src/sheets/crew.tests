@@ -542,6 +542,17 @@ test "only the stale lengths of a garland are thrown out" {
   expect tab.texts(css(".totals"))[0].starts_with("11 stock lengths for ₹660.")
 }
 
+test "a delivery that's partly in a garland and partly in store is thrown out from both" {
+  var plan = six_poles()
+  hang(edit plan, 1, 2, 150)
+  hang(edit plan, 1, 2, 100, day: 1)
+  tab = open_sheet(plan, 2)
+  expect shown_store(tab) == ["Orange marigold: 1 from day 1."]
+  tab.press("3")
+  expect shown_chores(tab)[0]
+    == "Throw out the 8 lengths of orange marigold that came on day 1: 7 in P1–P2, 1 in store."
+}
+
 test "of two identical garlands the first stays up, unless the next day's sag differs" {
   var plan = rows_of_marigolds([(1, 1), (1, 1), (2, 1)])
   tab = open_sheet(plan, 1)
@@ -587,6 +598,15 @@ test "each day of a wait lists the string to leave up, and has nothing to hang" 
   expect shown_chores(tab) == [] and shown_uses(tab) == ["L1, 10.00 m, stays up"]
   tab.press("5")
   expect shown_chores(tab) == ["Take down these lights: L1."] and not tab.is_visible(unchecked)
+}
+
+test "an unlit string and its anchors are in the picture and the chores, but in neither table" {
+  var plan = hooks_at([(0, 700, 500), (2000, 700, 500)])
+  for day in [0, 2] { hang(edit plan, 1, 2, 140, day: day, material: fairy_lights) }
+  tab = open_sheet(plan, 2)
+  expect tab.texts(css(".tag")) == ["H1", "H2"]
+  expect shown_chores(tab) == ["Leave up these lights, unlit: L1 at H1–H2."]
+  expect tab.is_visible("No anchors are in use.") and tab.is_visible("Nothing is hung on this day.")
 }
 
 test "a string that waited is given its new sag, and its new spares" {
@@ -749,6 +769,27 @@ test "a string that has the right sag is left alone, with one deeper strand or t
   expect open_sheet(tiers_on_day_3([30, 200]), 3).texts(css(".strands tbody tr"))
     == [rows[0], rows[2]]
   expect open_sheet(tiers_on_day_3([30, 90, 200]), 3).texts(css(".strands tbody tr")) == rows
+}
+
+test "a string that one trade leaves alone keeps its sag, and the others go where that puts them" {
+  var plan = empty_plan()
+  for x in [500, 900, 1500] { _ = add_pole(edit plan, x, 700, 600) }
+  for (day, from, to, sag) in [
+    (0, 1, 2, 200),
+    (0, 1, 3, 30),
+    (0, 1, 2, 200),
+    (1, 2, 3, 200),
+    (1, 1, 2, 90),
+    (2, 2, 3, 30),
+    (3, 2, 3, 30),
+    (3, 2, 3, 30),
+    (3, 2, 3, 90),
+  ] {
+    hang(edit plan, from, to, sag, day: day, material: fairy_lights)
+  }
+
+  expect shown_uses(open_sheet(plan, 4))
+    == ["L3, 10.00 m, stays up", "L1, 15.00 m, reused", "L2, 10.00 m, reused"]
 }
 
 // A hook every 1.5 m round the walls of the largest courtyard, with a garland from each to the
