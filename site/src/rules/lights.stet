@@ -6,9 +6,9 @@
 import ./materials { Lamp, StockLength, whole_lengths }
 import ./plan { Day, Id, Plan, Sag, Strand, day_count }
 
-// A strand of lights that has to be hung. `ends` has the lower anchor number first, and `length`
-// is what a string has to reach: the strand, and the allowance at each end.
-pub data Job { strand: Id, day: Day, lamp: Lamp, ends: (Id, Id), sag: Sag, length: Size }
+// A strand of lights that has to be hung. `ends` has the lower anchor number first, and `reach` is
+// how long its string has to be: the strand's length, and the allowance at each end.
+pub data Job { strand: Id, day: Day, lamp: Lamp, ends: (Id, Id), sag: Sag, reach: Size }
 
 // There's one place for each day, so a string can't be wanted in two places at once.
 pub type LightString {
@@ -19,7 +19,7 @@ pub type LightString {
   // It's of the right kind for each of its jobs, and long enough.
   claim every day, booked in @jobs {
     if booked is some(job) {
-      job.day == day and job.lamp == @lamp and job.length <= @length
+      job.day == day and job.lamp == @lamp and job.reach <= @length
     }
   }
 
@@ -28,12 +28,12 @@ fn LightString.new(job: Job, step: StockLength) -> LightString {
 
   var jobs: [Job?; day_count] = [none; day_count]
   jobs[job.day] = job
-  LightString { lamp: job.lamp, length: whole_lengths(job.length, step) * step, jobs }
+  LightString { lamp: job.lamp, length: whole_lengths(job.reach, step) * step, jobs }
 }
 
 fn LightString.is_free_for(self, job: Job) -> Bool { @jobs[job.day] is none and @lamp == job.lamp }
 
-fn LightString.reaches(self, job: Job) -> Bool { @length >= job.length }
+fn LightString.reaches(self, job: Job) -> Bool { @length >= job.reach }
 
 fn LightString.take_on(edit self, job: Job, step: StockLength) {
   proved require @is_free_for(job)
@@ -44,7 +44,7 @@ fn LightString.take_on(edit self, job: Job, step: StockLength) {
 
   claim if (old self).is_just_long_enough(step) { @is_just_long_enough(step) }
 
-  if not @reaches(job) { @length = whole_lengths(job.length, step) * step }
+  if not @reaches(job) { @length = whole_lengths(job.reach, step) * step }
   @jobs[job.day] = job
 }
 
@@ -68,7 +68,7 @@ spec fn is_booked(job: Job, strings: [LightString]) -> Bool {
 // It's a whole number of steps, and one fewer wouldn't reach one of its jobs.
 spec fn LightString.is_just_long_enough(self, step: StockLength) -> Bool {
   @length % step == 0
-    and any day in 0..day_count { @jobs[day] is some(job) and job.length > @length - step }
+    and any day in 0..day_count { @jobs[day] is some(job) and job.reach > @length - step }
 }
 
 spec fn are_just_long_enough(strings: [LightString], step: StockLength) -> Bool {
@@ -168,8 +168,8 @@ fn best_string(strings: [LightString], job: Job) -> Size? {
     every other in strings {
       if other.is_free_for(job) {
         not other.could_stay_for(job)
-          and if other.length >= job.length {
-            job.length <= strings[at].length <= other.length
+          and if other.length >= job.reach {
+            job.reach <= strings[at].length <= other.length
           } else {
             strings[at].length >= other.length
           }
@@ -180,21 +180,31 @@ fn best_string(strings: [LightString], job: Job) -> Size? {
   var best: Size? = none
   for at, string in strings {
     if not string.is_free_for(job) { continue }
-    if best is some(other) and strings[other].trouble(job) <= string.trouble(job) { continue }
+    if best is some(other) and strings[other].misfit(job) <= string.misfit(job) { continue }
     best = at
   }
 
   best
 }
 
-// The nearest in length leaves the long ones for the jobs that need them, or has least added to it.
-fn LightString.trouble(self, job: Job) -> (Bool, Bool, Bool, Int) {
-  (
-    not @is_already_up_for(job),
-    not @is_already_right_for(job),
-    not @reaches(job),
-    (@length - job.length).abs(),
-  )
+// How badly a string suits a job. The fields are compared in order, so the first counts most.
+data Misfit {
+  has_to_be_put_up: Bool,
+  needs_a_new_sag: Bool,
+  is_too_short: Bool,
+  // The nearest in length leaves the long ones for the jobs that need them, or has least added.
+  length_gap: Int,
+}
+
+Misfit is Ordered
+
+fn LightString.misfit(self, job: Job) -> Misfit {
+  Misfit {
+    has_to_be_put_up: not @is_already_up_for(job),
+    needs_a_new_sag: not @is_already_right_for(job),
+    is_too_short: not @reaches(job),
+    length_gap: (@length - job.reach).abs(),
+  }
 }
 
 // The jobs whose strings can stay up choose first, so that no other job takes those away. `jobs`
@@ -339,7 +349,7 @@ fn displaced_despite_sharing(strings: [LightString], day: Day) -> List<Id> {
 
   // Each string that can be left alone is set aside, so that no other is counted on twice.
   var displaced = Set<Id>()
-  jobs.sort_by(job => -job.length)
+  jobs.sort_by(job => -job.reach)
   for job in jobs {
     at = free.find_where(it => it.is_already_right_for(job)) else continue
     string = free.remove(at)
@@ -368,7 +378,7 @@ fn could_do(strings: [LightString], jobs: [Job], lamp: Lamp, day: Day) -> Bool {
   for job in jobs {
     if job.lamp != lamp { continue }
     edit in_place = lengths_at.get_or_insert(job.ends, [])
-    if in_place.find_where(it => it >= job.length) is some(at) {
+    if in_place.find_where(it => it >= job.reach) is some(at) {
       _ = in_place.remove(at)
     } else {
       waiting.push(job)
@@ -378,7 +388,7 @@ fn could_do(strings: [LightString], jobs: [Job], lamp: Lamp, day: Day) -> Bool {
   spares = lengths_at.values().flat_map(it => it).sorted_by(it => -it)
   for at, job in waiting {
     // One that's still in place would have to stay up for this job, and is too short.
-    if lengths_at.get(job.ends)?.size != 0 or spares[at] < job.length { return false }
+    if lengths_at.get(job.ends)?.size != 0 or spares[at] < job.reach { return false }
   }
 
   true
@@ -388,19 +398,19 @@ fn job_for(plan: Plan, id: Id, strand: Strand, lamp: Lamp) -> Job {
   // The claims below know a strand only by its job, so the job has to describe it truly.
   claim result.strand == id and result.day == strand.day and result.lamp == lamp
   claim result.sag == strand.sag
-  claim result.length == plan.length(strand) + 2 * plan.supplies.light_allowance
+  claim result.reach == plan.length(strand) + 2 * plan.supplies.light_allowance
   claim result.ends.0 <= result.ends.1
   claim result.ends == (strand.from, strand.to) or result.ends == (strand.to, strand.from)
 
-  length = plan.length(strand) + 2 * plan.supplies.light_allowance
-  Job { strand: id, day: strand.day, lamp, ends: strand.ends(), sag: strand.sag, length }
+  reach = plan.length(strand) + 2 * plan.supplies.light_allowance
+  Job { strand: id, day: strand.day, lamp, ends: strand.ends(), sag: strand.sag, reach }
 }
 
 pub spec fn is_from(job: Job, plan: Plan) -> Bool {
   plan.strands.get(job.strand) is some(strand)
     and strand.material == :lights(job.lamp)
     and (job.day, job.sag) == (strand.day, strand.sag)
-    and job.length == plan.length(strand) + 2 * plan.supplies.light_allowance
+    and job.reach == plan.length(strand) + 2 * plan.supplies.light_allowance
     and job.ends == (min(strand.from, strand.to), max(strand.from, strand.to))
 }
 
@@ -421,7 +431,7 @@ fn jobs_on(plan: Plan, day: Day) -> List<Job> {
     }
   }
 
-  jobs.sorted_by(job => -job.length)
+  jobs.sorted_by(job => -job.reach)
 }
 
 // All the strings that the wedding needs, in the order in which they first go up.
@@ -430,9 +440,7 @@ pub fn light_strings(plan: Plan) -> List<LightString> {
   claim every id, strand in plan.strands {
     if strand.material is :lights(lamp) and job_for(plan, id, strand, lamp) returns job {
       any string in result {
-        string.jobs[strand.day]?.strand == id
-          and string.lamp == lamp
-          and string.length >= job.length
+        string.jobs[strand.day]?.strand == id and string.lamp == lamp and string.length >= job.reach
       }
     }
   }

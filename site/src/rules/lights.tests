@@ -222,7 +222,7 @@ test "a strand of just two steps gets two, and one a centimeter longer gets thre
     var plan = empty_plan()
     for place in [500, x, 800] { _ = add_pole(edit plan, place, 700, 500) }
     light(edit plan, 1, 1, 2)
-    expect light_strings(plan).map(it => (it.jobs[1]?.length else 0, it.length))
+    expect light_strings(plan).map(it => (it.jobs[1]?.reach else 0, it.length))
       == [(length, bought)]
     light(edit plan, 0, 1, 3)
     expect light_strings(plan).map(it => it.length) == [bought]
@@ -330,7 +330,7 @@ test "a string that's back from a wait stays up beside one that was lit the day 
 
 // What a string would be bought as if the wedding ended before this day, in steps of 5 m.
 fn length_before(string: LightString, day: Day) -> Int {
-  (string.jobs[..day].map(job => job?.length else 0).max() else 0).ceil_div(500) * 500
+  (string.jobs[..day].map(job => job?.reach else 0).max() else 0).ceil_div(500) * 500
 }
 
 test "a strand gets the shortest spare that reaches, or the longest, or else a new string" (
@@ -340,7 +340,7 @@ test "a strand gets the shortest spare that reaches, or the longest, or else a n
   for day in 0..day_count {
     // Each choice is a strand's length and its string's length so far, which is 0 for a new one.
     free = journeys.filter(it => not is_kept(it, day)).map(it => it.string)
-    chosen = free.filter_map(it => (try it.jobs[day]?.length, length_before(it, day))).sorted()
+    chosen = free.filter_map(it => (try it.jobs[day]?.reach, length_before(it, day))).sorted()
 
     var spares = free.map(it => length_before(it, day)).filter(it => it > 0).sorted()
     var expected = List<(Size, Int)>()
@@ -376,10 +376,10 @@ test "no string is given a new sag while one that could do that goes to its old 
     for string in strings {
       (some(before), some(job)) = (string.jobs[day - 1], string.jobs[day]) else continue
       if job.sag == before.sag { continue }
-      has_spare = strings.any(it => it.jobs[day] is none and it.length >= job.length)
+      has_spare = strings.any(it => it.jobs[day] is none and it.length >= job.reach)
       for other in journeys {
         if other.string.jobs[day]?.sag != before.sag { continue }
-        if other.string.length >= job.length {
+        if other.string.length >= job.reach {
           expect is_kept(other, day) and other.step(day) == :stays
         }
 
@@ -402,7 +402,7 @@ fn can_share(jobs: [(Job, Bool)], free: [LightString], staying: Int) -> Bool {
   if staying > jobs.size { return false }
   (job, is_left_alone) = jobs.first() else return true
   for at, string in free {
-    if string.length < job.length or (is_left_alone and not hangs_as(string, job)) { continue }
+    if string.length < job.reach or (is_left_alone and not hangs_as(string, job)) { continue }
     if can_share(jobs[1..], free[..at] + free[at + 1..], staying - Int(hangs_there(string, job))) {
       return true
     }

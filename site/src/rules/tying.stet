@@ -40,9 +40,12 @@ pub fn light_spares(plan: Plan, string: LightString, day: Day) -> Spares {
 
   job = string.jobs[day] else panic("a string that isn't up has no spare")
   allowance = plan.supplies.light_allowance
+
+  // The job's reach has an allowance for each end, and the rest of the string goes to the second.
+  surplus = string.length - job.reach
   [
     Spare { anchor: job.ends.0, length: allowance },
-    Spare { anchor: job.ends.1, length: string.length - job.length + allowance },
+    Spare { anchor: job.ends.1, length: allowance + surplus },
   ]
 }
 
