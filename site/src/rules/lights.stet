@@ -207,6 +207,32 @@ fn LightString.misfit(self, job: Job) -> Misfit {
   }
 }
 
+// Books all five days in turn, starting with no strings.
+fn book_days(plan: Plan, favored: Set<Id>) -> List<LightString> {
+  var strings = List<LightString>()
+  for day in 0..day_count {
+    invariant are_free_after(strings, day - 1) and leaves_them_up(strings)
+    invariant are_just_long_enough(strings, plan.supplies.light_step)
+    invariant every job: Job {
+      if is_booked(job, strings) { is_from(job, plan) }
+    }
+
+    invariant every lamp: Lamp {
+      any busiest in 0..day_count { bought(strings, lamp) <= wanted(plan, lamp, busiest) }
+    }
+
+    invariant every id, strand in plan.strands {
+      if strand.day < day and strand.material is :lights(lamp) {
+        if job_for(plan, id, strand, lamp) returns job { is_booked(job, strings) }
+      }
+    }
+
+    book_day(edit strings, day, jobs_on(plan, day), favored, plan.supplies.light_step)
+  }
+
+  strings
+}
+
 // The jobs whose strings can stay up choose first, so that no other job takes those away. `jobs`
 // has the longest first, and the `favored` strands keep any string that's already right for them.
 fn book_day(
@@ -310,10 +336,30 @@ fn book_in_place(
   waiting
 }
 
-// The strands whose string was already right, and was given a deeper one's sag though that could
-// have had another string.
-fn displaced_for_nothing(strings: [LightString], day: Day) -> List<Id> {
-  var displaced = List<Id>()
+// A strand is *displaced* if a string already hung just right for it, and was given another sag.
+// These are the displaced strands that could have kept their strings, and aren't favored yet.
+//
+// The two searches overlap, but neither can stand in for the other. A trade misses a strand that
+// takes several changes to help. Sharing out again finds those, but where two identical strands
+// want one string it names just one of them. A trade names both, and the string then stays with
+// the one that was strung first. So trading first decides which string a strand gets.
+fn strands_to_favor(strings: [LightString], favored: Set<Id>) -> List<Id> {
+  traded =
+    later_days.flat_map(day => helped_by_one_trade(strings, day)).filter(id => not favored.has(id))
+  if not traded.is_empty() { return traded }
+  later_days
+    .flat_map(day => helped_by_sharing_again(strings, day))
+    .filter(id => not favored.has(id))
+}
+
+// Nothing hangs before the first day, so no strand is displaced on it.
+const later_days: List<Day> = List.filled_by(day_count - 1, at => Day(at + 1))
+
+// The displaced strands that one trade would help: the deeper strand that took the string could
+// have this strand's instead, or one from the store. Each is judged alone, so two may count on one
+// string.
+fn helped_by_one_trade(strings: [LightString], day: Day) -> List<Id> {
+  var helped = List<Id>()
   for string in strings {
     deeper = string.jobs[day] else continue
     if not string.is_already_up_for(deeper) or string.is_already_right_for(deeper) { continue }
@@ -324,17 +370,17 @@ fn displaced_for_nothing(strings: [LightString], day: Day) -> List<Id> {
 
       // One that's in place has to stay up, so no spare can stand in for it.
       if other.reaches(deeper) or (has_spare and not other.is_already_up_for(job)) {
-        displaced.push(job.strand)
+        helped.push(job.strand)
       }
     }
   }
 
-  displaced
+  helped
 }
 
-// The strands whose string was already right, and could be left alone with no string made longer,
-// however many other strands had to change strings for that.
-fn displaced_despite_sharing(strings: [LightString], day: Day) -> List<Id> {
+// The displaced strands that could keep their strings if the whole day's were shared out again,
+// with none made longer. They're judged together, so all of them could keep theirs at once.
+fn helped_by_sharing_again(strings: [LightString], day: Day) -> List<Id> {
   // A strand that's left alone already keeps the shortest string that's right for it.
   var free = strings.sorted_by(it => it.length), jobs = List<Job>()
   for string in strings {
@@ -348,20 +394,20 @@ fn displaced_despite_sharing(strings: [LightString], day: Day) -> List<Id> {
   }
 
   // Each string that can be left alone is set aside, so that no other is counted on twice.
-  var displaced = Set<Id>()
+  var helped = Set<Id>()
   jobs.sort_by(job => -job.reach)
   for job in jobs {
     at = free.find_where(it => it.is_already_right_for(job)) else continue
     string = free.remove(at)
-    others = jobs.filter(it => it.strand != job.strand and not displaced.has(it.strand))
+    others = jobs.filter(it => it.strand != job.strand and not helped.has(it.strand))
     if could_do(free, others, job.lamp, day) {
-      displaced.add(job.strand)
+      helped.add(job.strand)
     } else {
       free.insert(at, string)
     }
   }
 
-  displaced.keys()
+  helped.keys()
 }
 
 // Whether the strings of this kind could do its jobs with none made longer, and with all that can
@@ -463,39 +509,10 @@ pub fn light_strings(plan: Plan) -> List<LightString> {
   // saves none, the strand that lost its string is favored, and the days are booked again.
   var favored = Set<Id>()
   loop {
-    var strings = List<LightString>()
-    for day in 0..day_count {
-      invariant are_free_after(strings, day - 1) and leaves_them_up(strings)
-      invariant are_just_long_enough(strings, plan.supplies.light_step)
-      invariant every job: Job {
-        if is_booked(job, strings) { is_from(job, plan) }
-      }
-
-      invariant every lamp: Lamp {
-        any busiest in 0..day_count { bought(strings, lamp) <= wanted(plan, lamp, busiest) }
-      }
-
-      invariant every id, strand in plan.strands {
-        if strand.day < day and strand.material is :lights(lamp) {
-          if job_for(plan, id, strand, lamp) returns job { is_booked(job, strings) }
-        }
-      }
-
-      book_day(edit strings, day, jobs_on(plan, day), favored, plan.supplies.light_step)
-    }
-
-    favored_before = favored.size
-    for day in 1..day_count {
-      for id in displaced_for_nothing(strings, day) { favored.add(id) }
-    }
-
-    // The simple trades come first, since they may be all that's needed.
-    if favored.size > favored_before { continue }
-    for day in 1..day_count {
-      for id in displaced_despite_sharing(strings, day) { favored.add(id) }
-    }
-
-    if favored.size == favored_before { return strings }
+    strings = book_days(plan, favored)
+    newly_favored = strands_to_favor(strings, favored)
+    if newly_favored.is_empty() { return strings }
+    for id in newly_favored { favored.add(id) }
   }
 }
 
