@@ -2,7 +2,6 @@
 import fields
 import icons { Icon }
 import extra/data_table
-import extra/gestures { Placement }
 import ../panels/phrase { Phrase }
 import ../rules/changeover { Changeover, Discard, Fate, changeover_for }
 import ../rules/flowers { bundle_for }
@@ -13,14 +12,13 @@ import ../rules/lights { string_for, string_name }
 import ../rules/materials { Flower }
 import ../rules/plan { Day, Plan }
 import ../rules/tying { Spares, garland_spares, light_spares }
-import ../scene/camera { Camera, from_above }
-import ../scene/decor { Decor }
-import ../scene/labels { labels_for }
-import ../scene/warnings { Warnings }
 import ../state/studio
 import ../words {
   bundle_text, day_title, describe, ends_name, meters, origins, spare_text, work_label,
 }
+import ./crew/anchor_table { AnchorTable }
+import ./crew/ground_plan { GroundPlan }
+import ./crew/store { Store }
 import ./paging { one_page }
 
 pub view CrewSheet() {
@@ -46,102 +44,11 @@ pub view CrewSheet() {
         <span><b>"Headroom wasn't checked."</b>" This day has no route."</span>
       </p>
     }
-    <div class="layout"><GroundPlan unlit={@unlit}/><Anchors/></div>
+    <div class="layout"><GroundPlan unlit={@unlit}/><AnchorTable/></div>
     <Preparations changeovers={@changeovers} journeys={@journeys}/>
     <Strands changeovers={@changeovers} journeys={@journeys}/>
     <Store changeovers={@changeovers}/>
   </article>
-}
-
-view GroundPlan(unlit: [Hung]) {
-  live lens = Camera(studio.plan.yard, from_above, Placement {})
-  live tags = labels_for(
-    studio.plan.anchors.keys()
-      .filter(
-        id => studio.plan.is_in_use(id, studio.day) or unlit.any(it => it.strand.is_tied_to(id))
-      )
-      .map(id => (studio.plan.anchor_name(id), @lens.dot(studio.plan.anchor(id).tip())))
-  )
-
-  // With hundreds of names, a label can be taller than the courtyard.
-  live bottom = max(camera.height, @tags.map(tag => tag.corner.y + tag.height).max() else 0.0)
-
-  <svg
-    class="scene"
-    viewBox="0 0 {camera.width} {@bottom}"
-    role="img"
-    aria-label="The courtyard from above, with north at the top"
-  >
-    <Decor
-      camera={@lens}
-      plan={studio.plan}
-      day={studio.day}
-      strands={studio.today.strands}
-      unlit={unlit}
-    >
-      <text class="north" x={camera.width - 8.0} y="22">"↑ N"</text>
-    </Decor>
-    <Warnings camera={@lens} plan={studio.plan} problems={studio.today.problems}/>
-
-    // These show only where a shared label doesn't reach its anchor.
-    for name in @tags.flat_map(tag => tag.names) {
-      <g class="leader">
-        <path d={camera.path_through([name.at, name.anchor])}/>
-        <circle cx={name.anchor.x} cy={name.anchor.y} r="4"/>
-      </g>
-    }
-    for index, tag in @tags key index {
-      <g class="tag">
-        <rect x={tag.corner.x} y={tag.corner.y} width={tag.width} height={tag.height} rx="20"/>
-        for name in tag.names {
-          <text x={name.at.x} y={name.at.y + 6.0}>{name.text}</text>
-        }
-      </g>
-    }
-  </svg>
-}
-
-data AnchorRow { name: Text, height: Int, x: Int, y: Int }
-AnchorRow is fields.Fields
-
-view Anchors() {
-  var query = one_page
-  live rows = studio.plan.anchors.keys()
-    .filter(id => studio.plan.is_in_use(id, studio.day))
-    .map(id => {
-      anchor = studio.plan.anchor(id)
-      AnchorRow {
-        name: studio.plan.anchor_name(id),
-        height: anchor.height,
-        x: anchor.spot.x,
-        y: anchor.spot.y,
-      }
-    })
-
-  live columns = [
-    data_table.column("name", "Anchor"),
-    data_table.column("height", "Height"),
-    data_table.column("x", "From west"),
-    data_table.column("y", "From north"),
-  ]
-  live table = data_table.table(@rows, row => row.name, @columns, @query, on.query: @query = value)
-
-  <data_table.Table
-    table={@table}
-    label="Anchors"
-    class="anchors"
-    cards={false}
-    empty="No anchors are in use."
-  >
-    view cell(row, field) {
-      match field {
-        "height" => "{meters(row.height)}"
-        "x" => "{meters(row.x)}"
-        "y" => "{meters(row.y)}"
-        else => <b>{row.name}</b>
-      }
-    }
-  </data_table.Table>
 }
 
 // The checks count on everything being gone but the day's own design and its unlit strings.
@@ -347,22 +254,4 @@ view Lines(lines: [Text]) {
   <div class="lines">
     for line in lines { <div>{line}</div> }
   </div>
-}
-
-view Store(changeovers: [Changeover]) {
-  live stocked = changeovers.filter(change => change.after.store.sum() > 0)
-
-  <section class="store">
-    <h3>"Left in store"</h3>
-    if @stocked.is_empty() {
-      <p class="muted">"No flowers are left once this day is hung."</p>
-    } else {
-      <p class="muted">"These stock lengths are left once this day is hung."</p>
-      <ul>
-        for change in @stocked {
-          <li>"{change.flower.label}: {origins(change.after.store).join(", ")}."</li>
-        }
-      </ul>
-    }
-  </section>
 }

@@ -1,5 +1,6 @@
 import random
 import test_tabs { BoundingBox, BrowserTab, css, open_tab }
+import extra/gestures { Placement }
 import ../rules/catenary { Curve }
 import ../rules/example { example_plan }
 import ../rules/fixtures {
@@ -12,6 +13,7 @@ import ../rules/plan { Plan, Sag, Strand, day_count }
 import ../rules/space { Point }
 import ../rules/yard { Anchor, AnchorKind, Compass, Yard }
 import ../sample { gateway, open_with }
+import ../scene/camera { Camera, from_above }
 import ../words { Meters }
 
 with test_tabs
@@ -591,7 +593,7 @@ test "each day of a wait lists the string to leave up, and has nothing to hang" 
     expect shown_chores(tab) == ["Leave up these lights, unlit: L1 at H1–H2."]
     expect tab.is_visible("Nothing is hung on this day.")
     expect tab.texts(css(".sheet .alert")) == [unchecked]
-    expect tab.texts(css(".tag")) == ["H1", "H2"]
+    expect tab.texts(css(".anchor-label")) == ["H1", "H2"]
   }
 
   tab.press("4")
@@ -604,7 +606,7 @@ test "an unlit string and its anchors are in the picture and the chores, but in 
   var plan = hooks_at([(0, 700, 500), (2000, 700, 500)])
   for day in [0, 2] { hang(edit plan, 1, 2, 140, day: day, material: fairy_lights) }
   tab = open_sheet(plan, 2)
-  expect tab.texts(css(".tag")) == ["H1", "H2"]
+  expect tab.texts(css(".anchor-label")) == ["H1", "H2"]
   expect shown_chores(tab) == ["Leave up these lights, unlit: L1 at H1–H2."]
   expect tab.is_visible("No anchors are in use.") and tab.is_visible("Nothing is hung on this day.")
 }
@@ -652,9 +654,10 @@ fn is_inside(inner: BoundingBox, outer: BoundingBox) -> Bool {
 // The names that are whole in the picture, each on one label, with nothing of another over it.
 fn readable_names(tab: BrowserTab) -> List<Text> {
   picture = tab.bounding_box(css(".layout > svg"))
-  (labels, boxes) = (tab.bounding_boxes(css(".tag")), tab.bounding_boxes(css(".tag text")))
+  (labels, boxes) =
+    (tab.bounding_boxes(css(".anchor-label")), tab.bounding_boxes(css(".anchor-label text")))
   var found = List<Text>()
-  for at, name in tab.texts(css(".tag text")) {
+  for at, name in tab.texts(css(".anchor-label text")) {
     if is_inside(boxes[at], picture)
         and labels.count(it => it.overlaps(boxes[at])) == 1
         and boxes.count(it => it.overlaps(boxes[at])) == 1 {
@@ -709,8 +712,9 @@ fn expect_each_anchor_is_named(plan: Plan) {
 
     // A strand's end is joined to the label that names its anchor, and is under no other.
     picture = tab.bounding_box(css(".layout > svg"))
-    (labels, boxes) = (tab.bounding_boxes(css(".tag")), tab.bounding_boxes(css(".tag text")))
-    (names, leaders) = (tab.texts(css(".tag text")), tab.bounding_boxes(css(".leader")))
+    (labels, boxes) =
+      (tab.bounding_boxes(css(".anchor-label")), tab.bounding_boxes(css(".anchor-label text")))
+    (names, leaders) = (tab.texts(css(".anchor-label text")), tab.bounding_boxes(css(".leader")))
     for id, anchor in plan.anchors {
       (dot, scale) = (lens.dot(anchor.tip()), picture.width / camera.width)
       end = BoundingBox {
@@ -747,7 +751,7 @@ test "every name can be read in a ceiling of hundreds of hooks" {
 
 test "in the example, each anchor has a label to itself" {
   tab = open_sheet(example_plan(), 4)
-  expect tab.count(css(".tag")) == 12 and readable_names(tab).size == 12
+  expect tab.count(css(".anchor-label")) == 12 and readable_names(tab).size == 12
 }
 
 // On day 3, H1–H2 has fairy lights with each of these sags. L2 is there already, at 0.30 m.
