@@ -18,7 +18,8 @@ pub view GroundPlan(unlit: [Hung]) {
   )
 
   // With hundreds of names, a label can be taller than the courtyard.
-  live bottom = max(camera.height, @labels.map(label => label.corner.y + label.height).max() else 0.0)
+  live bottom =
+    max(camera.height, @labels.map(label => label.corner.y + label.height).max() else 0.0)
 
   <svg
     class="scene"
@@ -46,7 +47,13 @@ pub view GroundPlan(unlit: [Hung]) {
     }
     for index, label in @labels key index {
       <g class="anchor-label">
-        <rect x={label.corner.x} y={label.corner.y} width={label.width} height={label.height} rx="20"/>
+        <rect
+          x={label.corner.x}
+          y={label.corner.y}
+          width={label.width}
+          height={label.height}
+          rx="20"
+        />
         for name in label.names {
           <text x={name.at.x} y={name.at.y + 6.0}>{name.text}</text>
         }

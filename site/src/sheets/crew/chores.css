@@ -1,0 +1,1 @@
+.chores ul { margin: 0.4rem 0 0; }
