@@ -99,9 +99,9 @@ fn copy_from(source: Day) {
     return
   }
 
-  message = if studio.plan.has_route(studio.day) {
+  message = if studio.plan.has_any_route(studio.day) {
     "This day now has the strands of day {source + 1}, and keeps its own routes. Undo brings its own strands back."
-  } else if studio.plan.has_route(source) {
+  } else if studio.plan.has_any_route(source) {
     "This day now has the strands and routes of day {source + 1}. Undo brings its own back."
   } else {
     "This day now has the strands of day {source + 1}. Neither day has a route. Undo brings its own strands back."

@@ -110,7 +110,7 @@ test "a copy that brings only a route is a change" {
   tab = open_with(plan)
   tab.press("2")
   copy_haldi(tab)
-  expect saved(tab).has_route(1) and not tab.is_visible(unchanged)
+  expect saved(tab).has_any_route(1) and not tab.is_visible(unchanged)
 }
 
 test "a copy that changes only the order of stringing is saved, and can be undone" {

@@ -1,33 +1,20 @@
 // What the day's design comes to: what's wrong with it, and how much of each material it takes.
 import icons { Icon }
 import widgets/toasts
-import ../rules/headroom { clearances_of }
 import ../rules/materials { Material, all_materials }
-import ../rules/survey { Problem, mending_sag }
+import ../rules/survey { Margin, Problem, mending_sag }
 import ../scene/strands { Swatch }
 import ../state/studio
 import ../words { describe, ends_name, meters, strand_name }
 import ./phrase { Phrase }
 
 pub view Checks() {
-  live is_bare = studio.today.verdict() == :bare
-  live opening = if @is_bare { "Only unlit lights are up. " } else { "" }
-
   <section class="checks" aria-label="Checks" tabindex="-1">
     <h2>"Checks"</h2>
     if studio.plan.anchors.size < 2 {
       <p class="muted">"Begin with some poles and hooks, for the strands to hang from."</p>
-    } else if @is_bare and studio.unlit.is_empty() {
-      <p class="muted">"Nothing is hung yet. Pick String, and then two anchors."</p>
-    } else if studio.today.problems.is_empty() and not studio.today.has_real_route {
-      <p class="unchecked">
-        <Icon name={icons.triangle_alert}/>
-        <span>"{@opening}Nothing touches. This day has no route, so no headroom was checked."</span>
-      </p>
     } else if studio.today.problems.is_empty() {
-      <p class="all-clear">
-        <Icon name={icons.circle_check}/><span>"{@opening}{all_clear()}"</span>
-      </p>
+      <NoProblems/>
     }
     <ul>
       for index, problem in studio.today.problems key index { <ProblemRow problem={problem}/> }
@@ -35,14 +22,25 @@ pub view Checks() {
   </section>
 }
 
-fn all_clear() -> Text {
-  // An unlit string that a drag has made too low comes down when the drag ends.
-  unlit = studio.unlit.flat_map(it => clearances_of(studio.plan, it)).filter(it => it.is_enough())
-  clearances = studio.today.clearances + unlit
-  tightest = clearances.map(it => it.height - it.needed).min()
-    else return "Nothing touches, and no strand crosses a route."
-  count = clearances.size.with_noun("crossing", "crossings")
-  "Nothing touches. Headroom is checked at {count}, with at least {meters(tightest)} to spare."
+view NoProblems() {
+  live opening = if studio.today.verdict() == :bare { "Only unlit lights are up. " } else { "" }
+
+  match studio.headroom_check {
+    :nothing_is_up => <p class="muted">"Nothing is hung yet. Pick String, and then two anchors."</p>
+    :unchecked => <p class="unchecked">
+      <Icon name={icons.triangle_alert}/>
+      <span>"{@opening}Nothing touches. This day has no route, so no headroom was checked."</span>
+    </p>
+    :checked => <p class="all-clear">
+      <Icon name={icons.circle_check}/><span>"{@opening}{all_clear_text(studio.margin)}"</span>
+    </p>
+  }
+}
+
+fn all_clear_text(margin: Margin?) -> Text {
+  Margin { crossings, least } = margin else return "Nothing touches, and no strand crosses a route."
+  count = crossings.with_noun("crossing", "crossings")
+  "Nothing touches. Headroom is checked at {count}, with at least {meters(least)} to spare."
 }
 
 view ProblemRow(problem: Problem) {

@@ -158,7 +158,8 @@ pub fn Plan.routes_on(self, day: Day) -> List<Id> {
   @processions.keys().filter(id => @processions.get(id)?.day == day)
 }
 
-pub fn Plan.has_route(self, day: Day) -> Bool { @processions.any((_, it) => it.day == day) }
+// One that goes nowhere counts too.
+pub fn Plan.has_any_route(self, day: Day) -> Bool { @processions.any((_, it) => it.day == day) }
 
 pub fn Plan.remove_route(edit self, id: Id) { @processions.retain((other, _) => other != id) }
 
@@ -181,7 +182,7 @@ pub fn Plan.is_changed_by_copy(self, source: Day, target: Day) -> Bool {
   strands = @strands.values()
   copies = strands.filter(it => it.day == source).map(it => Strand { ..it, day: target })
   copies != strands.filter(it => it.day == target)
-    or (@has_route(source) and not @has_route(target))
+    or (@has_any_route(source) and not @has_any_route(target))
 }
 
 // Replaces one day's strands with another's. It takes the other's routes only if it has none.
@@ -196,7 +197,7 @@ pub fn Plan.copy_day(edit self, source: Day, target: Day) {
   @strands.retain((_, strand) => strand.day != target)
   for strand in strands { _ = @add_strand(Strand { ..strand, day: target }) }
 
-  if @has_route(target) { return }
+  if @has_any_route(target) { return }
   processions = @processions.values().filter(procession => procession.day == source)
   for procession in processions { _ = @add_route(target, procession.route) }
 }

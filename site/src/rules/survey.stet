@@ -19,19 +19,50 @@ pub type Problem =
 pub data Survey {
   strands: List<Hung>,
   // A route that goes nowhere is checked like any other, but doesn't count here.
-  has_real_route: Bool,
+  has_route_going_somewhere: Bool,
   clearances: List<Clearance>,
   problems: List<Problem>,
 }
 
+// Whether what's up on a day had its headroom checked on anyone's way.
+pub type HeadroomCheck = nothing_is_up | unchecked | checked
+
+// `unlit` has the strings that are up on the day, but aren't part of its design.
+pub fn Survey.headroom_check(self, unlit: [Hung]) -> HeadroomCheck {
+  claim (result == :nothing_is_up) == (@strands.size + unlit.size == 0)
+  claim (result == :checked) == (@strands.size + unlit.size > 0 and @has_route_going_somewhere)
+
+  if @strands.is_empty() and unlit.is_empty() { return :nothing_is_up }
+  if @has_route_going_somewhere { :checked } else { :unchecked }
+}
+
 pub type Verdict = to_fix(count: Int) | bare | no_route | all_clear
 
+// It's on the day's own design, so a day with only unlit lights is bare.
 pub fn Survey.verdict(self) -> Verdict {
-  claim (result == :all_clear) == (@problems.is_empty() and @has_real_route and @strands.size > 0)
+  claim (result == :all_clear)
+    == (@problems.is_empty() and @has_route_going_somewhere and @strands.size > 0)
 
   if not @problems.is_empty() { return :to_fix(@problems.size) }
-  if @strands.is_empty() { return :bare }
-  if @has_real_route { :all_clear } else { :no_route }
+  match @headroom_check([]) {
+    :nothing_is_up => :bare
+    :unchecked => :no_route
+    :checked => :all_clear
+  }
+}
+
+// How many times what's up crosses a route, and the headroom that the tightest has to spare.
+pub data Margin { crossings: Size, least: Int }
+
+// It's none if nothing crosses a route.
+pub fn Survey.margin(self, plan: Plan, unlit: [Hung]) -> Margin? {
+  // An unlit string that a drag has made too low comes down when the drag ends.
+  of_unlit = unlit.flat_map(it => clearances_of(plan, it)).filter(it => it.is_enough())
+  clearances = @clearances + of_unlit
+  Margin {
+    crossings: clearances.size,
+    least: try clearances.map(it => it.height - it.needed).min(),
+  }
 }
 
 pub fn survey(plan: Plan, day: Day) -> Survey {
@@ -39,7 +70,7 @@ pub fn survey(plan: Plan, day: Day) -> Survey {
 
   // A day isn't called clear unless a route of it leads from one spot to another, since no headroom
   // was checked on anyone's way.
-  claim result.has_real_route == any _, procession in plan.processions {
+  claim result.has_route_going_somewhere == any _, procession in plan.processions {
     procession.day == day and any from in procession.route.stops {
       any to in procession.route.stops { from != to }
     }
@@ -116,7 +147,7 @@ pub fn survey(plan: Plan, day: Day) -> Survey {
   }
 
   has_real_route = plan.processions.any((_, it) => it.day == day and it.route.goes_somewhere())
-  Survey { strands, has_real_route, clearances, problems }
+  Survey { strands, has_route_going_somewhere: has_real_route, clearances, problems }
 }
 
 // Each strand counts with its own thickness.

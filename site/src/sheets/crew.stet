@@ -29,8 +29,7 @@ pub view CrewSheet() {
       (title, detail) = describe(studio.plan, problem)
       <p class="alert danger"><span><b>"{title}."</b>" "<Phrase text={detail}/></span></p>
     }
-    if not studio.today.has_real_route
-        and not (studio.today.strands.is_empty() and @unlit.is_empty()) {
+    if studio.headroom_check == :unchecked {
       <p class="alert warning">
         <span><b>"Headroom wasn't checked."</b>" This day has no route."</span>
       </p>

@@ -36,6 +36,9 @@ pub live today = survey(@plan, @day)
 live journeys = light_journeys(@store.value)
 pub live unlit = unlit_on(@journeys, @day).map(it => hang(@plan, it.id, it.strand))
 
+pub live headroom_check = @today.headroom_check(@unlit)
+pub live margin = @today.margin(@plan, @unlit)
+
 // Undo or another tab can take away what was chosen.
 pub live selection: Item? = match @chosen {
   some(:anchor(id)) if @plan.anchors.has(id) => @chosen
