@@ -3,7 +3,7 @@ import icons { Icon }
 import ../rules/changeover { changeover_for }
 import ../rules/flowers { bundle_for }
 import ../rules/hanging { Hung }
-import ../rules/lights { light_strings, string_for, string_name }
+import ../rules/lights { string_for, string_name }
 import ../rules/materials { Flower }
 import ../rules/plan { Id, least_sag, most_sag }
 import ../rules/route {
@@ -185,10 +185,10 @@ view GarlandFigures(hung: Hung, flower: Flower) {
   <SpareFigures spares={garland_spares(studio.plan, flower, hung.strand)}/>
 }
 
+// These have to follow a drag, so they come from `studio.strings`, and not from the journeys.
 view LightFigures(hung: Hung) {
-  live strings = light_strings(studio.plan)
-  live position = string_for(@strings, hung.strand.day, hung.id)
-  live string = @strings[@position]
+  live position = string_for(studio.strings, hung.strand.day, hung.id)
+  live string = studio.strings[@position]
 
   <div><dt>"Light string"</dt><dd>"{string_name(@position)}, {meters(@string.length)}"</dd></div>
   <SpareFigures spares={light_spares(studio.plan, @string, hung.strand.day)}/>

@@ -2,7 +2,6 @@
 import icons { Icon }
 import ../panels/phrase { Phrase }
 import ../rules/changeover { changeover_for }
-import ../rules/journey { light_journeys, unlit_on }
 import ../rules/materials { Flower }
 import ../state/studio
 import ../words { day_title, describe }
@@ -13,8 +12,6 @@ import ./crew/store { Store }
 import ./crew/strand_table { StrandTable }
 
 pub view CrewSheet() {
-  live journeys = light_journeys(studio.plan)
-  live unlit = unlit_on(@journeys, studio.day)
   live changeovers = Flower.all.map(flower => changeover_for(studio.plan, flower, studio.day))
 
   <article class="sheet">
@@ -34,9 +31,9 @@ pub view CrewSheet() {
         <span><b>"Headroom wasn't checked."</b>" This day has no route."</span>
       </p>
     }
-    <div class="layout"><GroundPlan unlit={@unlit}/><AnchorTable/></div>
-    <Chores changeovers={@changeovers} journeys={@journeys}/>
-    <StrandTable changeovers={@changeovers} journeys={@journeys}/>
+    <div class="layout"><GroundPlan/><AnchorTable/></div>
+    <Chores changeovers={@changeovers}/>
+    <StrandTable changeovers={@changeovers}/>
     <Store changeovers={@changeovers}/>
   </article>
 }

@@ -3,7 +3,7 @@ import fields
 import icons { Icon }
 import extra/data_table
 import ../panels/inputs { MetersField }
-import ../rules/journey { Journey, Step, light_journeys }
+import ../rules/journey { Journey, Step }
 import ../rules/lights { LightString, string_name }
 import ../rules/materials { Lamp, longest_stock, most_allowance, shortest_stock }
 import ../rules/plan { Day, day_count }
@@ -13,31 +13,30 @@ import ../words { day_name, ends_name, meters }
 import ./paging { one_page }
 
 pub view LightRota() {
-  live journeys = light_journeys(studio.plan)
-  live strings = @journeys.map(journey => journey.string)
-  live jobs = @strings.sum(string => string.jobs.count(job => job is not none))
+  live jobs = studio.strings.sum(string => string.jobs.count(job => job is not none))
 
   <article class="sheet">
     <header>
       <hgroup>
         <h2>"Light strings"</h2>
         <p class="totals">
-          "{@strings.size.with_noun("string", "strings")} for {@jobs.with_noun("strand", "strands")} over the five days."
+          "{studio.strings.size.with_noun("string", "strings")} for {@jobs.with_noun("strand", "strands")} over the five days."
         </p>
       </hgroup>
       <button on.click={Window.print()}><Icon name={icons.printer}/>"Print"</button>
     </header>
     <div class="day-cards">
-      for day in 0..day_count { <Changeover day={day} journeys={@journeys}/> }
+      for day in 0..day_count { <Changeover day={day} journeys={studio.journeys}/> }
     </div>
     <section class="kit">
       <div>
         <h3>"What to bring"</h3>
         <ul>
           for lamp in Lamp.all {
-            if @strings.any(string => string.lamp == lamp) {
+            if studio.strings.any(string => string.lamp == lamp) {
               <li>
-                <Swatch material={:lights(lamp)}/>" {lamp.label}: {packing_list(@strings, lamp)}"
+                <Swatch material={:lights(lamp)}/>
+                " {lamp.label}: {packing_list(studio.strings, lamp)}"
               </li>
             }
           }
@@ -66,7 +65,7 @@ pub view LightRota() {
         "Between two jobs on the same anchors it stays up, unlit, unless one of its poles comes "
         "down, or it would be too low or touch something."
       </p>
-      <Journeys journeys={@journeys}/>
+      <Journeys journeys={studio.journeys}/>
     </section>
   </article>
 }

@@ -5,6 +5,7 @@ import ../rules/example { example_plan }
 import ../rules/hanging { hang }
 import ../rules/history { History }
 import ../rules/journey { light_journeys, unlit_on }
+import ../rules/lights { light_strings }
 import ../rules/plan { Day, Id, Plan, day_count }
 import ../rules/survey { survey }
 
@@ -32,9 +33,17 @@ pub live ceremony = @plan.ceremonies[@day]
 pub live today = survey(@plan, @day)
 
 // Which strings wait depends on all five days, so like `surveys`, it's settled when a drag ends.
-// Until then they just follow their anchors.
-live journeys = light_journeys(@store.value)
+// Until then they just follow their anchors. Only Design has drags, so the sheets are never behind.
+pub live journeys = light_journeys(@store.value)
 pub live unlit = unlit_on(@journeys, @day).map(it => hang(@plan, it.id, it.strand))
+
+// Unlike the journeys, these follow a drag, since a strand's card has to show the string and the
+// spares for the sag that's being tried.
+pub live strings = if @draft is some(draft) {
+  light_strings(draft)
+} else {
+  @journeys.map(it => it.string)
+}
 
 pub live headroom_check = @today.headroom_check(@unlit)
 pub live margin = @today.margin(@plan, @unlit)

@@ -9,13 +9,13 @@ import ../../words { ends_name }
 import ./garland_names { name_in_a_chore }
 
 // The checks count on everything being gone but the day's own design and its unlit strings.
-pub view Chores(changeovers: [Changeover], journeys: [Journey]) {
+pub view Chores(changeovers: [Changeover]) {
   live chores = stale_flowers(studio.plan, changeovers)
     + Fate.all.flat_map(
       fate => changeovers.flat_map(change => old_garlands(studio.plan, change, fate))
     )
-    + lights_to_leave_unlit(studio.plan, journeys, studio.day)
-    + lights_to_take_down(journeys, studio.day)
+    + lights_to_leave_unlit(studio.plan, studio.journeys, studio.day)
+    + lights_to_take_down(studio.journeys, studio.day)
     + poles_to_take_down(studio.plan, studio.day)
 
   if not @chores.is_empty() {

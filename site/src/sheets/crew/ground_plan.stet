@@ -1,18 +1,18 @@
 // The crew sheet's picture: the courtyard from above, with a label on each anchor that's tied to.
 import extra/gestures { Placement }
-import ../../rules/hanging { Hung }
 import ../../scene/camera { Camera, from_above }
 import ../../scene/decor { Decor }
 import ../../scene/labels { labels_for }
 import ../../scene/warnings { Warnings }
 import ../../state/studio
 
-pub view GroundPlan(unlit: [Hung]) {
+pub view GroundPlan() {
   live lens = Camera(studio.plan.yard, from_above, Placement {})
   live labels = labels_for(
     studio.plan.anchors.keys()
       .filter(
-        id => studio.plan.is_in_use(id, studio.day) or unlit.any(it => it.strand.is_tied_to(id))
+        id => studio.plan.is_in_use(id, studio.day)
+          or studio.unlit.any(it => it.strand.is_tied_to(id))
       )
       .map(id => (studio.plan.anchor_name(id), @lens.dot(studio.plan.anchor(id).tip())))
   )
@@ -32,7 +32,7 @@ pub view GroundPlan(unlit: [Hung]) {
       plan={studio.plan}
       day={studio.day}
       strands={studio.today.strands}
-      unlit={unlit}
+      unlit={studio.unlit}
     >
       <text class="north" x={camera.width - 8.0} y="22">"↑ N"</text>
     </Decor>

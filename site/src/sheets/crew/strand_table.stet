@@ -57,17 +57,16 @@ fn lights_row(plan: Plan, hung: Hung, position: Size, journey: Journey) -> Stran
   row_for(plan, hung, name, light_spares(plan, journey.string, day), [which, work])
 }
 
-pub view StrandTable(changeovers: [Changeover], journeys: [Journey]) {
+pub view StrandTable(changeovers: [Changeover]) {
   var query = one_page
-  live strings = journeys.map(journey => journey.string)
   live rows = studio.today.strands.map(hung => match hung.strand.material {
     :garland(flower) => {
       change = changeovers.first_where(it => it.flower == flower) else panic("each flower has one")
       garland_row(studio.plan, hung, change)
     }
     :lights(_) => {
-      position = string_for(@strings, studio.day, hung.id)
-      lights_row(studio.plan, hung, position, journeys[position])
+      position = string_for(studio.strings, studio.day, hung.id)
+      lights_row(studio.plan, hung, position, studio.journeys[position])
     }
   })
 
