@@ -197,11 +197,7 @@ test "Fix moves the other strand of a touch, if no sag would do for the first" {
 
 test "Fix finds a sag that lies between two steps of 5 cm" {
   // The marigold is too low at 0.20 m or more, and touches the lights at 0.15 m or less.
-  var plan = empty_plan()
-  for (x, y, height) in [(0, 700, 374), (2000, 700, 374), (1000, 0, 400), (1000, 1400, 400)] {
-    _ = plan.add_anchor(Anchor { kind: :hook, spot: spot(x, y), height })
-  }
-
+  var plan = hooks_at([(0, 700, 374), (2000, 700, 374), (1000, 0, 400), (1000, 1400, 400)])
   hang(edit plan, 1, 2, 60)
   hang(edit plan, 3, 4, 34, material: fairy_lights)
   _ = plan.add_route(0, horse_route(1000))

@@ -20,6 +20,8 @@ pub fn gateway() -> Plan {
   plan
 }
 
+pub const headroom_warning = "Headroom wasn't checked. This day has no route."
+
 pub fn open_with(plan: Plan) -> BrowserTab {
   tab = open_tab("/")
   tab.store(:local, "wedding", json.encode(plan))

@@ -1,4 +1,5 @@
-// Short ways for tests to build a plan.
+// Short ways for tests to build a plan, and to sum up what comes of it.
+import ./journey { light_journeys }
 import ./materials { Material }
 import ./plan { Day, Id, Plan, Sag, Strand, day_count }
 import ./route { Route, Traveler }
@@ -59,11 +60,7 @@ pub fn ten_meters_of_lights() -> Plan {
 // H1–H2 on the north wall and P5–P6 are each 9 m across, and H3–H4 spans the courtyard between
 // them. All are 5 m high.
 pub fn hooks_and_poles() -> Plan {
-  var plan = empty_plan()
-  for (x, y) in [(500, 0), (1400, 0), (0, 700), (2000, 700)] {
-    _ = plan.add_anchor(Anchor { kind: :hook, spot: spot(x, y), height: 500 })
-  }
-
+  var plan = hooks_at([(500, 0, 500), (1400, 0, 500), (0, 700, 500), (2000, 700, 500)])
   for x in [500, 1400] { _ = add_pole(edit plan, x, 1100, 500) }
   plan
 }
@@ -76,6 +73,14 @@ pub fn lit_on(lights: [(Int, Id, Id, Sag)]) -> Plan {
   }
 
   plan
+}
+
+// Each light string's length, and what's done with it on each day.
+pub fn rota(plan: Plan) -> List<Text> {
+  light_journeys(plan).map(journey => {
+    steps = List.filled_by(day_count, day => journey.step(day).name)
+    "{journey.string.length}: {steps.join(" ")}"
+  })
 }
 
 // The horse goes straight from north to south, with a width of 2 m and a headroom of 3.5 m.

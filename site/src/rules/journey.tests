@@ -1,9 +1,5 @@
-import ./fixtures { add_pole, fairy_lights, hooks_and_poles, horse_route, lit_on, marigold }
+import ./fixtures { add_pole, fairy_lights, hooks_and_poles, horse_route, lit_on, marigold, rota }
 import ./survey { survey }
-
-fn rota(plan: Plan) -> List<Text> {
-  light_journeys(plan).map(it => List.filled_by(day_count, day => it.step(day).name).join(" "))
-}
 
 fn unlit_sags(plan: Plan, day: Day) -> List<Int?> {
   light_journeys(plan).map(it => it.unlit[day].map(hung => Int(hung.strand.sag)))
@@ -11,32 +7,34 @@ fn unlit_sags(plan: Plan, day: Day) -> List<Int?> {
 
 test "a string keeps its last sag while it waits, and is given its new one at its next job" {
   plan = lit_on([(1, 1, 2, 50), (3, 1, 2, 100), (5, 2, 1, 100)])
-  expect rota(plan) == ["new unlit resagged unlit stays"]
+  expect rota(plan) == ["1000: new unlit resagged unlit stays"]
   expect unlit_sags(plan, 1) == [some(50)] and unlit_sags(plan, 3) == [some(100)]
 }
 
 test "a string that's wanted elsewhere next doesn't wait" {
   expect rota(lit_on([(1, 1, 2, 50), (2, 5, 6, 50), (3, 1, 2, 50)]))
-    == ["new reused reused taken_down idle"]
-  expect rota(lit_on([(1, 1, 2, 50), (4, 5, 6, 50)])) == ["new taken_down idle reused taken_down"]
+    == ["1000: new reused reused taken_down idle"]
+  expect rota(lit_on([(1, 1, 2, 50), (4, 5, 6, 50)]))
+    == ["1000: new taken_down idle reused taken_down"]
   expect rota(lit_on([(1, 1, 2, 50), (3, 5, 6, 50), (5, 1, 2, 50)]))
-    == ["new taken_down reused taken_down reused"]
+    == ["1000: new taken_down reused taken_down reused"]
 }
 
 test "a string waits on poles only if the design uses both on every day of the gap" {
   var plan = lit_on([(1, 5, 6, 50), (4, 5, 6, 50)])
   fixtures.hang(edit plan, 5, 6, 150, day: 1)
-  expect rota(plan) == ["new taken_down idle reused taken_down"]
+  expect rota(plan) == ["1000: new taken_down idle reused taken_down"]
   var one_pole = copy plan
   fixtures.hang(edit one_pole, each(Id(5), 6), 1, 50, day: 2)
-  expect rota(one_pole) == ["new taken_down idle reused taken_down"]
+  expect rota(one_pole) == ["1000: new taken_down idle reused taken_down"]
   fixtures.hang(edit plan, 5, 6, 150, day: 2)
-  expect rota(plan) == ["new unlit unlit stays taken_down"]
+  expect rota(plan) == ["1000: new unlit unlit stays taken_down"]
 }
 
 test "of two strings between the same hooks, only the one that's wanted again waits" {
   plan = lit_on([(1, 1, 2, 50), (1, 1, 2, 120), (3, 1, 2, 120)])
-  expect rota(plan) == ["new unlit stays taken_down idle", "new taken_down idle idle idle"]
+  expect rota(plan)
+    == ["1000: new unlit stays taken_down idle", "1000: new taken_down idle idle idle"]
   expect unlit_sags(plan, 1) == [some(120), none]
 }
 
@@ -44,8 +42,8 @@ test "a string comes down for the whole gap if it would be too low for a route o
   // With a sag of 1.47 m, its underside leaves the horse just 3.50 m.
   day = each(1, 2, 3)
   for (sag, steps) in [
-    (147, "new unlit unlit unlit resagged"),
-    (148, "new taken_down idle idle reused"),
+    (147, "2500: new unlit unlit unlit resagged"),
+    (148, "2500: new taken_down idle idle reused"),
   ] {
     var plan = lit_on([(1, 3, 4, sag), (5, 3, 4, 50)])
     _ = plan.add_route(day, horse_route(1000))
@@ -55,23 +53,24 @@ test "a string comes down for the whole gap if it would be too low for a route o
 
 test "a string comes down if it would touch a strand of the gap, or be against a pole" {
   bare = lit_on([(1, 3, 4, 50), (4, 3, 4, 50)])
-  expect rota(bare) == ["new unlit unlit stays taken_down"]
+  expect rota(bare) == ["2500: new unlit unlit stays taken_down"]
   var touching = copy bare
   fixtures.hang(edit touching, 4, 3, 50, day: 2)
-  expect rota(touching) == ["new taken_down idle reused taken_down"]
+  expect rota(touching) == ["2500: new taken_down idle reused taken_down"]
 
   // The pole is in its way only once it's put up.
   var snagged = copy bare
   pole = add_pole(edit snagged, 1000, 700, 700)
-  expect rota(snagged) == ["new unlit unlit stays taken_down"]
+  expect rota(snagged) == ["2500: new unlit unlit stays taken_down"]
   fixtures.hang(edit snagged, pole, 5, 20, day: 2)
-  expect rota(snagged) == ["new taken_down idle reused taken_down"]
+  expect rota(snagged) == ["2500: new taken_down idle reused taken_down"]
 }
 
 test "a string isn't left on the ground, or touching another that waits" {
-  expect rota(lit_on([(1, 3, 4, 550), (3, 3, 4, 50)])) == ["new taken_down reused taken_down idle"]
+  expect rota(lit_on([(1, 3, 4, 550), (3, 3, 4, 50)]))
+    == ["2500: new taken_down reused taken_down idle"]
   expect rota(lit_on([(1, 1, 2, 50), (1, 1, 2, 50), (3, 1, 2, 50), (3, 1, 2, 120)]))
-    == ["new unlit resagged taken_down idle", "new taken_down reused taken_down idle"]
+    == ["1000: new unlit resagged taken_down idle", "1000: new taken_down reused taken_down idle"]
 }
 
 // With few spans and sags, many strings are wanted again, and many are in each other's way.

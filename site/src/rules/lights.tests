@@ -1,5 +1,5 @@
 import random
-import ./fixtures { add_pole, empty_plan, fairy_lights, hang }
+import ./fixtures { add_pole, empty_plan, fairy_lights, hang, rota }
 import ./journey { Journey, light_journeys }
 import ./materials { Allowance }
 
@@ -12,13 +12,6 @@ fn four_poles() -> Plan {
 
 fn light(edit plan: Plan, day: Day, from: Id, to: Id, sag: Sag = 50) {
   hang(edit plan, from, to, sag, day: day, material: fairy_lights)
-}
-
-fn rota(plan: Plan) -> List<Text> {
-  light_journeys(plan).map(journey => {
-    steps = List.filled_by(day_count, day => journey.step(day).name)
-    "{journey.string.length}: {steps.join(" ")}"
-  })
 }
 
 test "a string stays up between the same anchors, whichever way round they were picked" {

@@ -1,6 +1,5 @@
-import ./fixtures { Sketch, add_pole, empty_plan, hang, horse_route, spot }
+import ./fixtures { Sketch, add_pole, empty_plan, hang, hooks_at, horse_route, spot }
 import ./survey { survey }
-import ./yard { Anchor }
 
 fn bent_route() -> Route {
   Route { ..horse_route(0), stops: [spot(0, 200), spot(1000, 200), spot(1000, 1400)] }
@@ -34,11 +33,9 @@ test "a pole halts the walk, but only on the route that it stands in" {
 
 test "under a strand that runs along the route, the halt is before it first gets too low" {
   // It's lowest at 7 m, but its underside is down to 3.5 m by 2.83 m.
-  var plan = empty_plan()
+  var plan = hooks_at([(1000, 0, 600), (1000, 1400, 600)])
   id = plan.add_route(0, horse_route(1000))
-  ends =
-    [0, 1400].map(y => plan.add_anchor(Anchor { kind: :hook, spot: spot(1000, y), height: 600 }))
-  hang(edit plan, ends[0], ends[1], 370)
+  hang(edit plan, 1, 2, 370)
   halt = first_halt(plan, id, survey(plan, 0).problems) else panic("the way is clear")
   expect 282.7 - 130.0 <= halt <= 282.7 - 130.0 + spacing
 }

@@ -6,7 +6,7 @@ import ./route { Route }
 import ./yard { Anchor }
 
 // Poles 1 and 2 are 4.55 m high, and the horse passes halfway between them on the first day.
-fn gateway() -> Plan {
+fn low_poles() -> Plan {
   var plan = empty_plan()
   for x in [500, 1500] { _ = add_pole(edit plan, x, 700, 455) }
   _ = plan.add_route(0, horse_route(1000))
@@ -14,7 +14,7 @@ fn gateway() -> Plan {
 }
 
 fn problems_with_sag(sag: Sag, day: Day = 0) -> List<Problem> {
-  var plan = gateway()
+  var plan = low_poles()
   fixtures.hang(edit plan, 1, 2, sag, day: day)
   survey(plan, day).problems
 }
@@ -26,7 +26,7 @@ test "exactly the headroom is enough, and a centimeter less isn't" {
 
 test "a strand that's a few millimeters too low isn't rounded up to the headroom" {
   // With the horse off to one side, the underside is 349.77 cm high at the edge of the route.
-  var plan = gateway()
+  var plan = low_poles()
   plan.set_route(1, horse_route(1130))
   plan.set_anchor(1, Anchor { ..plan.anchor(1), height: 454 })
   fixtures.hang(edit plan, 1, 2, 100)
@@ -35,7 +35,7 @@ test "a strand that's a few millimeters too low isn't rounded up to the headroom
 }
 
 test "lights are thinner than a garland, so they can sag 2 cm more" {
-  var plan = gateway()
+  var plan = low_poles()
   lights = fixtures.hang(edit plan, 1, 2, 102, material: fairy_lights)
   expect survey(plan, 0).problems == []
   plan.set_sag(lights, 103)
@@ -50,7 +50,7 @@ test "a strand that reaches the ground is reported, even with no route" {
 }
 
 test "each route is checked against its own headroom" {
-  var plan = gateway()
+  var plan = low_poles()
   guests = plan.add_route(0, Route(:guests, spot(1000, 0), spot(1000, 1400)))
   fixtures.hang(edit plan, 1, 2, 150)
   found = survey(plan, 0)
@@ -59,7 +59,7 @@ test "each route is checked against its own headroom" {
 }
 
 test "only strands of the same day can touch" {
-  var plan = gateway()
+  var plan = low_poles()
   fixtures.hang(edit plan, 1, 2, 50)
   fixtures.hang(edit plan, 2, 1, 50, day: 1)
   expect survey(plan, 0).problems == []
@@ -76,7 +76,7 @@ test "two strands touch when their threads are as close as their two thicknesses
     (fairy_lights, fairy_lights, 6),
   ] {
     for gap in [reach, reach + 2] {
-      var plan = gateway()
+      var plan = low_poles()
       ends = [200, 1200].map(y => add_pole(edit plan, 1000, y, 455))
       fixtures.hang(edit plan, 1, 2, 50, day: 1, material: upper)
       fixtures.hang(edit plan, ends[0], ends[1], 50 + gap, day: 1, material: lower)
@@ -86,7 +86,7 @@ test "two strands touch when their threads are as close as their two thicknesses
 }
 
 test "a pole is in a route's way only on a day when it holds something" {
-  var plan = gateway()
+  var plan = low_poles()
   pole = add_pole(edit plan, 1100, 200, 600)
   expect survey(plan, 0).problems == []
   fixtures.hang(edit plan, pole, 2, 20)
@@ -94,7 +94,7 @@ test "a pole is in a route's way only on a day when it holds something" {
 }
 
 test "a strand can pass over a standing pole, but not through it" {
-  var plan = gateway()
+  var plan = low_poles()
   pole = add_pole(edit plan, 1000, 708, 380)
   other = add_pole(edit plan, 1000, 1200, 200)
   strand = fixtures.hang(edit plan, 1, 2, 100, day: 1)
@@ -106,7 +106,7 @@ test "a strand can pass over a standing pole, but not through it" {
 
 test "a pole is 10 cm thick, both to a route and to a garland" {
   for (miss, count) in [(0, 1), (1, 0)] {
-    var plan = gateway()
+    var plan = low_poles()
     beside_route = add_pole(edit plan, 1105 + miss, 200, 600)
     fixtures.hang(edit plan, beside_route, 2, 20)
     expect survey(plan, 0).problems.size == count
@@ -119,7 +119,7 @@ test "a pole is 10 cm thick, both to a route and to a garland" {
 }
 
 test "lengths are totaled by material" {
-  var plan = gateway()
+  var plan = low_poles()
   for sag in [50, 100] { fixtures.hang(edit plan, 1, 2, sag) }
   fixtures.hang(edit plan, 1, 2, 10, material: fairy_lights)
   expect survey(plan, 0).length_of(marigold) == 1007 + 1027
@@ -127,7 +127,7 @@ test "lengths are totaled by material" {
 }
 
 test "mending finds the nearest sag that clears the route and the other strands" {
-  var plan = gateway()
+  var plan = low_poles()
   low = fixtures.hang(edit plan, 1, 2, 180)
   expect mending_sag(plan, low) == 100
   fixtures.hang(edit plan, 1, 2, 100)
@@ -136,7 +136,7 @@ test "mending finds the nearest sag that clears the route and the other strands"
 }
 
 test "no sag mends a strand whose anchors are too low" {
-  var plan = gateway()
+  var plan = low_poles()
   ends = [500, 1500].map(x => add_pole(edit plan, x, 200, 340))
   low = fixtures.hang(edit plan, ends[0], ends[1], 50)
   expect mending_sag(plan, low) is none
@@ -221,7 +221,7 @@ type Shallow = Int where 5 <= it <= 80
 // Three strings of lights cross the middle of a garland, one below another. They leave it gaps of a
 // few centimeters, and the horse leaves it none below the last.
 fn between_lights(sag: Sag, spacings: [Spacing; 3]) -> Plan {
-  var plan = gateway()
+  var plan = low_poles()
   fixtures.hang(edit plan, 1, 2, sag)
   ends = [200, 1200].map(y => add_pole(edit plan, 1000, y, 455))
   var depth = -7

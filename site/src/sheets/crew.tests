@@ -11,7 +11,7 @@ import ../rules/materials { Flower, Terms }
 import ../rules/plan { Day, Plan, Sag, Strand, day_count }
 import ../rules/space { Point }
 import ../rules/yard { Anchor, AnchorKind, Compass, Yard }
-import ../sample { gateway, open_with }
+import ../sample { gateway, headroom_warning, open_with }
 import ../scene/camera { Camera, from_above }
 import ../words { Meters, meters }
 
@@ -93,7 +93,7 @@ test "the sheet gives the length of the string for the baraat's H3–H4" {
 test "measuring where the sheet says to gives a strand's sag, however steep it is" {
   tab = open_with(gateway())
   tab.click("Crew sheet")
-  is_across = tab.has_text(css(".sheet hgroup"), "halfway across")
+  expect tab.has_text(css(".sheet hgroup"), "halfway across")
   for rise in 0..=700 by 100 {
     for sag in [5.0, 50.0, 300.0] {
       curve = Curve(
@@ -101,12 +101,7 @@ test "measuring where the sheet says to gives a strand's sag, however steep it i
         Point { x: 400.0, y: 0.0, z: 100.0 + F64(rise) },
         sag,
       )
-      point = if is_across {
-        curve.point_across(0.5)
-      } else {
-        curve.point_along(curve.length / 2.0)
-      }
-
+      point = curve.point_across(0.5)
       line_height = 100.0 + F64(rise) * point.x / 400.0
       expect (line_height - point.z).is_near(sag, 0.5)
     }
@@ -137,12 +132,12 @@ test "a crew that does as the sheet says hangs each strand with the sag that was
   }
 
   tab = open_sheet(plan, 1)
-  takes_up_more = tab.has_text(css(".hanging > p"), "take up more until the sag is right")
+  expect tab.has_text(css(".hanging > p"), "take up more until the sag is right")
   (sags, lengths) = (figures_under(tab, 3), figures_under(tab, 5))
   for at, strand in plan.strands.values() {
     // Winding the spares leaves the listed length. More can be taken up, but none is let out.
     wound = sag_with(plan, strand, lengths[at])
-    expect (if takes_up_more { min(wound, sags[at]) } else { wound }) == strand.sag
+    expect min(wound, sags[at]) == strand.sag
   }
 }
 
@@ -157,20 +152,18 @@ test "every problem is on the sheet" {
   ]
 }
 
-const unchecked = "Headroom wasn't checked. This day has no route."
-
 test "a day with strands and no route says that headroom wasn't checked, on paper too" {
   var plan = example_plan()
   plan.remove_route(plan.routes_on(3)[0])
   plan.clear_day(4)
   tab = open_with(plan)
   tab.click("Crew sheet")
-  expect tab.is_visible(unchecked) and tab.count(css(".sheet .alert.danger")) == 1
+  expect tab.is_visible(headroom_warning) and tab.count(css(".sheet .alert.danger")) == 1
   tab.click("Design")
   tab.click(css(".problem .small"))
   tab.click("Crew sheet")
   tab.set_printing(true)
-  expect tab.texts(css(".sheet .alert")) == [unchecked]
+  expect tab.texts(css(".sheet .alert")) == [headroom_warning]
   tab.set_printing(false)
   for name in ["Haldi", "Reception"] {
     tab.click(css(".days strong", text: name))
@@ -462,14 +455,14 @@ test "each day of a wait lists the string to leave up, and has nothing to hang" 
     tab.press("{day}")
     expect shown_chores(tab) == ["Leave up these lights, unlit: L1 at H1–H2."]
     expect tab.is_visible("Nothing is hung on this day.")
-    expect tab.texts(css(".sheet .alert")) == [unchecked]
+    expect tab.texts(css(".sheet .alert")) == [headroom_warning]
     expect tab.texts(css(".anchor-label")) == ["H1", "H2"]
   }
 
   tab.press("4")
   expect shown_chores(tab) == [] and shown_uses(tab) == ["L1, 10.00 m, stays up"]
   tab.press("5")
-  expect shown_chores(tab) == ["Take down these lights: L1."] and not tab.is_visible(unchecked)
+  expect shown_chores(tab) == ["Take down these lights: L1."] and not tab.is_visible(headroom_warning)
 }
 
 test "an unlit string and its anchors are in the picture and the chores, but in neither table" {

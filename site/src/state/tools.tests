@@ -1,7 +1,7 @@
 import test_tabs { BrowserTab, css }
 import ../rules/fixtures { empty_plan, hang, hooks_at, spot }
 import ../rules/space { Point }
-import ../sample { gateway, open_with, point_to, saved }
+import ../sample { gateway, headroom_warning, open_with, point_to, saved }
 
 with test_tabs
 
@@ -93,8 +93,6 @@ test "undoing the anchor that a strand was to start from ends the chain" {
   expect saved(tab) == gateway()
 }
 
-const unchecked = "Headroom wasn't checked. This day has no route."
-
 // The first day's verdict, and the alerts on its crew sheet.
 fn reports(tab: BrowserTab) -> List<Text> {
   tab.click("Crew sheet")
@@ -118,7 +116,7 @@ test "one stray click with the Route tool doesn't make a day all clear" {
   tab = open_low_garland([(350.0, 1185.0)])
   expect saved(tab).route(1)?.stops == [spot(350, 1185), spot(350, 1185)]
   for _ in 0..2 {
-    expect reports(tab) == ["No route", unchecked]
+    expect reports(tab) == ["No route", headroom_warning]
     expect tab.texts(css(".route .plain"))
       == ["Groom's horse 2.00 m wide, needs 3.50 m Goes nowhere: all its stops are in one spot."]
     tab.reload()
@@ -135,6 +133,6 @@ test "a route that goes nowhere is still checked" {
   expect reports(open_low_garland([(1000.0, 700.0)])) == [
     "1 to fix",
     "Too low for the groom's horse. Orange marigold H1–H2 leaves 1.95 m, and the route needs 3.50 m.",
-    unchecked,
+    headroom_warning,
   ]
 }
