@@ -2,7 +2,8 @@ import json
 import test_tabs { BrowserTab, css, open_tab }
 import ./rules/example { example_plan }
 import ./rules/fixtures {
-  add_pole, empty_plan, fairy_lights, hang, hooks_at, horse_route, lit_on, spot,
+  add_pole, day_1, day_2, day_3, day_4, day_5, empty_plan, fairy_lights, hang, hooks_at,
+  horse_route, lit_on, spot,
 }
 import ./rules/plan { Id }
 import ./rules/route { Route }
@@ -48,8 +49,8 @@ test "a day isn't all clear while a pole stands in its route" {
 
 test "a day with no route isn't called all clear, once its strands are fixed" {
   var plan = example_plan()
-  plan.remove_route(plan.routes_on(3)[0])
-  plan.clear_day(4)
+  plan.remove_route(plan.routes_on(day_4)[0])
+  plan.clear_day(day_5)
   tab = open_with(plan)
   expect tab.texts(css(".verdict")) == ["All clear", "All clear", "All clear", "1 to fix", "Bare"]
   expect tab.texts(css(".problem strong")) == ["Strands touch"]
@@ -82,7 +83,7 @@ test "each day's tab and crew sheet claim no more than was checked" {
 
   // The routes are well away from the strand, so they add no problem of their own.
   var plan = gateway()
-  plan.clear_day(0)
+  plan.clear_day(day_1)
   for day, it in days {
     if it.dressing != :bare {
       hang(edit plan, 1, 2, if it.dressing == :sound { 50 } else { 550 }, day: day)
@@ -156,7 +157,7 @@ test "a strand that runs into a pole, and two that touch, are named" {
 test "the lengths are totaled by material, for the day that's showing" {
   var plan = gateway()
   hang(edit plan, 2, 1, 100)
-  hang(edit plan, 2, 1, 100, day: 1)
+  hang(edit plan, 2, 1, 100, day: day_2)
   tab = open_with(plan)
   expect tab.texts(css(".lengths summary"))
     == ["Orange marigold × 2 20.85 m", "Fairy lights × 1 10.07 m"]
@@ -200,7 +201,7 @@ test "Fix finds a sag that lies between two steps of 5 cm" {
   var plan = hooks_at([(0, 700, 374), (2000, 700, 374), (1000, 0, 400), (1000, 1400, 400)])
   hang(edit plan, 1, 2, 60)
   hang(edit plan, 3, 4, 34, material: fairy_lights)
-  _ = plan.add_route(0, horse_route(1000))
+  _ = plan.add_route(day_1, horse_route(1000))
   tab = open_with(plan)
   tab.click(css(".problem .small"))
   expect saved(tab).strands.values().map(it => it.sag) == [19, 34]
@@ -302,16 +303,16 @@ test "the room to spare is that of the tightest crossing" {
   // The marigolds leave the horse 0.45 m and the guests 1.75 m, and the lights leave more.
   var plan = gateway()
   plan.set_sag(1, 100)
-  _ = plan.add_route(0, horse_route(1000).taken_by(:guests))
+  _ = plan.add_route(day_1, horse_route(1000).taken_by(:guests))
   expect open_with(plan).texts(css(".all-clear"))
     == ["Nothing touches. Headroom is checked at 4 crossings, with at least 0.45 m to spare."]
 }
 
 test "the room to spare counts a string that's left up, unlit" {
   // The second day's own garland is well away from the horse.
-  var plan = lit_on([(1, 3, 4, 140), (3, 3, 4, 140)])
-  hang(edit plan, 1, 5, 20, day: 1)
-  _ = plan.add_route(1, horse_route(1000))
+  var plan = lit_on([(day_1, 3, 4, 140), (day_3, 3, 4, 140)])
+  hang(edit plan, 1, 5, 20, day: day_2)
+  _ = plan.add_route(day_2, horse_route(1000))
   tab = open_with(plan)
   tab.press("2")
   expect tab.texts(css(".all-clear"))
@@ -322,8 +323,8 @@ fn checks(tab: BrowserTab) -> List<Text> { tab.texts(css(".checks > p")) }
 
 test "on a day with only an unlit string, Checks says so, and gives its headroom" {
   var plan = hooks_at([(0, 700, 500), (2000, 700, 500)])
-  for day in [0, 2] { hang(edit plan, 1, 2, 140, day: day, material: fairy_lights) }
-  _ = plan.add_route(1, Route(:horse, spot(1000, 200), spot(1000, 900)))
+  for day in [day_1, day_3] { hang(edit plan, 1, 2, 140, day: day, material: fairy_lights) }
+  _ = plan.add_route(day_2, Route(:horse, spot(1000, 200), spot(1000, 900)))
   tab = open_with(plan)
   tab.press("2")
   expect checks(tab) == [
@@ -342,19 +343,19 @@ test "on a day with only an unlit string, Checks says so, and gives its headroom
 
 test "Checks speaks of an unlit string's headroom as it would if the string were lit" {
   // The routes pass under the string, stop short of it, or go nowhere.
-  var plan = lit_on([(1, 3, 4, 100), (3, 3, 4, 100)])
+  var plan = lit_on([(day_1, 3, 4, 100), (day_3, 3, 4, 100)])
   for stops in each(Routing.straight.routes, Routing.round_trip.routes, [[700, 700]], []) {
-    _ = plan.add_route(1, Route { ..horse_route(1000), stops: stops.map(y => spot(1000, y)) })
+    _ = plan.add_route(day_2, Route { ..horse_route(1000), stops: stops.map(y => spot(1000, y)) })
   }
 
   is_alone = each(true, false)
-  if not is_alone { hang(edit plan, 1, 2, 20, day: 1) }
+  if not is_alone { hang(edit plan, 1, 2, 20, day: day_2) }
   tab = open_with(plan)
   tab.press("2")
   expect tab.count(css("#courtyard .unlit")) == 1
   unlit = checks(tab)
 
-  hang(edit plan, 3, 4, 100, day: 1, material: fairy_lights)
+  hang(edit plan, 3, 4, 100, day: day_2, material: fairy_lights)
   other = open_with(plan)
   other.press("2")
   opening = if is_alone { "Only unlit lights are up. " } else { "" }

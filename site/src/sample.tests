@@ -2,7 +2,7 @@
 import json
 import test_tabs { BrowserTab, css, open_tab }
 import extra/gestures { Placement }
-import ./rules/fixtures { add_pole, empty_plan, fairy_lights, hang, horse_route }
+import ./rules/fixtures { add_pole, day_1, empty_plan, fairy_lights, hang, horse_route }
 import ./rules/plan { Plan }
 import ./rules/space { Point }
 import ./scene/camera { Angle, Camera, from_the_roof }
@@ -16,7 +16,7 @@ pub fn gateway() -> Plan {
   _ = add_pole(edit plan, 500, 1100, 500)
   hang(edit plan, 1, 2, 150)
   hang(edit plan, 1, 2, 50, material: fairy_lights)
-  _ = plan.add_route(0, horse_route(1000))
+  _ = plan.add_route(day_1, horse_route(1000))
   plan
 }
 

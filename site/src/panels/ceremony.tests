@@ -1,6 +1,6 @@
 import test_tabs { BrowserTab, css }
 import ../rules/example { example_plan }
-import ../rules/fixtures { hang, six_poles, spot }
+import ../rules/fixtures { day_1, day_2, day_3, day_4, day_5, hang, six_poles, spot }
 import ../sample { gateway, open_with, saved }
 
 with test_tabs
@@ -36,7 +36,7 @@ test "the baraat keeps its horse when the haldi is copied onto it, and one Undo 
   copy_haldi(tab)
   expect tab.texts(css(".route strong")) == ["Groom's horse"]
   expect saved(tab).processions == example_plan().processions
-  expect saved(tab).strands.count((_, strand) => strand.day == 3) == 16
+  expect saved(tab).strands.count((_, strand) => strand.day == day_4) == 16
   expect tab.texts(css(".verdict"))[3] == "1 to fix"
   expect tab.texts(css(".problem .plain > span"))
     == ["P9 stands in the route of the groom's horse."]
@@ -55,7 +55,7 @@ test "a day with no route takes the routes of the day that's copied" {
   cleared = saved(tab)
   copy_haldi(tab)
   expect tab.texts(css(".route strong")) == ["Guests"]
-  expect saved(tab).strands.count((_, strand) => strand.day == 4) == 16
+  expect saved(tab).strands.count((_, strand) => strand.day == day_5) == 16
   expect tab.texts(css(".verdict"))[4] == "All clear"
   expect tab.is_visible(
     "This day now has the strands and routes of day 1. Undo brings its own back."
@@ -68,7 +68,7 @@ test "a route that goes nowhere is copied, and kept, like any other" {
   var plan = gateway()
   nowhere = Route(:guests, spot(350, 1185), spot(350, 1185))
   plan.set_route(1, nowhere)
-  _ = plan.add_route(2, Route(:horse, spot(100, 100), spot(100, 100)))
+  _ = plan.add_route(day_3, Route(:horse, spot(100, 100), spot(100, 100)))
   tab = open_with(plan)
   for (day, traveler) in [("2", "Guests"), ("3", "Groom's horse")] {
     tab.press(day)
@@ -93,8 +93,8 @@ const unchanged = "Nothing changed. This day already has the strands of day 1."
 
 test "a copy that changes nothing says so, though it would give the strands other ids" {
   var plan = gateway()
-  removed = hang(edit plan, 1, 3, 50, day: 4)
-  plan.copy_day(0, 1)
+  removed = hang(edit plan, 1, 3, 50, day: day_5)
+  plan.copy_day(day_1, day_2)
   plan.remove_strand(removed)
   tab = open_with(plan)
   tab.press("2")
@@ -105,21 +105,21 @@ test "a copy that changes nothing says so, though it would give the strands othe
 
 test "a copy that brings only a route is a change" {
   var plan = gateway()
-  plan.copy_day(0, 1)
+  plan.copy_day(day_1, day_2)
   plan.remove_route(2)
   tab = open_with(plan)
   tab.press("2")
   copy_haldi(tab)
-  expect saved(tab).has_any_route(1) and not tab.is_visible(unchanged)
+  expect saved(tab).has_any_route(day_2) and not tab.is_visible(unchanged)
 }
 
 test "a copy that changes only the order of stringing is saved, and can be undone" {
   // The second day's strands have the ids 4 and 3, which is what their copies will get.
   var plan = six_poles()
   for west in [1, 3, 5] { hang(edit plan, west, west + 1, 150) }
-  hang(edit plan, 3, 4, 150, day: 1)
+  hang(edit plan, 3, 4, 150, day: day_2)
   plan.remove_strand(3)
-  hang(edit plan, 1, 2, 150, day: 1)
+  hang(edit plan, 1, 2, 150, day: day_2)
   tab = open_with(plan)
   tab.press("2")
   copy_haldi(tab)

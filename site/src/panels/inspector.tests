@@ -1,6 +1,6 @@
 import json
 import test_tabs { BrowserTab, css, open_tab }
-import ../rules/fixtures { hang, horse_route, six_poles, spot, ten_meters_of_lights }
+import ../rules/fixtures { day_2, day_5, hang, horse_route, six_poles, spot, ten_meters_of_lights }
 import ../sample { enter, gateway, open_with, saved }
 
 with test_tabs
@@ -67,7 +67,7 @@ fn select_the_only_strand(tab: BrowserTab) {
 test "a garland's card says whether it stays up, and when its lengths came" {
   var plan = six_poles()
   hang(edit plan, 1, 2, 100)
-  hang(edit plan, 1, 2, 150, day: 1)
+  hang(edit plan, 1, 2, 150, day: day_2)
   tab = open_with(plan)
   tab.press("2")
   select_the_only_strand(tab)
@@ -266,7 +266,7 @@ test "a hook goes to the wall that's chosen, though that's shorter than its own"
 
 test "removing an anchor says how many strands came down with it" {
   var plan = gateway()
-  hang(edit plan, 1, 3, 50, day: 4)
+  hang(edit plan, 1, 3, 50, day: day_5)
   tab = open_with(plan)
   tab.press_in("Pole P1", "enter")
   tab.click("Remove")

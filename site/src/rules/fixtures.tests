@@ -6,6 +6,13 @@ import ./route { Route, Traveler }
 import ./space { Point }
 import ./yard { Anchor, Height, Offset, Spot, Yard }
 
+// A Day counts from 0, and the page from 1. The tests name each day as the page does.
+pub const day_1: Day = 0
+pub const day_2: Day = 1
+pub const day_3: Day = 2
+pub const day_4: Day = 3
+pub const day_5: Day = 4
+
 pub const marigold = Material.garland(:orange_marigold)
 pub const fairy_lights = Material.lights(:fairy)
 
@@ -32,7 +39,7 @@ pub fn hang(
   from: Id,
   to: Id,
   sag: Sag,
-  day: Day = 0,
+  day: Day = day_1,
   material: Material = marigold,
 ) -> ignorable Id {
   plan.add_strand(Strand { day, from, to, material, sag }) else panic("the strand can't hang")
@@ -65,11 +72,11 @@ pub fn hooks_and_poles() -> Plan {
   plan
 }
 
-// That courtyard with fairy lights. Each has its day, from 1, its two anchors and its sag.
-pub fn lit_on(lights: [(Int, Id, Id, Sag)]) -> Plan {
+// That courtyard with fairy lights. Each has its day, its two anchors and its sag.
+pub fn lit_on(lights: [(Day, Id, Id, Sag)]) -> Plan {
   var plan = hooks_and_poles()
   for (day, from, to, sag) in lights {
-    hang(edit plan, from, to, sag, day: day - 1, material: fairy_lights)
+    hang(edit plan, from, to, sag, day: day, material: fairy_lights)
   }
 
   plan

@@ -1,4 +1,4 @@
-import ./fixtures { add_pole, empty_plan, fairy_lights, hang, six_poles }
+import ./fixtures { add_pole, day_1, day_2, day_3, empty_plan, fairy_lights, hang, six_poles }
 import ./materials { Allowance, Rupees, StockLength, Terms }
 import ./plan { Sag }
 
@@ -37,7 +37,7 @@ test "the oldest flowers are reused first" {
 test "a garland that stays up is what's reused, though older lengths lie in store" {
   var plan = six_poles()
   plan.supplies.flowers[:orange_marigold] = Terms { stock_length: 150, fresh_days: 3, price: 60 }
-  for (day, from) in [(0, 1), (1, 1), (1, 3), (2, 3)] {
+  for (day, from) in [(day_1, 1), (day_2, 1), (day_2, 3), (day_3, 3)] {
     hang(edit plan, from, from + 1, 150, day: day)
   }
 
@@ -62,19 +62,19 @@ test "each strand is rounded up by itself, and each flower is ordered apart" {
   for x in [0, 1000] { _ = add_pole(edit plan, x, 0, 600) }
 
   // Each of these is 10.58 m long, which takes 8 lengths of 1.5 m. Two together would take 15.
-  for day in [0, 0, 1, 2] { hang(edit plan, 1, 2, 150, day: day) }
-  hang(edit plan, 1, 2, 100, day: 1, material: :garland(:rose))
-  hang(edit plan, 1, 2, 100, day: 1, material: fairy_lights)
+  for day in [day_1, day_1, day_2, day_3] { hang(edit plan, 1, 2, 150, day: day) }
+  hang(edit plan, 1, 2, 100, day: day_2, material: :garland(:rose))
+  hang(edit plan, 1, 2, 100, day: day_2, material: fairy_lights)
 
   lines = order_lines(plan)
   expect lines.map(
     it => (it.day, it.flower, it.hung_length, it.needed, it.sourcing.ordered, it.cost)
   )
     == [
-      (0, :orange_marigold, 2116, 16, 16, 960),
-      (1, :orange_marigold, 1058, 8, 0, 0),
-      (1, :rose, 1027, 11, 11, 1980),
-      (2, :orange_marigold, 1058, 8, 8, 480),
+      (day_1, :orange_marigold, 2116, 16, 16, 960),
+      (day_2, :orange_marigold, 1058, 8, 0, 0),
+      (day_2, :rose, 1027, 11, 11, 1980),
+      (day_3, :orange_marigold, 1058, 8, 8, 480),
     ]
 }
 

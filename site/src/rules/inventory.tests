@@ -1,4 +1,4 @@
-import ./fixtures { Sketch, hang, six_poles }
+import ./fixtures { Sketch, day_1, day_2, day_3, day_4, day_5, hang, six_poles }
 import ./materials { Allowance, Terms }
 import ./plan { Strand }
 
@@ -16,58 +16,58 @@ fn hung(plan: Plan, day: Day) -> List<Text> {
 
 test "a garland stays up while it's fresh, whichever way round it was strung" {
   var plan = six_poles()
-  for day in [0, 2, 3, 4] { hang(edit plan, 1, 2, 150, day: day) }
-  hang(edit plan, 2, 1, 150, day: 1)
+  for day in [day_1, day_3, day_4, day_5] { hang(edit plan, 1, 2, 150, day: day) }
+  hang(edit plan, 2, 1, 150, day: day_2)
   expect List.filled_by(5, day => hung(plan, day)[0])
     == ["1-2 made 80000", "1-2 stays 80000", "1-2 made 00800", "1-2 stays 00800", "1-2 made 00008"]
-  last = marigolds(plan, 4)
+  last = marigolds(plan, day_5)
   expect digits(last.delivered) == "80808" and digits(last.thrown_out) == "80800"
 }
 
 test "the fresher lengths go to the garland that can stay" {
   var plan = six_poles()
-  for (day, from) in [(0, 1), (1, 3), (1, 5), (2, 3)] {
+  for (day, from) in [(day_1, 1), (day_2, 3), (day_2, 5), (day_3, 3)] {
     hang(edit plan, from, from + 1, 150, day: day)
   }
 
-  expect hung(plan, 1) == ["3-4 made 08000", "5-6 made 80000"]
-  expect hung(plan, 2) == ["3-4 stays 08000"]
-  third = marigolds(plan, 2)
+  expect hung(plan, day_2) == ["3-4 made 08000", "5-6 made 80000"]
+  expect hung(plan, day_3) == ["3-4 stays 08000"]
+  third = marigolds(plan, day_3)
   expect digits(third.delivered) == "88000" and digits(third.thrown_out) == "80000"
 }
 
 test "a run of days ends at its first gap" {
   var plan = six_poles()
-  for (day, from) in [(0, 1), (1, 3), (1, 5), (2, 3), (3, 5), (4, 5)] {
+  for (day, from) in [(day_1, 1), (day_2, 3), (day_2, 5), (day_3, 3), (day_4, 5), (day_5, 5)] {
     hang(edit plan, from, from + 1, 150, day: day)
   }
 
-  expect hung(plan, 1) == ["3-4 made 08000", "5-6 made 80000"]
+  expect hung(plan, day_2) == ["3-4 made 08000", "5-6 made 80000"]
 }
 
 test "on a tie, the one strung first chooses, though a later one reuses a lower id" {
   var plan = six_poles()
   removed = hang(edit plan, 1, 3, 50)
   hang(edit plan, 1, 2, 150)
-  hang(edit plan, 5, 6, 150, day: 1)
+  hang(edit plan, 5, 6, 150, day: day_2)
   plan.remove_strand(removed)
-  expect hang(edit plan, 3, 4, 150, day: 1) == removed
-  expect hung(plan, 1) == ["5-6 made 80000", "3-4 made 08000"]
+  expect hang(edit plan, 3, 4, 150, day: day_2) == removed
+  expect hung(plan, day_2) == ["5-6 made 80000", "3-4 made 08000"]
 }
 
 test "a garland that's partly stale is remade with its own fresh lengths" {
   var plan = six_poles()
   hang(edit plan, 1, 3, 50)
-  for day in [1, 2] { hang(edit plan, 1, 2, 150, day: day) }
-  expect hung(plan, 1) == ["1-2 made 35000"] and hung(plan, 2) == ["1-2 made 05300"]
-  expect digits(marigolds(plan, 2).thrown_out) == "30000"
+  for day in [day_2, day_3] { hang(edit plan, 1, 2, 150, day: day) }
+  expect hung(plan, day_2) == ["1-2 made 35000"] and hung(plan, day_3) == ["1-2 made 05300"]
+  expect digits(marigolds(plan, day_3).thrown_out) == "30000"
 }
 
 test "identical garlands pair off first with first, though only the second is fresh" {
   var plan = six_poles()
-  for day in [0, 1, 1, 2] { hang(edit plan, 1, 2, 150, day: day) }
-  expect hung(plan, 1) == ["1-2 stays 80000", "1-2 made 08000"]
-  expect hung(plan, 2) == ["1-2 made 08000"]
+  for day in [day_1, day_2, day_2, day_3] { hang(edit plan, 1, 2, 150, day: day) }
+  expect hung(plan, day_2) == ["1-2 stays 80000", "1-2 made 08000"]
+  expect hung(plan, day_3) == ["1-2 made 08000"]
 }
 
 test "a strand is as long either way round, so it takes as many lengths" (sketch: Sketch) {

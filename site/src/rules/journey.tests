@@ -1,4 +1,7 @@
-import ./fixtures { add_pole, fairy_lights, hooks_and_poles, horse_route, lit_on, marigold, rota }
+import ./fixtures {
+  add_pole, day_1, day_2, day_3, day_4, day_5, fairy_lights, hooks_and_poles, horse_route, lit_on,
+  marigold, rota,
+}
 import ./survey { survey }
 
 fn unlit_sags(plan: Plan, day: Day) -> List<Int?> {
@@ -6,70 +9,70 @@ fn unlit_sags(plan: Plan, day: Day) -> List<Int?> {
 }
 
 test "a string keeps its last sag while it waits, and is given its new one at its next job" {
-  plan = lit_on([(1, 1, 2, 50), (3, 1, 2, 100), (5, 2, 1, 100)])
+  plan = lit_on([(day_1, 1, 2, 50), (day_3, 1, 2, 100), (day_5, 2, 1, 100)])
   expect rota(plan) == ["1000: new unlit resagged unlit stays"]
-  expect unlit_sags(plan, 1) == [some(50)] and unlit_sags(plan, 3) == [some(100)]
+  expect unlit_sags(plan, day_2) == [some(50)] and unlit_sags(plan, day_4) == [some(100)]
 }
 
 test "a string that's wanted elsewhere next doesn't wait" {
-  expect rota(lit_on([(1, 1, 2, 50), (2, 5, 6, 50), (3, 1, 2, 50)]))
+  expect rota(lit_on([(day_1, 1, 2, 50), (day_2, 5, 6, 50), (day_3, 1, 2, 50)]))
     == ["1000: new reused reused taken_down idle"]
-  expect rota(lit_on([(1, 1, 2, 50), (4, 5, 6, 50)]))
+  expect rota(lit_on([(day_1, 1, 2, 50), (day_4, 5, 6, 50)]))
     == ["1000: new taken_down idle reused taken_down"]
-  expect rota(lit_on([(1, 1, 2, 50), (3, 5, 6, 50), (5, 1, 2, 50)]))
+  expect rota(lit_on([(day_1, 1, 2, 50), (day_3, 5, 6, 50), (day_5, 1, 2, 50)]))
     == ["1000: new taken_down reused taken_down reused"]
 }
 
 test "a string waits on poles only if the design uses both on every day of the gap" {
-  var plan = lit_on([(1, 5, 6, 50), (4, 5, 6, 50)])
-  fixtures.hang(edit plan, 5, 6, 150, day: 1)
+  var plan = lit_on([(day_1, 5, 6, 50), (day_4, 5, 6, 50)])
+  fixtures.hang(edit plan, 5, 6, 150, day: day_2)
   expect rota(plan) == ["1000: new taken_down idle reused taken_down"]
   var one_pole = copy plan
-  fixtures.hang(edit one_pole, each(Id(5), 6), 1, 50, day: 2)
+  fixtures.hang(edit one_pole, each(Id(5), 6), 1, 50, day: day_3)
   expect rota(one_pole) == ["1000: new taken_down idle reused taken_down"]
-  fixtures.hang(edit plan, 5, 6, 150, day: 2)
+  fixtures.hang(edit plan, 5, 6, 150, day: day_3)
   expect rota(plan) == ["1000: new unlit unlit stays taken_down"]
 }
 
 test "of two strings between the same hooks, only the one that's wanted again waits" {
-  plan = lit_on([(1, 1, 2, 50), (1, 1, 2, 120), (3, 1, 2, 120)])
+  plan = lit_on([(day_1, 1, 2, 50), (day_1, 1, 2, 120), (day_3, 1, 2, 120)])
   expect rota(plan)
     == ["1000: new unlit stays taken_down idle", "1000: new taken_down idle idle idle"]
-  expect unlit_sags(plan, 1) == [some(120), none]
+  expect unlit_sags(plan, day_2) == [some(120), none]
 }
 
 test "a string comes down for the whole gap if it would be too low for a route on any day of it" {
   // With a sag of 1.47 m, its underside leaves the horse just 3.50 m.
-  day = each(1, 2, 3)
+  day = each(day_2, day_3, day_4)
   for (sag, steps) in [
     (147, "2500: new unlit unlit unlit resagged"),
     (148, "2500: new taken_down idle idle reused"),
   ] {
-    var plan = lit_on([(1, 3, 4, sag), (5, 3, 4, 50)])
+    var plan = lit_on([(day_1, 3, 4, sag), (day_5, 3, 4, 50)])
     _ = plan.add_route(day, horse_route(1000))
     expect rota(plan) == [steps]
   }
 }
 
 test "a string comes down if it would touch a strand of the gap, or be against a pole" {
-  bare = lit_on([(1, 3, 4, 50), (4, 3, 4, 50)])
+  bare = lit_on([(day_1, 3, 4, 50), (day_4, 3, 4, 50)])
   expect rota(bare) == ["2500: new unlit unlit stays taken_down"]
   var touching = copy bare
-  fixtures.hang(edit touching, 4, 3, 50, day: 2)
+  fixtures.hang(edit touching, 4, 3, 50, day: day_3)
   expect rota(touching) == ["2500: new taken_down idle reused taken_down"]
 
   // The pole is in its way only once it's put up.
   var snagged = copy bare
   pole = add_pole(edit snagged, 1000, 700, 700)
   expect rota(snagged) == ["2500: new unlit unlit stays taken_down"]
-  fixtures.hang(edit snagged, pole, 5, 20, day: 2)
+  fixtures.hang(edit snagged, pole, 5, 20, day: day_3)
   expect rota(snagged) == ["2500: new taken_down idle reused taken_down"]
 }
 
 test "a string isn't left on the ground, or touching another that waits" {
-  expect rota(lit_on([(1, 3, 4, 550), (3, 3, 4, 50)]))
+  expect rota(lit_on([(day_1, 3, 4, 550), (day_3, 3, 4, 50)]))
     == ["2500: new taken_down reused taken_down idle"]
-  expect rota(lit_on([(1, 1, 2, 50), (1, 1, 2, 50), (3, 1, 2, 50), (3, 1, 2, 120)]))
+  expect rota(lit_on([(day_1, 1, 2, 50), (day_1, 1, 2, 50), (day_3, 1, 2, 50), (day_3, 1, 2, 120)]))
     == ["1000: new unlit resagged taken_down idle", "1000: new taken_down reused taken_down idle"]
 }
 

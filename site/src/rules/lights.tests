@@ -1,5 +1,7 @@
 import random
-import ./fixtures { add_pole, empty_plan, fairy_lights, hang, rota }
+import ./fixtures {
+  add_pole, day_1, day_2, day_3, day_4, day_5, empty_plan, fairy_lights, hang, rota,
+}
 import ./journey { Journey, light_journeys }
 import ./materials { Allowance }
 
@@ -16,25 +18,25 @@ fn light(edit plan: Plan, day: Day, from: Id, to: Id, sag: Sag = 50) {
 
 test "a string stays up between the same anchors, whichever way round they were picked" {
   var plan = four_poles()
-  light(edit plan, 0, 1, 2)
-  light(edit plan, 1, 2, 1)
-  light(edit plan, 2, 1, 2, sag: 80)
-  light(edit plan, 4, 1, 2)
+  light(edit plan, day_1, 1, 2)
+  light(edit plan, day_2, 2, 1)
+  light(edit plan, day_3, 1, 2, sag: 80)
+  light(edit plan, day_5, 1, 2)
   expect rota(plan) == ["500: new stays resagged taken_down reused"]
 }
 
 test "a string is bought long enough to stay up for a deeper sag" {
   var plan = four_poles()
-  light(edit plan, 0, 1, 2)
-  light(edit plan, 1, 1, 2, sag: 200)
+  light(edit plan, day_1, 1, 2)
+  light(edit plan, day_2, 1, 2, sag: 200)
   expect rota(plan) == ["1000: new resagged taken_down idle idle"]
 }
 
 test "a string that's in place is bought longer, though a spare one would reach" {
   var plan = four_poles()
-  light(edit plan, 0, 1, 4)
-  light(edit plan, 0, 1, 2)
-  light(edit plan, 1, 1, 2, sag: 200)
+  light(edit plan, day_1, 1, 4)
+  light(edit plan, day_1, 1, 2)
+  light(edit plan, day_2, 1, 2, sag: 200)
   expect rota(plan)
     == ["2500: new taken_down idle idle idle", "1000: new resagged taken_down idle idle"]
 }
@@ -42,28 +44,28 @@ test "a string that's in place is bought longer, though a spare one would reach"
 test "of two strands that outgrow the string in place, the shorter keeps it" {
   // They're 5.99 m and 11.18 m long, and the spare string reaches either.
   var plan = four_poles()
-  light(edit plan, 0, 1, 3)
-  light(edit plan, 0, 1, 2)
-  for sag in [200, 490] { light(edit plan, 1, 1, 2, sag: sag) }
+  light(edit plan, day_1, 1, 3)
+  light(edit plan, day_1, 1, 2)
+  for sag in [200, 490] { light(edit plan, day_2, 1, 2, sag: sag) }
   expect rota(plan)
     == ["1500: new reused taken_down idle idle", "1000: new resagged taken_down idle idle"]
 }
 
 test "if every spare string is too short, the longest is bought longer" {
   var plan = four_poles()
-  light(edit plan, 0, 1, 2)
-  light(edit plan, 1, 1, 2)
-  light(edit plan, 1, 2, 3)
-  light(edit plan, 2, 1, 4)
+  light(edit plan, day_1, 1, 2)
+  light(edit plan, day_2, 1, 2)
+  light(edit plan, day_2, 2, 3)
+  light(edit plan, day_3, 1, 4)
   expect rota(plan)
     == ["500: new stays taken_down idle idle", "2500: idle new reused taken_down idle"]
 }
 
 test "the shortest string that reaches is the one that's moved" {
   var plan = four_poles()
-  light(edit plan, 0, 1, 4)
-  light(edit plan, 0, 2, 3)
-  light(edit plan, 1, 1, 2)
+  light(edit plan, day_1, 1, 4)
+  light(edit plan, day_1, 2, 3)
+  light(edit plan, day_2, 1, 2)
   expect rota(plan)
     == ["2500: new taken_down idle idle idle", "1000: new reused taken_down idle idle"]
 }
@@ -71,9 +73,9 @@ test "the shortest string that reaches is the one that's moved" {
 test "a spare string that would reach only without the allowances is passed over" {
   // The strands are 3.22 m, 6.11 m and 4.17 m long.
   var plan = four_poles()
-  light(edit plan, 0, 1, add_pole(edit plan, 0, 300, 600))
-  light(edit plan, 0, 2, 3)
-  light(edit plan, 1, 1, 2)
+  light(edit plan, day_1, 1, add_pole(edit plan, 0, 300, 600))
+  light(edit plan, day_1, 2, 3)
+  light(edit plan, day_2, 1, 2)
   plan.supplies.light_allowance = 41
   expect rota(plan)
     == ["1000: new taken_down idle idle idle", "500: new reused taken_down idle idle"]
@@ -84,45 +86,45 @@ test "a spare string that would reach only without the allowances is passed over
 
 test "a longer job doesn't take away a string that could stay up" {
   var plan = four_poles()
-  light(edit plan, 0, 1, 4)
-  light(edit plan, 1, 1, 2)
-  light(edit plan, 2, 1, 2)
-  light(edit plan, 2, 1, 3)
+  light(edit plan, day_1, 1, 4)
+  light(edit plan, day_2, 1, 2)
+  light(edit plan, day_3, 1, 2)
+  light(edit plan, day_3, 1, 3)
   expect rota(plan)
     == ["2500: new reused stays taken_down idle", "1500: idle idle new taken_down idle"]
 }
 
 test "a string that's in place gets a new sag, though a shorter one from elsewhere would reach" {
   var plan = four_poles()
-  light(edit plan, 0, 1, 2, sag: 200)
-  light(edit plan, 0, 2, 1, sag: 60)
-  light(edit plan, 1, 1, 2, sag: 200)
-  light(edit plan, 2, 1, 2, sag: 50)
+  light(edit plan, day_1, 1, 2, sag: 200)
+  light(edit plan, day_1, 2, 1, sag: 60)
+  light(edit plan, day_2, 1, 2, sag: 200)
+  light(edit plan, day_3, 1, 2, sag: 50)
   expect rota(plan)
     == ["1000: new stays resagged taken_down idle", "500: new taken_down idle idle idle"]
 }
 
 test "of two strings in place, the one that has the right sag stays, though it's the longer" {
   var plan = four_poles()
-  light(edit plan, 0, 1, 2, sag: 200)
-  for day in [1, 2, 3] { light(edit plan, day, 1, 2, sag: 90) }
-  light(edit plan, 2, 1, 2, sag: 50)
+  light(edit plan, day_1, 1, 2, sag: 200)
+  for day in [day_2, day_3, day_4] { light(edit plan, day, 1, 2, sag: 90) }
+  light(edit plan, day_3, 1, 2, sag: 50)
   expect rota(plan)
     == ["1000: new resagged stays stays taken_down", "500: idle idle new taken_down idle"]
 }
 
 test "a string that's already right is left alone when a deeper one is added below it" {
   var plan = four_poles()
-  for day in [0, 1] { light(edit plan, day, 1, 2, sag: 30) }
-  light(edit plan, 1, 1, 2, sag: 90)
+  for day in [day_1, day_2] { light(edit plan, day, 1, 2, sag: 30) }
+  light(edit plan, day_2, 1, 2, sag: 90)
   expect rota(plan) == ["500: new stays taken_down idle idle", "500: idle new taken_down idle idle"]
 }
 
 test "of two strings in place, only the one whose sag changes is given a new one" {
   var plan = four_poles()
-  for day in [0, 1] { light(edit plan, day, 1, 2, sag: 30) }
-  light(edit plan, 0, 1, 2, sag: 200)
-  light(edit plan, 1, 1, 2, sag: 90)
+  for day in [day_1, day_2] { light(edit plan, day, 1, 2, sag: 30) }
+  light(edit plan, day_1, 1, 2, sag: 200)
+  light(edit plan, day_2, 1, 2, sag: 90)
   expect rota(plan)
     == ["1000: new resagged taken_down idle idle", "500: new stays taken_down idle idle"]
 }
@@ -131,9 +133,9 @@ test "of two strings in place, only the one whose sag changes is given a new one
 // needs 5.99 m joins it.
 fn deeper_joins() -> Plan {
   var plan = four_poles()
-  light(edit plan, 0, 1, 2, sag: 200)
-  for day in [1, 2] { light(edit plan, day, 1, 2, sag: 30) }
-  light(edit plan, 2, 1, 2, sag: 200)
+  light(edit plan, day_1, 1, 2, sag: 200)
+  for day in [day_2, day_3] { light(edit plan, day, 1, 2, sag: 30) }
+  light(edit plan, day_3, 1, 2, sag: 200)
   plan
 }
 
@@ -144,15 +146,15 @@ test "a string that's already right is let down for a deeper strand that needs i
 
 test "it's left alone if the other string is bought as long for a later day" {
   var plan = deeper_joins()
-  for _ in 0..2 { light(edit plan, 4, 2, 3) }
+  for _ in 0..2 { light(edit plan, day_5, 2, 3) }
   expect rota(plan)
     == ["1000: new resagged stays taken_down reused", "1000: idle idle new taken_down reused"]
 }
 
 test "it's left alone if a spare string reaches the deeper strand" {
   var plan = deeper_joins()
-  light(edit plan, 0, 1, 3)
-  light(edit plan, 0, add_pole(edit plan, 0, 300, 600), 1)
+  light(edit plan, day_1, 1, 3)
+  light(edit plan, day_1, add_pole(edit plan, 0, 300, 600), 1)
   expect rota(plan) == [
     "1500: new taken_down reused taken_down idle",
     "1000: new resagged stays taken_down idle",
@@ -163,24 +165,24 @@ test "it's left alone if a spare string reaches the deeper strand" {
 // Its L1 is 15 m long, and is in store when the deeper strand joins L2.
 fn deeper_joins_with_a_spare() -> Plan {
   var plan = deeper_joins()
-  light(edit plan, 0, 1, 3)
+  light(edit plan, day_1, 1, 3)
   plan
 }
 
 fn third_day(plan: Plan) -> List<Text> {
-  light_journeys(plan).map(it => "{it.string.length} {it.step(2).name}")
+  light_journeys(plan).map(it => "{it.string.length} {it.step(day_3).name}")
 }
 
 test "it's left alone if the spare went to a strand that a short string would do for" {
   var plan = deeper_joins_with_a_spare()
-  light(edit plan, 2, 1, each(2, add_pole(edit plan, 0, 400, 600)), sag: 90)
+  light(edit plan, day_3, 1, each(2, add_pole(edit plan, 0, 400, 600)), sag: 90)
   expect third_day(plan) == ["1500 reused", "1000 stays", "500 new"]
 }
 
 test "it's let down if another strand needs the spare's length too" {
   // That strand is 5.24 m long.
   var plan = deeper_joins_with_a_spare()
-  light(edit plan, 2, 1, each(2, add_pole(edit plan, 0, 400, 600)), sag: 150)
+  light(edit plan, day_3, 1, each(2, add_pole(edit plan, 0, 400, 600)), sag: 150)
   expect third_day(plan) == ["1500 reused", "1000 resagged", "500 new"]
 }
 
@@ -193,7 +195,7 @@ test "a spare of another kind is no help to the deeper strand" {
 test "one spare frees only one of two strings that have the right sag" {
   var plan = deeper_joins_with_a_spare()
   pole = add_pole(edit plan, 0, 400, 600)
-  for (day, sag) in [(0, 200), (1, 30), (2, 30), (2, 90), (2, 200)] {
+  for (day, sag) in [(day_1, 200), (day_2, 30), (day_3, 30), (day_3, 90), (day_3, 200)] {
     light(edit plan, day, 1, pole, sag: sag)
   }
 
@@ -202,9 +204,9 @@ test "one spare frees only one of two strings that have the right sag" {
 
 test "the longest strand chooses first, so that any new string is a short one" {
   var plan = four_poles()
-  light(edit plan, 0, 1, 4)
-  light(edit plan, 1, 1, 2)
-  light(edit plan, 1, 1, 3)
+  light(edit plan, day_1, 1, 4)
+  light(edit plan, day_2, 1, 2)
+  light(edit plan, day_2, 1, 3)
   expect rota(plan)
     == ["2500: new reused taken_down idle idle", "500: idle new taken_down idle idle"]
 }
@@ -214,19 +216,19 @@ test "a strand of just two steps gets two, and one a centimeter longer gets thre
   for (x, length, bought) in [(1493, 1000, 1000), (1494, 1001, 1500)] {
     var plan = empty_plan()
     for place in [500, x, 800] { _ = add_pole(edit plan, place, 700, 500) }
-    light(edit plan, 1, 1, 2)
-    expect light_strings(plan).map(it => (it.jobs[1]?.reach else 0, it.length))
+    light(edit plan, day_2, 1, 2)
+    expect light_strings(plan).map(it => (it.jobs[day_2]?.reach else 0, it.length))
       == [(length, bought)]
-    light(edit plan, 0, 1, 3)
+    light(edit plan, day_1, 1, 3)
     expect light_strings(plan).map(it => it.length) == [bought]
   }
 }
 
 test "one kind of light doesn't stand in for another, and garlands need no string" {
   var plan = four_poles()
-  light(edit plan, 0, 1, 2)
-  hang(edit plan, 1, 2, 50, day: 1, material: :lights(:festoon))
-  hang(edit plan, 1, 2, 90, day: 1)
+  light(edit plan, day_1, 1, 2)
+  hang(edit plan, 1, 2, 50, day: day_2, material: :lights(:festoon))
+  hang(edit plan, 1, 2, 90, day: day_2)
   expect light_strings(plan).map(it => it.lamp) == [:fairy, :festoon]
 }
 
@@ -313,7 +315,7 @@ test "between two anchors, as many stay up as the lesser of the two days' counts
 
 test "a string that's back from a wait stays up beside one that was lit the day before" {
   var plan = four_poles()
-  for (day, sag) in [(0, 50), (0, 120), (1, 120), (2, 50), (2, 120)] {
+  for (day, sag) in [(day_1, 50), (day_1, 120), (day_2, 120), (day_3, 50), (day_3, 120)] {
     light(edit plan, day, 1, 3, sag: sag)
   }
 

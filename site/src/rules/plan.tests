@@ -1,5 +1,7 @@
 import json
-import ./fixtures { Sketch, add_pole, empty_plan, hang, horse_route, marigold, spot }
+import ./fixtures {
+  Sketch, add_pole, day_1, day_2, day_5, empty_plan, hang, horse_route, marigold, spot,
+}
 import ./materials { Terms }
 
 // Three poles in a row, 10 m apart.
@@ -11,14 +13,14 @@ fn three_poles() -> Plan {
 
 test "a strand's length is its curve's, rounded up to a centimeter" {
   // A catenary with a span of 10 m and a sag of 1 m is 1026.19 cm long.
-  expect three_poles().length(Strand { day: 0, from: 1, to: 2, material: marigold, sag: 100 })
+  expect three_poles().length(Strand { day: day_1, from: 1, to: 2, material: marigold, sag: 100 })
     == 1027
 }
 
 test "a strand needs two different anchors" {
   var plan = three_poles()
   for to in [1, 9] {
-    expect plan.add_strand(Strand { day: 0, from: 1, to, material: marigold, sag: 50 }) is none
+    expect plan.add_strand(Strand { day: day_1, from: 1, to, material: marigold, sag: 50 }) is none
   }
 }
 
@@ -26,33 +28,34 @@ test "removing an anchor takes down its strands on every day, and no others" {
   var plan = three_poles()
   hang(edit plan, 1, 2, 50)
   kept = hang(edit plan, 2, 3, 50)
-  hang(edit plan, 3, 1, 50, day: 4)
+  hang(edit plan, 3, 1, 50, day: day_5)
   plan.remove_anchor(1)
   expect plan.strands.keys() == [kept] and plan.anchors.keys() == [2, 3]
 }
 
 test "a second strand between the same anchors hangs below the first" {
   var plan = three_poles()
-  expect plan.pleasing_sag(0, 1, 2) == 100
+  expect plan.pleasing_sag(day_1, 1, 2) == 100
   hang(edit plan, 1, 2, 100)
-  expect plan.pleasing_sag(0, 2, 1) == 150 and plan.pleasing_sag(1, 2, 1) == 100
+  expect plan.pleasing_sag(day_1, 2, 1) == 150 and plan.pleasing_sag(day_2, 2, 1) == 100
 }
 
 test "copying a day replaces the strands of the other, and not its routes" {
   var plan = three_poles()
   hang(edit plan, 1, 2, 50)
-  hang(edit plan, 2, 3, 70, day: 1)
-  _ = plan.add_route(0, horse_route(500))
-  _ = plan.add_route(1, horse_route(900))
-  plan.copy_day(0, 1)
-  expect plan.strands.values().map(strand => (strand.day, strand.sag)) == [(0, 50), (1, 50)]
-  expect plan.processions.values().map(it => (it.day, it.route.stops[0].x)) == [(0, 500), (1, 900)]
+  hang(edit plan, 2, 3, 70, day: day_2)
+  _ = plan.add_route(day_1, horse_route(500))
+  _ = plan.add_route(day_2, horse_route(900))
+  plan.copy_day(day_1, day_2)
+  expect plan.strands.values().map(strand => (strand.day, strand.sag)) == [(day_1, 50), (day_2, 50)]
+  expect plan.processions.values().map(it => (it.day, it.route.stops[0].x))
+    == [(day_1, 500), (day_2, 900)]
 }
 
 test "resizing the courtyard stretches what's in it" {
   var plan = three_poles()
   hook = plan.add_anchor(Anchor { kind: :hook, spot: spot(2000, 350), height: 500 })
-  route = plan.add_route(0, horse_route(500))
+  route = plan.add_route(day_1, horse_route(500))
   plan.resize(Yard { width: 3000, depth: 1000 })
   expect plan.anchor(2).spot == spot(1500, 500) and plan.anchor(hook).spot == spot(3000, 250)
   expect plan.processions.get(route)?.route.stops == [spot(750, 0), spot(750, 1000)]
@@ -101,7 +104,7 @@ test "a saved plan keeps its routes and the florist's terms" (sketch: Sketch, su
 test "a saved plan is refused for a hook off its wall, or terms or a route that make no sense" {
   var plan = three_poles()
   _ = plan.add_anchor(Anchor { kind: :hook, spot: spot(0, 333), height: 500 })
-  _ = plan.add_route(0, horse_route(500))
+  _ = plan.add_route(day_1, horse_route(500))
   plan.supplies.flowers[:rose] = Terms { stock_length: 100, fresh_days: 3, price: 50 }
   saved = json.encode(plan)
   expect json.try_decode<Plan>(saved) == plan

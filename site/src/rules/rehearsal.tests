@@ -1,4 +1,4 @@
-import ./fixtures { Sketch, add_pole, empty_plan, hang, hooks_at, horse_route, spot }
+import ./fixtures { Sketch, add_pole, day_1, empty_plan, hang, hooks_at, horse_route, spot }
 import ./survey { survey }
 
 fn bent_route() -> Route {
@@ -12,31 +12,32 @@ test "a walk turns the corner, and ends at the last stop" {
 
 test "the halt is before the first low strand along the way, and not the first that was hung" {
   var plan = empty_plan()
-  id = plan.add_route(0, bent_route())
-  expect first_halt(plan, id, survey(plan, 0).problems) is none
+  id = plan.add_route(day_1, bent_route())
+  expect first_halt(plan, id, survey(plan, day_1).problems) is none
   for y in [1100, 700] {
     ends = [500, 1500].map(x => add_pole(edit plan, x, y, 500))
     hang(edit plan, ends[0], ends[1], 200)
   }
 
-  expect first_halt(plan, id, survey(plan, 0).problems) == 1500.0 - 130.0
+  expect first_halt(plan, id, survey(plan, day_1).problems) == 1500.0 - 130.0
 }
 
 test "a pole halts the walk, but only on the route that it stands in" {
   var plan = empty_plan()
-  (blocked, open) = (plan.add_route(0, horse_route(500)), plan.add_route(0, horse_route(1500)))
+  (blocked, open) =
+    (plan.add_route(day_1, horse_route(500)), plan.add_route(day_1, horse_route(1500)))
   hang(edit plan, add_pole(edit plan, 550, 900, 600), add_pole(edit plan, 900, 900, 600), 10)
-  halt = first_halt(plan, blocked, survey(plan, 0).problems) else panic("the way is clear")
+  halt = first_halt(plan, blocked, survey(plan, day_1).problems) else panic("the way is clear")
   expect halt.is_near(900.0 - 130.0, 1e-9)
-  expect first_halt(plan, open, survey(plan, 0).problems) is none
+  expect first_halt(plan, open, survey(plan, day_1).problems) is none
 }
 
 test "under a strand that runs along the route, the halt is before it first gets too low" {
   // It's lowest at 7 m, but its underside is down to 3.5 m by 2.83 m.
   var plan = hooks_at([(1000, 0, 600), (1000, 1400, 600)])
-  id = plan.add_route(0, horse_route(1000))
+  id = plan.add_route(day_1, horse_route(1000))
   hang(edit plan, 1, 2, 370)
-  halt = first_halt(plan, id, survey(plan, 0).problems) else panic("the way is clear")
+  halt = first_halt(plan, id, survey(plan, day_1).problems) else panic("the way is clear")
   expect 282.7 - 130.0 <= halt <= 282.7 - 130.0 + spacing
 }
 

@@ -1,5 +1,6 @@
 import ./fixtures {
-  Sketch, add_pole, distance_outside, empty_plan, fairy_lights, horse_route, marigold, spot,
+  Sketch, add_pole, day_1, day_2, distance_outside, empty_plan, fairy_lights, horse_route, marigold,
+  spot,
 }
 import ./fixtures
 import ./route { Route }
@@ -9,11 +10,11 @@ import ./yard { Anchor }
 fn low_poles() -> Plan {
   var plan = empty_plan()
   for x in [500, 1500] { _ = add_pole(edit plan, x, 700, 455) }
-  _ = plan.add_route(0, horse_route(1000))
+  _ = plan.add_route(day_1, horse_route(1000))
   plan
 }
 
-fn problems_with_sag(sag: Sag, day: Day = 0) -> List<Problem> {
+fn problems_with_sag(sag: Sag, day: Day = day_1) -> List<Problem> {
   var plan = low_poles()
   fixtures.hang(edit plan, 1, 2, sag, day: day)
   survey(plan, day).problems
@@ -30,30 +31,30 @@ test "a strand that's a few millimeters too low isn't rounded up to the headroom
   plan.set_route(1, horse_route(1130))
   plan.set_anchor(1, Anchor { ..plan.anchor(1), height: 454 })
   fixtures.hang(edit plan, 1, 2, 100)
-  [:too_low(low)] = survey(plan, 0).problems else panic("it passed")
+  [:too_low(low)] = survey(plan, day_1).problems else panic("it passed")
   expect low.crossing.lowest.z.is_near(349.77, 0.01) and low.height == 349
 }
 
 test "lights are thinner than a garland, so they can sag 2 cm more" {
   var plan = low_poles()
   lights = fixtures.hang(edit plan, 1, 2, 102, material: fairy_lights)
-  expect survey(plan, 0).problems == []
+  expect survey(plan, day_1).problems == []
   plan.set_sag(lights, 103)
-  expect survey(plan, 0).problems is [:too_low(Clearance { height: 349, .. })]
+  expect survey(plan, day_1).problems is [:too_low(Clearance { height: 349, .. })]
 }
 
-test "a route counts only on its own day" { expect problems_with_sag(200, day: 1) == [] }
+test "a route counts only on its own day" { expect problems_with_sag(200, day: day_2) == [] }
 
 test "a strand that reaches the ground is reported, even with no route" {
-  expect problems_with_sag(449, day: 1) == []
-  expect problems_with_sag(450, day: 1) is [:on_ground(1, _)]
+  expect problems_with_sag(449, day: day_2) == []
+  expect problems_with_sag(450, day: day_2) is [:on_ground(1, _)]
 }
 
 test "each route is checked against its own headroom" {
   var plan = low_poles()
-  guests = plan.add_route(0, Route(:guests, spot(1000, 0), spot(1000, 1400)))
+  guests = plan.add_route(day_1, Route(:guests, spot(1000, 0), spot(1000, 1400)))
   fixtures.hang(edit plan, 1, 2, 150)
-  found = survey(plan, 0)
+  found = survey(plan, day_1)
   expect found.clearances.map(it => (it.route, it.height, it.is_enough()))
     == [(1, 300, false), (guests, 300, true)]
 }
@@ -61,10 +62,10 @@ test "each route is checked against its own headroom" {
 test "only strands of the same day can touch" {
   var plan = low_poles()
   fixtures.hang(edit plan, 1, 2, 50)
-  fixtures.hang(edit plan, 2, 1, 50, day: 1)
-  expect survey(plan, 0).problems == []
+  fixtures.hang(edit plan, 2, 1, 50, day: day_2)
+  expect survey(plan, day_1).problems == []
   fixtures.hang(edit plan, 2, 1, 55, material: fairy_lights)
-  expect survey(plan, 0).problems is [:touching(1, 3, _)]
+  expect survey(plan, day_1).problems is [:touching(1, 3, _)]
 }
 
 test "two strands touch when their threads are as close as their two thicknesses allow" {
@@ -78,9 +79,9 @@ test "two strands touch when their threads are as close as their two thicknesses
     for gap in [reach, reach + 2] {
       var plan = low_poles()
       ends = [200, 1200].map(y => add_pole(edit plan, 1000, y, 455))
-      fixtures.hang(edit plan, 1, 2, 50, day: 1, material: upper)
-      fixtures.hang(edit plan, ends[0], ends[1], 50 + gap, day: 1, material: lower)
-      expect survey(plan, 1).problems.size == if gap == reach { 1 } else { 0 }
+      fixtures.hang(edit plan, 1, 2, 50, day: day_2, material: upper)
+      fixtures.hang(edit plan, ends[0], ends[1], 50 + gap, day: day_2, material: lower)
+      expect survey(plan, day_2).problems.size == if gap == reach { 1 } else { 0 }
     }
   }
 }
@@ -88,19 +89,19 @@ test "two strands touch when their threads are as close as their two thicknesses
 test "a pole is in a route's way only on a day when it holds something" {
   var plan = low_poles()
   pole = add_pole(edit plan, 1100, 200, 600)
-  expect survey(plan, 0).problems == []
+  expect survey(plan, day_1).problems == []
   fixtures.hang(edit plan, pole, 2, 20)
-  expect survey(plan, 0).problems == [:pole_in_route(pole, 1)]
+  expect survey(plan, day_1).problems == [:pole_in_route(pole, 1)]
 }
 
 test "a strand can pass over a standing pole, but not through it" {
   var plan = low_poles()
   pole = add_pole(edit plan, 1000, 708, 380)
   other = add_pole(edit plan, 1000, 1200, 200)
-  strand = fixtures.hang(edit plan, 1, 2, 100, day: 1)
-  expect survey(plan, 1).problems == []
-  fixtures.hang(edit plan, pole, other, 10, day: 1)
-  expect survey(plan, 1).problems is [:against_pole(1, 3, _)]
+  strand = fixtures.hang(edit plan, 1, 2, 100, day: day_2)
+  expect survey(plan, day_2).problems == []
+  fixtures.hang(edit plan, pole, other, 10, day: day_2)
+  expect survey(plan, day_2).problems is [:against_pole(1, 3, _)]
   expect mending_sag(plan, strand) == 65
 }
 
@@ -109,12 +110,12 @@ test "a pole is 10 cm thick, both to a route and to a garland" {
     var plan = low_poles()
     beside_route = add_pole(edit plan, 1105 + miss, 200, 600)
     fixtures.hang(edit plan, beside_route, 2, 20)
-    expect survey(plan, 0).problems.size == count
+    expect survey(plan, day_1).problems.size == count
 
     beside_garland = add_pole(edit plan, 1000, 710 + miss, 600)
-    fixtures.hang(edit plan, beside_garland, add_pole(edit plan, 1000, 1200, 600), 10, day: 1)
-    fixtures.hang(edit plan, 1, 2, 100, day: 1)
-    expect survey(plan, 1).problems.size == count
+    fixtures.hang(edit plan, beside_garland, add_pole(edit plan, 1000, 1200, 600), 10, day: day_2)
+    fixtures.hang(edit plan, 1, 2, 100, day: day_2)
+    expect survey(plan, day_2).problems.size == count
   }
 }
 
@@ -122,8 +123,8 @@ test "lengths are totaled by material" {
   var plan = low_poles()
   for sag in [50, 100] { fixtures.hang(edit plan, 1, 2, sag) }
   fixtures.hang(edit plan, 1, 2, 10, material: fairy_lights)
-  expect survey(plan, 0).length_of(marigold) == 1007 + 1027
-  expect survey(plan, 0).length_of(fairy_lights) == 1001
+  expect survey(plan, day_1).length_of(marigold) == 1007 + 1027
+  expect survey(plan, day_1).length_of(fairy_lights) == 1001
 }
 
 test "mending finds the nearest sag that clears the route and the other strands" {
@@ -132,7 +133,7 @@ test "mending finds the nearest sag that clears the route and the other strands"
   expect mending_sag(plan, low) == 100
   fixtures.hang(edit plan, 1, 2, 100)
   plan.set_sag(low, mending_sag(plan, low) else panic("there's room above"))
-  expect survey(plan, 0).problems == []
+  expect survey(plan, day_1).problems == []
 }
 
 test "no sag mends a strand whose anchors are too low" {
@@ -149,9 +150,9 @@ test "in a full day, the first strand and the last are compared too" {
     fixtures.hang(edit plan, ends[0], ends[1], 50)
   }
 
-  expect survey(plan, 0).problems == []
+  expect survey(plan, day_1).problems == []
   last = fixtures.hang(edit plan, 1, 2, 55)
-  expect survey(plan, 0).problems is [:touching(1, other, _)] and other == last
+  expect survey(plan, day_1).problems is [:touching(1, other, _)] and other == last
 }
 
 fn problems_of(plan: Plan, day: Day, id: Id) -> List<Problem> {
@@ -162,12 +163,12 @@ test "in a busy day, every low strand is listed for every route that it dips int
   sketch: Sketch,
 ) {
   plan = sketch.plan()
-  problems = survey(plan, 0).problems
+  problems = survey(plan, day_1).problems
   for id, strand in plan.strands {
     reach = if strand.material is :garland(_) { 5.0 } else { 3.0 }
     points = plan.curve(strand).points(100)
     for route, procession in plan.processions {
-      if strand.day != 0 or procession.day != 0 { continue }
+      if strand.day != day_1 or procession.day != day_1 { continue }
       over = points.filter(point => distance_outside(procession.route, point) < reach - 0.001)
       lowest = (over.map(point => point.z).min() else continue) - reach
       if lowest > F64(procession.route.headroom) - 0.001 { continue }
@@ -185,7 +186,7 @@ test "in a busy day, each problem is listed as it would be with nothing else wro
   sketch: Sketch,
 ) {
   plan = sketch.plan()
-  problems = survey(plan, 0).problems
+  problems = survey(plan, day_1).problems
   for one in plan.strands.keys() {
     for other in plan.strands.keys().filter(it => it >= one) {
       var pair = copy plan
@@ -193,7 +194,9 @@ test "in a busy day, each problem is listed as it would be with nothing else wro
         if id != one and id != other { pair.remove_strand(id) }
       }
 
-      for problem in survey(pair, 0).problems { expect problems.count(it => it == problem) == 1 }
+      for problem in survey(pair, day_1).problems {
+        expect problems.count(it => it == problem) == 1
+      }
     }
   }
 }
@@ -240,7 +243,7 @@ test "in tight gaps, mending takes the nearest step, or else the nearest centime
 ) {
   var working = List<Int>()
   for sag in 5..=60 {
-    if problems_of(between_lights(sag, spacings), 0, 1).is_empty() { working.push(sag) }
+    if problems_of(between_lights(sag, spacings), day_1, 1).is_empty() { working.push(sag) }
   }
 
   steps = working.filter(sag => sag % 5 == 0)
@@ -272,13 +275,14 @@ test "mending and the checks agree about a near miss between strands of the same
   for (from, to) in [(1, 2), (3, 4)] { fixtures.hang(edit plan, from, to, 81) }
   ends = [0, 300].map(y => add_pole(edit plan, 274, y, 500))
   for sag in [10, 30, 50, 70] { fixtures.hang(edit plan, ends[0], ends[1], sag) }
-  _ = plan.add_route(0, Route {
+  _ = plan.add_route(day_1, Route {
     ..Route(:horse, spot(274, 140), spot(274, 160)),
     width: 50,
     headroom: 414,
   })
 
-  expect mending_sag(plan, 1) == if problems_of(plan, 0, 1).is_empty() { some(81) } else { none }
+  expect mending_sag(plan, 1)
+    == if problems_of(plan, day_1, 1).is_empty() { some(81) } else { none }
 }
 
 // The page checks all five days at each edit. What judges the speed is a test's limit of 30 s.

@@ -1,4 +1,4 @@
-import ./fixtures { hang, six_poles, ten_meters_of_lights }
+import ./fixtures { day_1, hang, six_poles, ten_meters_of_lights }
 import ./materials { Allowance, Terms }
 import ./plan { Sag }
 
@@ -26,7 +26,7 @@ test marigold_spares {
 fn fairy_spares(allowance: Allowance) -> Text {
   var plan = ten_meters_of_lights()
   plan.supplies.light_allowance = allowance
-  shown(light_spares(plan, light_strings(plan)[0], 0))
+  shown(light_spares(plan, light_strings(plan)[0], day_1))
 }
 
 test fairy_spares {

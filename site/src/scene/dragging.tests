@@ -1,5 +1,5 @@
 import extra/gestures { Placement }
-import ../rules/fixtures { add_pole, empty_plan, hang, horse_route, spot }
+import ../rules/fixtures { add_pole, day_1, empty_plan, hang, horse_route, spot }
 import ./camera { Angle, from_above, from_the_roof }
 
 // Drags the pointer as far as something would seem to move if it moved this far.
@@ -41,7 +41,7 @@ test "pulling a strand down deepens its sag, and it can't be pulled quite straig
 
 test "a route's stop can be moved, and the middle of a leg becomes a new one" {
   var plan = empty_plan()
-  id = plan.add_route(0, horse_route(1000))
+  id = plan.add_route(day_1, horse_route(1000))
   drag(edit plan, :stop(id, 1), Point { x: 200.0, y: -200.0 })
   drag(edit plan, :bend(id, 0), Point { x: -400.0, y: 0.0 })
   expect plan.processions.get(id)?.route.stops == [spot(1000, 0), spot(700, 600), spot(1200, 1200)]

@@ -1,7 +1,7 @@
 import json
 import test_tabs { BrowserTab, css, open_tab }
 import extra/gestures { Placement }
-import ../rules/fixtures { empty_plan, fairy_lights, hang, lit_on, spot }
+import ../rules/fixtures { day_1, day_3, empty_plan, fairy_lights, hang, lit_on, spot }
 import ../rules/space { Point }
 import ../rules/yard { Anchor }
 import ../sample { gateway, open_with, point_to, saved }
@@ -118,7 +118,7 @@ const lights_middle = Point { x: 950.0, y: 0.0, z: 450.0 }
 
 // The lights H1–H2 sag 0.5 m on the first day and 1 m on the third, and the second is showing.
 fn open_wait() -> BrowserTab {
-  tab = open_with(lit_on([(1, 1, 2, 50), (3, 1, 2, 100)]))
+  tab = open_with(lit_on([(day_1, 1, 2, 50), (day_3, 1, 2, 100)]))
   tab.press("2")
   tab
 }
@@ -135,9 +135,9 @@ test "an unlit string is drawn with its last sag, on just the days of its wait" 
   points = [500.0, 1400.0].map(x => Point { x, y: 0.0, z: 500.0 })
   for (screen, angle) in [("Design", from_the_roof), ("Crew sheet", from_above)] {
     tab.click(screen)
-    for day in 1..=5 {
-      tab.press("{day}")
-      expect tab.count(css(".unlit")) == Int(day == 2)
+    for number in 1..=5 {
+      tab.press("{number}")
+      expect tab.count(css(".unlit")) == Int(number == 2)
     }
 
     tab.press("2")
@@ -155,7 +155,7 @@ test "an unlit string can't be selected, and isn't totaled or copied with its da
   tab.press("5")
   tab.click("Copy another day")
   tab.click("Day 2, Mehndi")
-  expect saved(tab).strands.values().map(it => it.day) == [0, 2]
+  expect saved(tab).strands.values().map(it => it.day) == [day_1, day_3]
 
   // The same place selects it on the day when it's lit.
   tab.press("1")
@@ -177,7 +177,7 @@ test "an unlit string follows a hook that's dragged, until another tab saves a d
   // Its string hangs from a hook that the dragged plan doesn't have.
   var plan = lit_on([])
   hook = plan.add_anchor(Anchor { kind: :hook, spot: spot(100, 0), height: 500 })
-  for day in [0, 2] {
+  for day in [day_1, day_3] {
     hang(edit plan, 1, hook, 50, day: day, material: fairy_lights)
   }
 

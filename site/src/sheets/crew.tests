@@ -4,8 +4,8 @@ import extra/gestures { Placement }
 import ../rules/catenary { Curve }
 import ../rules/example { example_plan }
 import ../rules/fixtures {
-  add_pole, canopy, empty_plan, fairy_lights, hang, hooks_at, horse_route, lit_on, marigold,
-  six_poles, spot,
+  add_pole, canopy, day_1, day_2, day_3, day_4, day_5, empty_plan, fairy_lights, hang, hooks_at,
+  horse_route, lit_on, marigold, six_poles, spot,
 }
 import ../rules/materials { Flower, Terms }
 import ../rules/plan { Day, Plan, Sag, Strand, day_count }
@@ -33,8 +33,8 @@ test "the sheet has the day's problems, its anchors in use and its strands" {
 
 test "the crew is told to throw out flowers on the day after their last fresh one" {
   var plan = gateway()
-  for day in [1, 2] { hang(edit plan, 1, 2, 150, day: day) }
-  hang(edit plan, 1, 2, 50, day: 1, material: fairy_lights)
+  for day in [day_2, day_3] { hang(edit plan, 1, 2, 150, day: day) }
+  hang(edit plan, 1, 2, 50, day: day_2, material: fairy_lights)
   tab = open_with(plan)
   tab.click("Crew sheet")
   tab.click(css(".days strong", text: "Mehndi"))
@@ -73,8 +73,8 @@ test "the sheet gives the spare of the baraat's P10–P11, and says what to do w
 test "for a taut garland over the horse, the sheet says to go by the sag, on paper too" {
   var plan = hooks_at([(0, 700, 365), (2000, 700, 365)])
   hang(edit plan, 1, 2, 10)
-  _ = plan.add_route(0, horse_route(1000))
-  tab = open_sheet(plan, 1)
+  _ = plan.add_route(day_1, horse_route(1000))
+  tab = open_sheet(plan, day_1)
   expect tab.texts(css(".verdict"))[0] == "All clear"
   for is_printing in [false, true] {
     tab.set_printing(is_printing)
@@ -86,7 +86,7 @@ test "for a taut garland over the horse, the sheet says to go by the sag, on pap
 }
 
 test "the sheet gives the length of the string for the baraat's H3–H4" {
-  expect open_sheet(example_plan(), 4).texts(css(".strands tbody tr"))[0]
+  expect open_sheet(example_plan(), day_4).texts(css(".strands tbody tr"))[0]
     == "H3–H4 Fairy lights 0.40 m 5.74 m 5.06 m 0.00 m at H3 4.94 m at H4 L5, 10.00 m, stays up"
 }
 
@@ -131,7 +131,7 @@ test "a crew that does as the sheet says hangs each strand with the sag that was
     }
   }
 
-  tab = open_sheet(plan, 1)
+  tab = open_sheet(plan, day_1)
   expect tab.has_text(css(".hanging > p"), "take up more until the sag is right")
   (sags, lengths) = (figures_under(tab, 3), figures_under(tab, 5))
   for at, strand in plan.strands.values() {
@@ -154,8 +154,8 @@ test "every problem is on the sheet" {
 
 test "a day with strands and no route says that headroom wasn't checked, on paper too" {
   var plan = example_plan()
-  plan.remove_route(plan.routes_on(3)[0])
-  plan.clear_day(4)
+  plan.remove_route(plan.routes_on(day_4)[0])
+  plan.clear_day(day_5)
   tab = open_with(plan)
   tab.click("Crew sheet")
   expect tab.is_visible(headroom_warning) and tab.count(css(".sheet .alert.danger")) == 1
@@ -173,10 +173,10 @@ test "a day with strands and no route says that headroom wasn't checked, on pape
 
 test "a pole that's no longer needed comes down, but a hook stays" {
   var plan = gateway()
-  plan.clear_day(0)
+  plan.clear_day(day_1)
   hook = plan.add_anchor(Anchor { kind: :hook, spot: spot(0, 700), height: 500 })
   for pole in [1, 3] { hang(edit plan, hook, pole, 50) }
-  hang(edit plan, 1, 2, 50, day: 1)
+  hang(edit plan, 1, 2, 50, day: day_2)
   tab = open_with(plan)
   tab.click("Crew sheet")
   tab.click(css(".days strong", text: "Mehndi"))
@@ -188,7 +188,7 @@ test "a pole that's no longer needed comes down, but a hook stays" {
 // fresh for as many days.
 fn every_flower() -> Plan {
   var plan = gateway()
-  plan.clear_day(0)
+  plan.clear_day(day_1)
   for at, flower in Flower.all {
     plan.supplies.flowers[flower] = Terms {
       stock_length: (at + 1) * 100,
@@ -218,7 +218,7 @@ test "each delivery is thrown out by the freshness that was entered for its flow
   // The second day reuses the 4 lengths of rose, and has 4 more delivered.
   var plan = every_flower()
   for _ in 0..2 {
-    hang(edit plan, 1, 2, 150, day: 1, material: :garland(:rose))
+    hang(edit plan, 1, 2, 150, day: day_2, material: :garland(:rose))
   }
 
   tab = open_with(plan)
@@ -243,10 +243,10 @@ test "each delivery is thrown out by the freshness that was entered for its flow
 test "each strand of lights is told its own string, on each day" {
   // The longer span of the first day gets L1. On the second day, L1 moves and L2 stays.
   var plan = gateway()
-  plan.clear_day(0)
-  for day in [0, 1] { hang(edit plan, 1, 3, 40, day: day, material: fairy_lights) }
+  plan.clear_day(day_1)
+  for day in [day_1, day_2] { hang(edit plan, 1, 3, 40, day: day, material: fairy_lights) }
   hang(edit plan, 2, 3, 40, material: fairy_lights)
-  hang(edit plan, 1, 2, 40, day: 1, material: fairy_lights)
+  hang(edit plan, 1, 2, 40, day: day_2, material: fairy_lights)
   tab = open_with(plan)
   tab.click("Crew sheet")
   expect tab.texts(css(".strands tbody td:last-child")) == ["L2, 5.00 m, new", "L1, 15.00 m, new"]
@@ -259,9 +259,9 @@ test "a fresh garland that's in the next day's route is taken down, and so is a 
   // The marigolds are too low for the horse, which only comes on the second day.
   var plan = gateway()
   plan.remove_route(1)
-  _ = plan.add_route(1, horse_route(1000))
-  hang(edit plan, 1, 3, 40, day: 1, material: fairy_lights)
-  hang(edit plan, 2, 3, 40, day: 1, material: :garland(:rose))
+  _ = plan.add_route(day_2, horse_route(1000))
+  hang(edit plan, 1, 3, 40, day: day_2, material: fairy_lights)
+  hang(edit plan, 2, 3, 40, day: day_2, material: :garland(:rose))
   tab = open_with(plan)
   tab.click("Crew sheet")
   tab.click(css(".days strong", text: "Mehndi"))
@@ -290,11 +290,10 @@ test "the anchors' last column is on the paper" {
   expect anchors.x + anchors.width <= 718.0
 }
 
-// The day is numbered as it is on the page, from 1.
-fn open_sheet(plan: Plan, day_number: Int) -> BrowserTab {
+fn open_sheet(plan: Plan, day: Day) -> BrowserTab {
   tab = open_with(plan)
   tab.click("Crew sheet")
-  tab.press("{day_number}")
+  tab.press("{day + 1}")
   tab
 }
 
@@ -304,16 +303,16 @@ fn shown_chores(tab: BrowserTab) -> List<Text> { tab.texts(css(".chores li")) }
 
 fn shown_store(tab: BrowserTab) -> List<Text> { tab.texts(css(".store li")) }
 
-// Each pair is a day, from 1, and the west pole of a row that has a garland on it.
-fn rows_of_marigolds(garlands: [(Int, Int)], fresh_days: Int = 2) -> Plan {
+// Each pair is a day, and the west pole of a row that has a garland on it.
+fn rows_of_marigolds(garlands: [(Day, Int)], fresh_days: Int = 2) -> Plan {
   var plan = six_poles()
   plan.supplies.flowers[:orange_marigold] = Terms { stock_length: 150, fresh_days, price: 60 }
-  for (day, west) in garlands { hang(edit plan, west, west + 1, 150, day: day - 1) }
+  for (day, west) in garlands { hang(edit plan, west, west + 1, 150, day: day) }
   plan
 }
 
 test "the example's sheets say where each garland's lengths came from, and what's left" {
-  tab = open_sheet(example_plan(), 4)
+  tab = open_sheet(example_plan(), day_4)
   expect tab.texts(css(".strands tbody tr"))[3..6] == [
     "H1–H2 Orange marigold 1.10 m 4.45 m 6.14 m 0.68 m at H1 0.68 m at H2 5 × 1.50 m, to be made 5 from day 3",
     "H2–H3 Orange marigold 1.10 m 4.64 m 6.79 m 0.36 m at H2 0.35 m at H3 5 × 1.50 m, to be made 5 from day 3",
@@ -329,7 +328,7 @@ test "the example's sheets say where each garland's lengths came from, and what'
 }
 
 test "a garland that's given the fresher lengths stays up" {
-  tab = open_sheet(rows_of_marigolds([(1, 1), (2, 3), (2, 5), (3, 3)]), 2)
+  tab = open_sheet(rows_of_marigolds([(day_1, 1), (day_2, 3), (day_2, 5), (day_3, 3)]), day_2)
   expect shown_uses(tab)
     == ["8 × 1.50 m, to be made 8 from day 2", "8 × 1.50 m, to be made 8 from day 1"]
   tab.press("3")
@@ -346,7 +345,10 @@ test "a garland that's given the fresher lengths stays up" {
 }
 
 test "older lengths wait in store while a garland stays up, until they're stale" {
-  tab = open_sheet(rows_of_marigolds([(1, 1), (2, 1), (2, 3), (3, 3)], fresh_days: 3), 3)
+  tab = open_sheet(
+    rows_of_marigolds([(day_1, 1), (day_2, 1), (day_2, 3), (day_3, 3)], fresh_days: 3),
+    day_3,
+  )
   expect shown_uses(tab) == ["8 × 1.50 m, stays up 8 from day 2"]
   expect shown_store(tab) == ["Orange marigold: 8 from day 1."]
   tab.press("4")
@@ -359,25 +361,28 @@ test "older lengths wait in store while a garland stays up, until they're stale"
 }
 
 test "the store is listed by day of delivery" {
-  tab = open_sheet(rows_of_marigolds([(1, 1), (2, 1), (2, 3), (2, 5)], fresh_days: 30), 5)
+  tab = open_sheet(
+    rows_of_marigolds([(day_1, 1), (day_2, 1), (day_2, 3), (day_2, 5)], fresh_days: 30),
+    day_5,
+  )
   expect shown_store(tab) == ["Orange marigold: 8 from day 1, 16 from day 2."]
 }
 
 test "a garland that hangs on all five days is left up and remade by turns" {
-  var plan = rows_of_marigolds([(1, 1), (3, 1), (4, 1), (5, 1)])
-  hang(edit plan, 2, 1, 150, day: 1)
-  tab = open_sheet(plan, 1)
+  var plan = rows_of_marigolds([(day_1, 1), (day_3, 1), (day_4, 1), (day_5, 1)])
+  hang(edit plan, 2, 1, 150, day: day_2)
+  tab = open_sheet(plan, day_1)
   expect tab.count(css(".chores")) == 0
-  for day in [2, 4] {
-    tab.press("{day}")
+  for number in [2, 4] {
+    tab.press("{number}")
     expect shown_chores(tab) == ["Leave up the orange marigold: P1–P2."]
-    expect shown_uses(tab) == ["8 × 1.50 m, stays up 8 from day {day - 1}"]
+    expect shown_uses(tab) == ["8 × 1.50 m, stays up 8 from day {number - 1}"]
   }
 
-  for (day, name) in [(3, "P2–P1"), (5, "P1–P2")] {
-    tab.press("{day}")
+  for (number, name) in [(3, "P2–P1"), (5, "P1–P2")] {
+    tab.press("{number}")
     expect shown_chores(tab) == [
-      "Throw out the 8 lengths of orange marigold that came on day {day - 2}: 8 in {name}, none in store.",
+      "Throw out the 8 lengths of orange marigold that came on day {number - 2}: 8 in {name}, none in store.",
       "Take down and remake the stale orange marigold: {name}.",
     ]
   }
@@ -390,8 +395,8 @@ test "a garland that hangs on all five days is left up and remade by turns" {
 test "only the stale lengths of a garland are thrown out" {
   var plan = six_poles()
   hang(edit plan, 1, 3, 50)
-  for day in [1, 2] { hang(edit plan, 1, 2, 150, day: day) }
-  tab = open_sheet(plan, 1)
+  for day in [day_2, day_3] { hang(edit plan, 1, 2, 150, day: day) }
+  tab = open_sheet(plan, day_1)
   expect tab.texts(css(".strands tbody tr")) == [
     "P1–P3 Orange marigold 0.50 m 4.45 m 4.17 m 0.17 m at P1 0.16 m at P3 3 × 1.50 m, to be made 3 from day 1",
   ]
@@ -410,8 +415,8 @@ test "only the stale lengths of a garland are thrown out" {
 test "a delivery that's partly in a garland and partly in store is thrown out from both" {
   var plan = six_poles()
   hang(edit plan, 1, 2, 150)
-  hang(edit plan, 1, 2, 100, day: 1)
-  tab = open_sheet(plan, 2)
+  hang(edit plan, 1, 2, 100, day: day_2)
+  tab = open_sheet(plan, day_2)
   expect shown_store(tab) == ["Orange marigold: 1 from day 1."]
   tab.press("3")
   expect shown_chores(tab)[0]
@@ -419,8 +424,8 @@ test "a delivery that's partly in a garland and partly in store is thrown out fr
 }
 
 test "of two identical garlands the first stays up, unless the next day's sag differs" {
-  var plan = rows_of_marigolds([(1, 1), (1, 1), (2, 1)])
-  tab = open_sheet(plan, 1)
+  var plan = rows_of_marigolds([(day_1, 1), (day_1, 1), (day_2, 1)])
+  tab = open_sheet(plan, day_1)
   expect tab.texts(css(".strands tbody b")) == ["P1–P2 (no. 1)", "P1–P2 (no. 2)"]
   tab.press("2")
   expect shown_chores(tab) == [
@@ -430,14 +435,14 @@ test "of two identical garlands the first stays up, unless the next day's sag di
   expect shown_store(tab) == ["Orange marigold: 8 from day 1."]
 
   plan.set_sag(3, 100)
-  other = open_sheet(plan, 2)
+  other = open_sheet(plan, day_2)
   expect shown_chores(other) == ["Take down the orange marigold: P1–P2 (no. 1), P1–P2 (no. 2)."]
   expect shown_uses(other) == ["7 × 1.50 m, to be made 7 from day 1"]
   expect shown_store(other) == ["Orange marigold: 9 from day 1."]
 }
 
 test "the baraat's sheet leaves four strings up, unlit, and doesn't hang or total them" {
-  tab = open_sheet(example_plan(), 4)
+  tab = open_sheet(example_plan(), day_4)
   expect tab.texts(css(".chores li", showing: "lights")) == [
     "Leave up these lights, unlit: L1 at H2–H3, L2 at H6–H7, L3 at H1–H2, L4 at H7–H8.",
     "Take down these lights: L9, L10, L11, L12, L13, L15.",
@@ -450,9 +455,9 @@ test "the baraat's sheet leaves four strings up, unlit, and doesn't hang or tota
 }
 
 test "each day of a wait lists the string to leave up, and has nothing to hang" {
-  tab = open_sheet(lit_on([(1, 1, 2, 50), (4, 2, 1, 50)]), 1)
-  for day in [2, 3] {
-    tab.press("{day}")
+  tab = open_sheet(lit_on([(day_1, 1, 2, 50), (day_4, 2, 1, 50)]), day_1)
+  for number in ["2", "3"] {
+    tab.press(number)
     expect shown_chores(tab) == ["Leave up these lights, unlit: L1 at H1–H2."]
     expect tab.is_visible("Nothing is hung on this day.")
     expect tab.texts(css(".sheet .alert")) == [headroom_warning]
@@ -462,30 +467,33 @@ test "each day of a wait lists the string to leave up, and has nothing to hang" 
   tab.press("4")
   expect shown_chores(tab) == [] and shown_uses(tab) == ["L1, 10.00 m, stays up"]
   tab.press("5")
-  expect shown_chores(tab) == ["Take down these lights: L1."] and not tab.is_visible(headroom_warning)
+  expect shown_chores(tab) == ["Take down these lights: L1."]
+    and not tab.is_visible(headroom_warning)
 }
 
 test "an unlit string and its anchors are in the picture and the chores, but in neither table" {
   var plan = hooks_at([(0, 700, 500), (2000, 700, 500)])
-  for day in [0, 2] { hang(edit plan, 1, 2, 140, day: day, material: fairy_lights) }
-  tab = open_sheet(plan, 2)
+  for day in [day_1, day_3] { hang(edit plan, 1, 2, 140, day: day, material: fairy_lights) }
+  tab = open_sheet(plan, day_2)
   expect tab.texts(css(".anchor-label")) == ["H1", "H2"]
   expect shown_chores(tab) == ["Leave up these lights, unlit: L1 at H1–H2."]
   expect tab.is_visible("No anchors are in use.") and tab.is_visible("Nothing is hung on this day.")
 }
 
 test "a string that waited is given its new sag, and its new spares" {
-  expect open_sheet(lit_on([(1, 1, 2, 50), (3, 1, 2, 100)]), 3).texts(css(".strands tbody tr")) == [
-    "H1–H2 Fairy lights 1.00 m 3.97 m 9.29 m 0.00 m at H1 0.71 m at H2 L1, 10.00 m, stays up, new sag",
-  ]
+  expect open_sheet(lit_on([(day_1, 1, 2, 50), (day_3, 1, 2, 100)]), day_3)
+      .texts(css(".strands tbody tr"))
+    == [
+      "H1–H2 Fairy lights 1.00 m 3.97 m 9.29 m 0.00 m at H1 0.71 m at H2 L1, 10.00 m, stays up, new sag",
+    ]
 }
 
 test "a string that would hang in the horse's way is taken down, so the day is still clear" {
-  var plan = lit_on([(1, 3, 4, 200), (3, 3, 4, 200)])
-  hang(edit plan, 1, 2, 50, day: 1)
-  expect shown_chores(open_sheet(plan, 2)) == ["Leave up these lights, unlit: L1 at H3–H4."]
-  _ = plan.add_route(1, horse_route(1000))
-  tab = open_sheet(plan, 2)
+  var plan = lit_on([(day_1, 3, 4, 200), (day_3, 3, 4, 200)])
+  hang(edit plan, 1, 2, 50, day: day_2)
+  expect shown_chores(open_sheet(plan, day_2)) == ["Leave up these lights, unlit: L1 at H3–H4."]
+  _ = plan.add_route(day_2, horse_route(1000))
+  tab = open_sheet(plan, day_2)
   expect shown_chores(tab) == ["Take down these lights: L1."]
   expect tab.texts(css(".verdict"))[1] == "All clear"
 }
@@ -495,12 +503,12 @@ test "a sheet with long names and large figures fits across A4, and on a phone" 
   for day in 0..day_count { plan.clear_day(day) }
   plan.supplies.light_step = 4000
   plan.supplies.flowers[:orange_marigold] = Terms { stock_length: 30, fresh_days: 2, price: 1 }
-  for day in [0, 1] {
+  for day in [day_1, day_2] {
     hang(edit plan, 109, 110, 50 + day, day: day, material: :lights(:festoon))
     for _ in 0..2 { hang(edit plan, 107, 108, 300 + day * 100, day: day) }
   }
 
-  tab = open_sheet(plan, 2)
+  tab = open_sheet(plan, day_2)
   for (width, is_printing) in [(680, true), (360, false)] {
     tab.resize(width, 1046)
     tab.set_printing(is_printing)
@@ -535,7 +543,7 @@ test "the picture names both hooks when one is above the other, on paper too" {
   var plan = hooks_at([(500, 0, 650), (500, 0, 400), (500, 1400, 650), (1500, 1400, 400)])
   hang(edit plan, 1, 3, 50, material: fairy_lights)
   hang(edit plan, 2, 4, 50)
-  tab = open_sheet(plan, 1)
+  tab = open_sheet(plan, day_1)
   for is_printing in [false, true] {
     tab.set_printing(is_printing)
     expect readable_names(tab) == ["H1", "H2", "H3", "H4"]
@@ -546,7 +554,7 @@ test "the picture names both of two poles that stand close together" {
   var plan = empty_plan()
   for x in [500, 540] { _ = add_pole(edit plan, x, 700, 500) }
   hang(edit plan, 1, 2, 50)
-  expect readable_names(open_sheet(plan, 1)) == ["P1", "P2"]
+  expect readable_names(open_sheet(plan, day_1)) == ["P1", "P2"]
 }
 
 // Pairs of anchors with a garland on each. Most are a few steps from the last, or in the same spot,
@@ -566,7 +574,7 @@ fn crowd(yard: Yard, pairs: Int) -> Plan {
 }
 
 fn expect_each_anchor_is_named(plan: Plan) {
-  tab = open_sheet(plan, 1)
+  tab = open_sheet(plan, day_1)
   lens = Camera(plan.yard, from_above, Placement {})
   for (width, is_printing) in [(1280, false), (680, true)] {
     tab.resize(width, 1046)
@@ -613,7 +621,7 @@ test "every name can be read in a ceiling of hundreds of hooks" {
 }
 
 test "in the example, each anchor has a label to itself" {
-  tab = open_sheet(example_plan(), 4)
+  tab = open_sheet(example_plan(), day_4)
   expect tab.count(css(".anchor-label")) == 12 and readable_names(tab).size == 12
 }
 
@@ -622,8 +630,11 @@ fn tiers_on_day_3(sags: [Sag]) -> Plan {
   var plan = hooks_at([(500, 0, 500), (900, 0, 500), (0, 1400, 500), (1400, 1400, 500)])
   hang(edit plan, 1, 2, 200, material: fairy_lights)
   hang(edit plan, 3, 4, 50, material: fairy_lights)
-  hang(edit plan, 1, 2, 30, day: 1, material: fairy_lights)
-  for sag in sags { hang(edit plan, 1, 2, sag, day: 2, material: fairy_lights) }
+  hang(edit plan, 1, 2, 30, day: day_2, material: fairy_lights)
+  for sag in sags {
+    hang(edit plan, 1, 2, sag, day: day_3, material: fairy_lights)
+  }
+
   plan
 }
 
@@ -633,29 +644,29 @@ test "a string that has the right sag is left alone, with one deeper strand or t
     "H1–H2 Fairy lights 0.90 m 4.07 m 4.50 m 0.00 m at H1 0.50 m at H2 L3, 5.00 m, new",
     "H1–H2 Fairy lights 2.00 m 2.97 m 5.99 m 0.00 m at H1 9.01 m at H2 L1, 15.00 m, reused",
   ]
-  expect open_sheet(tiers_on_day_3([30, 200]), 3).texts(css(".strands tbody tr"))
+  expect open_sheet(tiers_on_day_3([30, 200]), day_3).texts(css(".strands tbody tr"))
     == [rows[0], rows[2]]
-  expect open_sheet(tiers_on_day_3([30, 90, 200]), 3).texts(css(".strands tbody tr")) == rows
+  expect open_sheet(tiers_on_day_3([30, 90, 200]), day_3).texts(css(".strands tbody tr")) == rows
 }
 
 test "a string that one trade leaves alone keeps its sag, and the others go where that puts them" {
   var plan = empty_plan()
   for x in [500, 900, 1500] { _ = add_pole(edit plan, x, 700, 600) }
   for (day, from, to, sag) in [
-    (0, 1, 2, 200),
-    (0, 1, 3, 30),
-    (0, 1, 2, 200),
-    (1, 2, 3, 200),
-    (1, 1, 2, 90),
-    (2, 2, 3, 30),
-    (3, 2, 3, 30),
-    (3, 2, 3, 30),
-    (3, 2, 3, 90),
+    (day_1, 1, 2, 200),
+    (day_1, 1, 3, 30),
+    (day_1, 1, 2, 200),
+    (day_2, 2, 3, 200),
+    (day_2, 1, 2, 90),
+    (day_3, 2, 3, 30),
+    (day_4, 2, 3, 30),
+    (day_4, 2, 3, 30),
+    (day_4, 2, 3, 90),
   ] {
     hang(edit plan, from, to, sag, day: day, material: fairy_lights)
   }
 
-  expect shown_uses(open_sheet(plan, 4))
+  expect shown_uses(open_sheet(plan, day_4))
     == ["L3, 10.00 m, stays up", "L1, 15.00 m, reused", "L2, 10.00 m, reused"]
 }
 

@@ -1,5 +1,5 @@
 import test_tabs { BrowserTab, css, open_tab }
-import ../rules/fixtures { empty_plan, hang, six_poles }
+import ../rules/fixtures { day_1, day_2, day_3, empty_plan, hang, six_poles }
 import ../sample { enter, gateway, open_with }
 
 with test_tabs
@@ -8,9 +8,9 @@ with test_tabs
 // lengths of 1 m on the second.
 fn open_order() -> BrowserTab {
   var plan = gateway()
-  for day in [1, 2, 2] { hang(edit plan, 1, 2, 150, day: day) }
-  hang(edit plan, 1, 2, 100, day: 1)
-  hang(edit plan, 1, 2, 100, day: 1, material: :garland(:rose))
+  for day in [day_2, day_3, day_3] { hang(edit plan, 1, 2, 150, day: day) }
+  hang(edit plan, 1, 2, 100, day: day_2)
+  hang(edit plan, 1, 2, 100, day: day_2, material: :garland(:rose))
   tab = open_with(plan)
   tab.click("Flowers")
   tab
@@ -156,7 +156,7 @@ test "an allowance adds to the example's order, but not to its lengths or its pr
 
 test "the reused counts follow the garlands" {
   var plan = six_poles()
-  for (day, from) in [(0, 1), (1, 1), (1, 3), (2, 3)] {
+  for (day, from) in [(day_1, 1), (day_2, 1), (day_2, 3), (day_3, 3)] {
     hang(edit plan, from, from + 1, 150, day: day)
   }
 

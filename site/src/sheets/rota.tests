@@ -1,5 +1,8 @@
 import test_tabs { BrowserTab, css, open_tab }
-import ../rules/fixtures { add_pole, empty_plan, fairy_lights, hang, lit_on, ten_meters_of_lights }
+import ../rules/fixtures {
+  add_pole, day_1, day_2, day_3, day_4, empty_plan, fairy_lights, hang, lit_on,
+  ten_meters_of_lights,
+}
 import ../rules/plan { Day }
 import ../sample { enter, gateway, open_with, saved }
 
@@ -8,10 +11,10 @@ with test_tabs
 // The first day's 10.07 m of fairy lights stay for two more days, and then move to a 4 m span.
 fn open_rota() -> BrowserTab {
   var plan = gateway()
-  hang(edit plan, 2, 1, 50, day: 1, material: fairy_lights)
-  hang(edit plan, 1, 2, 100, day: 2, material: fairy_lights)
-  hang(edit plan, 1, 3, 40, day: 3, material: fairy_lights)
-  hang(edit plan, 1, 3, 40, day: 1, material: :lights(:festoon))
+  hang(edit plan, 2, 1, 50, day: day_2, material: fairy_lights)
+  hang(edit plan, 1, 2, 100, day: day_3, material: fairy_lights)
+  hang(edit plan, 1, 3, 40, day: day_4, material: fairy_lights)
+  hang(edit plan, 1, 3, 40, day: day_2, material: :lights(:festoon))
   tab = open_with(plan)
   tab.click("Lights")
   tab
@@ -52,7 +55,7 @@ fn open_deeper_on(day: Day) -> BrowserTab {
 }
 
 test "one string does for a shallow strand and a deep one on the next day, and isn't swapped" {
-  tab = open_deeper_on(1)
+  tab = open_deeper_on(day_2)
   expect tab.texts(css("tbody tr"))
     == ["L1 Fairy lights 10.00 m New P1–P2 Stays up, new sag P1–P2 Take down Not up Not up"]
   tab.click("Crew sheet")
@@ -64,7 +67,7 @@ test "one string does for a shallow strand and a deep one on the next day, and i
 }
 
 test "one string does for both with a bare day between them" {
-  expect open_deeper_on(2).texts(css("tbody tr"))
+  expect open_deeper_on(day_3).texts(css("tbody tr"))
     == ["L1 Fairy lights 10.00 m New P1–P2 Take down Reused P1–P2 Take down Not up"]
 }
 
@@ -111,7 +114,7 @@ test "a string waits for a later strand until that's removed, and Undo brings th
   waiting: List<Text> = [
     "L1 Fairy lights 10.00 m New H1–H2 Stays up, unlit H1–H2 Stays up, unlit H1–H2 Stays up H1–H2 Take down",
   ]
-  tab = open_with(lit_on([(1, 1, 2, 50), (4, 2, 1, 50)]))
+  tab = open_with(lit_on([(day_1, 1, 2, 50), (day_4, 2, 1, 50)]))
   tab.click("Lights")
   expect tab.texts(css("tbody tr")) == waiting
   expect tab.texts(css(".changeover"))[1] == "Day 2 Mehndi Stays up, unlit 1"

@@ -1,5 +1,5 @@
 import test_tabs { BrowserTab, css }
-import ../rules/fixtures { empty_plan, hang, hooks_at, spot }
+import ../rules/fixtures { day_3, empty_plan, hang, hooks_at, spot }
 import ../rules/space { Point }
 import ../sample { gateway, headroom_warning, open_with, point_to, saved }
 
@@ -43,7 +43,9 @@ test "strands go from anchor to anchor until Done, on the day that's showing" {
   tab.click("Done")
   tab.click("Pole P3")
   expect ends(tab)[2..] == [(3, 1), (1, 2)]
-  expect saved(tab).strands.values()[2..].all(it => it.day == 2 and it.material == :garland(:rose))
+  expect saved(tab).strands
+    .values()[2..]
+    .all(it => it.day == day_3 and it.material == :garland(:rose))
 }
 
 test "an anchor that's picked twice isn't strung to itself" {

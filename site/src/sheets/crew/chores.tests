@@ -1,6 +1,6 @@
 import test_tabs { css }
 import ../../rules/changeover { changeover_for }
-import ../../rules/fixtures { Sketch, fairy_lights, hang, marigold }
+import ../../rules/fixtures { Sketch, day_1, day_2, fairy_lights, hang, marigold }
 import ../../rules/journey { light_journeys }
 import ../../rules/lights { light_strings }
 import ../../rules/plan { Strand, day_count }
@@ -49,10 +49,10 @@ test "each of yesterday's strands is taken down, unless it has a place in today'
 
   // One strand in three is kept for the second day, tied the other way round.
   var plan = sketch.plan()
-  yesterday = plan.strands.values().filter(it => it.day == 0)
+  yesterday = plan.strands.values().filter(it => it.day == day_1)
   for at, it in yesterday {
     if at % 3 == 2 {
-      hang(edit plan, it.to, it.from, it.sag, day: 1, material: it.material)
+      hang(edit plan, it.to, it.from, it.sag, day: day_2, material: it.material)
     }
   }
 
@@ -60,7 +60,7 @@ test "each of yesterday's strands is taken down, unless it has a place in today'
   tab.click("Crew sheet")
   tab.click(css(".days strong", text: "Mehndi"))
   chores = tab.texts(css(".chores li"))
-  today = plan.strands.values().filter(it => it.day == 1)
+  today = plan.strands.values().filter(it => it.day == day_2)
   for at, strand in yesterday {
     :garland(flower) = strand.material else continue
     (label, name) = (flower.label.lower_ascii(), name_among(yesterday, at).replace("\u{a0}", " "))
@@ -73,7 +73,7 @@ test "each of yesterday's strands is taken down, unless it has a place in today'
   }
 
   for position, string in light_strings(plan) {
-    comes_down = string.jobs[0] is some(job) and string.jobs[1]?.ends != job.ends
+    comes_down = string.jobs[day_1] is some(job) and string.jobs[day_2]?.ends != job.ends
     expect is_listed(chores, "Take down these lights", "L{position + 1}") == comes_down
   }
 }
@@ -89,7 +89,7 @@ fn listing(start: Str, names: [Text]) -> List<Text> {
 
 test "on every day, the crew takes down just what's hanging and has no place" (swags: Swags) {
   var plan = gateway()
-  plan.clear_day(0)
+  plan.clear_day(day_1)
   for it in swags {
     (from, to) = [(1, 2), (1, 3), (2, 3)][it.span]
     hang(
