@@ -1,13 +1,40 @@
-import test_tabs { css }
+import test_tabs
 import ../../rules/changeover { changeover_for }
-import ../../rules/fixtures { Sketch, day_1, day_2, fairy_lights, hang, marigold }
+import ../../rules/fixtures {
+  Sketch, day_1, day_2, fairy_lights, hang, horse_route, marigold, spot,
+}
 import ../../rules/journey { light_journeys }
 import ../../rules/lights { light_strings }
 import ../../rules/plan { Strand, day_count }
-import ../../sample { gateway, open_with }
+import ../../rules/yard { Anchor }
+import ../../sample { gateway }
 import ../../words { meters }
+import ./reading { open_sheet, shown_chores }
 
 with test_tabs
+
+test "a pole that's no longer needed comes down, but a hook stays" {
+  var plan = gateway()
+  plan.clear_day(day_1)
+  hook = plan.add_anchor(Anchor { kind: :hook, spot: spot(0, 700), height: 500 })
+  for pole in [1, 3] { hang(edit plan, hook, pole, 50) }
+  hang(edit plan, 1, 2, 50, day: day_2)
+  tab = open_sheet(plan, day_2)
+  expect shown_chores(tab)
+    == ["Take down the orange marigold: H4–P1, H4–P3.", "Take down these poles: P3."]
+}
+
+test "a fresh garland that's in the next day's route is taken down, and so is a string that moves" {
+  // The marigolds are too low for the horse, which only comes on the second day.
+  var plan = gateway()
+  plan.remove_route(1)
+  _ = plan.add_route(day_2, horse_route(1000))
+  hang(edit plan, 1, 3, 40, day: day_2, material: fairy_lights)
+  hang(edit plan, 2, 3, 40, day: day_2, material: :garland(:rose))
+  tab = open_sheet(plan, day_2)
+  expect shown_chores(tab)
+    == ["Take down the orange marigold: P1–P2.", "Take down these lights, to hang elsewhere: L1."]
+}
 
 // Whether a chore that starts with these words lists this name.
 fn is_listed(chores: [Text], start: Str, name: Str) -> Bool {
@@ -56,10 +83,8 @@ test "each of yesterday's strands is taken down, unless it has a place in today'
     }
   }
 
-  tab = open_with(plan)
-  tab.click("Crew sheet")
-  tab.click(css(".days strong", text: "Mehndi"))
-  chores = tab.texts(css(".chores li"))
+  tab = open_sheet(plan, day_2)
+  chores = shown_chores(tab)
   today = plan.strands.values().filter(it => it.day == day_2)
   for at, strand in yesterday {
     :garland(flower) = strand.material else continue
