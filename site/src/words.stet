@@ -1,5 +1,5 @@
 // How the page writes its figures, and what it calls things.
-import ./rules/flowers { Bundle }
+import ./rules/bundles { Bundle }
 import ./rules/inventory { Garland }
 import ./rules/plan { Day, Id, Plan, Strand }
 import ./rules/survey { Problem }

@@ -1,7 +1,7 @@
 // The figures and fields of whatever is selected.
 import icons { Icon }
+import ../rules/bundles { bundle_for }
 import ../rules/changeover { changeover_for }
-import ../rules/flowers { bundle_for }
 import ../rules/hanging { Hung }
 import ../rules/lights { string_for, string_name }
 import ../rules/materials { Flower }

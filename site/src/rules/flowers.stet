@@ -2,9 +2,10 @@
 //
 // A strand is tied together from whole stock lengths, which can be taken apart and used again on a
 // later day while they're fresh.
+import ./bundles { hung_length, lengths_needed }
 import ./inventory { Inventory, hanging, held, inventories, whole_garlands_add_up }
-import ./materials { Flower, FreshDays, StockLength, Terms, whole_lengths }
-import ./plan { Day, Plan, Strand, day_count }
+import ./materials { Flower, FreshDays }
+import ./plan { Day, Plan, day_count }
 
 // Where one day's stock lengths come from. `reused` has a count for each earlier day's delivery.
 pub data Sourcing { ordered: Size, reused: List<Size> }
@@ -21,41 +22,6 @@ spec fn is_sound(today: Sourcing, needed: Int, earlier: [Sourcing], fresh_days: 
         // Nothing is ordered while fresh flowers lie unused.
         and (today.ordered == 0 or days_in_use > fresh_days or count == earlier[delivered].ordered)
     }
-}
-
-fn garlands(plan: Plan, flower: Flower, day: Int) -> List<Strand> {
-  // The claims below rely on this to count every garland of the day, and nothing else.
-  claim every strand: Strand {
-    is_wanted = strand.day == day and strand.material == :garland(flower)
-    result.count(it => it == strand)
-      == if is_wanted { plan.strands.values().count(it => it == strand) } else { 0 }
-  }
-
-  plan.strands.values().filter(it => it.day == day and it.material == :garland(flower))
-}
-
-// The length of all of a day's strands of one flower, in centimeters.
-pub fn hung_length(plan: Plan, flower: Flower, day: Int) -> Int {
-  garlands(plan, flower, day).sum(strand => plan.length(strand))
-}
-
-// Each strand is rounded up by itself, so that no stock length has to be cut and shared.
-pub fn lengths_needed(plan: Plan, flower: Flower, day: Int) -> Size {
-  spec terms = plan.supplies.terms(flower)
-  claim result
-    == garlands(plan, flower, day).sum(it => bundle_for(plan, flower, plan.length(it)).count)
-  claim result * terms.stock_length >= hung_length(plan, flower, day)
-
-  strands = garlands(plan, flower, day)
-  var count: Size = 0
-  for at, strand in strands {
-    invariant count == strands[..at].sum(it => bundle_for(plan, flower, plan.length(it)).count)
-    invariant count * terms.stock_length >= strands[..at].sum(it => plan.length(it))
-
-    count += bundle_for(plan, flower, plan.length(strand)).count
-  }
-
-  count
 }
 
 // One flower's sourcing for each day of the wedding.
@@ -173,17 +139,4 @@ fn lines_for(plan: Plan, flower: Flower) -> List<OrderLine> {
   }
 
   lines
-}
-
-// The stock lengths that one garland is tied together from.
-pub data Bundle { count: Size, stock_length: StockLength }
-
-pub fn bundle_for(plan: Plan, flower: Flower, length: Size) -> Bundle {
-  // They're this flower's own, they reach with both ends tied, and one fewer wouldn't.
-  spec reach = length + 2 * plan.supplies.terms(flower).allowance
-  claim result.stock_length == plan.supplies.terms(flower).stock_length
-  claim (result.count - 1) * result.stock_length < reach <= result.count * result.stock_length
-
-  Terms { stock_length, allowance, .. } = plan.supplies.terms(flower)
-  Bundle { count: whole_lengths(length + 2 * allowance, stock_length), stock_length }
 }

@@ -1,6 +1,6 @@
 // Follows one flower's stock lengths through the five days: into garlands, back to the store, and
 // out once they're stale.
-import ./flowers { bundle_for, lengths_needed }
+import ./bundles { bundle_for, lengths_needed }
 import ./materials { Flower, FreshDays }
 import ./plan { Day, Id, Plan, Sag, day_count }
 

@@ -1,6 +1,6 @@
 // Shares out a strand's spare, which is what's supplied less its length. The spare is wound on the
 // anchors, and doesn't hang. Lengths are in centimeters.
-import ./flowers { bundle_for }
+import ./bundles { bundle_for }
 import ./lights { LightString, light_strings }
 import ./materials { Flower }
 import ./plan { Day, Id, Plan, Strand }

@@ -2,8 +2,8 @@
 import fields
 import extra/data_table
 import ../../panels/phrase { Phrase }
+import ../../rules/bundles { bundle_for }
 import ../../rules/changeover { Changeover }
-import ../../rules/flowers { bundle_for }
 import ../../rules/hanging { Hung }
 import ../../rules/journey { Journey }
 import ../../rules/lights { string_for, string_name }
