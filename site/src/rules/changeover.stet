@@ -1,5 +1,5 @@
 // What the crew does with one flower before a day's ceremony.
-import ./inventory { Garland, Inventory, Place, held, inventories, is_design, is_place_of }
+import ./inventory { Garland, Identity, Inventory, held, inventories, is_design, is_identity_of }
 import ./materials { Flower }
 import ./plan { Day, Id, Plan, day_count }
 
@@ -24,11 +24,11 @@ pub fn changeover_for(plan: Plan, flower: Flower, day: Day) -> Changeover {
   Changeover { flower, before: days[day], after: days[day + 1] }
 }
 
-pub fn Changeover.garland_for(self, strand: Id) -> (Place, Garland) {
+pub fn Changeover.garland_for(self, strand: Id) -> (Identity, Garland) {
   claim @after.garlands.get(result.0) == result.1 and result.1.strand == strand
 
-  for place, garland in @after.garlands {
-    if garland.strand == strand { return (place, garland) }
+  for identity, garland in @after.garlands {
+    if garland.strand == strand { return (identity, garland) }
   }
 
   panic("every strand of the day's flower has a garland")
@@ -37,45 +37,45 @@ pub fn Changeover.garland_for(self, strand: Id) -> (Place, Garland) {
 // What becomes of a garland of the day before. One that's remade is in the day's design, but stale.
 pub type Fate = left_up | taken_down | remade
 
-fn Changeover.fate(self, place: Place) -> Fate {
-  garland = @after.garlands.get(place) else return :taken_down
+fn Changeover.fate(self, identity: Identity) -> Fate {
+  garland = @after.garlands.get(identity) else return :taken_down
   if garland.stays_up { :left_up } else { :remade }
 }
 
 // The garlands of the day before that have this fate.
-pub fn Changeover.listed(self, fate: Fate) -> List<Place> {
-  claim every place: Place {
-    result.has(place)
-      == (@before.garlands.has(place) and match fate {
-        :left_up => @after.garlands.get(place)?.stays_up == true
-        :remade => @after.garlands.get(place)?.stays_up == false
-        :taken_down => not @after.garlands.has(place)
+pub fn Changeover.listed(self, fate: Fate) -> List<Identity> {
+  claim every identity: Identity {
+    result.has(identity)
+      == (@before.garlands.has(identity) and match fate {
+        :left_up => @after.garlands.get(identity)?.stays_up == true
+        :remade => @after.garlands.get(identity)?.stays_up == false
+        :taken_down => not @after.garlands.has(identity)
       })
   }
 
-  @before.garlands.keys().filter(place => @fate(place) == fate)
+  @before.garlands.keys().filter(identity => @fate(identity) == fate)
 }
 
 // Each is left up with the same lengths, as a strand of this day that the checks cover, or else
 // it's listed to come down, and never both.
 pub proof fn no_garland_is_forgotten(change: Changeover, plan: Plan, day: Day) {
   require change.is_for(plan, day)
-  claim every place, was in change.before.garlands {
-    is_left = change.listed(:left_up).has(place)
+  claim every identity, was in change.before.garlands {
+    is_left = change.listed(:left_up).has(identity)
     Int(is_left)
-          + Int(change.listed(:taken_down).has(place))
-          + Int(change.listed(:remade).has(place))
+          + Int(change.listed(:taken_down).has(identity))
+          + Int(change.listed(:remade).has(identity))
         == 1
       and if is_left {
-        change.after.garlands.get(place) is some(garland)
+        change.after.garlands.get(identity) is some(garland)
           and garland.lengths == was.lengths
-          and is_place_of(place, garland.strand, plan, change.flower, day)
+          and is_identity_of(identity, garland.strand, plan, change.flower, day)
       }
   }
 }
 
 // A delivery to throw out, and where the crew will find it.
-pub data Discard { delivery: Day, count: Size, in_garlands: List<(Place, Size)>, in_store: Size }
+pub data Discard { delivery: Day, count: Size, in_garlands: List<(Identity, Size)>, in_store: Size }
 
 spec fn Discard.is_found_in(self, inventory: Inventory) -> Bool {
   @count == inventory.delivered[@delivery]
@@ -106,7 +106,7 @@ pub fn Changeover.discards(self) -> List<Discard> {
 fn discard(inventory: Inventory, delivery: Day) -> Discard {
   claim result.delivery == delivery and result.is_found_in(inventory)
 
-  shares = inventory.garlands.map((place, garland) => (place, garland.lengths[delivery]))
+  shares = inventory.garlands.map((identity, garland) => (identity, garland.lengths[delivery]))
   Discard {
     delivery,
     count: inventory.delivered[delivery],

@@ -3,7 +3,7 @@
 // A strand is tied together from whole stock lengths, which can be taken apart and used again on a
 // later day while they're fresh.
 import ./bundles { hung_length, lengths_needed }
-import ./inventory { Inventory, hanging, held, inventories, whole_garlands_add_up }
+import ./inventory { Inventory, count_held, held, inventories, whole_garlands_add_up }
 import ./materials { Flower, FreshDays }
 import ./plan { Day, Plan, day_count }
 
@@ -67,12 +67,13 @@ fn source(inventory: Inventory, day: Day) -> Sourcing {
   proved require every later in day + 1..day_count { inventory.delivered[later] == 0 }
   claim result.ordered == inventory.delivered[day] and result.reused.size == day
   claim every delivery, count in result.reused { count == held(inventory.garlands, delivery) }
-  claim result.ordered + result.reused.sum() == inventory.garlands.keys().sum(place => place.needed)
+  claim result.ordered + result.reused.sum()
+    == inventory.garlands.keys().sum(identity => identity.needed)
 
   proof whole_garlands_add_up(inventory.garlands)
   Sourcing {
     ordered: inventory.delivered[day],
-    reused: List.filled_by(day, delivery => hanging(inventory.garlands, delivery)),
+    reused: List.filled_by(day, delivery => count_held(inventory.garlands, delivery)),
   }
 }
 

@@ -7,7 +7,7 @@ import ./touching
 
 pub data Hung { key id: Id, strand: Strand, curve: Curve, length: Size }
 
-pub fn hang(plan: Plan, id: Id, strand: Strand) -> Hung {
+pub fn Hung.new(plan: Plan, id: Id, strand: Strand) -> Hung {
   Hung { id, strand, curve: plan.curve(strand), length: plan.length(strand) }
 }
 
@@ -30,7 +30,7 @@ pub fn hang_all(plan: Plan, day: Day) -> List<Hung> {
       every earlier in 0..later { strands[earlier].id != hung.id }
     }
 
-    if strand.day == day { strands.push(hang(plan, id, strand)) }
+    if strand.day == day { strands.push(Hung(plan, id, strand)) }
   }
 
   strands

@@ -11,12 +11,12 @@ const no_lengths: Lengths = [0; day_count]
 
 // What makes a garland the same one from day to day. `rank` counts the identical ones that were
 // strung before it. `needed` is how many lengths it takes, which follows from its ends and sag.
-pub data Place { ends: (Id, Id), sag: Sag, needed: Size, rank: Size }
+pub data Identity { ends: (Id, Id), sag: Sag, needed: Size, rank: Size }
 
 pub data Garland { strand: Id, lengths: Lengths = no_lengths, stays_up: Bool = false }
 
 // One day's garlands of one flower, in the order that they were strung.
-pub type Garlands = Map<Place, Garland>
+pub type Garlands = Map<Identity, Garland>
 
 // Where one flower's lengths are, once a day is hung. The last two count all the days so far.
 pub data Inventory {
@@ -62,8 +62,8 @@ pub spec fn keeps_what_can_stay(
   day: Int,
   fresh_days: Int,
 ) -> Bool {
-  every place, garland in after {
-    if before.get(place) is some(was) and has_none_stale(was.lengths, day, fresh_days) {
+  every identity, garland in after {
+    if before.get(identity) is some(was) and has_none_stale(was.lengths, day, fresh_days) {
       garland.stays_up and garland.lengths == was.lengths
     } else {
       not garland.stays_up
@@ -72,12 +72,12 @@ pub spec fn keeps_what_can_stay(
 }
 
 pub spec fn are_whole(garlands: Garlands) -> Bool {
-  every place, garland in garlands { garland.lengths.sum() == place.needed }
+  every identity, garland in garlands { garland.lengths.sum() == identity.needed }
 }
 
 pub proof fn whole_garlands_add_up(garlands: Garlands) {
   require are_whole(garlands)
-  claim garlands.keys().sum(place => place.needed)
+  claim garlands.keys().sum(identity => identity.needed)
     == held(garlands, 0)
       + held(garlands, 1)
       + held(garlands, 2)
@@ -87,17 +87,17 @@ pub proof fn whole_garlands_add_up(garlands: Garlands) {
   add_up_by_delivery(garlands.keys(), garlands.values())
 }
 
-proof fn add_up_by_delivery(places: [Place], garlands: [Garland]) {
-  require places.size == garlands.size
-  require every at, garland in garlands { garland.lengths.sum() == places[at].needed }
-  claim places.sum(place => place.needed)
+proof fn add_up_by_delivery(identities: [Identity], garlands: [Garland]) {
+  require identities.size == garlands.size
+  require every at, garland in garlands { garland.lengths.sum() == identities[at].needed }
+  claim identities.sum(identity => identity.needed)
     == garlands.sum(it => it.lengths[0])
       + garlands.sum(it => it.lengths[1])
       + garlands.sum(it => it.lengths[2])
       + garlands.sum(it => it.lengths[3])
       + garlands.sum(it => it.lengths[4])
 
-  if places.size > 0 { add_up_by_delivery(places[1..], garlands[1..]) }
+  if identities.size > 0 { add_up_by_delivery(identities[1..], garlands[1..]) }
 }
 
 spec fn leaves_none_older(lengths: Lengths, store: Lengths) -> Bool {
@@ -115,17 +115,25 @@ pub spec fn Inventory.is_made_up(self, day: Day) -> Bool {
     and every older in 0..day { @delivered[day] == 0 or @store[older] == 0 }
 }
 
-pub spec fn is_place_of(place: Place, id: Id, plan: Plan, flower: Flower, day: Int) -> Bool {
+pub spec fn is_identity_of(
+  identity: Identity,
+  id: Id,
+  plan: Plan,
+  flower: Flower,
+  day: Int,
+) -> Bool {
   plan.strands.get(id) is some(strand)
     and strand.day == day
     and strand.material == :garland(flower)
-    and (place.ends, place.sag) == (strand.ends(), strand.sag)
-    and place.needed == bundle_for(plan, flower, plan.length(strand)).count
+    and (identity.ends, identity.sag) == (strand.ends(), strand.sag)
+    and identity.needed == bundle_for(plan, flower, plan.length(strand)).count
 }
 
 // These are all of the day's strands of the flower, once each, and no others.
 pub spec fn is_design(garlands: Garlands, plan: Plan, flower: Flower, day: Int) -> Bool {
-  (every place, garland in garlands { is_place_of(place, garland.strand, plan, flower, day) })
+  (every identity, garland in garlands {
+    is_identity_of(identity, garland.strand, plan, flower, day)
+  })
     and (every id, strand in plan.strands {
       if strand.day == day and strand.material == :garland(flower) {
         any _, garland in garlands { garland.strand == id }
@@ -135,14 +143,14 @@ pub spec fn is_design(garlands: Garlands, plan: Plan, flower: Flower, day: Int) 
 }
 
 spec fn share_no_strand(garlands: Garlands) -> Bool {
-  every place, garland in garlands {
-    every elsewhere, other in garlands { place == elsewhere or garland.strand != other.strand }
+  every identity, garland in garlands {
+    every another, other in garlands { identity == another or garland.strand != other.strand }
   }
 }
 
 spec fn have_same_strands(one: Garlands, other: Garlands) -> Bool {
   one.keys() == other.keys()
-    and every place: Place { one.get(place)?.strand == other.get(place)?.strand }
+    and every identity: Identity { one.get(identity)?.strand == other.get(identity)?.strand }
 }
 
 proof fn same_design(one: Garlands, other: Garlands, plan: Plan, flower: Flower, day: Int) {
@@ -151,9 +159,9 @@ proof fn same_design(one: Garlands, other: Garlands, plan: Plan, flower: Flower,
 }
 
 spec fn are_whole_or_empty(garlands: Garlands) -> Bool {
-  every place, garland in garlands {
+  every identity, garland in garlands {
     if garland.stays_up {
-      garland.lengths.sum() == place.needed
+      garland.lengths.sum() == identity.needed
     } else {
       garland.lengths == no_lengths
     }
@@ -161,7 +169,7 @@ spec fn are_whole_or_empty(garlands: Garlands) -> Bool {
 }
 
 // How many lengths of one delivery are in these garlands.
-pub fn hanging(garlands: Garlands, delivery: Day) -> Size {
+pub fn count_held(garlands: Garlands, delivery: Day) -> Size {
   claim result == held(garlands, delivery)
 
   garlands.values().sum(garland => garland.lengths[delivery])
@@ -193,15 +201,15 @@ fn design(plan: Plan, flower: Flower, day: Day) -> Garlands {
   claim is_design(result, plan, flower, day)
   claim every _, garland in result { not garland.stays_up and garland.lengths == no_lengths }
   claim if lengths_needed(plan, flower, day) returns total {
-    result.keys().sum(place => place.needed) == total
+    result.keys().sum(identity => identity.needed) == total
   }
 
   var garlands: Garlands = Map()
 
   // The Map's order is that of stringing. The ids don't give it, since they're reused.
   for id, strand in plan.strands {
-    invariant every place, it in garlands {
-      is_place_of(place, it.strand, plan, flower, day) and not _rest.has(it.strand)
+    invariant every identity, it in garlands {
+      is_identity_of(identity, it.strand, plan, flower, day) and not _rest.has(it.strand)
     }
 
     invariant every done, it in plan.strands {
@@ -211,16 +219,16 @@ fn design(plan: Plan, flower: Flower, day: Day) -> Garlands {
     }
 
     invariant share_no_strand(garlands)
-    invariant garlands.keys().sum(place => place.needed)
+    invariant garlands.keys().sum(identity => identity.needed)
       == plan.strands.values()[..plan.strands.size - _rest.size()]
         .filter(it => it.day == day and it.material == :garland(flower))
         .sum(it => bundle_for(plan, flower, plan.length(it)).count)
 
     if strand.day != day or strand.material != :garland(flower) { continue }
     needed = bundle_for(plan, flower, plan.length(strand)).count
-    var place = Place { ends: strand.ends(), sag: strand.sag, needed, rank: 0 }
-    while garlands.has(place) { place.rank += 1 }
-    garlands[place] = Garland { strand: id }
+    var identity = Identity { ends: strand.ends(), sag: strand.sag, needed, rank: 0 }
+    while garlands.has(identity) { identity.rank += 1 }
+    garlands[identity] = Garland { strand: id }
   }
 
   garlands
@@ -234,7 +242,7 @@ fn Inventory.take_down(edit self, take wanted: Garlands, day: Day, fresh_days: F
   claim have_same_strands(@garlands, old wanted) and are_whole_or_empty(@garlands)
   claim keeps_what_can_stay(old @garlands, @garlands, day, fresh_days)
 
-  for place, before in @garlands {
+  for identity, before in @garlands {
     invariant every delivery in 0..day_count {
       @delivered[delivery]
         == _rest.entry_list().sum(it => it.value.lengths[delivery])
@@ -253,7 +261,7 @@ fn Inventory.take_down(edit self, take wanted: Garlands, day: Day, fresh_days: F
       }
     }
 
-    if are_fresh(before.lengths, day, fresh_days) and edit wanted.get(place) is some(garland) {
+    if are_fresh(before.lengths, day, fresh_days) and edit wanted.get(identity) is some(garland) {
       garland.lengths = before.lengths
       garland.stays_up = true
     } else {
@@ -303,21 +311,21 @@ fn Inventory.fetch(edit self, needed: Size, day: Day) -> Lengths {
 }
 
 // Makes each garland that didn't stay up, in turn.
-fn Inventory.make_garlands(edit self, turns: [Place], day: Day) {
+fn Inventory.make_garlands(edit self, turns: [Identity], day: Day) {
   proved require @adds_up() and @delivered[day] == 0 and are_whole_or_empty(@garlands)
   proved require is_permutation(turns, @garlands.keys())
   claim @adds_up() and @is_made_up(day) and @thrown_out == old @thrown_out
   claim have_same_strands(@garlands, old @garlands)
-  claim every place, garland in @garlands {
-    (old @garlands).get(place) is some(was)
+  claim every identity, garland in @garlands {
+    (old @garlands).get(identity) is some(was)
       and garland.stays_up == was.stays_up
       and (not was.stays_up or garland == was)
   }
 
   claim every other in 0..day_count { other == day or @delivered[other] == old @delivered[other] }
 
-  prove every place, _ in @garlands { turns.has(place) }
-  for turn, place in turns {
+  prove every identity, _ in @garlands { turns.has(identity) }
+  for turn, identity in turns {
     invariant @adds_up() and @thrown_out == old @thrown_out and @store[day] == 0
     invariant every older in 0..day { @delivered[day] == 0 or @store[older] == 0 }
     invariant every at, it in @garlands {
@@ -329,16 +337,16 @@ fn Inventory.make_garlands(edit self, turns: [Place], day: Day) {
         }
     }
 
-    garland = @garlands.get(place) else panic("only a garland has a turn")
+    garland = @garlands.get(identity) else panic("only a garland has a turn")
     if garland.stays_up { continue }
-    @garlands[place] = Garland { strand: garland.strand, lengths: @fetch(place.needed, day) }
+    @garlands[identity] = Garland { strand: garland.strand, lengths: @fetch(identity.needed, day) }
   }
 }
 
 // The garland whose run of days ends soonest is first, so that the fresher lengths go where they
 // can stay. The sort is stable, so a tie goes to the one that was strung first.
-fn turns_for(today: Garlands, later: [Garlands]) -> List<Place> {
-  today.keys().sorted_by(place => later.find_where(it => not it.has(place)) else later.size)
+fn turns_for(today: Garlands, later: [Garlands]) -> List<Identity> {
+  today.keys().sorted_by(identity => later.find_where(it => not it.has(identity)) else later.size)
 }
 
 pub spec fn Inventory.follows(self, before: Inventory, day: Day, fresh_days: Int) -> Bool {
@@ -378,7 +386,7 @@ pub fn inventories(plan: Plan, flower: Flower) -> List<Inventory> {
   claim every day in 0..day_count {
     result[day + 1].follows(result[day], day, life)
       and if lengths_needed(plan, flower, day) returns total {
-        result[day + 1].garlands.keys().sum(place => place.needed) == total
+        result[day + 1].garlands.keys().sum(identity => identity.needed) == total
       }
   }
 

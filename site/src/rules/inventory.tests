@@ -8,9 +8,9 @@ fn digits(lengths: Lengths) -> Text { lengths.map(count => "{count}").join("") }
 fn marigolds(plan: Plan, day: Day) -> Inventory { inventories(plan, :orange_marigold)[day + 1] }
 
 fn hung(plan: Plan, day: Day) -> List<Text> {
-  marigolds(plan, day).garlands.map((place, it) => {
+  marigolds(plan, day).garlands.map((identity, it) => {
     verb = if it.stays_up { "stays" } else { "made" }
-    "{place.ends.0}-{place.ends.1} {verb} {digits(it.lengths)}"
+    "{identity.ends.0}-{identity.ends.1} {verb} {digits(it.lengths)}"
   })
 }
 

@@ -1,6 +1,6 @@
 // Follows each light string through the five days, once its jobs are settled: where it hangs, and
 // what the crew does with it.
-import ./hanging { Hung, are_hung, hang, hang_all }
+import ./hanging { Hung, are_hung, hang_all }
 import ./lights { Job, LightString, is_from, light_strings }
 import ./plan { Day, Id, Plan, Strand, day_count }
 import ./survey { fits_among, is_faultless, is_up, runs_into }
@@ -13,9 +13,9 @@ pub type Journey { pub readonly string: LightString, pub readonly unlit: [Hung?;
     if left is some(hung) {
       0 < day < day_count - 1
         and @string.jobs[day] is none
-        and @hanging(day - 1) is some(before)
+        and @strand_on(day - 1) is some(before)
         and hung.strand == Strand { ..before, day }
-        and @hanging(day + 1)?.ends() == before.ends()
+        and @strand_on(day + 1)?.ends() == before.ends()
     }
   }
 
@@ -213,7 +213,7 @@ fn follow(string: LightString, plan: Plan, designs: [List<Hung>], earlier: [Jour
         }
       }
 
-      unlit[later] = hang(plan, job.strand, strand_for(job, later))
+      unlit[later] = Hung(plan, job.strand, strand_for(job, later))
     }
   }
 
@@ -240,7 +240,7 @@ fn can_wait(job: Job, until: Day, plan: Plan, designs: [List<Hung>], earlier: [J
 
   for day in job.day + 1..until {
     if not (is_there(plan, job.ends.0, day) and is_there(plan, job.ends.1, day)) { return false }
-    hung = hang(plan, job.strand, strand_for(job, day))
+    hung = Hung(plan, job.strand, strand_for(job, day))
     if not fits_among(plan, hung, designs[day]) { return false }
     if earlier.any(it => it.unlit[day] is some(other) and hung.touch_point(other) is not none) {
       return false
@@ -264,13 +264,13 @@ pub fn unlit_on(journeys: [Journey], day: Day) -> List<Hung> {
   journeys.filter_map(journey => journey.unlit[day])
 }
 
-// How it hangs on this day, if it's up.
-pub fn Journey.hanging(self, day: Day) -> Strand? {
+// The strand that it makes on this day, lit or not, if it's up.
+pub fn Journey.strand_on(self, day: Day) -> Strand? {
   if @string.jobs[day] is some(job) { strand_for(job, day) } else { @unlit[day]?.strand }
 }
 
-fn Journey.hanging_before(self, day: Day) -> Strand? {
-  if day == 0 { none } else { @hanging(day - 1) }
+fn Journey.strand_before(self, day: Day) -> Strand? {
+  if day == 0 { none } else { @strand_on(day - 1) }
 }
 
 // What the crew does with a string before a day's ceremony.
@@ -288,21 +288,21 @@ pub fn Journey.step(self, day: Day) -> Step {
   // It's left up exactly when it hung between the same anchors on the day before.
   claim (result is :stays | :resagged | :unlit)
     == (day > 0
-      and @hanging(day) is some(now)
-      and @hanging(day - 1) is some(before)
+      and @strand_on(day) is some(now)
+      and @strand_on(day - 1) is some(before)
       and now.ends() == before.ends())
 
-  claim (result == :unlit) == (@hanging(day) is not none and @string.jobs[day] is none)
+  claim (result == :unlit) == (@strand_on(day) is not none and @string.jobs[day] is none)
   claim if result is :stays | :resagged {
-    (result == :stays) == (@hanging(day)?.sag == @hanging(day - 1)?.sag)
+    (result == :stays) == (@strand_on(day)?.sag == @strand_on(day - 1)?.sag)
   }
 
   // It's put away exactly when it's hanging and isn't wanted.
   claim (result == :taken_down)
-    == (day > 0 and @hanging(day - 1) is not none and @hanging(day) is none)
+    == (day > 0 and @strand_on(day - 1) is not none and @strand_on(day) is none)
 
   if @unlit[day] is not none { return :unlit }
-  match (@hanging_before(day), @hanging(day)) {
+  match (@strand_before(day), @strand_on(day)) {
     (none, none) => :idle
     (some(_), none) => :taken_down
     (some(before), some(now)) if before.ends() == now.ends() => if before.sag == now.sag {
@@ -318,17 +318,17 @@ pub fn Journey.step(self, day: Day) -> Step {
 pub fn Journey.moves_on(self, day: Day) -> Bool {
   claim result
     == (day > 0
-      and @hanging(day - 1) is some(before)
-      and @hanging(day) is some(now)
+      and @strand_on(day - 1) is some(before)
+      and @strand_on(day) is some(now)
       and now.ends() != before.ends())
 
-  @step(day) == :reused and @hanging_before(day) is not none
+  @step(day) == :reused and @strand_before(day) is not none
 }
 
 // Each is still up between the same anchors, or else it's due to come down, and never both.
 pub proof fn no_string_is_forgotten(journey: Journey, day: Day) {
-  claim if day > 0 and journey.hanging(day - 1) is some(before) {
-    Int(journey.hanging(day)?.ends() == before.ends())
+  claim if day > 0 and journey.strand_on(day - 1) is some(before) {
+    Int(journey.strand_on(day)?.ends() == before.ends())
         + Int(journey.step(day) == :taken_down)
         + Int(journey.moves_on(day))
       == 1

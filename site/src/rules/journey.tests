@@ -1,6 +1,6 @@
 import ./fixtures {
-  add_pole, day_1, day_2, day_3, day_4, day_5, fairy_lights, hooks_and_poles, horse_route, lit_on,
-  marigold, rota,
+  add_pole, day_1, day_2, day_3, day_4, day_5, fairy_lights, hang, hooks_and_poles, horse_route,
+  lit_on, marigold, rota,
 }
 import ./survey { survey }
 
@@ -25,12 +25,12 @@ test "a string that's wanted elsewhere next doesn't wait" {
 
 test "a string waits on poles only if the design uses both on every day of the gap" {
   var plan = lit_on([(day_1, 5, 6, 50), (day_4, 5, 6, 50)])
-  fixtures.hang(edit plan, 5, 6, 150, day: day_2)
+  hang(edit plan, 5, 6, 150, day: day_2)
   expect rota(plan) == ["1000: new taken_down idle reused taken_down"]
   var one_pole = copy plan
-  fixtures.hang(edit one_pole, each(Id(5), 6), 1, 50, day: day_3)
+  hang(edit one_pole, each(Id(5), 6), 1, 50, day: day_3)
   expect rota(one_pole) == ["1000: new taken_down idle reused taken_down"]
-  fixtures.hang(edit plan, 5, 6, 150, day: day_3)
+  hang(edit plan, 5, 6, 150, day: day_3)
   expect rota(plan) == ["1000: new unlit unlit stays taken_down"]
 }
 
@@ -58,14 +58,14 @@ test "a string comes down if it would touch a strand of the gap, or be against a
   bare = lit_on([(day_1, 3, 4, 50), (day_4, 3, 4, 50)])
   expect rota(bare) == ["2500: new unlit unlit stays taken_down"]
   var touching = copy bare
-  fixtures.hang(edit touching, 4, 3, 50, day: day_3)
+  hang(edit touching, 4, 3, 50, day: day_3)
   expect rota(touching) == ["2500: new taken_down idle reused taken_down"]
 
   // The pole is in its way only once it's put up.
   var snagged = copy bare
   pole = add_pole(edit snagged, 1000, 700, 700)
   expect rota(snagged) == ["2500: new unlit unlit stays taken_down"]
-  fixtures.hang(edit snagged, pole, 5, 20, day: day_3)
+  hang(edit snagged, pole, 5, 20, day: day_3)
   expect rota(snagged) == ["2500: new taken_down idle reused taken_down"]
 }
 
@@ -89,7 +89,7 @@ fn plan_of(swags: [Swag], horse_day: Day) -> Plan {
     material = if it.is_lit { fairy_lights } else { marigold }
     for day, is_hung in it.days {
       if is_hung {
-        fixtures.hang(edit plan, from, to, 50 + it.depth * 70, day: day, material: material)
+        hang(edit plan, from, to, 50 + it.depth * 70, day: day, material: material)
       }
     }
   }
@@ -104,7 +104,7 @@ test "a string waits for just the gaps that it could hang through as a strand" (
   horse_day: Day,
 ) {
   plan = plan_of(swags, horse_day)
-  var hanging = copy plan
+  var with_waits = copy plan
   (strings, journeys) = (light_strings(plan), light_journeys(plan))
   expect journeys.map(it => it.string) == strings
   for position, string in strings {
@@ -113,16 +113,16 @@ test "a string waits for just the gaps that it could hang through as a strand" (
     for at in 1..jobs.size {
       (last, next) = (jobs[at - 1], jobs[at])
       (from, to) = last.ends()
-      var trial = copy hanging, is_fine = next.is_tied_to(from) and next.is_tied_to(to)
+      var trial = copy with_waits, is_fine = next.is_tied_to(from) and next.is_tied_to(to)
       for day in last.day + 1..next.day {
         // Anchors 1 to 4 are the hooks.
         if [from, to].any(it => it > 4 and not plan.is_in_use(it, day)) { is_fine = false }
-        id = fixtures.hang(edit trial, from, to, last.sag, day: day, material: last.material)
+        id = hang(edit trial, from, to, last.sag, day: day, material: last.material)
         if survey(trial, day).problems.any(it => it.strands().has(id)) { is_fine = false }
       }
 
       if not is_fine { continue }
-      hanging = trial
+      with_waits = trial
       for day in last.day + 1..next.day { expected[day] = Strand { ..last, day, from, to } }
     }
 
@@ -132,6 +132,6 @@ test "a string waits for just the gaps that it could hang through as a strand" (
   }
 
   for day in 0..day_count {
-    expect survey(hanging, day).problems.size == survey(plan, day).problems.size
+    expect survey(with_waits, day).problems.size == survey(plan, day).problems.size
   }
 }

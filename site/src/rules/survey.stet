@@ -1,6 +1,6 @@
 // Lists what's wrong with one day's design, and finds a sag that would mend it.
 import ./crossings { lowest_near }
-import ./hanging { Hung, are_hung, hang, hang_all, height_of }
+import ./hanging { Hung, are_hung, hang_all, height_of }
 import ./headroom { Clearance, clearances_of, clears }
 import ./materials { Material, thickness }
 import ./plan { Day, Id, Plan, Sag, Strand, least_sag, most_sag }
@@ -348,7 +348,7 @@ pub fn mending_sag(plan: Plan, id: Id) -> Sag? {
       not is_faultless(plan, id, Strand { ..strand, sag: tried })
     }
 
-    if fits_among(plan, hang(plan, id, Strand { ..strand, sag }), strands) { return sag }
+    if fits_among(plan, Hung(plan, id, Strand { ..strand, sag }), strands) { return sag }
   }
 
   none

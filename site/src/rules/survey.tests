@@ -1,8 +1,7 @@
 import ./fixtures {
-  Sketch, add_pole, day_1, day_2, distance_outside, empty_plan, fairy_lights, horse_route, marigold,
-  spot,
+  Sketch, add_pole, canopy, day_1, day_2, distance_outside, empty_plan, fairy_lights, hang,
+  horse_route, marigold, spot,
 }
-import ./fixtures
 import ./route { Route }
 import ./yard { Anchor }
 
@@ -16,7 +15,7 @@ fn low_poles() -> Plan {
 
 fn problems_with_sag(sag: Sag, day: Day = day_1) -> List<Problem> {
   var plan = low_poles()
-  fixtures.hang(edit plan, 1, 2, sag, day: day)
+  hang(edit plan, 1, 2, sag, day: day)
   survey(plan, day).problems
 }
 
@@ -30,14 +29,14 @@ test "a strand that's a few millimeters too low isn't rounded up to the headroom
   var plan = low_poles()
   plan.set_route(1, horse_route(1130))
   plan.set_anchor(1, Anchor { ..plan.anchor(1), height: 454 })
-  fixtures.hang(edit plan, 1, 2, 100)
+  hang(edit plan, 1, 2, 100)
   [:too_low(low)] = survey(plan, day_1).problems else panic("it passed")
   expect low.crossing.lowest.z.is_near(349.77, 0.01) and low.height == 349
 }
 
 test "lights are thinner than a garland, so they can sag 2 cm more" {
   var plan = low_poles()
-  lights = fixtures.hang(edit plan, 1, 2, 102, material: fairy_lights)
+  lights = hang(edit plan, 1, 2, 102, material: fairy_lights)
   expect survey(plan, day_1).problems == []
   plan.set_sag(lights, 103)
   expect survey(plan, day_1).problems is [:too_low(Clearance { height: 349, .. })]
@@ -53,7 +52,7 @@ test "a strand that reaches the ground is reported, even with no route" {
 test "each route is checked against its own headroom" {
   var plan = low_poles()
   guests = plan.add_route(day_1, Route(:guests, spot(1000, 0), spot(1000, 1400)))
-  fixtures.hang(edit plan, 1, 2, 150)
+  hang(edit plan, 1, 2, 150)
   found = survey(plan, day_1)
   expect found.clearances.map(it => (it.route, it.height, it.is_enough()))
     == [(1, 300, false), (guests, 300, true)]
@@ -61,10 +60,10 @@ test "each route is checked against its own headroom" {
 
 test "only strands of the same day can touch" {
   var plan = low_poles()
-  fixtures.hang(edit plan, 1, 2, 50)
-  fixtures.hang(edit plan, 2, 1, 50, day: day_2)
+  hang(edit plan, 1, 2, 50)
+  hang(edit plan, 2, 1, 50, day: day_2)
   expect survey(plan, day_1).problems == []
-  fixtures.hang(edit plan, 2, 1, 55, material: fairy_lights)
+  hang(edit plan, 2, 1, 55, material: fairy_lights)
   expect survey(plan, day_1).problems is [:touching(1, 3, _)]
 }
 
@@ -79,8 +78,8 @@ test "two strands touch when their threads are as close as their two thicknesses
     for gap in [reach, reach + 2] {
       var plan = low_poles()
       ends = [200, 1200].map(y => add_pole(edit plan, 1000, y, 455))
-      fixtures.hang(edit plan, 1, 2, 50, day: day_2, material: upper)
-      fixtures.hang(edit plan, ends[0], ends[1], 50 + gap, day: day_2, material: lower)
+      hang(edit plan, 1, 2, 50, day: day_2, material: upper)
+      hang(edit plan, ends[0], ends[1], 50 + gap, day: day_2, material: lower)
       expect survey(plan, day_2).problems.size == if gap == reach { 1 } else { 0 }
     }
   }
@@ -90,7 +89,7 @@ test "a pole is in a route's way only on a day when it holds something" {
   var plan = low_poles()
   pole = add_pole(edit plan, 1100, 200, 600)
   expect survey(plan, day_1).problems == []
-  fixtures.hang(edit plan, pole, 2, 20)
+  hang(edit plan, pole, 2, 20)
   expect survey(plan, day_1).problems == [:pole_in_route(pole, 1)]
 }
 
@@ -98,9 +97,9 @@ test "a strand can pass over a standing pole, but not through it" {
   var plan = low_poles()
   pole = add_pole(edit plan, 1000, 708, 380)
   other = add_pole(edit plan, 1000, 1200, 200)
-  strand = fixtures.hang(edit plan, 1, 2, 100, day: day_2)
+  strand = hang(edit plan, 1, 2, 100, day: day_2)
   expect survey(plan, day_2).problems == []
-  fixtures.hang(edit plan, pole, other, 10, day: day_2)
+  hang(edit plan, pole, other, 10, day: day_2)
   expect survey(plan, day_2).problems is [:against_pole(1, 3, _)]
   expect mending_sag(plan, strand) == 65
 }
@@ -109,29 +108,29 @@ test "a pole is 10 cm thick, both to a route and to a garland" {
   for (miss, count) in [(0, 1), (1, 0)] {
     var plan = low_poles()
     beside_route = add_pole(edit plan, 1105 + miss, 200, 600)
-    fixtures.hang(edit plan, beside_route, 2, 20)
+    hang(edit plan, beside_route, 2, 20)
     expect survey(plan, day_1).problems.size == count
 
     beside_garland = add_pole(edit plan, 1000, 710 + miss, 600)
-    fixtures.hang(edit plan, beside_garland, add_pole(edit plan, 1000, 1200, 600), 10, day: day_2)
-    fixtures.hang(edit plan, 1, 2, 100, day: day_2)
+    hang(edit plan, beside_garland, add_pole(edit plan, 1000, 1200, 600), 10, day: day_2)
+    hang(edit plan, 1, 2, 100, day: day_2)
     expect survey(plan, day_2).problems.size == count
   }
 }
 
 test "lengths are totaled by material" {
   var plan = low_poles()
-  for sag in [50, 100] { fixtures.hang(edit plan, 1, 2, sag) }
-  fixtures.hang(edit plan, 1, 2, 10, material: fairy_lights)
+  for sag in [50, 100] { hang(edit plan, 1, 2, sag) }
+  hang(edit plan, 1, 2, 10, material: fairy_lights)
   expect survey(plan, day_1).length_of(marigold) == 1007 + 1027
   expect survey(plan, day_1).length_of(fairy_lights) == 1001
 }
 
 test "mending finds the nearest sag that clears the route and the other strands" {
   var plan = low_poles()
-  low = fixtures.hang(edit plan, 1, 2, 180)
+  low = hang(edit plan, 1, 2, 180)
   expect mending_sag(plan, low) == 100
-  fixtures.hang(edit plan, 1, 2, 100)
+  hang(edit plan, 1, 2, 100)
   plan.set_sag(low, mending_sag(plan, low) else panic("there's room above"))
   expect survey(plan, day_1).problems == []
 }
@@ -139,7 +138,7 @@ test "mending finds the nearest sag that clears the route and the other strands"
 test "no sag mends a strand whose anchors are too low" {
   var plan = low_poles()
   ends = [500, 1500].map(x => add_pole(edit plan, x, 200, 340))
-  low = fixtures.hang(edit plan, ends[0], ends[1], 50)
+  low = hang(edit plan, ends[0], ends[1], 50)
   expect mending_sag(plan, low) is none
 }
 
@@ -147,11 +146,11 @@ test "in a full day, the first strand and the last are compared too" {
   var plan = empty_plan()
   for row in 0..30 {
     ends = [500, 1500].map(x => add_pole(edit plan, x, row * 40, 455))
-    fixtures.hang(edit plan, ends[0], ends[1], 50)
+    hang(edit plan, ends[0], ends[1], 50)
   }
 
   expect survey(plan, day_1).problems == []
-  last = fixtures.hang(edit plan, 1, 2, 55)
+  last = hang(edit plan, 1, 2, 55)
   expect survey(plan, day_1).problems is [:touching(1, other, _)] and other == last
 }
 
@@ -225,12 +224,12 @@ type Shallow = Int where 5 <= it <= 80
 // few centimeters, and the horse leaves it none below the last.
 fn between_lights(sag: Sag, spacings: [Spacing; 3]) -> Plan {
   var plan = low_poles()
-  fixtures.hang(edit plan, 1, 2, sag)
+  hang(edit plan, 1, 2, sag)
   ends = [200, 1200].map(y => add_pole(edit plan, 1000, y, 455))
   var depth = -7
   for spacing in spacings {
     depth += spacing
-    fixtures.hang(edit plan, ends[0], ends[1], depth, material: fairy_lights)
+    hang(edit plan, ends[0], ends[1], depth, material: fairy_lights)
   }
 
   plan.set_route(1, Route { ..horse_route(1000), headroom: 450 - depth })
@@ -272,9 +271,9 @@ test "mending and the checks agree about a near miss between strands of the same
     _ = add_pole(edit plan, x, y, height)
   }
 
-  for (from, to) in [(1, 2), (3, 4)] { fixtures.hang(edit plan, from, to, 81) }
+  for (from, to) in [(1, 2), (3, 4)] { hang(edit plan, from, to, 81) }
   ends = [0, 300].map(y => add_pole(edit plan, 274, y, 500))
-  for sag in [10, 30, 50, 70] { fixtures.hang(edit plan, ends[0], ends[1], sag) }
+  for sag in [10, 30, 50, 70] { hang(edit plan, ends[0], ends[1], sag) }
   _ = plan.add_route(day_1, Route {
     ..Route(:horse, spot(274, 140), spot(274, 160)),
     width: 50,
@@ -287,7 +286,7 @@ test "mending and the checks agree about a near miss between strands of the same
 
 // The page checks all five days at each edit. What judges the speed is a test's limit of 30 s.
 test "a ceiling of hundreds of strands can be edited without a long wait" {
-  var plan = fixtures.canopy(rows: 220)
+  var plan = canopy(rows: 220)
   for sag in 200..205 {
     plan.set_sag(1, sag)
     for day in 0..5 { expect survey(plan, day).problems == [] }

@@ -1,5 +1,5 @@
-.changeover { display: grid; align-content: start; gap: 0.35rem; }
-.changeover p { margin: 0; }
+.day-steps { display: grid; align-content: start; gap: 0.35rem; }
+.day-steps p { margin: 0; }
 
 .step {
   display: flex;

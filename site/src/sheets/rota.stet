@@ -26,7 +26,7 @@ pub view LightRota() {
       <button on.click={Window.print()}><Icon name={icons.printer}/>"Print"</button>
     </header>
     <div class="day-cards">
-      for day in 0..day_count { <Changeover day={day} journeys={studio.journeys}/> }
+      for day in 0..day_count { <DaySteps day={day} journeys={studio.journeys}/> }
     </div>
     <section class="kit">
       <div>
@@ -79,10 +79,10 @@ fn packing_list(strings: [LightString], lamp: Lamp) -> Text {
   counts.map((length, count) => "{count} × {meters(length)}").join(", ")
 }
 
-view Changeover(day: Day, journeys: [Journey]) {
+view DaySteps(day: Day, journeys: [Journey]) {
   live steps = journeys.map(journey => journey.step(day))
 
-  <section class="card changeover">
+  <section class="card day-steps">
     <h3><small>"Day {day + 1}"</small>" {day_name(studio.plan, day)}"</h3>
     for step in Step.all {
       if step != :idle and @steps.has(step) {
@@ -142,7 +142,7 @@ view StepCell(journey: Journey, day: Day) {
 
   <div class="step step-{@step.name}">
     {@step.label}
-    if journey.hanging(day) is some(strand) {
+    if journey.strand_on(day) is some(strand) {
       " "
       <small>{ends_name(studio.plan, strand)}</small>
     }

@@ -27,7 +27,7 @@ test "each string's row says where it is on each day, and how it got there" {
     "L2 Festoon bulbs 5.00 m Not up New P1–P3 Take down Not up Not up",
   ]
   expect tab.texts(css(".totals")) == ["2 strings for 5 strands over the five days."]
-  expect tab.texts(css(".changeover")) == [
+  expect tab.texts(css(".day-steps")) == [
     "Day 1 Haldi New 1",
     "Day 2 Mehndi New 1 Stays up 1",
     "Day 3 Sangeet Stays up, new sag 1 Take down 1",
@@ -103,7 +103,7 @@ test "the example needs 7 fairy strings, 6 festoon and 4 colored" {
 test "the baraat's card counts the four strings that stay up, unlit" {
   tab = open_tab("/")
   tab.click("Lights")
-  expect tab.texts(css(".changeover"))[3..] == [
+  expect tab.texts(css(".day-steps"))[3..] == [
     "Day 4 Baraat Stays up 3 Stays up, unlit 4 Reused 2 Take down 6",
     "Day 5 Reception New 2 Stays up 7 Reused 4",
   ]
@@ -117,7 +117,7 @@ test "a string waits for a later strand until that's removed, and Undo brings th
   tab = open_with(lit_on([(day_1, 1, 2, 50), (day_4, 2, 1, 50)]))
   tab.click("Lights")
   expect tab.texts(css("tbody tr")) == waiting
-  expect tab.texts(css(".changeover"))[1] == "Day 2 Mehndi Stays up, unlit 1"
+  expect tab.texts(css(".day-steps"))[1] == "Day 2 Mehndi Stays up, unlit 1"
   tab.click("Design")
   tab.press("4")
   tab.click(css(".lengths summary"))

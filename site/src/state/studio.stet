@@ -2,7 +2,7 @@
 import storage
 import widgets/toasts
 import ../rules/example { example_plan }
-import ../rules/hanging { hang }
+import ../rules/hanging { Hung }
 import ../rules/history { History }
 import ../rules/journey { light_journeys, unlit_on }
 import ../rules/lights { light_strings }
@@ -35,7 +35,7 @@ pub live today = survey(@plan, @day)
 // Which strings wait depends on all five days, so like `surveys`, it's settled when a drag ends.
 // Until then they just follow their anchors. Only Design has drags, so the sheets are never behind.
 pub live journeys = light_journeys(@store.value)
-pub live unlit = unlit_on(@journeys, @day).map(it => hang(@plan, it.id, it.strand))
+pub live unlit = unlit_on(@journeys, @day).map(it => Hung(@plan, it.id, it.strand))
 
 // Unlike the journeys, these follow a drag, since a strand's card has to show the string and the
 // spares for the sag that's being tried.

@@ -38,7 +38,7 @@ fn stale_flowers(plan: Plan, changeovers: [Changeover]) -> List<Text> {
 
 fn throw_out(plan: Plan, change: Changeover, discard: Discard) -> Text {
   var places = discard.in_garlands.map(
-    ((place, count)) => "{count} in {name_in_a_chore(plan, change.before.garlands, place)}"
+    ((identity, count)) => "{count} in {name_in_a_chore(plan, change.before.garlands, identity)}"
   )
   places.push(if discard.in_store == 0 { "none in store" } else { "{discard.in_store} in store" })
   what = "{discard.count.with_noun("length", "lengths")} of {change.flower.label.lower_ascii()}"
@@ -46,9 +46,9 @@ fn throw_out(plan: Plan, change: Changeover, discard: Discard) -> Text {
 }
 
 fn old_garlands(plan: Plan, change: Changeover, fate: Fate) -> List<Text> {
-  places = change.listed(fate)
-  if places.is_empty() { return [] }
-  names = places.map(place => name_in_a_chore(plan, change.before.garlands, place)).join(", ")
+  listed = change.listed(fate)
+  if listed.is_empty() { return [] }
+  names = listed.map(it => name_in_a_chore(plan, change.before.garlands, it)).join(", ")
   flower = change.flower.label.lower_ascii()
   match fate {
     :left_up => ["Leave up the {flower}: {names}."]

@@ -131,10 +131,10 @@ test "on every day, the crew takes down just what's hanging and has no place" (s
   for day in 0..day_count {
     var stored = List<Text>(), moved = List<Text>()
     for position, journey in journeys {
-      before = (if day > 0 { journey.hanging(day - 1) } else { none }) else continue
-      if journey.hanging(day) is none {
+      before = (if day > 0 { journey.strand_on(day - 1) } else { none }) else continue
+      if journey.strand_on(day) is none {
         stored.push("L{position + 1}")
-      } else if journey.hanging(day)?.ends() != before.ends() {
+      } else if journey.strand_on(day)?.ends() != before.ends() {
         moved.push("L{position + 1}")
       }
     }

@@ -42,8 +42,8 @@ fn row_for(plan: Plan, hung: Hung, name: Text, spares: Spares, use: List<Text>) 
 }
 
 fn garland_row(plan: Plan, hung: Hung, change: Changeover) -> StrandRow {
-  (place, garland) = change.garland_for(hung.id)
-  name = name_in_the_table(plan, change.after.garlands, place)
+  (identity, garland) = change.garland_for(hung.id)
+  name = name_in_the_table(plan, change.after.garlands, identity)
   bundle = bundle_for(plan, change.flower, hung.length)
   var use: List<Text> = ["{bundle_text(bundle)}, {work_label(garland).lower_ascii()}"]
   use += origins(garland.lengths)
